@@ -1,0 +1,24 @@
+// The scene is a grid of cells, seen from the side. x runs east, and y runs down.
+
+pub const width = 720
+pub const height = 540
+pub const cell_count = width * height
+
+pub type Column = Int where 0 <= it < width
+pub type Row = Int where 0 <= it < height
+pub type Index = Int where 0 <= it < cell_count
+
+pub data Cell { x: Column, y: Row }
+
+// Where a wind comes from, in degrees clockwise from straight overhead. So 90 is the east.
+pub type Bearing = Int where 0 <= it < 360
+
+// The cell's place in a list of all the cells, row by row.
+pub fn Cell.index(self) -> Index { @y * width + @x }
+
+pub fn Cell.is_on_edge(self) -> Bool { @x == 0 or @y == 0 or @x == width - 1 or @y == height - 1 }
+
+// Whether two different cells meet, along a side or at a corner.
+pub fn Cell.touches(self, other: Cell) -> Bool {
+  self != other and (@x - other.x).abs() <= 1 and (@y - other.y).abs() <= 1
+}
