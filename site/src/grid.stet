@@ -18,7 +18,5 @@ pub fn Cell.index(self) -> Index { @y * width + @x }
 
 pub fn Cell.is_on_edge(self) -> Bool { @x == 0 or @y == 0 or @x == width - 1 or @y == height - 1 }
 
-// Whether two different cells meet, along a side or at a corner.
-pub fn Cell.touches(self, other: Cell) -> Bool {
-  self != other and (@x - other.x).abs() <= 1 and (@y - other.y).abs() <= 1
-}
+// Whether two cells share a side.
+pub fn Cell.touches(self, other: Cell) -> Bool { (@x - other.x).abs() + (@y - other.y).abs() == 1 }

@@ -1,0 +1,103 @@
+// One droplet of fog. Whatever velocity it's given, it moves a cell at a time through open air, and
+// freezes on the first thing that it brushes.
+import ./grid { Cell, Column, Row, height, width }
+import ./summit { Summit }
+
+// Places and speeds are whole numbers, of which this many make a cell.
+pub const unit = 4096
+pub const moves_per_tick = 6
+
+// A wind that kept turning could carry a droplet around forever. So after this many ticks it sinks,
+// whatever the wind does.
+pub const ticks_afloat = 900
+
+// A speed is the distance of one move, which is never more than a cell.
+pub type Speed = Int where -unit <= it <= unit
+pub data Velocity { x: Speed, y: Speed }
+
+type Across = Int where 0 <= it < width * unit
+type Down = Int where 0 <= it < height * unit
+type Age = Int where 0 <= it <= ticks_afloat
+
+// `seed` is a random number that tells this droplet from the others.
+pub data Droplet { x: Across, y: Down, velocity: Velocity, seed: u16, age: Age = 0 }
+
+// A droplet is buried if its cell was filled while it was there. It freezes into what filled it.
+pub type Fate = aloft | frozen(support: Cell) | buried | departed
+
+pub fn Droplet.new(cell: Cell, velocity: Velocity, seed: u16) -> Droplet {
+  Droplet { x: cell.x * unit + unit / 2, y: cell.y * unit + unit / 2, velocity, seed }
+}
+
+pub fn Droplet.cell(self) -> Cell { Cell { x: @x / unit, y: @y / unit } }
+
+// The droplet can't stay aloft for more ticks than this.
+pub spec fn Droplet.ticks_left(self) -> Int {
+  claim 0 < result <= ticks_afloat + height
+
+  if @age < ticks_afloat { ticks_afloat - @age + height } else { height - @y / unit }
+}
+
+// A shelter is sealed if there's no way into it from the edge of the scene through open air.
+pub spec fn is_sealed(shelter: Set<Cell>, summit: Summit) -> Bool {
+  every inside: Cell {
+    if shelter.has(inside) {
+      not inside.is_on_edge() and every next: Cell {
+        if inside.touches(next) { shelter.has(next) or summit.is_solid(next) }
+      }
+    }
+  }
+}
+
+// Flies for one tick.
+pub fn Droplet.fly(edit self, wanted: Velocity, summit: Summit) -> Fate {
+  claim if result == :aloft { @ticks_left() < old @ticks_left() }
+  claim if result == :departed { @cell().is_on_edge() }
+  claim (result == :buried) == summit.is_solid(old @cell())
+  claim if result is :frozen(support) {
+    not summit.is_solid(@cell()) and summit.is_solid(support) and @cell().touches(support)
+  }
+
+  claim every shelter: Set<Cell> {
+    if is_sealed(shelter, summit) and shelter.has(@cell()) { shelter.has(old @cell()) }
+  }
+
+  if summit.is_solid(@cell()) { return :buried }
+  is_sinking = @age == ticks_afloat
+  @velocity = if is_sinking { Velocity { x: 0, y: unit } } else { wanted }
+  @age = min(@age + 1, ticks_afloat)
+
+  // It moves along one axis at a time, so that it can't slip between two corners that meet.
+  for move in 0..moves_per_tick {
+    invariant if is_sinking { @y == old @y + move * unit }
+
+    across = @move_to(@x + @velocity.x, @y, summit)
+    if across != :aloft { return across }
+    down = @move_to(@x, @y + @velocity.y, summit)
+    if down != :aloft { return down }
+    if solid_beside(@cell(), summit) is some(support) { return :frozen(support) }
+  }
+
+  :aloft
+}
+
+fn Droplet.move_to(edit self, x: Int, y: Int, summit: Summit) -> Fate {
+  across = Across.of(x) else return :departed
+  down = Down.of(y) else return :departed
+  next = Cell { x: across / unit, y: down / unit }
+  if summit.is_solid(next) { return :frozen(next) }
+  (@x, @y) = (across, down)
+  :aloft
+}
+
+fn solid_beside(cell: Cell, summit: Summit) -> Cell? {
+  solid_at(cell.x - 1, cell.y, summit)
+    else solid_at(cell.x + 1, cell.y, summit)
+    else solid_at(cell.x, cell.y + 1, summit)
+    else solid_at(cell.x, cell.y - 1, summit)
+}
+
+fn solid_at(x: Int, y: Int, summit: Summit) -> Cell? {
+  cell = Cell { x: try Column.of(x), y: try Row.of(y) }
+  if summit.is_solid(cell) { cell } else { none }
+}
