@@ -1,0 +1,118 @@
+// The fog and the summit that it blows over, with an account of every droplet.
+import ./droplet { Droplet, Velocity, is_sealed }
+import ./grid { Bearing, Cell }
+import ./summit { Crystal, Matter, Summit }
+
+// `shed` counts the crystals that have since melted or fallen off.
+pub type Storm {
+  pub readonly summit: Summit,
+  pub readonly aloft: List<Droplet> = [],
+  pub readonly released: Int = 0,
+  pub readonly departed: Int = 0,
+  pub readonly frozen: Int = 0,
+  pub readonly buried: Int = 0,
+  pub readonly shed: Int = 0,
+}
+  // Every droplet is in the air, has left the scene, or has frozen.
+  claim @released == @aloft.size + @departed + @frozen
+  // Each one that froze made a single crystal, unless it was buried, and there's no other ice.
+  claim @frozen == @summit.crystals.size + @shed + @buried
+
+pub fn Storm.new() -> Storm { Storm { summit: Summit() } }
+
+// Lets a droplet in, if it's in open air at the edge of the scene. There's no other way in.
+pub fn Storm.release(edit self, droplet: Droplet) {
+  spec can_enter = droplet.cell().is_on_edge() and old @summit.at(droplet.cell()) == :air
+  claim @aloft == if can_enter { old @aloft + [droplet] } else { old @aloft }
+  claim identical(@summit, old @summit)
+
+  if not droplet.cell().is_on_edge() or @summit.is_solid(droplet.cell()) { return }
+  @aloft.push(droplet)
+  @released += 1
+}
+
+// The wind can't reach a shelter that's sealed and has no fog in it.
+spec fn is_out_of_reach(shelter: Set<Cell>, summit: Summit, fog: [Droplet]) -> Bool {
+  is_sealed(shelter, summit) and every droplet in fog { not shelter.has(droplet.cell()) }
+}
+
+// The old ice is left alone, and all of the new ice froze in this wind.
+pub spec fn grew_in(wind: Bearing, before: [Crystal], after: [Crystal]) -> Bool {
+  before.size <= after.size
+    and every k in 0..before.size { after[k] == before[k] }
+    and every k in before.size..after.size { after[k].wind == wind }
+}
+
+spec fn ends_within(fog: [Droplet], ticks: Int) -> Bool {
+  every droplet in fog { droplet.ticks_left() <= ticks }
+}
+
+// Moves the fog on by one tick. `steer` may give a droplet any velocity without breaking a rule.
+pub fn Storm.blow(edit self, wind: Bearing, steer: pure fn(Droplet) -> Velocity) {
+  spec before = old @summit.crystals
+  claim grew_in(wind, before, @summit.crystals)
+  claim @released == old @released
+
+  // No fog or ice ever appears where the wind can't reach.
+  claim every shelter: Set<Cell> {
+    if is_out_of_reach(shelter, old @summit, old @aloft) {
+      is_out_of_reach(shelter, @summit, @aloft) and every k in before.size..@summit.crystals.size {
+        not shelter.has(@summit.crystals[k].cell)
+      }
+    }
+  }
+
+  // The longest that any droplet has left goes down, so each one freezes or leaves in the end.
+  claim every ticks: Int {
+    if ends_within(old @aloft, ticks) { ends_within(@aloft, ticks - 1) }
+  }
+
+  flying = replace(edit @aloft, [])
+  for done, start in flying {
+    invariant @released == flying.size - done + @aloft.size + @departed + @frozen
+    invariant @frozen == @summit.crystals.size + @shed + @buried
+    invariant grew_in(wind, before, @summit.crystals)
+    invariant every ticks: Int {
+      if ends_within(flying, ticks) { ends_within(@aloft, ticks - 1) }
+    }
+
+    invariant every shelter: Set<Cell> {
+      if is_out_of_reach(shelter, old @summit, flying) {
+        is_out_of_reach(shelter, @summit, @aloft)
+          and every k in before.size..@summit.crystals.size {
+            not shelter.has(@summit.crystals[k].cell)
+          }
+      }
+    }
+
+    var droplet = start
+    match droplet.fly(steer(start), @summit) {
+      :aloft => @aloft.push(droplet)
+      :departed => @departed += 1
+      :frozen(support) => {
+        @summit.freeze(Crystal { cell: droplet.cell(), support, wind })
+        @frozen += 1
+      }
+      :buried => {
+        @buried += 1
+        @frozen += 1
+      }
+    }
+  }
+}
+
+// These two return the crystals that came off.
+
+pub fn Storm.fill(edit self, cells: [Cell], matter: Matter) -> List<Crystal> {
+  require matter != :ice
+
+  fallen = @summit.fill(cells, matter)
+  @shed += fallen.size
+  fallen
+}
+
+pub fn Storm.melt(edit self, count: Size) -> List<Crystal> {
+  melted = @summit.melt(count)
+  @shed += melted.size
+  melted
+}
