@@ -1,4 +1,5 @@
 // The scene is a grid of cells, seen from the side. x runs east, and y runs down.
+import shading { Vec2, vec2 }
 
 pub const width = 720
 pub const height = 540
@@ -20,3 +21,18 @@ pub fn Cell.is_on_edge(self) -> Bool { @x == 0 or @y == 0 or @x == width - 1 or 
 
 // Whether two cells share a side.
 pub fn Cell.touches(self, other: Cell) -> Bool { (@x - other.x).abs() + (@y - other.y).abs() == 1 }
+
+pub fn Cell.center(self) -> Vec2 { vec2(F32(@x) + 0.5, F32(@y) + 0.5) }
+
+// The cells that pass a test, among those of the scene that are within `reach` of a point.
+pub fn cells_around(at: Vec2, reach: Vec2, passes: fn(Cell) -> Bool) -> List<Cell> {
+  (low, high) = (at - reach, at + reach + 1)
+  var cells = List<Cell>()
+  for y in low.y.to_int_clamped(0, height)..high.y.to_int_clamped(0, height) {
+    for x in low.x.to_int_clamped(0, width)..high.x.to_int_clamped(0, width) {
+      if passes(Cell { x, y }) { cells.push(Cell { x, y }) }
+    }
+  }
+
+  cells
+}

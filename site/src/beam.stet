@@ -1,0 +1,45 @@
+// Everything that's built is made of beams. The same rectangle stops the fog and is drawn.
+import shading { Quad, Vec2, abs, vec2 }
+import ./grid { Cell }
+
+pub type Paint = steel | red | wood | yellow | window
+
+pub data Beam { from: Vec2, to: Vec2, thickness: F32, paint: Paint }
+
+pub fn Beam.new(from: Vec2, to: Vec2, thickness: F32, paint: Paint) -> Beam {
+  Beam { from, to, thickness, paint }
+}
+
+fn Beam.axis(self) -> Vec2 { (@to - @from).normalize() else vec2(1, 0) }
+
+pub fn Beam.half_size(self) -> Vec2 { vec2((@to - @from).length(), @thickness) / 2 }
+
+// A point as it's measured from the beam's middle, with x along the beam and y across it.
+pub fn Beam.local(self, at: Vec2) -> Vec2 {
+  offset = at - @from.mix(@to, 0.5)
+  vec2(offset.dot(@axis()), offset.dot(@axis().perpendicular()))
+}
+
+// How far a point is outside the beam. It's negative inside.
+pub fn Beam.distance_to(self, at: Vec2) -> F32 {
+  outside = @local(at).abs() - @half_size()
+  max(outside.x, outside.y)
+}
+
+// The beam with a margin around it.
+pub fn Beam.quad(self) -> Quad {
+  half = @half_size() + 1
+  Quad {
+    center: @from.mix(@to, 0.5),
+    across: @axis() * half.x,
+    down: @axis().perpendicular() * half.y,
+  }
+}
+
+// Even the thinnest wire gets an unbroken line of cells.
+pub fn Beam.covers(self, cell: Cell) -> Bool { @distance_to(cell.center()) <= 0.25 }
+
+pub fn Beam.cells(self) -> List<Cell> {
+  quad = @quad()
+  grid.cells_around(quad.center, quad.across.abs() + quad.down.abs(), cell => @covers(cell))
+}

@@ -1,0 +1,26 @@
+import ./grid { Column, Row }
+
+test "everything but a wire stands on the ground" (kind: Kind, from: Cell, to: Cell) {
+  piece = Piece(kind, from.center(), to.center())
+  expect kind == :wire or piece.beams.any(part => part.to.y >= ground.level(part.to.x))
+}
+
+test "a click is enough to build any piece" {
+  expect Piece(each(Kind.all), vec2(300, 300), vec2(300, 300)).cells().size > 20
+}
+
+test "a mast reaches the point where the drag ended, and has its beacon there" {
+  piece = Piece(:mast, vec2(100, 400), vec2(300, 200))
+  expect piece.cells().map(cell => cell.y).min() == 200
+  expect piece.lamp?.at == vec2(300, 200)
+}
+
+test "a slanting wire has no gaps" {
+  cells = Beam(vec2(10, 10), vec2(90, F32(each(10..90))), 0.7, :steel).cells()
+  for x in 10..90 { expect cells.any(cell => cell.x == x) }
+}
+
+test "only the part of a piece that's in the scene has cells" {
+  expect Piece(:wire, vec2(-50, 20.5), vec2(10, 20.5)).cells().size == 10
+  expect Piece(:wire, vec2(-50, -50), vec2(-10, -10)).cells().is_empty()
+}
