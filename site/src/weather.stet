@@ -1,0 +1,69 @@
+// The weather that a person sets, and how it brings droplets in and carries them along.
+import random { Rng }
+import shading { Vec2, abs, direction, vec2 }
+import ./air { Air }
+import ./droplet { Droplet, Velocity, unit }
+import ./grid { Bearing, Cell }
+
+pub type Percent = Int where 0 <= it <= 100
+
+// `wetness` is how many droplets there are, and `coarseness` is how large.
+pub data Weather { wind: Bearing = 275, wetness: Percent = 50, coarseness: Percent = 60 }
+
+// In open air, a droplet goes this much of a cell in each move.
+const wind_speed: F32 = 0.5
+
+// In the wettest fog, this many droplets cross each cell's width in a tick.
+const thickest_fog: F32 = 0.03
+
+// Eddies give each droplet its own wind, within this many radians of the true one.
+const widest_stray: F32 = 0.2
+
+// The unit vector that points into this wind.
+pub fn upwind(wind: Bearing) -> Vec2 { direction(F32(wind - 90).to_radians()) }
+
+// The way that the wind blows for the droplet that has this seed.
+fn Weather.course(self, seed: u16) -> Vec2 {
+  direction(F32(@wind + 90).to_radians() + (F32(seed) / 32768 - 1) * widest_stray)
+}
+
+// The droplets that reach the windward edges of the scene in one tick.
+pub fn Weather.arrivals(self, edit rng: Rng) -> List<Droplet> {
+  facing = upwind(@wind).abs()
+  front = facing.x * F32(grid.height) + facing.y * F32(grid.width)
+  expected = front * thickest_fog * F32(@wetness) / 100
+  List.filled_by((expected + F32(rng.float())).floor().to_int_clamped(0, 999), _ => {
+    seed = u16(rng.below(65536))
+    course = @course(seed)
+    Droplet(entrance(course, edit rng), in_units(course * wind_speed), seed)
+  })
+}
+
+// Each edge gets its share of the droplets, so that the fog is even across the wind.
+fn entrance(course: Vec2, edit rng: Rng) -> Cell {
+  (by_side, by_top) = (abs(course.x) * F32(grid.height), abs(course.y) * F32(grid.width))
+  if F32(rng.float()) * (by_side + by_top) < by_side {
+    Cell { x: if course.x > 0 { 0 } else { grid.width - 1 }, y: rng.below(grid.height) }
+  } else {
+    Cell { x: rng.below(grid.width), y: if course.y > 0 { 0 } else { grid.height - 1 } }
+  }
+}
+
+// How much of the air's velocity a droplet takes on in one tick. A fine one turns with the air,
+// while a heavy one plows straight on.
+pub fn Weather.drag(self) -> F32 { 0.9 * shading.exp(F32(@coarseness) * -0.05) }
+
+pub fn Weather.steer(self, droplet: Droplet, air: Air) -> Velocity {
+  carried = air.velocity(droplet.cell(), @course(droplet.seed) * wind_speed)
+  in_units(in_cells(droplet.velocity).mix(carried, @drag()))
+}
+
+pub fn in_cells(velocity: Velocity) -> Vec2 { vec2(F32(velocity.x), F32(velocity.y)) / F32(unit) }
+
+fn in_units(velocity: Vec2) -> Velocity {
+  scaled = velocity * F32(unit)
+  Velocity {
+    x: scaled.x.round().to_int_clamped(-unit, unit),
+    y: scaled.y.round().to_int_clamped(-unit, unit),
+  }
+}
