@@ -1,5 +1,5 @@
 // The shape of the mountain. The same curve fills the grid with rock and draws it.
-import shading { Vec2, abs, noise, smoothstep, vec2 }
+import shading { Vec2, abs, floor, fract, mix, noise, smoothstep, vec2 }
 import ./grid { Cell }
 
 pub const middle: F32 = 360
@@ -7,12 +7,14 @@ const top: F32 = 384
 
 pub fn level(x: F32) -> F32 {
   out = abs(x - middle)
-  shoulder = max(out - 120, 0)
-  crags = (noise(vec2(x * 0.03, 3.5)) - 0.5) * 22 + (noise(vec2(x * 0.11, 8.5)) - 0.5) * 6
-  top
-    + out * 0.07
-    + shoulder * (0.2 + shoulder * 0.0021)
-    + crags * (0.25 + smoothstep(130, 260, out))
+  slope = out * 0.1 + max(out - 140, 0) * 0.42 + max(out - 260, 0) * 0.3
+  crags = jagged(x * 0.034) * 22 + jagged(x * 0.13) * 7 + jagged(x * 0.37) * 2
+  top + slope + crags * (0.35 + smoothstep(130, 260, out))
+}
+
+// A line of straight pieces, from -0.5 to 0.5, with a corner at each whole number.
+pub fn jagged(x: F32) -> F32 {
+  mix(noise(vec2(floor(x), 3)), noise(vec2(floor(x) + 1, 3)), fract(x)) - 0.5
 }
 
 // The point on the ground in this column.

@@ -112,8 +112,8 @@ fn hut(floor: Vec2) -> Piece {
 
   // The planks go down to meet a slope, and get shorter toward the top to make the gable.
   drop = max(ground.level(floor.x - 21), ground.level(floor.x + 21)) - floor.y
-  for plank in -(drop / 4).to_int_clamped(0, 99) - 2..10 {
-    half = vec2(min(21, 1 + F32(10 - plank) * 4.6), 0)
+  for plank in -(drop / 4).to_int_clamped(0, 99) - 2..=10 {
+    half = vec2(min(21, 2 + F32(10 - plank) * 4.6), 0)
     middle = floor - vec2(0, F32(plank) * 4)
     beams.push(Beam(middle - half, middle + half, 4.2, :red))
   }

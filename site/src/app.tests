@@ -1,0 +1,51 @@
+import test_tabs { BrowserTab, TestColor, css, open_blank_tab, open_tab, wait }
+
+with test_tabs
+
+// At this size a pixel is a cell, and the window's corner is at (30, 80) in the scene.
+fn open_world() -> BrowserTab {
+  tab = open_blank_tab()
+  tab.add_gpu()
+  tab.resize(660, 420)
+  tab.visit("/")
+  tab.set_frame_rate(10)
+  pass_time(tab, 0s)
+  tab
+}
+
+// Only the last few frames are drawn, since a test's GPU is slow.
+fn pass_time(tab: BrowserTab, time: Duration) {
+  tab.set_gpu_drawing(false)
+  wait(time)
+  tab.set_gpu_drawing(true)
+  wait(300ms)
+}
+
+// x and y are a place in the scene.
+fn color(tab: BrowserTab, x: Int, y: Int) -> TestColor {
+  tab.color_at(css("canvas"), F64(x - 30), F64(y - 80))
+}
+
+test "the sky, the mountain and the weather station are drawn" {
+  set_time_limit(3m)
+  tab = open_world()
+  (sky, moon, rock) = (color(tab, 300, 110), color(tab, 168, 150), color(tab, 360, 470))
+  expect sky.r < sky.b < 110 and moon.r > 220 and rock.b < color(tab, 680, 410).b - 20
+
+  (beacon, sign, window) = (color(tab, 360, 176), color(tab, 280, 322), color(tab, 479, 382))
+  expect beacon.r > 240 and beacon.r > beacon.b + 20
+  expect sign.r > sign.b + 80
+  expect window.r > 240 and window.g > 200 and window.b < 200
+}
+
+test "the picture comes back after the GPU is lost" {
+  set_time_limit(3m)
+  tab = open_world()
+  tab.lose_gpu(missing_for: 1s)
+  pass_time(tab, 3s)
+  expect color(tab, 168, 150).r > 220
+}
+
+test "a browser with no GPU is told so" {
+  expect open_tab("/").is_visible("This page needs WebGPU.")
+}

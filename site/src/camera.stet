@@ -1,0 +1,17 @@
+// Which part of the scene a window shows.
+import shading { Camera2d, Vec2, vec2 }
+
+// The wind swings around this point, halfway up the mast.
+pub const pivot = vec2(360, 270)
+
+const center = vec2(360, 290)
+const smallest_view = vec2(250, 370)
+const largest_view = vec2(660, 520)
+
+// `aspect` is the window's width over its height. A window of any shape shows all of the smallest
+// view, and if it can do that inside the largest view, it shows as much of that as fits.
+pub fn view_for(aspect: F32) -> Camera2d {
+  fitting = min(largest_view.y, largest_view.x / aspect)
+  size = vec2(aspect, 1) * max(fitting, max(smallest_view.y, smallest_view.x / aspect))
+  Camera2d { top_left: center - size / 2, size }
+}

@@ -1,0 +1,87 @@
+// The mountain, and the things that are built on it.
+import shading {
+  Quad, Rgb, Rgba, Vec2, abs, exp, floor, fract, noise, rgb, saturate, sin, smoothstep, vec2,
+}
+import ../beam { Beam, Paint }
+import ../ground
+import ../pieces { Lamp }
+import ./light { Light }
+import ./sky { billows }
+
+// Dark crags, with snow along the top and on the ledges. `lamplight` is what reaches this point.
+pub fn mountain_at(at: Vec2, light: Light, lamplight: Rgb) -> Rgba {
+  depth = at.y - ground.level(at.x)
+  if depth < -2 { return shading.transparent }
+
+  rough = billows(at * 0.07)
+  warped = vec2(at.x + at.y * 0.5, at.y * 1.5 - abs(at.x - ground.middle) * 0.5) + rough * 14
+  tilt = facet(warped / 46) * 0.65 + facet(warped / 15) * 0.35
+  facing = saturate(0.35 + tilt.dot(light.toward_source()) * 1.1 + (rough - 0.5) * 0.5)
+  snow = smoothstep(0.44, 0.5, exp(depth / -24) * 0.8 - tilt.y * 0.9 + (rough - 0.4) * 0.5)
+  surface = rgb(0.07, 0.08, 0.11).mix(rgb(0.42, 0.47, 0.55), snow)
+  lit = light.ambient() * 0.9 + light.direct() * (facing * facing * 0.55) + lamplight
+  (surface * lit * (0.2 + 0.8 * exp(depth / -50))).with_alpha(light.coverage(-depth))
+}
+
+// The rock is broken into flat faces, one around each of some scattered points. This gives the tilt
+// of the face that a place is on.
+fn facet(at: Vec2) -> Vec2 {
+  var nearest: F32 = 9, tilt = Vec2.zero()
+  for row in -1..=1 {
+    for column in -1..=1 {
+      square = at.map(floor) + vec2(F32(column), F32(row))
+      luck = (vec2(37, 411) * noise(square)).map(fract)
+      away = (square + luck - at).length_squared()
+      if away < nearest { (nearest, tilt) = (away, (luck * 7).map(fract) - 0.5) }
+    }
+  }
+
+  tilt
+}
+
+table pigment(paint: Paint) -> Rgb {
+  :steel  => rgb(0.24, 0.26, 0.3)
+  :red    => rgb(0.55, 0.045, 0.03)
+  :wood   => rgb(0.3, 0.14, 0.06)
+  :yellow => rgb(1.7, 0.68, 0.04)
+  :window => rgb(3, 1.3, 0.3)
+}
+
+pub fn beam_at(beam: Beam, at: Vec2, light: Light, lamplight: Rgb) -> Rgba {
+  outside = beam.distance_to(at)
+  if beam.paint == :window { return pigment(:window).with_alpha(light.coverage(outside)) }
+
+  // An edge is lit if a small step toward the light leads out of the beam.
+  rim = smoothstep(-0.5, 0.4, beam.distance_to(at + light.toward_source() * 0.8))
+  grain = 0.8 + 0.35 * noise(beam.local(at) * vec2(0.12, 1.3) + beam.from)
+  lit = light.ambient() + light.direct() * (0.2 + rim * 0.4) + lamplight * 0.25
+  (pigment(beam.paint) * lit * grain).with_alpha(light.coverage(outside))
+}
+
+const lamp_reach: F32 = 110
+
+pub fn lamp_quad(lamp: Lamp) -> Quad { Quad.square(lamp.at, lamp_reach) }
+
+fn brightness(lamp: Lamp, light: Light) -> F32 {
+  pulse = if lamp.blinks {
+    0.25 + 0.75 * smoothstep(-0.5, 0.7, sin(light.time * 1.6 + 1))
+  } else {
+    1
+  }
+
+  pulse * (1 - light.day * 0.75)
+}
+
+// The light that a lamp throws on what's around it.
+pub fn lamplight_at(lamp: Lamp, at: Vec2, light: Light) -> Rgba {
+  away = (at - lamp.at).length()
+  falloff = smoothstep(lamp_reach, 0, away) * 1.8 / (1 + away * away / 260)
+  (lamp.color * (falloff * brightness(lamp, light))).opaque()
+}
+
+// The lamp's own glare, which shines through any ice in front of it.
+pub fn glare_at(lamp: Lamp, at: Vec2, light: Light) -> Rgba {
+  away = (at - lamp.at).length()
+  bulb = if lamp.blinks { smoothstep(2.6, 1, away) * 9 } else { 0 }
+  (lamp.color * ((bulb + exp(away / -7) * 0.5) * brightness(lamp, light))).opaque()
+}
