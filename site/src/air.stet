@@ -25,7 +25,7 @@ pub fn Air.new(summit: Summit) -> Air {
   }
 
   for row in 0..rows { air.survey(row, summit) }
-  for _ in 0..200 { air.relax() }
+  for _ in 0..120 { air.relax() }
   air
 }
 
@@ -33,7 +33,7 @@ pub fn Air.new(summit: Summit) -> Air {
 pub fn Air.follow(edit self, summit: Summit) {
   @survey(@next_row, summit)
   @next_row = (@next_row + 1) % rows
-  @relax()
+  if @next_row % 3 == 0 { @relax() }
 }
 
 fn Air.survey(edit self, row: BlockRow, summit: Summit) {
@@ -55,18 +55,22 @@ fn Air.survey(edit self, row: BlockRow, summit: Summit) {
 fn Air.relax(edit self) {
   for row in 1..rows - 1 {
     for block in row * columns + 1..(row + 1) * columns - 1 {
-      var total: F32 = 0, eastward: F32 = 0, downward: F32 = 0
-      for next in [block - 1, block + 1, block - columns, block + columns] {
-        gap = @gap(block, next)
-        total += gap
-        eastward += gap * @eastward[next]
-        downward += gap * @downward[next]
-      }
-
-      @eastward[block] += (eastward / total - @eastward[block]) * 1.9
-      @downward[block] += (downward / total - @downward[block]) * 1.9
+      (west, east) = (@gap(block, block - 1), @gap(block, block + 1))
+      (above, below) = (@gap(block, block - columns), @gap(block, block + columns))
+      gaps = Gaps { west, east, above, below }
+      @eastward[block] += gaps.imbalance(@eastward, block) * 1.9
+      @downward[block] += gaps.imbalance(@downward, block) * 1.9
     }
   }
+}
+
+data Gaps { west: F32, east: F32, above: F32, below: F32 }
+
+// How far a block's pressure is below its neighbors', each of which counts as much as its gap.
+inline fn Gaps.imbalance(self, pressures: Blocks, block: Block) -> F32 {
+  beside = @west * pressures[block - 1] + @east * pressures[block + 1]
+  over_and_under = @above * pressures[block - columns] + @below * pressures[block + columns]
+  (beside + over_and_under) / (@west + @east + @above + @below) - pressures[block]
 }
 
 // How easily air passes between two blocks.

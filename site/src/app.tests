@@ -49,3 +49,17 @@ test "the picture comes back after the GPU is lost" {
 test "a browser with no GPU is told so" {
   expect open_tab("/").is_visible("This page needs WebGPU.")
 }
+
+// How many of 16 points on a short upright line are as white as ice.
+fn icy_points(tab: BrowserTab, x: Int, top: Int) -> Int {
+  List.filled_by(16, k => color(tab, x, top + k * 2)).count(seen => seen.g > 150 and seen.b > 150)
+}
+
+test "white feathers grow on the windward side of the mast, and not in its lee" {
+  set_time_limit(3m)
+  tab = open_world()
+  expect icy_points(tab, 350, 180) == 0
+  pass_time(tab, 10s)
+  expect icy_points(tab, 350, 180) >= 6
+  expect icy_points(tab, 370, 180) == 0
+}

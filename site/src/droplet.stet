@@ -1,11 +1,11 @@
 // One droplet of fog. Whatever velocity it's given, it moves a cell at a time through open air, and
 // freezes on the first thing that it brushes.
-import ./grid { Cell, Column, Row, height, width }
+import ./grid { Cell, height, width }
 import ./summit { Summit }
 
 // Places and speeds are whole numbers, of which this many make a cell.
 pub const unit = 4096
-pub const moves_per_tick = 6
+pub const moves_per_tick = 4
 
 // A wind that kept turning could carry a droplet around forever. So after this many ticks it sinks,
 // whatever the wind does.
@@ -84,20 +84,17 @@ pub fn Droplet.fly(edit self, wanted: Velocity, summit: Summit) -> Fate {
 fn Droplet.move_to(edit self, x: Int, y: Int, summit: Summit) -> Fate {
   across = Across.of(x) else return :departed
   down = Down.of(y) else return :departed
-  next = Cell { x: across / unit, y: down / unit }
-  if summit.is_solid(next) { return :frozen(next) }
+  (column, row) = (across / unit, down / unit)
+  if summit.is_solid(Cell { x: column, y: row }) { return :frozen(Cell { x: column, y: row }) }
   (@x, @y) = (across, down)
   :aloft
 }
 
 fn solid_beside(cell: Cell, summit: Summit) -> Cell? {
-  solid_at(cell.x - 1, cell.y, summit)
-    else solid_at(cell.x + 1, cell.y, summit)
-    else solid_at(cell.x, cell.y + 1, summit)
-    else solid_at(cell.x, cell.y - 1, summit)
-}
-
-fn solid_at(x: Int, y: Int, summit: Summit) -> Cell? {
-  cell = Cell { x: try Column.of(x), y: try Row.of(y) }
-  if summit.is_solid(cell) { cell } else { none }
+  (x, y, index) = (cell.x, cell.y, cell.index())
+  if x > 0 and summit.cells[index - 1] != :air { return Cell { x: x - 1, y } }
+  if x < width - 1 and summit.cells[index + 1] != :air { return Cell { x: x + 1, y } }
+  if y < height - 1 and summit.cells[index + width] != :air { return Cell { x, y: y + 1 } }
+  if y > 0 and summit.cells[index - width] != :air { return Cell { x, y: y - 1 } }
+  none
 }

@@ -3,16 +3,23 @@ import random { Rng }
 import ./air { Air }
 import ./ground
 import ./pieces { Piece }
+import ./plumage { Plumage }
 import ./storm { Storm, grew_in }
 import ./weather { Weather }
 
-pub type Scene { pub readonly storm: Storm, pub readonly pieces: List<Piece>, air: Air, rng: Rng }
+pub type Scene {
+  pub readonly storm: Storm,
+  pub readonly pieces: List<Piece>,
+  pub readonly plumage: Plumage,
+  air: Air,
+  rng: Rng,
+}
 
 pub fn Scene.new(take pieces: List<Piece>, seed: Int) -> Scene {
   var storm = Storm()
   _ = storm.fill(pieces.flat_map(piece => piece.cells()), :built)
   _ = storm.fill(ground.cells(), :rock)
-  Scene { air: Air(storm.summit), storm, pieces, rng: random.new(seed) }
+  Scene { air: Air(storm.summit), storm, pieces, plumage: Plumage(), rng: random.new(seed) }
 }
 
 pub fn Scene.tick(edit self, weather: Weather) {
@@ -20,5 +27,7 @@ pub fn Scene.tick(edit self, weather: Weather) {
 
   @air.follow(@storm.summit)
   for droplet in weather.arrivals(edit @rng) { @storm.release(droplet) }
-  @storm.blow(weather.wind, droplet => weather.steer(droplet, @air))
+  drag = weather.drag()
+  @storm.blow(weather.wind, droplet => weather.steer(droplet, @air, drag))
+  @plumage.grow(@storm.summit.crystals)
 }

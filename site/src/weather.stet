@@ -11,7 +11,7 @@ pub type Percent = Int where 0 <= it <= 100
 pub data Weather { wind: Bearing = 275, wetness: Percent = 50, coarseness: Percent = 60 }
 
 // In open air, a droplet goes this much of a cell in each move.
-const wind_speed: F32 = 0.5
+const wind_speed: F32 = 0.75
 
 // In the wettest fog, this many droplets cross each cell's width in a tick.
 const thickest_fog: F32 = 0.03
@@ -53,15 +53,16 @@ fn entrance(course: Vec2, edit rng: Rng) -> Cell {
 // while a heavy one plows straight on.
 pub fn Weather.drag(self) -> F32 { 0.9 * shading.exp(F32(@coarseness) * -0.05) }
 
-pub fn Weather.steer(self, droplet: Droplet, air: Air) -> Velocity {
+pub fn Weather.steer(self, droplet: Droplet, air: Air, drag: F32) -> Velocity {
   carried = air.velocity(droplet.cell(), @course(droplet.seed) * wind_speed)
-  in_units(in_cells(droplet.velocity).mix(carried, @drag()))
+  in_units(in_cells(droplet.velocity).mix(carried, drag))
 }
 
 pub fn in_cells(velocity: Velocity) -> Vec2 { vec2(F32(velocity.x), F32(velocity.y)) / F32(unit) }
 
+// A velocity that's too great is slowed, and keeps its direction.
 fn in_units(velocity: Vec2) -> Velocity {
-  scaled = velocity * F32(unit)
+  scaled = velocity * (F32(unit) / max(1, max(abs(velocity.x), abs(velocity.y))))
   Velocity {
     x: scaled.x.round().to_int_clamped(-unit, unit),
     y: scaled.y.round().to_int_clamped(-unit, unit),

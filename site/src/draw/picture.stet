@@ -5,7 +5,9 @@ import graphics { Frame, RenderPass, Texture }
 import shading { Camera2d, Rgb, black, exp, noise, transparent, vec2 }
 import ../camera
 import ../pieces { Lamp, Piece }
+import ../plumage { Barb }
 import ../world { World }
+import ./ice
 import ./land
 import ./light { Light }
 import ./sky
@@ -16,11 +18,22 @@ pub fn draw(world: World, canvas: HTMLCanvasElement) {
   light = Light { time: world.seconds(), day: 0, pixel: seen.size.y / F32(frame.height) }
   lamps = gpu.Buffer.of(world.scene.pieces.filter_map(piece => piece.lamp))
   lamplight = render_lamplight(edit frame, seen, lamps, light)
+  barbs = render_barbs(edit frame, seen, world.scene.plumage.barbs)
 
   picture = frame.render_to_texture(frame.width, frame.height, transparent, (edit pass) => {
     pass.camera = seen
     pass.fill(pixel => sky.color_at(pixel.position_2d(), light))
     draw_land(edit pass, world.scene.pieces, light, lamplight)
+    pass.fill_with_alpha(
+      :premultiplied,
+      pixel => ice.lit_at(
+        barbs,
+        pixel.uv,
+        vec2(1, 1) / seen.size,
+        light,
+        lamplight.sample(pixel.uv).rgb(),
+      ),
+    )
     pass.draw_quads(
       lamps,
       :add,
@@ -54,6 +67,25 @@ fn render_lamplight(
       (pixel, lamp) => land.lamplight_at(lamp, pixel.position_2d(), light),
     )
   })
+}
+
+fn render_barbs(edit frame: Frame, seen: Camera2d, barbs: [Barb]) -> Texture {
+  blurrable = graphics.Sampler { repeats: false, most_mipmaps: 7 }
+  frame.render_to_texture(
+    frame.width,
+    frame.height,
+    transparent,
+    sampler: blurrable,
+    (edit pass) => {
+      pass.camera = seen
+      pass.draw_quads(
+        gpu.Buffer.of(barbs),
+        :alpha,
+        ice.barb_quad,
+        (pixel, barb) => ice.barb_at(barb, pixel.uv),
+      )
+    },
+  )
 }
 
 // The mountain is drawn last, to hide the feet of what stands in it.

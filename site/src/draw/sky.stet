@@ -8,8 +8,7 @@ const horizon: F32 = 400
 pub fn color_at(at: Vec2, light: Light) -> Rgb {
   haze = glow(at, light)
   var color = haze + night_lights(at, light) * (1 - light.day).powi(2) + sun(at, light)
-  if at.y < horizon - 90 { return color }
-  for range in 0..4 { color = over_range(color, haze, F32(range), at, light) }
+  for range in 0..3 { color = over_range(color, haze, F32(range), at, light) }
   color
 }
 
@@ -71,23 +70,26 @@ fn aurora(at: Vec2, time: F32) -> Rgb {
 
 // Paints one range of peaks over what's behind it, and the cloud that lies at its foot.
 fn over_range(behind: Rgb, haze: Rgb, range: F32, at: Vec2, light: Light) -> Rgb {
-  foot = horizon + range * (14 + range * 7)
-  along = at.x * (0.03 - range * 0.005) + range * 17.3
-  crest = foot + 8 - ridge(along) * (48 + range * 12)
-  below = at.y - crest
+  foot = horizon + range * (16 + range * 14)
+  if at.y < foot - 80 { return behind }
 
-  // The ribs of a peak wander as they run down, and one side of each faces the light.
-  rib = along + (billows(at * 0.06) - 0.5) * below * 0.045
-  slope = (ridge(rib - 0.03) - ridge(rib + 0.03)) * light.toward_source().x
-  snow = light.ambient() * 0.2 + light.direct() * (smoothstep(-0.01, 0.04, slope) * 0.075)
-  peaks = behind.mix((haze * 0.7).mix(snow, 0.35 + range * 0.17), light.coverage(-below))
+  spacing = 52 + range * 22
+  var peaks = behind
+  for neighbor in -1..=1 {
+    number = floor(at.x / spacing) + F32(neighbor)
+    luck = noise(vec2(number, range))
+    from_top =
+      at - vec2((number + 0.2 + fract(luck * 53) * 0.6) * spacing, foot + 8 - luck * spacing * 0.72)
+    inside = from_top.y - abs(from_top.x) * 0.72 + jagged(at.x * 0.12 + luck * 40) * 7
+
+    // A ridge wanders down from the top, and one side of it faces the light.
+    side = from_top.x + jagged(at.y * 0.2 + luck * 40) * from_top.y * 0.9
+    is_lit = smoothstep(-0.3, 0.3, side * light.toward_source().x)
+    snow = light.ambient() * 0.22 + light.direct() * (is_lit * 0.11)
+    peaks = peaks.mix((haze * 0.7).mix(snow, 0.4 + range * 0.22), light.coverage(-inside))
+  }
 
   puffs = billows(vec2(at.x * 0.016 + light.time * 0.012 + range * 9, at.y * 0.06))
   cloud = haze * 0.7 + (light.direct() + light.ambient() * 2) * (puffs * puffs * 0.17)
   peaks.mix(cloud, smoothstep(-12, 6, at.y - foot + (puffs - 0.5) * 34))
-}
-
-// A skyline, from about 0 to 1.
-fn ridge(along: F32) -> F32 {
-  0.5 + jagged(along) * 0.85 + jagged(along * 3.3) * 0.24 + jagged(along * 9.1) * 0.07
 }

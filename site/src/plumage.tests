@@ -1,0 +1,31 @@
+// A straight feather that has grown west from column 50.
+fn feather(y: grid.Row, length: Size) -> List<Crystal> {
+  List.filled_by(length, k => Crystal {
+    cell: Cell { x: 49 - k, y },
+    support: Cell { x: 50 - k, y },
+    wind: 270,
+  })
+}
+
+test "a feather's barbs lie on its crystals, point into the wind and thicken toward the root" {
+  var plumage = Plumage()
+  plumage.grow(feather(9, 2))
+  plumage.grow(feather(9, 4))
+  expect plumage.barbs.map(barb => barb.reach) == [3, 2, 1, 0]
+  for k, barb in plumage.barbs {
+    expect (barb.at - vec2(49.5 - F32(k), 9.5)).length() < 0.5 and barb.lean.x < -0.99
+  }
+}
+
+test "only the barbs of the crystals that are left survive a pruning" (stays: [Bool; 8]) {
+  all = feather(9, 4) + feather(20, 4)
+  var plumage = Plumage(), left = List<Crystal>()
+  for k, crystal in all {
+    if stays[k] { left.push(crystal) }
+  }
+
+  plumage.grow(all)
+  plumage.prune(left)
+  expect plumage.links.map(link => link.cell) == left.map(crystal => crystal.cell)
+  expect plumage.barbs.size == left.size == plumage.numbers.count(number => number >= 0)
+}
