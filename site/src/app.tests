@@ -63,3 +63,16 @@ test "white feathers grow on the windward side of the mast, and not in its lee" 
   expect icy_points(tab, 350, 180) >= 6
   expect icy_points(tab, 370, 180) == 0
 }
+
+// The red in 20 points of the sky to the west of the mast, added up.
+fn haze(tab: BrowserTab) -> Int {
+  List.filled_by(20, k => Int(color(tab, 80 + k * 5, 250 + k * 2).r)).sum()
+}
+
+test "fog blows in and pales the sky" {
+  set_time_limit(3m)
+  tab = open_world()
+  clear = haze(tab)
+  pass_time(tab, 3s)
+  expect haze(tab) > clear + 150
+}

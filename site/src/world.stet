@@ -5,7 +5,11 @@ import ./weather { Weather }
 
 pub const ticks_per_second = 60
 
-pub type World { pub readonly scene: Scene, weather: Weather = Weather {}, ticks: Int = 0 }
+pub type World {
+  pub readonly scene: Scene,
+  pub readonly weather: Weather = Weather {},
+  ticks: Int = 0,
+}
 
 pub fn World.new(seed: Int) -> World { World { scene: Scene(pieces.weather_station(), seed) } }
 

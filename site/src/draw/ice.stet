@@ -1,11 +1,34 @@
 // The rime. Its barbs are first drawn unlit on a texture, which is then lit as a whole, so that the
 // feathers shade one another.
-import graphics { Texture }
-import shading { Quad, Rgb, Rgba, Vec2, abs, exp, gray, mix, saturate, smoothstep, vec2 }
+import gpu
+import graphics { Frame, RenderPass, Texture }
+import shading {
+  Quad, Rgb, Rgba, Vec2, abs, exp, gray, mix, saturate, smoothstep, transparent, vec2,
+}
 import ../plumage { Barb, quill_reach }
 import ./light { Light }
 
-pub fn barb_quad(barb: Barb) -> Quad {
+pub fn render_barbs(edit frame: Frame, barbs: [Barb], light: Light) -> Texture {
+  sampler = graphics.Sampler { repeats: false, most_mipmaps: 7 }
+  frame.render_to_texture(frame.width, frame.height, transparent, sampler: sampler, (edit pass) => {
+    pass.camera = light.seen
+    pass.draw_quads(
+      gpu.Buffer.of(barbs),
+      :alpha,
+      barb_quad,
+      (pixel, barb) => barb_at(barb, pixel.uv),
+    )
+  })
+}
+
+pub fn draw(edit pass: RenderPass, barbs: Texture, light: Light, lamplight: Texture) {
+  pass.fill_with_alpha(
+    :premultiplied,
+    pixel => lit_at(barbs, pixel.uv, light, lamplight.sample(pixel.uv).rgb()),
+  )
+}
+
+fn barb_quad(barb: Barb) -> Quad {
   quill = barb.reach / F32(quill_reach)
   Quad {
     center: barb.at + barb.lean * 1.3,
@@ -15,15 +38,15 @@ pub fn barb_quad(barb: Barb) -> Quad {
 }
 
 // A barb is a pointed leaf, which is whitest at its tip.
-pub fn barb_at(barb: Barb, uv: Vec2) -> Rgba {
+fn barb_at(barb: Barb, uv: Vec2) -> Rgba {
   outside = abs(uv.y * 2 - 1) - 4 * uv.x * (1 - uv.x)
   quill = barb.reach / F32(quill_reach)
   gray(0.22 + barb.tone * 0.5 + uv.x * 0.4 + quill * 0.5)
     .with_alpha(smoothstep(0.05, -0.5, outside) * mix(0.62, 1, quill))
 }
 
-// `cell` is the size of a cell, in the texture's own units. The result is premultiplied.
-pub fn lit_at(barbs: Texture, uv: Vec2, cell: Vec2, light: Light, lamplight: Rgb) -> Rgba {
+// The texture's mipmaps serve as blurs of it. The result is premultiplied.
+fn lit_at(barbs: Texture, uv: Vec2, light: Light, lamplight: Rgb) -> Rgba {
   ice = barbs.sample(uv)
   blur = -shading.log2(light.pixel)
   glow =
@@ -31,7 +54,7 @@ pub fn lit_at(barbs: Texture, uv: Vec2, cell: Vec2, light: Light, lamplight: Rgb
   if ice.a < 0.004 { return glow.with_alpha(0) }
 
   // The more ice lies toward the light, the less of it gets through.
-  step = light.toward_source() * cell
+  step = light.toward_source() / light.seen.size
   in_the_way = barbs.sample(uv + step * 1.6, blur).a * 0.9
     + barbs.sample(uv + step * 4.5, blur + 1.5).a * 0.8
     + barbs.sample(uv + step * 14, blur + 3).a * 0.5

@@ -1,4 +1,6 @@
 // The mountain, and the things that are built on it.
+import gpu
+import graphics { Frame, RenderPass, Texture }
 import shading {
   Quad, Rgb, Rgba, Vec2, abs, exp, floor, fract, noise, rgb, saturate, sin, smoothstep, vec2,
 }
@@ -8,8 +10,25 @@ import ../pieces { Lamp }
 import ./light { Light }
 import ./sky { billows }
 
+// The mountain is drawn last, to hide the feet of what stands in it.
+pub fn draw(edit pass: RenderPass, beams: [Beam], light: Light, lamplight: Texture) {
+  pass.draw_quads(
+    gpu.Buffer.of(beams),
+    :alpha,
+    beam => beam.quad(),
+    (pixel, beam) => {
+      at = pixel.position_2d()
+      beam_at(beam, at, light, lamplight.sample((at - light.seen.top_left) / light.seen.size).rgb())
+    },
+  )
+  pass.fill_with_alpha(
+    :alpha,
+    pixel => mountain_at(pixel.position_2d(), light, lamplight.sample(pixel.uv).rgb()),
+  )
+}
+
 // Dark crags, with snow along the top and on the ledges. `lamplight` is what reaches this point.
-pub fn mountain_at(at: Vec2, light: Light, lamplight: Rgb) -> Rgba {
+fn mountain_at(at: Vec2, light: Light, lamplight: Rgb) -> Rgba {
   depth = at.y - ground.level(at.x)
   if depth < -2 { return shading.transparent }
 
@@ -47,7 +66,7 @@ table pigment(paint: Paint) -> Rgb {
   :window => rgb(3, 1.3, 0.3)
 }
 
-pub fn beam_at(beam: Beam, at: Vec2, light: Light, lamplight: Rgb) -> Rgba {
+fn beam_at(beam: Beam, at: Vec2, light: Light, lamplight: Rgb) -> Rgba {
   outside = beam.distance_to(at)
   if beam.paint == :window { return pigment(:window).with_alpha(light.coverage(outside)) }
 
@@ -60,7 +79,7 @@ pub fn beam_at(beam: Beam, at: Vec2, light: Light, lamplight: Rgb) -> Rgba {
 
 const lamp_reach: F32 = 110
 
-pub fn lamp_quad(lamp: Lamp) -> Quad { Quad.square(lamp.at, lamp_reach) }
+fn lamp_quad(lamp: Lamp) -> Quad { Quad.square(lamp.at, lamp_reach) }
 
 fn brightness(lamp: Lamp, light: Light) -> F32 {
   pulse = if lamp.blinks {
@@ -73,15 +92,36 @@ fn brightness(lamp: Lamp, light: Light) -> F32 {
 }
 
 // The light that a lamp throws on what's around it.
-pub fn lamplight_at(lamp: Lamp, at: Vec2, light: Light) -> Rgba {
+fn lamplight_at(lamp: Lamp, at: Vec2, light: Light) -> Rgba {
   away = (at - lamp.at).length()
   falloff = smoothstep(lamp_reach, 0, away) * 1.8 / (1 + away * away / 260)
   (lamp.color * (falloff * brightness(lamp, light))).opaque()
 }
 
 // The lamp's own glare, which shines through any ice in front of it.
-pub fn glare_at(lamp: Lamp, at: Vec2, light: Light) -> Rgba {
+fn glare_at(lamp: Lamp, at: Vec2, light: Light) -> Rgba {
   away = (at - lamp.at).length()
   bulb = if lamp.blinks { smoothstep(2.6, 1, away) * 9 } else { 0 }
   (lamp.color * ((bulb + exp(away / -7) * 0.5) * brightness(lamp, light))).opaque()
+}
+
+pub fn render_lamplight(edit frame: Frame, lamps: gpu.Buffer<Lamp>, light: Light) -> Texture {
+  frame.render_to_texture(256, 256, shading.transparent, (edit pass) => {
+    pass.camera = light.seen
+    pass.draw_quads(
+      lamps,
+      :add,
+      lamp_quad,
+      (pixel, lamp) => lamplight_at(lamp, pixel.position_2d(), light),
+    )
+  })
+}
+
+pub fn draw_glare(edit pass: RenderPass, lamps: gpu.Buffer<Lamp>, light: Light) {
+  pass.draw_quads(
+    lamps,
+    :add,
+    lamp_quad,
+    (pixel, lamp) => glare_at(lamp, pixel.position_2d(), light),
+  )
 }

@@ -1,10 +1,11 @@
 // The light of one frame. Everything is colored by it, so that the parts look like one place.
-import shading { Rgb, Vec2, mix, rgb, vec2 }
+import shading { Camera2d, Rgb, Vec2, mix, rgb, vec2 }
 
 pub const moon = vec2(168, 150)
 
-// `day` goes from 0 at night to 1 once the sun is up. `pixel` is a pixel's width in cells.
-pub data Light { time: F32, day: F32, pixel: F32 }
+// `day` goes from 0 at night to 1 once the sun is up. `seen` is the part of the scene that's in the
+// window, and `pixel` is a pixel's width in cells.
+pub data Light { time: F32, day: F32, seen: Camera2d, pixel: F32 }
 
 pub fn Light.sun(self) -> Vec2 { vec2(590, mix(430, 338, @day)) }
 

@@ -2,11 +2,10 @@
 import browser
 import gpu
 import graphics { Frame, RenderPass, Texture }
-import shading { Camera2d, Rgb, black, exp, noise, transparent, vec2 }
+import shading { Camera2d, Rgb, Vec2, black, exp, noise, transparent, vec2 }
 import ../camera
-import ../pieces { Lamp, Piece }
-import ../plumage { Barb }
 import ../world { World }
+import ./fog { Mote }
 import ./ice
 import ./land
 import ./light { Light }
@@ -15,31 +14,21 @@ import ./sky
 pub fn draw(world: World, canvas: HTMLCanvasElement) {
   var frame = Frame.new(canvas)
   seen = camera.view_for(F32(frame.width) / F32(frame.height))
-  light = Light { time: world.seconds(), day: 0, pixel: seen.size.y / F32(frame.height) }
+  light = Light { time: world.seconds(), day: 0, seen, pixel: seen.size.y / F32(frame.height) }
   lamps = gpu.Buffer.of(world.scene.pieces.filter_map(piece => piece.lamp))
-  lamplight = render_lamplight(edit frame, seen, lamps, light)
-  barbs = render_barbs(edit frame, seen, world.scene.plumage.barbs)
+  motes = gpu.Buffer.of(world.scene.storm.aloft.map(droplet => Mote(droplet)))
 
+  lamplight = land.render_lamplight(edit frame, lamps, light)
+  wisps = fog.render_wisps(edit frame, motes, light)
+  barbs = ice.render_barbs(edit frame, world.scene.plumage.barbs, light)
   picture = frame.render_to_texture(frame.width, frame.height, transparent, (edit pass) => {
     pass.camera = seen
     pass.fill(pixel => sky.color_at(pixel.position_2d(), light))
-    draw_land(edit pass, world.scene.pieces, light, lamplight)
-    pass.fill_with_alpha(
-      :premultiplied,
-      pixel => ice.lit_at(
-        barbs,
-        pixel.uv,
-        vec2(1, 1) / seen.size,
-        light,
-        lamplight.sample(pixel.uv).rgb(),
-      ),
-    )
-    pass.draw_quads(
-      lamps,
-      :add,
-      land.lamp_quad,
-      (pixel, lamp) => land.glare_at(lamp, pixel.position_2d(), light),
-    )
+    fog.draw_mist(edit pass, wisps, light, lamplight)
+    fog.draw_streaks(edit pass, motes, F32(world.weather.coarseness) / 100, light)
+    land.draw(edit pass, world.scene.pieces.flat_map(piece => piece.beams), light, lamplight)
+    ice.draw(edit pass, barbs, light, lamplight)
+    land.draw_glare(edit pass, lamps, light)
   })
 
   frame.render_to_screen(black, (edit pass) => pass.fill(pixel => {
@@ -51,58 +40,3 @@ pub fn draw(world: World, canvas: HTMLCanvasElement) {
 
 // Lets bright colors fade gently to white, as they do on film.
 fn exposed(color: Rgb) -> Rgb { color.map(amount => 1 - exp(amount * -1.5)) }
-
-fn render_lamplight(
-  edit frame: Frame,
-  seen: Camera2d,
-  lamps: gpu.Buffer<Lamp>,
-  light: Light,
-) -> Texture {
-  frame.render_to_texture(256, 256, transparent, (edit pass) => {
-    pass.camera = seen
-    pass.draw_quads(
-      lamps,
-      :add,
-      land.lamp_quad,
-      (pixel, lamp) => land.lamplight_at(lamp, pixel.position_2d(), light),
-    )
-  })
-}
-
-fn render_barbs(edit frame: Frame, seen: Camera2d, barbs: [Barb]) -> Texture {
-  blurrable = graphics.Sampler { repeats: false, most_mipmaps: 7 }
-  frame.render_to_texture(
-    frame.width,
-    frame.height,
-    transparent,
-    sampler: blurrable,
-    (edit pass) => {
-      pass.camera = seen
-      pass.draw_quads(
-        gpu.Buffer.of(barbs),
-        :alpha,
-        ice.barb_quad,
-        (pixel, barb) => ice.barb_at(barb, pixel.uv),
-      )
-    },
-  )
-}
-
-// The mountain is drawn last, to hide the feet of what stands in it.
-fn draw_land(edit pass: RenderPass, pieces: [Piece], light: Light, lamplight: Texture) {
-  seen = pass.camera
-  beams = gpu.Buffer.of(pieces.flat_map(piece => piece.beams))
-  pass.draw_quads(
-    beams,
-    :alpha,
-    beam => beam.quad(),
-    (pixel, beam) => {
-      at = pixel.position_2d()
-      land.beam_at(beam, at, light, lamplight.sample((at - seen.top_left) / seen.size).rgb())
-    },
-  )
-  pass.fill_with_alpha(
-    :alpha,
-    pixel => land.mountain_at(pixel.position_2d(), light, lamplight.sample(pixel.uv).rgb()),
-  )
-}

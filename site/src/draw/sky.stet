@@ -79,13 +79,13 @@ fn over_range(behind: Rgb, haze: Rgb, range: F32, at: Vec2, light: Light) -> Rgb
     number = floor(at.x / spacing) + F32(neighbor)
     luck = noise(vec2(number, range))
     from_top =
-      at - vec2((number + 0.2 + fract(luck * 53) * 0.6) * spacing, foot + 8 - luck * spacing * 0.72)
+      at - vec2((number + 0.2 + fract(luck * 53) * 0.6) * spacing, foot - luck * spacing * 0.66)
     inside = from_top.y - abs(from_top.x) * 0.72 + jagged(at.x * 0.12 + luck * 40) * 7
 
     // A ridge wanders down from the top, and one side of it faces the light.
     side = from_top.x + jagged(at.y * 0.2 + luck * 40) * from_top.y * 0.9
     is_lit = smoothstep(-0.3, 0.3, side * light.toward_source().x)
-    snow = light.ambient() * 0.22 + light.direct() * (is_lit * 0.11)
+    snow = light.ambient() * 0.22 + (light.direct() + light.ambient() * 4) * (is_lit * 0.1)
     peaks = peaks.mix((haze * 0.7).mix(snow, 0.4 + range * 0.22), light.coverage(-inside))
   }
 
