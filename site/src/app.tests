@@ -76,3 +76,32 @@ test "fog blows in and pales the sky" {
   pass_time(tab, 3s)
   expect haze(tab) > clear + 150
 }
+
+fn is_amber(seen: TestColor) -> Bool { seen.r > 235 and seen.g > 190 and seen.b < 150 }
+
+// Drags from one place in the scene to another.
+fn drag(tab: BrowserTab, from: (Int, Int), to: (Int, Int)) {
+  tab.point_at(css("canvas"), F64(from.0 - 30), F64(from.1 - 80))
+  tab.pointer_down()
+  tab.point_at(css("canvas"), F64(to.0 - 30), F64(to.1 - 80))
+  tab.pointer_up()
+}
+
+test "a drag swings the wind, and its arrow and the new feathers follow" {
+  set_time_limit(3m)
+  tab = open_world()
+  drag(tab, (300, 150), (560, 270))
+  pass_time(tab, 10s)
+  expect tab.is_visible("east, level")
+  expect is_amber(color(tab, 498, 270)) and not is_amber(color(tab, 222, 270))
+  expect icy_points(tab, 370, 180) >= 6
+}
+
+test "the sliders say what they're set to" {
+  tab = open_tab("/")
+  tab.type("Wind", "-60")
+  tab.type("Wetness", "0")
+  tab.type("Droplets", "90")
+  wait(100ms)
+  expect tab.texts(css(".sliders small")) == ["west, 30° up", "dry", "heavy"]
+}

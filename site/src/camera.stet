@@ -15,3 +15,10 @@ pub fn view_for(aspect: F32) -> Camera2d {
   size = vec2(aspect, 1) * max(fitting, max(smallest_view.y, smallest_view.x / aspect))
   Camera2d { top_left: center - size / 2, size }
 }
+
+// The place in the scene that's at this pixel, in a window of this size. A drag can leave the
+// window, and then stops at its edge.
+pub fn place_at(pixel: Vec2, window: Vec2) -> Vec2 {
+  seen = view_for(window.x / window.y)
+  seen.top_left + (pixel / window).map(shading.saturate) * seen.size
+}

@@ -1,9 +1,9 @@
 // The ice as it's seen: a barb for each crystal, in the same order. A barb takes after the one that
 // it grew from, which is what makes a family of them read as one feather.
 import shading { Vec2, random, vec2 }
+import ./compass
 import ./grid { Cell }
 import ./summit { Crystal }
-import ./weather
 
 // A barb with a line of this many growing from it is drawn as a full quill.
 pub const quill_reach = 40
@@ -41,7 +41,7 @@ fn Plumage.add(edit self, crystal: Crystal) {
   outward = crystal.cell.center() - crystal.support.center()
   var barb = Barb {
     at: crystal.cell.center() + (vec2(random(seed), random(seed + 1)) - 0.5) * 0.6,
-    lean: (weather.upwind(crystal.wind) * 0.45 + outward).normalize_or_zero(),
+    lean: (compass.upwind(crystal.wind) * 0.45 + outward).normalize_or_zero(),
     tone: random(seed + 2),
     number: F32(@barbs.size),
   }

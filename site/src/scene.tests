@@ -1,5 +1,6 @@
 import shading { Vec2, vec2 }
 import ./beam { Beam }
+import ./compass
 import ./grid { Bearing }
 
 const middle = vec2(360, 200)
@@ -27,7 +28,7 @@ test "a feather points into the wind" {
   scene = after(500, Weather { wind, wetness: 100, coarseness: 100 }, [board(middle, 4, 4)])
   ice = scene.ice_near(middle, 80)
   lean = vec2(ice.sum(offset => offset.x), ice.sum(offset => offset.y)).normalize_or_zero()
-  expect ice.size > 100 and lean.dot(weather.upwind(wind)) > 0.95
+  expect ice.size > 100 and lean.dot(compass.upwind(wind)) > 0.95
 }
 
 test "a post steals the droplets of the one behind it" {

@@ -2,6 +2,7 @@
 import random { Rng }
 import shading { Vec2, abs, direction, vec2 }
 import ./air { Air }
+import ./compass { upwind }
 import ./droplet { Droplet, Velocity, unit }
 import ./grid { Bearing, Cell }
 
@@ -18,9 +19,6 @@ const thickest_fog: F32 = 0.03
 
 // Eddies give each droplet its own wind, within this many radians of the true one.
 const widest_stray: F32 = 0.2
-
-// The unit vector that points into this wind.
-pub fn upwind(wind: Bearing) -> Vec2 { direction(F32(wind - 90).to_radians()) }
 
 // The way that the wind blows for the droplet that has this seed.
 fn Weather.course(self, seed: u16) -> Vec2 {

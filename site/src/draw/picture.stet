@@ -4,14 +4,16 @@ import gpu
 import graphics { Frame, RenderPass, Texture }
 import shading { Camera2d, Rgb, Vec2, black, exp, noise, transparent, vec2 }
 import ../camera
+import ../controls { Controls }
 import ../world { World }
+import ./dial { Arrow }
 import ./fog { Mote }
 import ./ice
 import ./land
 import ./light { Light }
 import ./sky
 
-pub fn draw(world: World, canvas: HTMLCanvasElement) {
+pub fn draw(world: World, controls: Controls, canvas: HTMLCanvasElement) {
   var frame = Frame.new(canvas)
   seen = camera.view_for(F32(frame.width) / F32(frame.height))
   light = Light { time: world.seconds(), day: 0, seen, pixel: seen.size.y / F32(frame.height) }
@@ -25,10 +27,11 @@ pub fn draw(world: World, canvas: HTMLCanvasElement) {
     pass.camera = seen
     pass.fill(pixel => sky.color_at(pixel.position_2d(), light))
     fog.draw_mist(edit pass, wisps, light, lamplight)
-    fog.draw_streaks(edit pass, motes, F32(world.weather.coarseness) / 100, light)
+    fog.draw_streaks(edit pass, motes, F32(controls.weather.coarseness) / 100, light)
     land.draw(edit pass, world.scene.pieces.flat_map(piece => piece.beams), light, lamplight)
     ice.draw(edit pass, barbs, light, lamplight)
     land.draw_glare(edit pass, lamps, light)
+    dial.draw(edit pass, [Arrow(controls.weather.wind, dial.amber)], light)
   })
 
   frame.render_to_screen(black, (edit pass) => pass.fill(pixel => {

@@ -1,0 +1,30 @@
+// Bearings, as directions in the scene and in words.
+import shading { Vec2, direction }
+import ./grid { Bearing }
+
+// The unit vector that points into this wind.
+pub fn upwind(wind: Bearing) -> Vec2 { direction(F32(wind - 90).to_radians()) }
+
+// The wind that comes from this direction.
+pub fn bearing_of(offset: Vec2) -> Bearing {
+  from_tilt(offset.x.atan2(-offset.y).to_degrees().round().to_int_clamped(-180, 180))
+}
+
+// How far the wind is from overhead. It's negative toward the west.
+pub fn tilt(wind: Bearing) -> Int {
+  if wind > 180 { wind - 360 } else { wind }
+}
+
+pub fn from_tilt(degrees: Int) -> Bearing { degrees.floor_mod(360) }
+
+pub fn describe(wind: Bearing) -> Text {
+  side = if wind < 180 { "east" } else { "west" }
+  height = 90 - tilt(wind).abs()
+  match height {
+    90 => "overhead"
+    -90 => "below"
+    0 => "{side}, level"
+    1..=89 => "{side}, {height}° up"
+    else => "{side}, {-height}° down"
+  }
+}

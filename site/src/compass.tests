@@ -1,0 +1,18 @@
+test describe {
+  0   => "overhead"
+  30  => "east, 60° up"
+  90  => "east, level"
+  180 => "below"
+  260 => "west, 10° down"
+  359 => "west, 89° up"
+}
+
+test "west is to the left, and overhead is up" {
+  expect upwind(270).x < -0.999 and upwind(0).y < -0.999
+}
+
+test "every bearing comes back from its direction and its tilt" {
+  for wind in 0..360 {
+    expect bearing_of(upwind(wind)) == wind == from_tilt(tilt(wind))
+  }
+}
