@@ -17,7 +17,7 @@ h1 {
 
 /* The controls lie over the dark rock, where nothing happens. */
 .desk {
-  position: fixed; inset: auto 0.5rem 0.6rem; max-width: 43rem; margin: 0 auto;
+  position: fixed; inset: auto 0.5rem 0.6rem; max-width: 50rem; margin: 0 auto;
   display: grid; gap: 0.45rem; padding: 0.6rem 0.9rem; user-select: none;
   border: 1px solid var(--rim); border-radius: 14px; background: var(--glass); color: #eef5ff;
 }
@@ -25,3 +25,7 @@ h1 {
 .desk small { color: #a9bddf; font-weight: 400; font-variant-numeric: tabular-nums; }
 .desk input[type=range] { width: 100%; min-width: 0; }
 .sliders { display: grid; grid-template-columns: repeat(3, minmax(0, 1fr)); gap: 1.1rem; }
+.hint { margin: 0; text-align: center; color: #cfdcf3; }
+.tools { display: flex; justify-content: space-between; }
+.tools button { flex: auto; min-width: 0; padding-inline: 0.3rem; }
+main button[aria-pressed=true] { background: rgb(245 196 107 / 0.16); color: #ffd98c; }

@@ -79,11 +79,14 @@ test "fog blows in and pales the sky" {
 
 fn is_amber(seen: TestColor) -> Bool { seen.r > 235 and seen.g > 190 and seen.b < 150 }
 
-// Drags from one place in the scene to another.
+fn is_yellow(seen: TestColor) -> Bool { Int(seen.r) > Int(seen.b) + 80 }
+
+fn point(tab: BrowserTab, x: Int, y: Int) { tab.point_at(css("canvas"), F64(x - 30), F64(y - 80)) }
+
 fn drag(tab: BrowserTab, from: (Int, Int), to: (Int, Int)) {
-  tab.point_at(css("canvas"), F64(from.0 - 30), F64(from.1 - 80))
+  point(tab, from.0, from.1)
   tab.pointer_down()
-  tab.point_at(css("canvas"), F64(to.0 - 30), F64(to.1 - 80))
+  point(tab, to.0, to.1)
   tab.pointer_up()
 }
 
@@ -104,4 +107,24 @@ test "the sliders say what they're set to" {
   tab.type("Droplets", "90")
   wait(100ms)
   expect tab.texts(css(".sliders small")) == ["west, 30° up", "dry", "heavy"]
+}
+
+test "a sign shows while it's dragged out, stays, and can be removed" {
+  set_time_limit(3m)
+  tab = open_world()
+  tab.click("Sign")
+  expect tab.has_text(css(".hint"), "Drag out a sign.")
+  point(tab, 540, 200)
+  tab.pointer_down()
+  point(tab, 600, 240)
+  pass_time(tab, 0s)
+  expect is_yellow(color(tab, 580, 230))
+  tab.pointer_up()
+  pass_time(tab, 0s)
+  expect is_yellow(color(tab, 580, 230))
+
+  tab.click("Remove")
+  drag(tab, (580, 230), (580, 230))
+  pass_time(tab, 0s)
+  expect not is_yellow(color(tab, 580, 230))
 }

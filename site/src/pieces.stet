@@ -6,6 +6,8 @@ import ./ground
 
 pub type Kind = mast | fence | sign | wire | hut
 
+pub const shortest_drag: F32 = 6
+
 pub data Lamp { at: Vec2, color: Rgb, blinks: Bool }
 pub data Piece { beams: List<Beam>, lamp: Lamp? = none }
 
@@ -31,12 +33,16 @@ pub fn weather_station() -> List<Piece> {
 
 pub fn Piece.cells(self) -> List<Cell> { @beams.flat_map(part => part.cells()) }
 
+pub fn Piece.is_within(self, reach: F32, at: Vec2) -> Bool {
+  @beams.any(part => part.distance_to(at) < reach)
+}
+
 // The point, moved up if need be to clear the ground by this much.
 fn raised(at: Vec2, height: F32) -> Vec2 { vec2(at.x, min(at.y, ground.level(at.x) - height)) }
 
 // A click is too short to give a size, so it counts as a drag of the usual width.
 fn widened(from: Vec2, to: Vec2, width: F32) -> Vec2 {
-  if (to - from).length() < 6 { from + vec2(width, 0) } else { to }
+  if (to - from).length() < shortest_drag { from + vec2(width, 0) } else { to }
 }
 
 pub fn post(top: Vec2, thickness: F32, paint: Paint) -> Beam {

@@ -3,6 +3,7 @@
 import shading { Vec2, random, vec2 }
 import ./compass
 import ./grid { Cell }
+import ./ground
 import ./summit { Crystal }
 
 // A barb with a line of this many growing from it is drawn as a full quill.
@@ -12,10 +13,18 @@ pub const quill_reach = 40
 // barbs in the longest line that has grown from it.
 pub data Barb { at: Vec2, lean: Vec2, tone: F32, reach: F32 = 0, number: F32 }
 
+// A barb that has come off, and falls until it's as low as `floor`.
+pub data Shard { barb: Barb, velocity: Vec2, floor: F32 }
+
 data Link { cell: Cell, parent: Size? }
 
 // `numbers` has the number of the barb in each cell, or -1.
-pub type Plumage { pub readonly barbs: List<Barb> = [], links: List<Link> = [], numbers: List<i32> }
+pub type Plumage {
+  pub readonly barbs: List<Barb> = [],
+  pub readonly falling: List<Shard> = [],
+  links: List<Link> = [],
+  numbers: List<i32>,
+}
 
 pub fn Plumage.new() -> Plumage { Plumage { numbers: List.filled(grid.cell_count, i32(-1)) } }
 
@@ -24,8 +33,31 @@ pub fn Plumage.grow(edit self, crystals: [Crystal]) {
   for crystal in crystals[@barbs.size..] { @add(crystal) }
 }
 
+// Lets go of the barbs of the `fallen` crystals.
+pub fn Plumage.shed(edit self, fallen: [Crystal], left: [Crystal]) {
+  for crystal in fallen {
+    index = crystal.cell.index()
+    barb = @barbs[@numbers[index]]
+    velocity = (vec2(random(index), random(-index)) - 0.5) * 0.2
+    @falling.push(Shard { barb, velocity, floor: ground.level(barb.at.x) })
+  }
+
+  @prune(left)
+}
+
+// A shard dwindles as it falls.
+pub fn Plumage.fall(edit self) {
+  for edit shard in @falling {
+    shard.velocity.y += 0.03 + shard.barb.tone * 0.012
+    shard.barb.at += shard.velocity
+    shard.barb.lean *= 0.988
+  }
+
+  @falling.retain(shard => shard.barb.at.y < shard.floor)
+}
+
 // Catches up after crystals have been taken away, which leaves the others in order.
-pub fn Plumage.prune(edit self, crystals: [Crystal]) {
+fn Plumage.prune(edit self, crystals: [Crystal]) {
   while @links.last() is some(link) and crystals.get(@links.size - 1)?.cell != link.cell {
     @numbers[link.cell.index()] = -1
     _ = @links.pop()

@@ -1,11 +1,16 @@
 // The mountain with what's built on it, and the weather passing over them.
 import random { Rng }
+import shading { Vec2, vec2 }
 import ./air { Air }
+import ./grid { Cell }
 import ./ground
 import ./pieces { Piece }
 import ./plumage { Plumage }
 import ./storm { Storm, grew_in }
+import ./summit { Matter }
 import ./weather { Weather }
+
+const tool_reach: F32 = 9
 
 pub type Scene {
   pub readonly storm: Storm,
@@ -30,4 +35,35 @@ pub fn Scene.tick(edit self, weather: Weather) {
   drag = weather.drag()
   @storm.blow(weather.wind, droplet => weather.steer(droplet, @air, drag))
   @plumage.grow(@storm.summit.crystals)
+  @plumage.fall()
+}
+
+// The rock is left as it is, so that taking the piece away again leaves no hole.
+pub fn Scene.build(edit self, take piece: Piece) {
+  @fill(piece.cells().filter(cell => @storm.summit.at(cell) != :rock), :built)
+  @pieces.push(piece)
+}
+
+// Takes away the newest piece that's near a point.
+pub fn Scene.remove(edit self, at: Vec2) {
+  found = @pieces.find_last_where(piece => piece.is_within(tool_reach, at)) else return
+  cells = @pieces.remove(found).cells()
+  still_built = Set.of(@pieces.flat_map(piece => piece.cells()))
+  @fill(cells.filter(cell => @storm.summit.at(cell) == :built and not still_built.has(cell)), :air)
+}
+
+// Breaks off the ice that's near a point, and with it all that grew from there.
+pub fn Scene.chip(edit self, at: Vec2) {
+  near = grid.cells_around(
+    at,
+    vec2(tool_reach, tool_reach),
+    cell => (cell.center() - at).length() < tool_reach,
+  )
+  @fill(near.filter(cell => @storm.summit.at(cell) == :ice), :air)
+}
+
+fn Scene.fill(edit self, cells: [Cell], matter: Matter) {
+  if cells.is_empty() { return }
+  fallen = @storm.fill(cells, matter)
+  @plumage.shed(fallen, @storm.summit.crystals)
 }

@@ -5,20 +5,20 @@ import graphics { Frame, RenderPass, Texture }
 import shading {
   Quad, Rgb, Rgba, Vec2, abs, exp, gray, mix, saturate, smoothstep, transparent, vec2,
 }
-import ../plumage { Barb, quill_reach }
+import ../plumage { Barb, Plumage, quill_reach }
 import ./light { Light }
 
-pub fn render_barbs(edit frame: Frame, barbs: [Barb], light: Light) -> Texture {
+pub fn render_barbs(edit frame: Frame, plumage: Plumage, light: Light) -> Texture {
   sampler = graphics.Sampler { repeats: false, most_mipmaps: 7 }
   frame.render_to_texture(frame.width, frame.height, transparent, sampler: sampler, (edit pass) => {
     pass.camera = light.seen
-    pass.draw_quads(
-      gpu.Buffer.of(barbs),
-      :alpha,
-      barb_quad,
-      (pixel, barb) => barb_at(barb, pixel.uv),
-    )
+    draw_barbs(edit pass, plumage.barbs)
+    draw_barbs(edit pass, plumage.falling.map(shard => shard.barb))
   })
+}
+
+fn draw_barbs(edit pass: RenderPass, barbs: [Barb]) {
+  pass.draw_quads(gpu.Buffer.of(barbs), :alpha, barb_quad, (pixel, barb) => barb_at(barb, pixel.uv))
 }
 
 pub fn draw(edit pass: RenderPass, barbs: Texture, light: Light, lamplight: Texture) {

@@ -17,18 +17,20 @@ pub fn draw(world: World, controls: Controls, canvas: HTMLCanvasElement) {
   var frame = Frame.new(canvas)
   seen = camera.view_for(F32(frame.width) / F32(frame.height))
   light = Light { time: world.seconds(), day: 0, seen, pixel: seen.size.y / F32(frame.height) }
-  lamps = gpu.Buffer.of(world.scene.pieces.filter_map(piece => piece.lamp))
-  motes = gpu.Buffer.of(world.scene.storm.aloft.map(droplet => Mote(droplet)))
+  scene = world.studio.scene
+  beams = scene.pieces.flat_map(piece => piece.beams) + (world.studio.draft?.beams else [])
+  lamps = gpu.Buffer.of(scene.pieces.filter_map(piece => piece.lamp))
+  motes = gpu.Buffer.of(scene.storm.aloft.map(droplet => Mote(droplet)))
 
   lamplight = land.render_lamplight(edit frame, lamps, light)
   wisps = fog.render_wisps(edit frame, motes, light)
-  barbs = ice.render_barbs(edit frame, world.scene.plumage.barbs, light)
+  barbs = ice.render_barbs(edit frame, scene.plumage, light)
   picture = frame.render_to_texture(frame.width, frame.height, transparent, (edit pass) => {
     pass.camera = seen
     pass.fill(pixel => sky.color_at(pixel.position_2d(), light))
     fog.draw_mist(edit pass, wisps, light, lamplight)
     fog.draw_streaks(edit pass, motes, F32(controls.weather.coarseness) / 100, light)
-    land.draw(edit pass, world.scene.pieces.flat_map(piece => piece.beams), light, lamplight)
+    land.draw(edit pass, beams, light, lamplight)
     ice.draw(edit pass, barbs, light, lamplight)
     land.draw_glare(edit pass, lamps, light)
     dial.draw(edit pass, [Arrow(controls.weather.wind, dial.amber)], light)

@@ -1,8 +1,34 @@
 // The controls for growing rime by hand.
+import icons { Icon }
 import ../compass
+import ../controls { Tool }
 import ../grid { Bearing }
 import ../weather { Percent }
 import ./session
+
+data ToolButton { key label: Text, tool: Tool, icon: icons.Drawing }
+
+const tool_buttons: List<ToolButton> = [
+  ToolButton { label: "Steer", tool: :wind, icon: icons.wind },
+  ToolButton { label: "Mast", tool: :build(:mast), icon: icons.radio_tower },
+  ToolButton { label: "Fence", tool: :build(:fence), icon: icons.fence },
+  ToolButton { label: "Sign", tool: :build(:sign), icon: icons.milestone },
+  ToolButton { label: "Hut", tool: :build(:hut), icon: icons.house },
+  ToolButton { label: "Wire", tool: :build(:wire), icon: icons.spline },
+  ToolButton { label: "Chip", tool: :chip, icon: icons.pickaxe },
+  ToolButton { label: "Remove", tool: :remove, icon: icons.eraser },
+]
+
+table hint(tool: Tool) -> Str {
+  :wind          => "Drag around the mast to swing the wind. The feathers grow into it."
+  :build(:mast)  => "Press where the top of the mast should be."
+  :build(:fence) => "Drag along the line of the fence. Each post shelters the next."
+  :build(:sign)  => "Drag out a sign. Make it broad, and fine droplets slip around it."
+  :build(:hut)   => "Press to put up a hut."
+  :build(:wire)  => "Draw any shape in wire. No ice can form inside a closed loop."
+  :chip          => "Strike a feather at its root, and all of it falls."
+  :remove        => "Touch something to take it away."
+}
 
 table wetness_name(wetness: Percent) -> Str {
   0       => "dry"
@@ -18,6 +44,30 @@ table droplet_name(coarseness: Percent) -> Str {
 }
 
 pub view GrowPanel() {
+  <p class="hint">{hint(session.settings.tool)}</p>
+  <Tools/>
+  <WeatherSliders/>
+}
+
+view Tools() {
+  <div class="tools" role="group" aria-label="Tools">
+    for button in tool_buttons {
+      <button
+        class="ghost small"
+        aria-label={button.label}
+        aria-pressed={session.settings.tool == button.tool}
+        on.click={session.adjust(it => it.tool = button.tool)}
+      >
+        <Icon name={button.icon}/><span class="wide-only">{button.label}</span>
+      </button>
+    }
+    <button class="ghost small" aria-label="Start over" on.click={session.send(:start_over)}>
+      <Icon name={icons.rotate_ccw}/><span class="wide-only">"Start over"</span>
+    </button>
+  </div>
+}
+
+view WeatherSliders() {
   live weather = session.settings.weather
 
   <div class="sliders">

@@ -1,0 +1,56 @@
+import shading { Vec2, vec2 }
+import ./controls { Tool }
+import ./grid { Cell }
+import ./weather
+
+fn Studio.use(edit self, tool: Tool, path: [Vec2]) {
+  var settings = Controls { tool }
+  for to in path { @drag(Stroke { from: path[0], to }, edit settings) }
+  @finish(Stroke { from: path[0], to: path[path.size - 1] })
+}
+
+fn Studio.run(edit self, ticks: Int, wind: grid.Bearing = 270) {
+  for _ in 0..ticks { @scene.tick(weather.Weather { wind, wetness: 100 }) }
+}
+
+test "no ice forms inside a loop of wire, whichever way the wind blows" {
+  var studio = Studio(1)
+  middle = vec2(150, 150)
+  studio.use(:build(:wire), List.filled_by(22, k => middle + shading.direction(F32(k) * 0.3) * 30))
+  for wind in [270, 0, 90, 200] { studio.run(200, wind) }
+  distances =
+    studio.scene.storm.summit.crystals.map(crystal => (crystal.cell.center() - middle).length())
+  expect distances.count(distance => distance < 29) == 0
+  expect distances.count(distance => distance < 40) > 300
+}
+
+test "removing a piece leaves the rock and the pieces that it crossed" {
+  var studio = Studio(1)
+  before = copy studio.scene.storm.summit.cells
+  studio.use(:build(:wire), [vec2(400, 250), vec2(310, 450)])
+  expect studio.scene.storm.summit.at(Cell { x: 399, y: 251 }) == :built
+  studio.use(:remove, [vec2(400, 250)])
+  for index, matter in studio.scene.storm.summit.cells {
+    expect matter == before[index] or before[index] == :ice
+  }
+}
+
+test "chipped ice falls, and the mast stays" {
+  var studio = Studio(1)
+  studio.run(400)
+  studio.use(:chip, [vec2(360, 190)])
+  expect studio.scene.storm.shed == studio.scene.plumage.falling.size > 20
+  expect studio.scene.storm.summit.at(Cell { x: 360, y: 190 }) == :built
+  expect studio.scene.plumage.barbs.size == studio.scene.storm.summit.crystals.size
+  studio.run(200)
+  expect studio.scene.plumage.falling.is_empty()
+}
+
+test "a drag that's canceled builds nothing" {
+  var studio = Studio(1), settings = Controls { tool: :build(:mast) }
+  stroke = Stroke { from: vec2(500, 200), to: vec2(500, 200) }
+  studio.drag(stroke, edit settings)
+  studio.cancel()
+  studio.finish(stroke)
+  expect studio.scene.pieces.size == 4
+}
