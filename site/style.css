@@ -29,3 +29,4 @@ h1 {
 .tools { display: flex; justify-content: space-between; }
 .tools button { flex: auto; min-width: 0; padding-inline: 0.3rem; }
 main button[aria-pressed=true] { background: rgb(245 196 107 / 0.16); color: #ffd98c; }
+.hours { display: flex; align-items: center; justify-content: space-between; gap: 0.5rem; }

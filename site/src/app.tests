@@ -7,9 +7,10 @@ fn open_world() -> BrowserTab {
   tab = open_blank_tab()
   tab.add_gpu()
   tab.resize(660, 420)
-  tab.visit("/")
   tab.set_frame_rate(10)
-  pass_time(tab, 0s)
+  tab.visit("/")
+  tab.set_gpu_drawing(false)
+  wait(200ms)
   tab
 }
 
@@ -18,7 +19,7 @@ fn pass_time(tab: BrowserTab, time: Duration) {
   tab.set_gpu_drawing(false)
   wait(time)
   tab.set_gpu_drawing(true)
-  wait(300ms)
+  wait(200ms)
 }
 
 // x and y are a place in the scene.
@@ -29,8 +30,9 @@ fn color(tab: BrowserTab, x: Int, y: Int) -> TestColor {
 test "the sky, the mountain and the weather station are drawn" {
   set_time_limit(3m)
   tab = open_world()
+  pass_time(tab, 0s)
   (sky, moon, rock) = (color(tab, 300, 110), color(tab, 168, 150), color(tab, 360, 470))
-  expect sky.r < sky.b < 110 and moon.r > 220 and rock.b < color(tab, 680, 410).b - 20
+  expect sky.r < sky.b < 170 and moon.r > 220 and rock.b < color(tab, 680, 410).b - 20
 
   (beacon, sign, window) = (color(tab, 360, 176), color(tab, 280, 322), color(tab, 479, 382))
   expect beacon.r > 240 and beacon.r > beacon.b + 20
@@ -58,9 +60,11 @@ fn icy_points(tab: BrowserTab, x: Int, top: Int) -> Int {
 test "white feathers grow on the windward side of the mast, and not in its lee" {
   set_time_limit(3m)
   tab = open_world()
-  expect icy_points(tab, 350, 180) == 0
+  tab.type("Wind", "-90")
+  pass_time(tab, 0s)
+  expect icy_points(tab, 354, 180) >= 6 and icy_points(tab, 332, 180) == 0
   pass_time(tab, 10s)
-  expect icy_points(tab, 350, 180) >= 6
+  expect icy_points(tab, 332, 180) >= 6
   expect icy_points(tab, 370, 180) == 0
 }
 
@@ -69,12 +73,15 @@ fn haze(tab: BrowserTab) -> Int {
   List.filled_by(20, k => Int(color(tab, 80 + k * 5, 250 + k * 2).r)).sum()
 }
 
-test "fog blows in and pales the sky" {
+test "fog pales the sky, and clears when the air is dry" {
   set_time_limit(3m)
   tab = open_world()
-  clear = haze(tab)
-  pass_time(tab, 3s)
-  expect haze(tab) > clear + 150
+  pass_time(tab, 0s)
+  foggy = haze(tab)
+  tab.type("Wetness", "0")
+  pass_time(tab, 4s)
+  expect haze(tab) < foggy - 150
+  expect color(tab, 300, 110).b < 110
 }
 
 fn is_amber(seen: TestColor) -> Bool { seen.r > 235 and seen.g > 190 and seen.b < 150 }
@@ -127,4 +134,38 @@ test "a sign shows while it's dragged out, stays, and can be removed" {
   drag(tab, (580, 230), (580, 230))
   pass_time(tab, 0s)
   expect not is_yellow(color(tab, 580, 230))
+}
+
+test "the sun rises on the ice, and a thaw takes the ice away" {
+  set_time_limit(3m)
+  tab = open_world()
+  tab.click("Sunrise")
+  pass_time(tab, 4s)
+  (sun, dawn) = (color(tab, 590, 338), color(tab, 650, 330))
+  expect sun.g > 240 and dawn.r > dawn.b
+  expect icy_points(tab, 354, 180) >= 6
+
+  tab.click("Thaw")
+  pass_time(tab, 5s)
+  expect icy_points(tab, 350, 180) == 0
+  expect tab.attribute("Night", "aria-pressed") == "true"
+}
+
+test "the count of droplets adds up" {
+  tab = open_tab("/")
+  wait(200ms)
+  numbers =
+    tab.texts(css(".tally"))[0].replace(",", "").words().list().filter_map(word => word.to_int())
+  expect numbers.size == 4 and numbers.all(number => number > 100)
+  expect numbers[0] == numbers[1..].sum()
+}
+
+test "the wind wanders only until it's steered" {
+  tab = open_tab("/")
+  tab.type("Wind", "20")
+  wait(500ms)
+  expect tab.value("Wind") == "20"
+  tab.click("Automatic")
+  wait(500ms)
+  expect tab.value("Wind").starts_with("-")
 }

@@ -1,12 +1,32 @@
 // What a person can set and do. The page's fields are tied to the Controls, and the world both
 // reads and moves them.
 import shading { Vec2 }
+import ./grid { Bearing }
 import ./pieces { Kind }
 import ./weather { Weather }
 
 pub type Tool = wind | build(Kind) | chip | remove
 
-pub data Controls { weather: Weather = Weather {}, tool: Tool = :wind }
+// Fog comes only at night. A thaw ends in a new night, once the ice has gone.
+pub table Hour | label: Str {
+  night        | "Night"
+  sunrise      | "Sunrise"
+  thaw         | "Thaw"
+}
+
+// While `is_automatic` is true, the wind and the hour change by themselves.
+pub data Controls {
+  weather: Weather = Weather {},
+  tool: Tool = :wind,
+  hour: Hour = :night,
+  is_automatic: Bool = true,
+}
+
+pub fn Controls.steer(edit self, wind: Bearing) {
+  (@weather.wind, @hour, @is_automatic) = (wind, :night, false)
+}
+
+pub fn Controls.choose_hour(edit self, hour: Hour) { (@hour, @is_automatic) = (hour, false) }
 
 // A drag across the scene, from where it began to where the pointer is.
 pub data Stroke { from: Vec2, to: Vec2 }

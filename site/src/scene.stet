@@ -27,6 +27,8 @@ pub fn Scene.new(take pieces: List<Piece>, seed: Int) -> Scene {
   Scene { air: Air(storm.summit), storm, pieces, plumage: Plumage(), rng: random.new(seed) }
 }
 
+pub fn Scene.crystal_count(self) -> Size { @storm.summit.crystals.size }
+
 pub fn Scene.tick(edit self, weather: Weather) {
   claim grew_in(weather.wind, old @storm.summit.crystals, @storm.summit.crystals)
 
@@ -60,6 +62,11 @@ pub fn Scene.chip(edit self, at: Vec2) {
     cell => (cell.center() - at).length() < tool_reach,
   )
   @fill(near.filter(cell => @storm.summit.at(cell) == :ice), :air)
+}
+
+pub fn Scene.melt(edit self, count: Size) {
+  melted = @storm.melt(count)
+  @plumage.shed(melted, @storm.summit.crystals)
 }
 
 fn Scene.fill(edit self, cells: [Cell], matter: Matter) {

@@ -4,17 +4,54 @@ import ./compass
 import ./controls { Controls, Stroke }
 import ./pieces { Piece }
 import ./scene { Scene }
+import ./wandering
+import ./weather { Weather }
+
+// Left to itself, a night lasts until there's this much ice, and the sunrise for this many ticks.
+const crystals_by_sunrise = 21_000
+const sunrise_ticks = 1100
 
 // `draft` is the piece that's being dragged out. The fog ignores it until it's let go.
-pub type Studio { pub readonly scene: Scene, pub readonly draft: Piece? = none }
+pub type Studio {
+  pub readonly scene: Scene,
+  pub readonly draft: Piece? = none,
+  seed: Int,
+  ticks: Int = 0,
+  ticks_in_sun: Int = 0,
+}
 
-pub fn Studio.new(seed: Int) -> Studio { Studio { scene: Scene(pieces.weather_station(), seed) } }
+// It starts after some seconds of thick fog, so that there are already feathers to see.
+pub fn Studio.new(seed: Int) -> Studio {
+  var scene = Scene(pieces.weather_station(), seed)
+  for _ in 0..330 { scene.tick(Weather { wetness: 100 }) }
+  Studio { scene, seed }
+}
 
-pub fn Studio.tick(edit self, controls: Controls) { @scene.tick(controls.weather) }
+pub fn Studio.tick(edit self, edit controls: Controls) {
+  @ticks += 1
+  @ticks_in_sun = if controls.hour == :sunrise { @ticks_in_sun + 1 } else { 0 }
+  if controls.is_automatic { @wander(edit controls) }
+
+  wetness = if controls.hour == :night { controls.weather.wetness } else { 0 }
+  @scene.tick(Weather { ..controls.weather, wetness })
+  if controls.hour == :thaw {
+    @scene.melt(15 + @scene.crystal_count() / 400)
+    if @scene.crystal_count() == 0 { controls.hour = :night }
+  }
+}
+
+fn Studio.wander(self, edit controls: Controls) {
+  controls.weather.wind = wandering.next_wind(controls.weather.wind, @ticks, @seed)
+  match controls.hour {
+    :night if @scene.crystal_count() >= crystals_by_sunrise => controls.hour = :sunrise
+    :sunrise if @ticks_in_sun >= sunrise_ticks => controls.hour = :thaw
+    else => {}
+  }
+}
 
 pub fn Studio.drag(edit self, stroke: Stroke, edit controls: Controls) {
   match controls.tool {
-    :wind => controls.weather.wind = compass.bearing_of(stroke.to - camera.pivot)
+    :wind => controls.steer(compass.bearing_of(stroke.to - camera.pivot))
     :build(:wire) => @trail_wire(stroke)
     :build(kind) => @draft = Piece(kind, stroke.from, stroke.to)
     :chip => @scene.chip(stroke.to)

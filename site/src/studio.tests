@@ -1,7 +1,6 @@
 import shading { Vec2, vec2 }
 import ./controls { Tool }
 import ./grid { Cell }
-import ./weather
 
 fn Studio.use(edit self, tool: Tool, path: [Vec2]) {
   var settings = Controls { tool }
@@ -10,12 +9,15 @@ fn Studio.use(edit self, tool: Tool, path: [Vec2]) {
 }
 
 fn Studio.run(edit self, ticks: Int, wind: grid.Bearing = 270) {
-  for _ in 0..ticks { @scene.tick(weather.Weather { wind, wetness: 100 }) }
+  for _ in 0..ticks { @scene.tick(Weather { wind, wetness: 100 }) }
 }
 
 test "no ice forms inside a loop of wire, whichever way the wind blows" {
   var studio = Studio(1)
   middle = vec2(150, 150)
+
+  // Fog that was caught inside the loop would freeze there, so it's left to clear first.
+  while not studio.scene.storm.aloft.is_empty() { studio.scene.tick(Weather { wetness: 0 }) }
   studio.use(:build(:wire), List.filled_by(22, k => middle + shading.direction(F32(k) * 0.3) * 30))
   for wind in [270, 0, 90, 200] { studio.run(200, wind) }
   distances =
@@ -53,4 +55,29 @@ test "a drag that's canceled builds nothing" {
   studio.cancel()
   studio.finish(stroke)
   expect studio.scene.pieces.size == 4
+}
+
+test "left alone, the wind blows from both sides, the sun rises, and a thaw clears the summit" {
+  set_time_limit(3m)
+  var studio = Studio(1), settings = Controls { weather: Weather { wetness: 100 } }
+  var hours: List<controls.Hour> = [:night], tilts = Set<Int>()
+  while hours.size < 4 {
+    studio.tick(edit settings)
+    tilts.add(compass.tilt(settings.weather.wind))
+    if settings.hour != hours.last() { hours.push(settings.hour) }
+    expect studio.ticks < 9000
+  }
+
+  expect hours == [:night, :sunrise, :thaw, :night]
+  expect tilts.has(-30) and tilts.has(30)
+  expect studio.scene.plumage.barbs.is_empty() and studio.scene.storm.shed >= 21_000
+}
+
+test "a sunrise that a person asks for brings no fog, and keeps their ice" {
+  var studio = Studio(1), settings = Controls {}
+  released = studio.scene.storm.released
+  settings.choose_hour(:sunrise)
+  for _ in 0..sunrise_ticks + 10 { studio.tick(edit settings) }
+  expect settings.hour == :sunrise
+  expect studio.scene.storm.released == released and studio.scene.storm.shed == 0
 }

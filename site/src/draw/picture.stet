@@ -16,7 +16,13 @@ import ./sky
 pub fn draw(world: World, controls: Controls, canvas: HTMLCanvasElement) {
   var frame = Frame.new(canvas)
   seen = camera.view_for(F32(frame.width) / F32(frame.height))
-  light = Light { time: world.seconds(), day: 0, seen, pixel: seen.size.y / F32(frame.height) }
+  light = Light {
+    time: world.seconds(),
+    day: shading.smoothstep(0, 1, world.day),
+    seen,
+    pixel: seen.size.y / F32(frame.height),
+  }
+
   scene = world.studio.scene
   beams = scene.pieces.flat_map(piece => piece.beams) + (world.studio.draft?.beams else [])
   lamps = gpu.Buffer.of(scene.pieces.filter_map(piece => piece.lamp))
@@ -33,7 +39,9 @@ pub fn draw(world: World, controls: Controls, canvas: HTMLCanvasElement) {
     land.draw(edit pass, beams, light, lamplight)
     ice.draw(edit pass, barbs, light, lamplight)
     land.draw_glare(edit pass, lamps, light)
-    dial.draw(edit pass, [Arrow(controls.weather.wind, dial.amber)], light)
+    if controls.hour == :night {
+      dial.draw(edit pass, [Arrow(controls.weather.wind, dial.amber)], light)
+    }
   })
 
   frame.render_to_screen(black, (edit pass) => pass.fill(pixel => {

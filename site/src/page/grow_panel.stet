@@ -1,7 +1,7 @@
 // The controls for growing rime by hand.
 import icons { Icon }
 import ../compass
-import ../controls { Tool }
+import ../controls { Hour, Tool }
 import ../grid { Bearing }
 import ../weather { Percent }
 import ./session
@@ -25,7 +25,7 @@ table hint(tool: Tool) -> Str {
   :build(:fence) => "Drag along the line of the fence. Each post shelters the next."
   :build(:sign)  => "Drag out a sign. Make it broad, and fine droplets slip around it."
   :build(:hut)   => "Press to put up a hut."
-  :build(:wire)  => "Draw any shape in wire. No ice can form inside a closed loop."
+  :build(:wire)  => "Draw any shape in wire. No more fog can get into a closed loop."
   :chip          => "Strike a feather at its root, and all of it falls."
   :remove        => "Touch something to take it away."
 }
@@ -47,6 +47,38 @@ pub view GrowPanel() {
   <p class="hint">{hint(session.settings.tool)}</p>
   <Tools/>
   <WeatherSliders/>
+  <div class="hours">
+    <div role="group" aria-label="Hour">
+      for hour in Hour.all {
+        <button
+          class="ghost small"
+          aria-pressed={session.settings.hour == hour}
+          on.click={session.adjust(it => it.choose_hour(hour))}
+        >
+          {hour.label}
+        </button>
+      }
+    </div>
+    <DropletCount/>
+    <label>
+      <input
+        type="checkbox"
+        role="switch"
+        checked={session.settings.is_automatic}
+        on.change={session.adjust(it => it.is_automatic = checked)}
+      />
+      "Automatic"
+    </label>
+  </div>
+}
+
+view DropletCount() {
+  live tally = session.tally
+
+  <small class="tally wide-only">
+    "{@tally.released.with_commas()} droplets: {@tally.aloft.with_commas()} aloft, "
+    "{@tally.frozen.with_commas()} frozen, {@tally.departed.with_commas()} blown past"
+  </small>
 }
 
 view Tools() {
@@ -71,11 +103,7 @@ view WeatherSliders() {
   live weather = session.settings.weather
 
   <div class="sliders">
-    <WindSlider
-      label="Wind"
-      wind={@weather.wind}
-      on.swing={session.adjust(it => it.weather.wind = value)}
-    />
+    <WindSlider label="Wind" wind={@weather.wind} on.swing={session.adjust(it => it.steer(value))}/>
     <label>
       <span>"Wetness " <small>{wetness_name(@weather.wetness)}</small></span>
       <input

@@ -6,12 +6,13 @@ import shading { Vec2, vec2 }
 import ../camera
 import ../controls { Controls, Order, Stroke }
 import ../draw/picture
-import ../world { World }
+import ../world { Tally, World }
 
 const tick_ms = 1000.0 / F64(world.ticks_per_second)
 
 pub var has_gpu: Bool? = none
 pub var settings = Controls {}
+pub var tally = Tally {}
 
 var orders: List<Order> = []
 var drag: Drag? = none
@@ -79,11 +80,12 @@ pub fn play(canvas: HTMLCanvasElement) {
     unspent = min(unspent + now - last_frame, 6.25 * tick_ms)
     last_frame = now
     while unspent >= tick_ms {
-      world.tick(current)
+      world.tick(edit current)
       unspent -= tick_ms
     }
 
     @settings = current
+    @tally = world.tally()
     if @has_gpu == true {
       graphics.resize_to_display(canvas, most_pixels: 3_000_000)
       picture.draw(world, current, canvas)
