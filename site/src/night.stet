@@ -1,0 +1,73 @@
+// A night that passes in secret, and the layers of ice that its winds leave.
+import ./grid { Bearing, Cell }
+import ./scene { Scene }
+import ./summit { Crystal }
+import ./weather { Weather }
+
+// One wind, and how many ticks it brings fog for.
+pub data Spell { wind: Bearing, ticks: u16 }
+
+// The crystals that one spell left, which are numbered from `from` up to `to`.
+pub data Layer { wind: Bearing, from: Size, to: Size } where from <= to
+
+// It takes this many crystals to cover one side of a sculpture in short feathers.
+pub const fewest_visible = 500
+
+// The middle of the scene, above the ground, which a window of any shape shows.
+pub fn is_in_plain_view(cell: Cell) -> Bool { 240 <= cell.x < 480 and 120 <= cell.y < 350 }
+
+pub fn is_visible(ice: [Crystal]) -> Bool {
+  ice.count(crystal => is_in_plain_view(crystal.cell)) >= fewest_visible
+}
+
+// A layer is fair to ask about if it's there to be seen, and all of it froze in the wind it names.
+pub spec fn Layer.is_fair(self, crystals: [Crystal]) -> Bool {
+  @to <= crystals.size
+    and is_visible(crystals[@from..@to])
+    and every k in @from..@to { crystals[k].wind == @wind }
+}
+
+// `spell` is the number of the one that's blowing. It has blown for `ticks`, and its ice begins at
+// `first_crystal`.
+pub type Night {
+  pub readonly scene: Scene,
+  pub readonly layers: List<Layer> = [],
+  spells: List<Spell>,
+  spell: Size = 0,
+  ticks: Int = 0,
+  first_crystal: Size,
+}
+  claim every layer in @layers { layer.is_fair(@scene.storm.summit.crystals) }
+  claim @first_crystal <= @scene.crystal_count()
+  claim every k in @first_crystal..@scene.crystal_count() {
+    @spell < @spells.size and @scene.storm.summit.crystals[k].wind == @spells[@spell].wind
+  }
+
+pub fn Night.new(take scene: Scene, take spells: List<Spell>) -> Night {
+  Night { first_crystal: scene.crystal_count(), scene, spells }
+}
+
+pub fn Night.is_over(self) -> Bool { @spell >= @spells.size }
+
+// How many of the spells so far left too little to ask about.
+pub fn Night.faint_count(self) -> Int { @spell - @layers.size }
+
+pub fn Night.tick(edit self) {
+  spell = @spells.get(@spell) else return
+
+  // The droplets are heavy, so that they fly straight and the feathers point true.
+  is_foggy = @ticks < spell.ticks
+  @scene.tick(Weather {
+    wind: spell.wind,
+    wetness: if is_foggy { 100 } else { 0 },
+    coarseness: 100,
+  })
+
+  @ticks += 1
+
+  // A wind keeps blowing until its last droplet has gone, so that none lands in the next layer.
+  if is_foggy or not @scene.storm.aloft.is_empty() { return }
+  layer = Layer { wind: spell.wind, from: @first_crystal, to: @scene.crystal_count() }
+  if is_visible(@scene.storm.summit.crystals[layer.from..layer.to]) { @layers.push(layer) }
+  (@spell, @ticks, @first_crystal) = (@spell + 1, 0, layer.to)
+}
