@@ -17,6 +17,8 @@ pub fn tilt(wind: Bearing) -> Int {
 
 pub fn from_tilt(degrees: Int) -> Bearing { degrees.floor_mod(360) }
 
+pub fn degrees_between(a: Bearing, b: Bearing) -> Int { min((a - b).abs(), 360 - (a - b).abs()) }
+
 pub fn describe(wind: Bearing) -> Text {
   side = if wind < 180 { "east" } else { "west" }
   height = 90 - tilt(wind).abs()

@@ -49,7 +49,10 @@ fn entrance(course: Vec2, edit rng: Rng) -> Cell {
 
 // How much of the air's velocity a droplet takes on in one tick. A fine one turns with the air,
 // while a heavy one plows straight on.
-pub fn Weather.drag(self) -> F32 { 0.9 * shading.exp(F32(@coarseness) * -0.05) }
+pub fn Weather.drag(self) -> F32 {
+  size = F32(@coarseness) / 100
+  0.9 * shading.exp(size * -3.5 - size.powi(3) * 4.5)
+}
 
 pub fn Weather.steer(self, droplet: Droplet, air: Air, drag: F32) -> Velocity {
   carried = air.velocity(droplet.cell(), @course(droplet.seed) * wind_speed)

@@ -1,0 +1,53 @@
+// One round of the guessing game. The winds may be named in any order, since feathers on opposite
+// sides of a mast don't show which came first.
+import ./compass { degrees_between }
+import ./grid { Bearing }
+import ./night { Layer, Night }
+
+// A guess, and the layer that it uncovered. The answer is the layer's wind.
+pub data Verdict { guess: Bearing, layer: Layer }
+
+pub const full_marks = 100
+
+pub fn Verdict.error(self) -> Int { degrees_between(@guess, @layer.wind) }
+
+// A guess within 5 degrees gets full marks, and one that's 30 out gets none.
+pub fn Verdict.points(self) -> Int { (120 - @error() * 4).clamp(0, full_marks) }
+
+pub type Round {
+  pub readonly night: Night,
+  unguessed: List<Layer>,
+  pub readonly verdicts: List<Verdict> = [],
+}
+  // It asks only about winds that left a visible layer, and answers with the wind that froze it.
+  claim every layer in @unguessed { layer.is_fair(@night.scene.storm.summit.crystals) }
+  claim every verdict in @verdicts { verdict.layer.is_fair(@night.scene.storm.summit.crystals) }
+
+pub fn Round.new(take night: Night) -> Round { Round { unguessed: night.layers, night } }
+
+// Lets the night go on, if it isn't over.
+pub fn Round.tick(edit self) {
+  if @night.is_over() { return }
+  @night.tick()
+  @unguessed = @night.layers
+}
+
+pub fn Round.can_guess(self) -> Bool { @night.is_over() and not @unguessed.is_empty() }
+
+// Uncovers the hidden wind that's nearest to the guess.
+pub fn Round.guess(edit self, guess: Bearing) {
+  claim identical(@night, old @night)
+  claim if not old @can_guess() { identical(self, old self) }
+  claim if old @can_guess() {
+    @unguessed.size == old @unguessed.size - 1
+      and @verdicts.last() is some(verdict)
+      and @verdicts == old @verdicts + [verdict]
+      and verdict.guess == guess
+      and (old @unguessed).has(verdict.layer)
+      and every other in old @unguessed { verdict.error() <= degrees_between(guess, other.wind) }
+  }
+
+  if not @can_guess() { return }
+  @unguessed.sort_by(layer => degrees_between(guess, layer.wind))
+  @verdicts.push(Verdict { guess, layer: @unguessed.remove(0) })
+}
