@@ -29,4 +29,19 @@ h1 {
 .tools { display: flex; justify-content: space-between; }
 .tools button { flex: auto; min-width: 0; padding-inline: 0.3rem; }
 main button[aria-pressed=true] { background: rgb(245 196 107 / 0.16); color: #ffd98c; }
-.hours { display: flex; align-items: center; justify-content: space-between; gap: 0.5rem; }
+.desk .spread { display: flex; align-items: center; justify-content: space-between; gap: 0.5rem; }
+
+[role=tablist] { pointer-events: auto; padding: 0 0.9rem; border-radius: 10px; background: var(--glass); }
+.desk.guess { max-width: 40rem; }
+.desk p { margin: 0; }
+.desk progress { width: 100%; }
+.desk form.spread { flex-direction: row; gap: 1rem; }
+.desk form label { flex: 1; }
+
+/* These are the colors of the layers in the picture. */
+.verdicts { display: grid; grid-template-columns: repeat(auto-fill, minmax(9rem, 1fr)); gap: 0.3rem; margin: 0; padding: 0; }
+.verdicts li { display: grid; margin: 0; padding-left: 0.5rem; border-left: 3px solid; font-size: 0.8rem; line-height: 1.25; }
+.verdicts li:nth-child(1) { color: #6cf0e6; }
+.verdicts li:nth-child(2) { color: #ff8fb5; }
+.verdicts li:nth-child(3) { color: #b8f06c; }
+.verdicts li:nth-child(4) { color: #8fb4ff; }

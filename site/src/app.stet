@@ -1,6 +1,9 @@
 // The page: a picture that fills the window, with a title over it and controls along the bottom.
 import browser
+import widgets/tabs
+import ./controls { Mode }
 import ./page/grow_panel { GrowPanel }
+import ./page/guess_panel { GuessPanel }
 import ./page/session
 
 view Page() {
@@ -16,8 +19,19 @@ view Page() {
     ></canvas>
     <header>
       <h1>"Rime on the Summit"</h1>
+      <tabs.Tabs
+        id="modes"
+        aria-label="Modes"
+        items={Mode.all}
+        selected={session.settings.mode}
+        on.select={session.adjust(it => it.mode = value)}
+      >
+        view label(mode) { {mode.label} }
+      </tabs.Tabs>
     </header>
     if session.has_gpu == false { <p class="alert">"This page needs WebGPU."</p> }
-    <div class="desk"><GrowPanel/></div>
+    <tabs.Panel id="modes" class="desk {session.settings.mode.name}">
+      if session.settings.mode == :grow { <GrowPanel/> } else { <GuessPanel/> }
+    </tabs.Panel>
   </main>
 }

@@ -1,4 +1,5 @@
-import test_tabs { BrowserTab, TestColor, css, open_blank_tab, open_tab, wait }
+import test_tabs { BrowserTab, TestColor, css, open_blank_tab, open_tab, role, wait }
+import ./compass
 
 with test_tabs
 
@@ -52,9 +53,11 @@ test "a browser with no GPU is told so" {
   expect open_tab("/").is_visible("This page needs WebGPU.")
 }
 
+fn is_icy(seen: TestColor) -> Bool { seen.g > 150 and seen.b > 150 }
+
 // How many of 16 points on a short upright line are as white as ice.
 fn icy_points(tab: BrowserTab, x: Int, top: Int) -> Int {
-  List.filled_by(16, k => color(tab, x, top + k * 2)).count(seen => seen.g > 150 and seen.b > 150)
+  List.filled_by(16, k => color(tab, x, top + k * 2)).count(is_icy)
 }
 
 test "white feathers grow on the windward side of the mast, and not in its lee" {
@@ -168,4 +171,72 @@ test "the wind wanders only until it's steered" {
   tab.click("Automatic")
   wait(500ms)
   expect tab.value("Wind").starts_with("-")
+}
+
+// A lattice of points over the cross that the first secret night grows on, each with its column.
+fn around_cross(tab: BrowserTab) -> List<(Int, TestColor)> {
+  var seen = List<(Int, TestColor)>()
+  for x in 297..430 by 14 {
+    for y in 170..340 by 14 { seen.push((x, color(tab, x, y))) }
+  }
+
+  seen
+}
+
+fn columns_with(points: [(Int, TestColor)], passes: fn(TestColor) -> Bool) -> List<Int> {
+  points.filter(seen => passes(seen.1)).map(seen => seen.0)
+}
+
+fn is_cyan(seen: TestColor) -> Bool { Int(seen.g) > Int(seen.r) + 40 and seen.g > 130 }
+
+fn is_pink(seen: TestColor) -> Bool { Int(seen.r) > Int(seen.g) + 65 and seen.b > seen.g }
+
+// Guesses the wind that's 45 degrees up in the west, and returns the tilt of the page's answer.
+fn guess_west(tab: BrowserTab) -> Int {
+  tab.set_gpu_drawing(false)
+  drag(tab, (300, 150), (260, 170))
+  wait(100ms)
+  tab.click("It blew from here")
+  pass_time(tab, 0s)
+  answer = tab.texts(css(".verdicts b")).last()
+  for wind in 0..360 {
+    if answer == "From {compass.describe(wind)}" { return compass.tilt(wind) }
+  }
+
+  panic("the answer isn't a wind")
+}
+
+test "a round hides its ice until morning, and each guess uncovers one wind and its layer" {
+  set_time_limit(8m)
+  tab = open_world()
+  tab.click("Guess")
+  pass_time(tab, 6s)
+  expect tab.has_text(role(:status), "Cloud has hidden the summit")
+  expect color(tab, 360, 256).r < color(tab, 360, 256).b
+
+  pass_time(tab, 20s)
+  expect tab.has_text(role(:status), "2 winds")
+  expect color(tab, 360, 256).r > color(tab, 360, 256).b and is_amber(color(tab, 360, 132))
+  morning = around_cross(tab)
+  expect columns_with(morning, is_icy).size > 15 and columns_with(morning, is_cyan).is_empty()
+
+  first = guess_west(tab)
+  arrow = compass.upwind(compass.from_tilt(first)) * 139
+  expect is_cyan(color(tab, 360 + arrow.x.to_int_clamped(), 270 + arrow.y.to_int_clamped()))
+  expect tab.texts(css(".verdicts small"))[0].starts_with("{(first + 45).abs()}° out")
+  expect tab.has_text(role(:status), "1 wind is left")
+
+  // The layer of the more westerly wind lies farther west.
+  second = guess_west(tab)
+  solved = around_cross(tab)
+  (cyan, pink) = (columns_with(solved, is_cyan), columns_with(solved, is_pink))
+  expect cyan.size > 5 and pink.size > 5
+  expect (cyan.sum() / cyan.size < pink.sum() / pink.size) == (first < second)
+
+  tab.click("Watch it grow")
+  pass_time(tab, 0s)
+  expect columns_with(around_cross(tab), seen => is_cyan(seen) or is_pink(seen)).size < 5
+  tab.click("Next night")
+  wait(100ms)
+  expect tab.is_visible("Night 2") and tab.has_text(css(".desk"), " of 200 points")
 }

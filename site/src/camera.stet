@@ -1,8 +1,12 @@
 // Which part of the scene a window shows.
 import shading { Camera2d, Vec2, vec2 }
+import ./compass
+import ./grid { Bearing }
 
 // The wind swings around this point, halfway up the mast.
 pub const pivot = vec2(360, 270)
+
+pub fn bearing_at(place: Vec2) -> Bearing { compass.bearing_of(place - pivot) }
 
 const center = vec2(360, 290)
 const smallest_view = vec2(250, 370)

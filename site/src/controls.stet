@@ -5,6 +5,11 @@ import ./grid { Bearing }
 import ./pieces { Kind }
 import ./weather { Weather }
 
+pub table Mode | label: Str {
+  grow         | "Grow"
+  guess        | "Guess"
+}
+
 pub type Tool = wind | build(Kind) | chip | remove
 
 // Fog comes only at night. A thaw ends in a new night, once the ice has gone.
@@ -16,10 +21,12 @@ pub table Hour | label: Str {
 
 // While `is_automatic` is true, the wind and the hour change by themselves.
 pub data Controls {
+  mode: Mode = :grow,
   weather: Weather = Weather {},
   tool: Tool = :wind,
   hour: Hour = :night,
   is_automatic: Bool = true,
+  guess: Bearing = 0,
 }
 
 pub fn Controls.steer(edit self, wind: Bearing) {
@@ -31,4 +38,4 @@ pub fn Controls.choose_hour(edit self, hour: Hour) { (@hour, @is_automatic) = (h
 // A drag across the scene, from where it began to where the pointer is.
 pub data Stroke { from: Vec2, to: Vec2 }
 
-pub type Order = drag(Stroke) | finish(Stroke) | cancel | start_over
+pub type Order = drag(Stroke) | finish(Stroke) | cancel | start_over | guess | replay | next_night

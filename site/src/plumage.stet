@@ -11,7 +11,7 @@ pub const quill_reach = 40
 
 // `lean` is the way that it points, `tone` is a brightness from 0 to 1, and `reach` counts the
 // barbs in the longest line that has grown from it.
-pub data Barb { at: Vec2, lean: Vec2, tone: F32, reach: F32 = 0, number: F32 }
+pub data Barb { at: Vec2, lean: Vec2, tone: F32, reach: F32 = 0 }
 
 // A barb that has come off, and falls until it's as low as `floor`.
 pub data Shard { barb: Barb, velocity: Vec2, floor: F32 }
@@ -75,7 +75,6 @@ fn Plumage.add(edit self, crystal: Crystal) {
     at: crystal.cell.center() + (vec2(random(seed), random(seed + 1)) - 0.5) * 0.6,
     lean: (compass.upwind(crystal.wind) * 0.45 + outward).normalize_or_zero(),
     tone: random(seed + 2),
-    number: F32(@barbs.size),
   }
 
   if parent is some(number) {

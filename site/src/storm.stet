@@ -20,6 +20,12 @@ pub type Storm {
 
 pub fn Storm.new() -> Storm { Storm { summit: Summit() } }
 
+pub data Tally { released: Int = 0, aloft: Int = 0, frozen: Int = 0, departed: Int = 0 }
+
+pub fn Storm.tally(self) -> Tally {
+  Tally { released: @released, aloft: @aloft.size, frozen: @frozen, departed: @departed }
+}
+
 // Lets a droplet in, if it's in open air at the edge of the scene. There's no other way in.
 pub fn Storm.release(edit self, droplet: Droplet) {
   spec can_enter = droplet.cell().is_on_edge() and old @summit.at(droplet.cell()) == :air

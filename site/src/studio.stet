@@ -1,6 +1,5 @@
 // The first mode, in which a person builds things and steers the weather over them.
 import ./camera
-import ./compass
 import ./controls { Controls, Stroke }
 import ./pieces { Piece }
 import ./scene { Scene }
@@ -51,7 +50,7 @@ fn Studio.wander(self, edit controls: Controls) {
 
 pub fn Studio.drag(edit self, stroke: Stroke, edit controls: Controls) {
   match controls.tool {
-    :wind => controls.steer(compass.bearing_of(stroke.to - camera.pivot))
+    :wind => controls.steer(camera.bearing_at(stroke.to))
     :build(:wire) => @trail_wire(stroke)
     :build(kind) => @draft = Piece(kind, stroke.from, stroke.to)
     :chip => @scene.chip(stroke.to)

@@ -1,4 +1,5 @@
 import shading { Vec2, vec2 }
+import ./compass
 import ./controls { Tool }
 import ./grid { Cell }
 

@@ -1,38 +1,50 @@
 // All that the page shows and can change. None of it is kept on the GPU, so it outlasts one.
-import shading
-import ./controls { Controls, Order }
+import shading { saturate }
+import ./camera
+import ./controls { Controls, Mode, Order }
+import ./game { Game }
+import ./scene { Scene }
 import ./studio { Studio }
 
 pub const ticks_per_second = 60
 
-// `day` goes from 0 at night to 1 in sunshine.
-pub type World { pub readonly studio: Studio, pub readonly day: F32 = 0, ticks: Int = 0 }
+// `day` goes from 0 at night to 1 in sunshine, and `veil` to 1 while cloud hides a secret night.
+// The mode that isn't showing stands still.
+pub type World {
+  pub readonly studio: Studio,
+  pub readonly game: Game,
+  pub readonly day: F32 = 0,
+  pub readonly veil: F32 = 0,
+  ticks: Int = 0,
+}
 
-pub fn World.new(seed: Int) -> World { World { studio: Studio(seed) } }
+pub fn World.new(seed: Int) -> World { World { studio: Studio(seed), game: Game(seed) } }
 
 pub fn World.seconds(self) -> F32 { F32(@ticks) / F32(ticks_per_second) }
 
-// What has become of the droplets so far.
-pub data Tally { released: Int = 0, aloft: Int = 0, frozen: Int = 0, departed: Int = 0 }
-
-pub fn World.tally(self) -> Tally {
-  storm = @studio.scene.storm
-  Tally {
-    released: storm.released,
-    aloft: storm.aloft.size,
-    frozen: storm.frozen,
-    departed: storm.departed,
-  }
+pub fn World.scene(self, mode: Mode) -> read Scene {
+  if mode == :grow { @studio.scene } else { @game.round.night.scene }
 }
 
-pub fn World.tick(edit self, edit controls: Controls) {
+// A secret night runs as fast as the frames come, and not by the clock.
+pub fn World.run_frame(edit self, ticks: Int, edit controls: Controls) {
+  if controls.mode == :guess { @game.work() }
+  for _ in 0..ticks { @tick(edit controls) }
+}
+
+fn World.tick(edit self, edit controls: Controls) {
   @ticks += 1
-  @studio.tick(edit controls)
-  @day = shading.saturate(@day + (if controls.hour == :night { -0.008 } else { 0.005 }))
+  if controls.mode == :grow { @studio.tick(edit controls) } else { @game.tick() }
+
+  is_secret = controls.mode == :guess and @game.phase() == :growing
+  is_night = if controls.mode == :grow { controls.hour == :night } else { is_secret }
+  @day = saturate(@day + (if is_night { -0.01 } else { 0.005 }))
+  @veil = saturate(@veil + (if is_secret { 0.04 } else { -0.01 }))
 }
 
 pub fn World.obey(edit self, order: Order, edit controls: Controls) {
   match order {
+    :drag(stroke) if controls.mode == :guess => controls.guess = camera.bearing_at(stroke.to)
     :drag(stroke) => @studio.drag(stroke, edit controls)
     :finish(stroke) => @studio.finish(stroke)
     :cancel => @studio.cancel()
@@ -40,5 +52,8 @@ pub fn World.obey(edit self, order: Order, edit controls: Controls) {
       @studio = Studio(@ticks)
       controls = Controls {}
     }
+    :guess => @game.guess(controls.guess)
+    :replay => @game.replay()
+    :next_night => @game.next_night()
   }
 }

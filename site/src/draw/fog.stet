@@ -3,9 +3,11 @@
 import gpu
 import graphics { Frame, RenderPass, Texture }
 import shading { Quad, Rgb, Rgba, Vec2, abs, fract, smoothstep, white }
+import ../camera
 import ../droplet { Droplet, unit }
 import ../weather
 import ./light { Light }
+import ./sky { billows }
 
 // `luck` is a random number from 0 to 1.
 pub data Mote { at: Vec2, velocity: Vec2, luck: F32 }
@@ -65,4 +67,19 @@ fn Mote.streak_quad(self, coarseness: F32, light: Light) -> Quad {
 
 fn Mote.streak_at(self, uv: Vec2, light: Light) -> Rgba {
   light.direct().with_alpha(uv.x * (1 - abs(uv.y * 2 - 1)) * (0.07 + @luck.powi(8) * 0.4))
+}
+
+// The cloud that hides a secret night. It churns on the spot, and so gives no wind away. As `veil`
+// falls from 1 to 0, it breaks up, and clears from the middle last.
+pub fn draw_veil(edit pass: RenderPass, veil: F32, light: Light) {
+  if veil == 0 { return }
+  pass.fill_with_alpha(:alpha, pixel => {
+    offset = (pixel.position_2d() - camera.pivot) * shading.vec2(0.008, 0.013)
+    churned = offset + shading.direction(billows(offset + 9) * 7 + light.time * 0.7) * 0.2
+    puffs = billows(churned)
+    facing = shading.saturate(0.4 + (puffs - billows(churned + light.toward_source() * 0.2)) * 3)
+    color = light.ambient() * (0.25 + puffs * 0.6) + light.direct() * (facing * facing * 0.16)
+    cover = smoothstep(0, 0.7, puffs + veil * 1.95 - 1 - offset.length() * 0.48)
+    color.with_alpha(cover * 0.93)
+  })
 }

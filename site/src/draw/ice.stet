@@ -3,22 +3,40 @@
 import gpu
 import graphics { Frame, RenderPass, Texture }
 import shading {
-  Quad, Rgb, Rgba, Vec2, abs, exp, gray, mix, saturate, smoothstep, transparent, vec2,
+  Quad, Rgb, Rgba, Vec2, abs, exp, gray, mix, saturate, smoothstep, transparent, white, vec2,
 }
 import ../plumage { Barb, Plumage, quill_reach }
 import ./light { Light }
 
-pub fn render_barbs(edit frame: Frame, plumage: Plumage, light: Light) -> Texture {
+// A color for the barbs that are numbered from `from` up to `to`.
+pub data Dye { from: Size, to: Size, color: Rgb }
+
+// Only the first `shown` barbs are drawn.
+pub fn render_barbs(
+  edit frame: Frame,
+  plumage: Plumage,
+  shown: Size,
+  dyes: [Dye],
+  light: Light,
+) -> Texture {
   sampler = graphics.Sampler { repeats: false, most_mipmaps: 7 }
   frame.render_to_texture(frame.width, frame.height, transparent, sampler: sampler, (edit pass) => {
     pass.camera = light.seen
-    draw_barbs(edit pass, plumage.barbs)
-    draw_barbs(edit pass, plumage.falling.map(shard => shard.barb))
+    draw_barbs(edit pass, plumage.barbs[..shown], white)
+    draw_barbs(edit pass, plumage.falling.map(shard => shard.barb), white)
+    for dye in dyes {
+      draw_barbs(edit pass, plumage.barbs[min(dye.from, shown)..min(dye.to, shown)], dye.color)
+    }
   })
 }
 
-fn draw_barbs(edit pass: RenderPass, barbs: [Barb]) {
-  pass.draw_quads(gpu.Buffer.of(barbs), :alpha, barb_quad, (pixel, barb) => barb_at(barb, pixel.uv))
+fn draw_barbs(edit pass: RenderPass, barbs: [Barb], color: Rgb) {
+  pass.draw_quads(
+    gpu.Buffer.of(barbs),
+    :alpha,
+    barb_quad,
+    (pixel, barb) => barb_at(barb, pixel.uv) * color.opaque(),
+  )
 }
 
 pub fn draw(edit pass: RenderPass, barbs: Texture, light: Light, lamplight: Texture) {

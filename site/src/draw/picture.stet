@@ -2,48 +2,94 @@
 import browser
 import gpu
 import graphics { Frame, RenderPass, Texture }
-import shading { Camera2d, Rgb, Vec2, black, exp, noise, transparent, vec2 }
+import shading { Camera2d, Rgb, Vec2, black, exp, noise, rgb, transparent, vec2 }
+import ../beam { Beam }
 import ../camera
 import ../controls { Controls }
+import ../game { Game }
+import ../studio { Studio }
 import ../world { World }
 import ./dial { Arrow }
 import ./fog { Mote }
-import ./ice
+import ./ice { Dye }
 import ./land
 import ./light { Light }
 import ./sky
 
+// The colors of a round's layers, in the order that they're uncovered. style.css has them too.
+const layer_colors = [
+  rgb(0.04, 0.8, 1), rgb(1, 0.12, 0.35), rgb(0.3, 1, 0.08), rgb(0.08, 0.28, 1.6),
+]
+
 pub fn draw(world: World, controls: Controls, canvas: HTMLCanvasElement) {
   var frame = Frame.new(canvas)
   seen = camera.view_for(F32(frame.width) / F32(frame.height))
-  light = Light {
-    time: world.seconds(),
-    day: shading.smoothstep(0, 1, world.day),
-    seen,
-    pixel: seen.size.y / F32(frame.height),
+  day = shading.smoothstep(0, 1, world.day)
+  light = Light { time: world.seconds(), day, seen, pixel: seen.size.y / F32(frame.height) }
+  scene = world.scene(controls.mode)
+  extras = if controls.mode == :grow {
+    studio_extras(world.studio, controls)
+  } else {
+    game_extras(world.game, controls)
   }
 
-  scene = world.studio.scene
-  beams = scene.pieces.flat_map(piece => piece.beams) + (world.studio.draft?.beams else [])
   lamps = gpu.Buffer.of(scene.pieces.filter_map(piece => piece.lamp))
-  motes = gpu.Buffer.of(scene.storm.aloft.map(droplet => Mote(droplet)))
+  motes = gpu.Buffer.of(extras.motes)
 
   lamplight = land.render_lamplight(edit frame, lamps, light)
   wisps = fog.render_wisps(edit frame, motes, light)
-  barbs = ice.render_barbs(edit frame, scene.plumage, light)
+  barbs = ice.render_barbs(edit frame, scene.plumage, extras.barbs_shown, extras.dyes, light)
   picture = frame.render_to_texture(frame.width, frame.height, transparent, (edit pass) => {
     pass.camera = seen
     pass.fill(pixel => sky.color_at(pixel.position_2d(), light))
     fog.draw_mist(edit pass, wisps, light, lamplight)
     fog.draw_streaks(edit pass, motes, F32(controls.weather.coarseness) / 100, light)
-    land.draw(edit pass, beams, light, lamplight)
+    land.draw(
+      edit pass,
+      scene.pieces.flat_map(piece => piece.beams) + extras.draft,
+      light,
+      lamplight,
+    )
     ice.draw(edit pass, barbs, light, lamplight)
+    fog.draw_veil(edit pass, world.veil, light)
     land.draw_glare(edit pass, lamps, light)
-    if controls.hour == :night {
-      dial.draw(edit pass, [Arrow(controls.weather.wind, dial.amber)], light)
-    }
+    dial.draw(edit pass, extras.arrows, light)
   })
 
+  show(frame, picture)
+}
+
+// The parts of the picture that differ between the modes.
+data Extras {
+  barbs_shown: Size,
+  motes: List<Mote> = [],
+  draft: List<Beam> = [],
+  dyes: List<Dye> = [],
+  arrows: List<Arrow> = [],
+}
+
+fn studio_extras(studio: Studio, controls: Controls) -> Extras {
+  Extras {
+    barbs_shown: studio.scene.crystal_count(),
+    motes: studio.scene.storm.aloft.map(droplet => Mote(droplet)),
+    draft: studio.draft?.beams else [],
+    arrows: if controls.hour == :night { [Arrow(controls.weather.wind, dial.amber)] } else { [] },
+  }
+}
+
+// The game shows no droplets, since they'd give the wind away.
+fn game_extras(game: Game, controls: Controls) -> Extras {
+  var extras = Extras { barbs_shown: game.crystals_shown() }
+  for k, verdict in game.round.verdicts {
+    extras.dyes.push(Dye { from: verdict.layer.from, to: verdict.layer.to, color: layer_colors[k] })
+    extras.arrows.push(Arrow(verdict.layer.wind, layer_colors[k] * 1.6))
+  }
+
+  if game.phase() == :guessing { extras.arrows.push(Arrow(controls.guess, dial.amber)) }
+  extras
+}
+
+fn show(take frame: Frame, picture: Texture) {
   frame.render_to_screen(black, (edit pass) => pass.fill(pixel => {
     vignette = 1.1 - (pixel.uv - 0.5).length_squared() * 0.7
     grain = 0.98 + 0.04 * noise(vec2(pixel.x, pixel.y) - 0.5)

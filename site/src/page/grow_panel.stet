@@ -1,10 +1,9 @@
 // The controls for growing rime by hand.
 import icons { Icon }
-import ../compass
 import ../controls { Hour, Tool }
-import ../grid { Bearing }
 import ../weather { Percent }
 import ./session
+import ./wind_slider { WindSlider }
 
 data ToolButton { key label: Text, tool: Tool, icon: icons.Drawing }
 
@@ -47,7 +46,7 @@ pub view GrowPanel() {
   <p class="hint">{hint(session.settings.tool)}</p>
   <Tools/>
   <WeatherSliders/>
-  <div class="hours">
+  <div class="spread">
     <div role="group" aria-label="Hour">
       for hour in Hour.all {
         <button
@@ -127,20 +126,4 @@ view WeatherSliders() {
       />
     </label>
   </div>
-}
-
-// West is at the left, overhead is in the middle, and east is at the right.
-pub view WindSlider(label: Str, wind: Bearing, on.swing: Bearing) {
-  <label>
-    <span>"{label} " <small>{compass.describe(wind)}</small></span>
-    <input
-      type="range"
-      aria-label={label}
-      aria-valuetext={compass.describe(wind)}
-      min="-179"
-      max="180"
-      value={compass.tilt(wind)}
-      on.input={on.swing(compass.from_tilt(value))}
-    />
-  </label>
 }

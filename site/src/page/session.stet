@@ -6,13 +6,16 @@ import shading { Vec2, vec2 }
 import ../camera
 import ../controls { Controls, Order, Stroke }
 import ../draw/picture
-import ../world { Tally, World }
+import ../game { Report }
+import ../storm { Tally }
+import ../world { World }
 
 const tick_ms = 1000.0 / F64(world.ticks_per_second)
 
 pub var has_gpu: Bool? = none
 pub var settings = Controls {}
 pub var tally = Tally {}
+pub var report = Report {}
 
 var orders: List<Order> = []
 var drag: Drag? = none
@@ -73,22 +76,26 @@ pub fn play(canvas: HTMLCanvasElement) {
   var last_frame = await Window.next_frame(), unspent = tick_ms / 4.0
   loop {
     now = await Window.next_frame()
-    var current = @settings
-    for order in replace(edit @orders, []) { world.obey(order, edit current) }
 
     // Ticks are all the same length. A hidden tab gets no frames, so the gap is limited.
     unspent = min(unspent + now - last_frame, 6.25 * tick_ms)
     last_frame = now
-    while unspent >= tick_ms {
-      world.tick(edit current)
-      unspent -= tick_ms
-    }
+    ticks = (unspent / tick_ms).floor().to_int_clamped(0, 6)
+    unspent -= F64(ticks) * tick_ms
+    advance(edit world, ticks)
 
-    @settings = current
-    @tally = world.tally()
     if @has_gpu == true {
       graphics.resize_to_display(canvas, most_pixels: 3_000_000)
-      picture.draw(world, current, canvas)
+      picture.draw(world, @settings, canvas)
     }
   }
+}
+
+fn advance(edit world: World, ticks: Int) {
+  var current = @settings
+  for order in replace(edit @orders, []) { world.obey(order, edit current) }
+  world.run_frame(ticks, edit current)
+  @settings = current
+  @tally = world.studio.scene.storm.tally()
+  @report = world.game.report()
 }

@@ -1,0 +1,23 @@
+test "the ice is hidden until morning, and the score carries over to the next night" {
+  var game = Game(1)
+  while game.phase() == :growing {
+    expect game.crystals_shown() == 0
+    game.work()
+  }
+
+  // Neither of these does anything until the round is solved.
+  game.next_night()
+  game.replay()
+  all = game.round.night.scene.crystal_count()
+  expect game.report().number == 1 and game.crystals_shown() == all
+
+  winds = game.round.night.layers.map(layer => layer.wind)
+  game.guess(winds[1])
+  game.guess((winds[0] + 10) % 360)
+  game.replay()
+  for _ in 0..replay_ticks / 2 { game.tick() }
+  expect game.crystals_shown() == all / 2
+
+  game.next_night()
+  expect game.report() == Report { number: 2, score: 180, possible_score: 200 }
+}

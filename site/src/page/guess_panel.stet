@@ -1,0 +1,56 @@
+// The question, the answers and the score of the guessing game.
+import ../compass
+import ../game { Report }
+import ./session
+import ./wind_slider { WindSlider }
+
+pub view GuessPanel() {
+  live report = session.report
+
+  <div class="spread">
+    <strong>"Night {@report.number}"</strong>
+    if @report.possible_score > 0 {
+      <small>"{@report.score} of {@report.possible_score} points"</small>
+    }
+  </div>
+  <p role="status">{prompt(@report)}</p>
+  <ol class="verdicts" aria-live="polite">
+    for k, verdict in @report.verdicts key k {
+      <li>
+        <b>"From {compass.describe(verdict.layer.wind)}"</b>
+        <small>"{verdict.error()}° out, {verdict.points()} points"</small>
+      </li>
+    }
+  </ol>
+  match @report.phase {
+    :growing => <progress aria-label="The night is passing"></progress>
+    :guessing => {
+      <form class="spread" on.submit={session.send(:guess)}>
+        <WindSlider
+          label="Your guess"
+          wind={session.settings.guess}
+          on.swing={session.adjust(it => it.guess = value)}
+        />
+        <button class="primary">"It blew from here"</button>
+      </form>
+    }
+    :solved => {
+      <div class="spread">
+        <button class="primary" autofocus on.click={session.send(:next_night)}>"Next night"</button>
+        <button on.click={session.send(:replay)}>"Watch it grow"</button>
+      </div>
+    }
+  }
+}
+
+fn prompt(report: Report) -> Text {
+  hidden = report.visible_winds - report.verdicts.size
+  match report.phase {
+    :growing => "Cloud has hidden the summit, and something is growing inside it…"
+    :guessing if report.verdicts.is_empty() => "{hidden.with_noun("wind", "winds")} grew these feathers. Drag the arrow to where one came from."
+    :guessing =>
+      "{hidden.with_noun("wind is", "winds are")} left to find, in the ice that's still white."
+    :solved if report.faint_winds > 0 => "That's all, but for a gust that left too little to read."
+    :solved => "That's every wind of the night."
+  }
+}
