@@ -25,7 +25,10 @@ h1 {
 .desk small { color: #a9bddf; font-weight: 400; font-variant-numeric: tabular-nums; }
 .desk input[type=range] { width: 100%; min-width: 0; }
 .sliders { display: grid; grid-template-columns: repeat(3, minmax(0, 1fr)); gap: 1.1rem; }
-.hint { margin: 0; text-align: center; color: #cfdcf3; }
+.hint {
+  position: fixed; inset: 3.5rem 0.6rem auto; width: fit-content; padding: 0.15rem 0.5rem;
+  border-radius: 8px; background: rgb(7 13 30 / 0.5); color: #dfe9fb; pointer-events: none;
+}
 .tools { display: flex; justify-content: space-between; }
 .tools button { flex: auto; min-width: 0; padding-inline: 0.3rem; }
 main button[aria-pressed=true] { background: rgb(245 196 107 / 0.16); color: #ffd98c; }
@@ -45,3 +48,14 @@ main button[aria-pressed=true] { background: rgb(245 196 107 / 0.16); color: #ff
 .verdicts li:nth-child(2) { color: #ff8fb5; }
 .verdicts li:nth-child(3) { color: #b8f06c; }
 .verdicts li:nth-child(4) { color: #8fb4ff; }
+
+.desk label:has([role=switch]) { gap: 0.4rem; }
+
+@media (max-width: 40rem) {
+  .sliders { gap: 0.7rem; }
+  .sliders small { display: block; }
+}
+
+@media (max-height: 36rem) {
+  .desk { gap: 0; padding-block: 0.2rem; bottom: 0.2rem; zoom: 0.8; }
+}

@@ -10,6 +10,7 @@ pub type Phase = growing | guessing | solved
 pub data Report {
   number: Int = 1,
   phase: Phase = :growing,
+  percent_grown: Int = 0,
   visible_winds: Int = 0,
   faint_winds: Int = 0,
   verdicts: List<Verdict> = [],
@@ -86,6 +87,7 @@ pub fn Game.report(self) -> Report {
   Report {
     number: @number,
     phase: @phase(),
+    percent_grown: @round.night.percent_done(),
     visible_winds: @round.night.layers.size,
     faint_winds: @round.night.faint_count(),
     verdicts: @round.verdicts,

@@ -2,7 +2,9 @@ test "the ice is hidden until morning, and the score carries over to the next ni
   var game = Game(1)
   while game.phase() == :growing {
     expect game.crystals_shown() == 0
+    before = game.report().percent_grown
     game.work()
+    expect before <= game.report().percent_grown <= before + 9
   }
 
   // Neither of these does anything until the round is solved.

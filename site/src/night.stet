@@ -49,6 +49,12 @@ pub fn Night.new(take scene: Scene, take spells: List<Spell>) -> Night {
 
 pub fn Night.is_over(self) -> Bool { @spell >= @spells.size }
 
+// This is only a rough figure, since nobody knows how long a wind's last droplets will take.
+pub fn Night.percent_done(self) -> Int {
+  spell = @spells.get(@spell) else return 100
+  (@spell * 100 + min(@ticks * 100 / (Int(spell.ticks) + 200), 100)) / @spells.size
+}
+
 // How many of the spells so far left too little to ask about.
 pub fn Night.faint_count(self) -> Int { @spell - @layers.size }
 

@@ -5,6 +5,7 @@ import graphics { Frame, RenderPass, Texture }
 import shading { Quad, Rgb, Rgba, Vec2, abs, fract, smoothstep, white }
 import ../camera
 import ../droplet { Droplet, unit }
+import ../grid
 import ../weather
 import ./light { Light }
 import ./sky { billows }
@@ -30,7 +31,11 @@ pub fn render_wisps(edit frame: Frame, motes: gpu.Buffer<Mote>, light: Light) ->
 pub fn draw_mist(edit pass: RenderPass, wisps: Texture, light: Light, lamplight: Texture) {
   pass.fill_with_alpha(
     :premultiplied,
-    pixel => mist_at(wisps.sample(pixel.uv).r, light, lamplight.sample(pixel.uv).rgb()),
+    pixel => mist_at(
+      wisps.sample(pixel.uv).r * within_scene(pixel.position_2d()),
+      light,
+      lamplight.sample(pixel.uv).rgb(),
+    ),
   )
 }
 
@@ -42,6 +47,9 @@ pub fn draw_streaks(edit pass: RenderPass, motes: gpu.Buffer<Mote>, coarseness: 
     (pixel, mote) => mote.streak_at(pixel.uv, light),
   )
 }
+
+// A very wide window sees past the sides of the scene, so the fog thins out toward them.
+fn within_scene(at: Vec2) -> F32 { smoothstep(-20, 60, min(at.x, F32(grid.width) - at.x)) }
 
 // It trails behind the droplet, and so doesn't reach into a shelter.
 fn Mote.trail(self, length: F32, width: F32) -> Quad {
@@ -66,7 +74,8 @@ fn Mote.streak_quad(self, coarseness: F32, light: Light) -> Quad {
 }
 
 fn Mote.streak_at(self, uv: Vec2, light: Light) -> Rgba {
-  light.direct().with_alpha(uv.x * (1 - abs(uv.y * 2 - 1)) * (0.07 + @luck.powi(8) * 0.4))
+  light.direct()
+    .with_alpha(uv.x * (1 - abs(uv.y * 2 - 1)) * (0.07 + @luck.powi(8) * 0.4) * within_scene(@at))
 }
 
 // The cloud that hides a secret night. It churns on the spot, and so gives no wind away. As `veil`

@@ -79,3 +79,25 @@ fn lit_at(barbs: Texture, uv: Vec2, light: Light, lamplight: Rgb) -> Rgba {
   lit = light.ambient() * 1.3 + light.direct() * (2.1 * exp(-in_the_way * 1.15)) + lamplight
   (ice.rgb() * lit + glow).with_alpha(ice.a)
 }
+
+// One barb in this many is a facet that can catch the light.
+const glint_spacing = 23
+
+// Facets flash now and then, each as a small four-pointed star.
+pub fn draw_glints(edit pass: RenderPass, barbs: [Barb], light: Light) {
+  facets = List.filled_by(barbs.size / glint_spacing, k => barbs[k * glint_spacing].at)
+  pass.draw_quads(
+    gpu.Buffer.of(facets),
+    :add,
+    at => glint_quad(at, light),
+    (pixel, _) => {
+      offset = (pixel.uv * 2 - 1).abs()
+      shine = exp(offset.x * offset.y * -70) * saturate(1 - offset.length()).powi(3)
+      (light.direct() * 4).with_alpha(shine)
+    },
+  )
+}
+
+fn glint_quad(at: Vec2, light: Light) -> Quad {
+  Quad.square(at, smoothstep(0.985, 1, shading.sin(light.time * 0.4 + at.x * 1.7 + at.y)) * 7)
+}

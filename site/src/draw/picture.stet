@@ -51,6 +51,7 @@ pub fn draw(world: World, controls: Controls, canvas: HTMLCanvasElement) {
       lamplight,
     )
     ice.draw(edit pass, barbs, light, lamplight)
+    ice.draw_glints(edit pass, scene.plumage.barbs[..extras.barbs_shown], light)
     fog.draw_veil(edit pass, world.veil, light)
     land.draw_glare(edit pass, lamps, light)
     dial.draw(edit pass, extras.arrows, light)

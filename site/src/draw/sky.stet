@@ -25,10 +25,10 @@ fn glow(at: Vec2, light: Light) -> Rgb {
   night = rgb(0.002, 0.005, 0.02)
     + rgb(0.016, 0.045, 0.1) * exp(above / -120)
     + rgb(0.03, 0.06, 0.12) * exp((at - moon).length() / -60)
-  morning = rgb(0.012, 0.04, 0.17)
-    + rgb(0.26, 0.1, 0.13) * exp(above / -105)
-    + rgb(0.5, 0.2, 0) * exp(above / -42)
-    + rgb(1.1, 0.48, 0.1) * exp(((at - light.sun()) * vec2(0.55, 1)).length() / -48)
+  morning = rgb(0.004, 0.022, 0.1)
+    + rgb(0.07, 0.05, 0.13) * exp(above / -120)
+    + rgb(0.34, 0.075, 0) * (exp(above / -48) * (0.35 + smoothstep(0, 700, at.x)))
+    + rgb(1.3, 0.42, 0.03) * exp(((at - light.sun()) * vec2(0.55, 1)).length() / -38)
   night.mix(morning, light.day)
 }
 
@@ -85,11 +85,12 @@ fn over_range(behind: Rgb, haze: Rgb, range: F32, at: Vec2, light: Light) -> Rgb
     // A ridge wanders down from the top, and one side of it faces the light.
     side = from_top.x + jagged(at.y * 0.2 + luck * 40) * from_top.y * 0.9
     is_lit = smoothstep(-0.3, 0.3, side * light.toward_source().x)
-    snow = light.ambient() * 0.22 + (light.direct() + light.ambient() * 4) * (is_lit * 0.1)
+    snow = light.ambient() * 0.22 + (light.direct() + light.ambient() * 4) * (is_lit * 0.12)
     peaks = peaks.mix((haze * 0.7).mix(snow, 0.4 + range * 0.22), light.coverage(-inside))
   }
 
   puffs = billows(vec2(at.x * 0.016 + light.time * 0.012 + range * 9, at.y * 0.06))
-  cloud = haze * 0.7 + (light.direct() + light.ambient() * 2) * (puffs * puffs * 0.17)
+  cloud = haze * 0.7
+    + (light.direct() + light.ambient() * 2) * (puffs * puffs * (0.17 - light.day * 0.06))
   peaks.mix(cloud, smoothstep(-12, 6, at.y - foot + (puffs - 0.5) * 34))
 }

@@ -7,6 +7,7 @@ import ./wind_slider { WindSlider }
 pub view GuessPanel() {
   live report = session.report
 
+  <p class="hint">"Feathers lean into their wind, and leave bare patches straight behind them."</p>
   <div class="spread">
     <strong>"Night {@report.number}"</strong>
     if @report.possible_score > 0 {
@@ -23,7 +24,11 @@ pub view GuessPanel() {
     }
   </ol>
   match @report.phase {
-    :growing => <progress aria-label="The night is passing"></progress>
+    :growing => <progress
+      aria-label="The night so far"
+      max="100"
+      value={@report.percent_grown}
+    ></progress>
     :guessing => {
       <form class="spread" on.submit={session.send(:guess)}>
         <WindSlider
@@ -47,7 +52,7 @@ fn prompt(report: Report) -> Text {
   hidden = report.visible_winds - report.verdicts.size
   match report.phase {
     :growing => "Cloud has hidden the summit, and something is growing inside it…"
-    :guessing if report.verdicts.is_empty() => "{hidden.with_noun("wind", "winds")} grew these feathers. Drag the arrow to where one came from."
+    :guessing if report.verdicts.is_empty() => "{hidden.with_noun("wind", "winds")} left feathers to read. Drag the arrow to where one came from."
     :guessing =>
       "{hidden.with_noun("wind is", "winds are")} left to find, in the ice that's still white."
     :solved if report.faint_winds > 0 => "That's all, but for a gust that left too little to read."
