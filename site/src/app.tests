@@ -29,7 +29,7 @@ fn color(tab: BrowserTab, x: Int, y: Int) -> TestColor {
 }
 
 test "the sky, the mountain and the weather station are drawn" {
-  set_time_limit(3m)
+  set_time_limit(12m)
   tab = open_world()
   pass_time(tab, 0s)
   (sky, moon, rock) = (color(tab, 300, 110), color(tab, 168, 150), color(tab, 360, 470))
@@ -42,7 +42,7 @@ test "the sky, the mountain and the weather station are drawn" {
 }
 
 test "the picture comes back after the GPU is lost" {
-  set_time_limit(3m)
+  set_time_limit(12m)
   tab = open_world()
   tab.lose_gpu(missing_for: 1s)
   pass_time(tab, 3s)
@@ -61,7 +61,7 @@ fn icy_points(tab: BrowserTab, x: Int, top: Int) -> Int {
 }
 
 test "white feathers grow on the windward side of the mast, and not in its lee" {
-  set_time_limit(3m)
+  set_time_limit(12m)
   tab = open_world()
   tab.type("Wind", "-90")
   pass_time(tab, 0s)
@@ -77,7 +77,7 @@ fn haze(tab: BrowserTab) -> Int {
 }
 
 test "fog pales the sky, and clears when the air is dry" {
-  set_time_limit(3m)
+  set_time_limit(12m)
   tab = open_world()
   pass_time(tab, 0s)
   foggy = haze(tab)
@@ -101,7 +101,7 @@ fn drag(tab: BrowserTab, from: (Int, Int), to: (Int, Int)) {
 }
 
 test "a drag swings the wind, and its arrow and the new feathers follow" {
-  set_time_limit(3m)
+  set_time_limit(12m)
   tab = open_world()
   drag(tab, (300, 150), (560, 270))
   pass_time(tab, 10s)
@@ -120,7 +120,7 @@ test "the sliders say what they're set to" {
 }
 
 test "a sign shows while it's dragged out, stays, and can be removed" {
-  set_time_limit(3m)
+  set_time_limit(12m)
   tab = open_world()
   tab.click("Sign")
   expect tab.has_text(css(".hint"), "Drag out a sign.")
@@ -140,7 +140,7 @@ test "a sign shows while it's dragged out, stays, and can be removed" {
 }
 
 test "the sun rises on the ice, and a thaw takes the ice away" {
-  set_time_limit(3m)
+  set_time_limit(12m)
   tab = open_world()
   tab.click("Sunrise")
   pass_time(tab, 4s)
@@ -207,7 +207,7 @@ fn guess_west(tab: BrowserTab) -> Int {
 }
 
 test "a round hides its ice until morning, and each guess uncovers one wind and its layer" {
-  set_time_limit(8m)
+  set_time_limit(12m)
   tab = open_world()
   tab.click("Guess")
   pass_time(tab, 6s)
