@@ -83,10 +83,11 @@ fn Air.flow(self, from: Block, to: Block, wind: Vec2) -> F32 {
 
 // The air's velocity in a cell, when far from everything it's `wind`.
 pub fn Air.velocity(self, cell: Cell, wind: Vec2) -> Vec2 {
-  (column, row) = (cell.x / block_cells, cell.y / block_cells)
-  if not (0 < column < columns - 1 and 0 < row < rows - 1) { return wind }
+  // The outermost blocks move as their neighbors do. Any jump in the flow would herd the droplets.
+  column = (cell.x / block_cells).clamp(1, columns - 2)
+  row = (cell.y / block_cells).clamp(1, rows - 2)
   block = row * columns + column
-  within = cell.center() / F32(block_cells) - vec2(F32(column), F32(row))
+  within = (cell.center() / F32(block_cells) - vec2(F32(column), F32(row))).map(shading.saturate)
   vec2(
     shading.mix(@flow(block - 1, block, wind), @flow(block, block + 1, wind), within.x),
     shading.mix(@flow(block - columns, block, wind), @flow(block, block + columns, wind), within.y),

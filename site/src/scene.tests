@@ -55,3 +55,9 @@ test "twice the wetness brings twice the droplets, and dry air brings none" {
   expect released[0] == 0 and released[1] > 500
   expect (released[2] - 2 * released[1]).abs() < 40
 }
+
+test "fine fog that the mountain turns back doesn't build a wall up the edge of the scene" {
+  scene = after(1500, Weather { wind: 295, wetness: 80, coarseness: 0 }, pieces.weather_station())
+  expect scene.storm.summit.crystals.count(crystal => crystal.cell.x < 20 and crystal.cell.y < 400)
+    == 0
+}
