@@ -1,6 +1,6 @@
 // What a person can set and do. The page's fields are tied to the Controls, and the world both
 // reads and moves them.
-import shading { Vec2 }
+import shading { Vec2, vec2 }
 import ./grid { Bearing }
 import ./pieces { Kind }
 import ./weather { Weather }
@@ -37,5 +37,11 @@ pub fn Controls.choose_hour(edit self, hour: Hour) { (@hour, @is_automatic) = (h
 
 // A drag across the scene, from where it began to where the pointer is.
 pub data Stroke { from: Vec2, to: Vec2 }
+
+// A very wide window sees past the sides of the scene, where there's no fog to build in.
+pub fn Stroke.within_scene(self) -> Stroke {
+  (low, high) = (vec2(30, 30), vec2(F32(grid.width - 30), F32(grid.height)))
+  Stroke { from: @from.max(low).min(high), to: @to.max(low).min(high) }
+}
 
 pub type Order = drag(Stroke) | finish(Stroke) | cancel | start_over | guess | replay | next_night

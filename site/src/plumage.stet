@@ -16,13 +16,10 @@ pub data Barb { at: Vec2, lean: Vec2, tone: F32, reach: F32 = 0 }
 // A barb that has come off, and falls until it's as low as `floor`.
 pub data Shard { barb: Barb, velocity: Vec2, floor: F32 }
 
-data Link { cell: Cell, parent: Size? }
-
 // `numbers` has the number of the barb in each cell, or -1.
 pub type Plumage {
   pub readonly barbs: List<Barb> = [],
   pub readonly falling: List<Shard> = [],
-  links: List<Link> = [],
   numbers: List<i32>,
 }
 
@@ -30,19 +27,37 @@ pub fn Plumage.new() -> Plumage { Plumage { numbers: List.filled(grid.cell_count
 
 // Adds barbs for the crystals that have frozen since the last call.
 pub fn Plumage.grow(edit self, crystals: [Crystal]) {
-  for crystal in crystals[@barbs.size..] { @add(crystal) }
+  for crystal in crystals[@barbs.size..] {
+    @add(crystal)
+    @lengthen_quill(crystal, crystals)
+  }
 }
 
-// Lets go of the barbs of the `fallen` crystals.
+fn Plumage.number_at(self, cell: Cell) -> Size? { Size.of(@numbers[cell.index()]) }
+
+// The cell that's this many crystals back along a feather, or its root if that comes sooner.
+pub fn Plumage.trace_back(self, tip: Crystal, steps: Size, crystals: [Crystal]) -> Cell {
+  var crystal = tip
+  for _ in 0..steps {
+    number = @number_at(crystal.support) else break
+    crystal = crystals[number]
+  }
+
+  crystal.cell
+}
+
+// Lets go of the barbs of the `fallen` crystals, and numbers those that are `left` afresh.
 pub fn Plumage.shed(edit self, fallen: [Crystal], left: [Crystal]) {
   for crystal in fallen {
     index = crystal.cell.index()
     barb = @barbs[@numbers[index]]
     velocity = (vec2(random(index), random(-index)) - 0.5) * 0.2
     @falling.push(Shard { barb, velocity, floor: ground.level(barb.at.x) })
+    @numbers[index] = -1
   }
 
-  @prune(left)
+  @barbs = left.map(crystal => @barbs[@numbers[crystal.cell.index()]])
+  for number, crystal in left { @numbers[crystal.cell.index()] = i32(number) }
 }
 
 // A shard dwindles as it falls.
@@ -56,19 +71,7 @@ pub fn Plumage.fall(edit self) {
   @falling.retain(shard => shard.barb.at.y < shard.floor)
 }
 
-// Catches up after crystals have been taken away, which leaves the others in order.
-fn Plumage.prune(edit self, crystals: [Crystal]) {
-  while @links.last() is some(link) and crystals.get(@links.size - 1)?.cell != link.cell {
-    @numbers[link.cell.index()] = -1
-    _ = @links.pop()
-  }
-
-  @barbs.truncate(@links.size)
-  @grow(crystals)
-}
-
 fn Plumage.add(edit self, crystal: Crystal) {
-  parent = Size.of(@numbers[crystal.support.index()])
   seed = crystal.cell.index() * 3
   outward = crystal.cell.center() - crystal.support.center()
   var barb = Barb {
@@ -77,23 +80,21 @@ fn Plumage.add(edit self, crystal: Crystal) {
     tone: random(seed + 2),
   }
 
-  if parent is some(number) {
+  if @number_at(crystal.support) is some(number) {
     barb.lean = @barbs[number].lean.mix(barb.lean, 0.28).normalize_or_zero()
     barb.tone = shading.saturate(@barbs[number].tone + (barb.tone - 0.5) * 0.16)
   }
 
   @numbers[crystal.cell.index()] = i32(@barbs.size)
   @barbs.push(barb)
-  @links.push(Link { cell: crystal.cell, parent })
-  @lengthen_quill(parent)
 }
 
-fn Plumage.lengthen_quill(edit self, parent: Size?) {
-  var next = parent
+fn Plumage.lengthen_quill(edit self, tip: Crystal, crystals: [Crystal]) {
+  var support = tip.support
   for reach in 1..=quill_reach {
-    number = next else return
+    number = @number_at(support) else return
     if @barbs[number].reach >= F32(reach) { return }
     @barbs[number].reach = F32(reach)
-    next = @links[number].parent
+    support = crystals[number].support
   }
 }

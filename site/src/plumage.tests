@@ -17,15 +17,27 @@ test "a feather's barbs lie on its crystals, point into the wind and thicken tow
   }
 }
 
-test "only the barbs of the crystals that are left survive a pruning" (stays: [Bool; 8]) {
+test "only the barbs of the crystals that are left stay on" (stays: [Bool; 8]) {
   all = feather(9, 4) + feather(20, 4)
-  var plumage = Plumage(), left = List<Crystal>()
+  var plumage = Plumage(), left = List<Crystal>(), fallen = List<Crystal>()
   for k, crystal in all {
-    if stays[k] { left.push(crystal) }
+    if stays[k] { left.push(crystal) } else { fallen.push(crystal) }
   }
 
   plumage.grow(all)
-  plumage.prune(left)
-  expect plumage.links.map(link => link.cell) == left.map(crystal => crystal.cell)
+  plumage.shed(fallen, left)
   expect plumage.barbs.size == left.size == plumage.numbers.count(number => number >= 0)
+  expect plumage.falling.size == fallen.size
+  for k, crystal in left {
+    expect plumage.number_at(crystal.cell) == k
+    expect (plumage.barbs[k].at - crystal.cell.center()).length() < 0.5
+  }
+}
+
+test "a feather is traced back no farther than its root" {
+  crystals = feather(9, 10)
+  var plumage = Plumage()
+  plumage.grow(crystals)
+  expect plumage.trace_back(crystals[9], 3, crystals).x == 43
+  expect plumage.trace_back(crystals[9], 99, crystals).x == 49
 }

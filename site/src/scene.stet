@@ -12,6 +12,9 @@ import ./weather { Weather }
 
 const tool_reach: F32 = 9
 
+// A feather that snaps breaks this many crystals from its tip.
+const snapped_length = 130
+
 pub type Scene {
   pub readonly storm: Storm,
   pub readonly pieces: List<Piece>,
@@ -62,6 +65,15 @@ pub fn Scene.chip(edit self, at: Vec2) {
     cell => (cell.center() - at).length() < tool_reach,
   )
   @fill(near.filter(cell => @storm.summit.at(cell) == :ice), :air)
+}
+
+// The wind snaps any feather that reaches the edge of the scene. Otherwise ice would spread along
+// the edge, and shut the fog out.
+pub fn Scene.snap_overgrown(edit self) {
+  crystals = @storm.summit.crystals
+  tips = crystals.filter(crystal => crystal.cell.is_on_edge())
+  breaks = tips.map(tip => @plumage.trace_back(tip, snapped_length, crystals))
+  @fill(breaks, :air)
 }
 
 pub fn Scene.melt(edit self, count: Size) {

@@ -33,6 +33,7 @@ pub fn Studio.tick(edit self, edit controls: Controls) {
 
   wetness = if controls.hour == :night { controls.weather.wetness } else { 0 }
   @scene.tick(Weather { ..controls.weather, wetness })
+  if controls.hour == :night and @ticks % 30 == 0 { @scene.snap_overgrown() }
   if controls.hour == :thaw {
     @scene.melt(15 + @scene.crystal_count() / 400)
     if @scene.crystal_count() == 0 { controls.hour = :night }
@@ -49,10 +50,11 @@ fn Studio.wander(self, edit controls: Controls) {
 }
 
 pub fn Studio.drag(edit self, stroke: Stroke, edit controls: Controls) {
+  inside = stroke.within_scene()
   match controls.tool {
     :wind => controls.steer(camera.bearing_at(stroke.to))
-    :build(:wire) => @trail_wire(stroke)
-    :build(kind) => @draft = Piece(kind, stroke.from, stroke.to)
+    :build(:wire) => @trail_wire(inside)
+    :build(kind) => @draft = Piece(kind, inside.from, inside.to)
     :chip => @scene.chip(stroke.to)
     :remove => @scene.remove(stroke.to)
   }
@@ -71,7 +73,8 @@ fn Studio.trail_wire(edit self, stroke: Stroke) {
 
 pub fn Studio.finish(edit self, stroke: Stroke) {
   piece = @draft.take() else return
-  @scene.build(if piece.beams.is_empty() { Piece(:wire, stroke.from, stroke.to) } else { piece })
+  inside = stroke.within_scene()
+  @scene.build(if piece.beams.is_empty() { Piece(:wire, inside.from, inside.to) } else { piece })
 }
 
 pub fn Studio.cancel(edit self) { @draft = none }

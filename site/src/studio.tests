@@ -82,3 +82,17 @@ test "a sunrise that a person asks for brings no fog, and keeps their ice" {
   expect settings.hour == :sunrise
   expect studio.scene.storm.released == released and studio.scene.storm.shed == 0
 }
+
+test "three minutes of one wind doesn't shut the fog out" {
+  set_time_limit(5m)
+  var studio = Studio(1), settings = Controls { weather: Weather { wetness: 100 } }
+  settings.steer(60)
+  for _ in 0..10_800 { studio.tick(edit settings) }
+  expect studio.scene.storm.shed > 5000 and studio.scene.storm.aloft.size > 1000
+}
+
+test "a mast that's asked for beyond the scene is built inside it" {
+  var studio = Studio(1)
+  studio.use(:build(:mast), [vec2(-100, 200)])
+  expect studio.scene.storm.summit.at(Cell { x: 30, y: 210 }) == :built
+}
