@@ -32,7 +32,7 @@ test "the sky, the mountain and the weather station are drawn" {
   set_time_limit(12m)
   tab = open_world()
   pass_time(tab, 0s)
-  (sky, moon, rock) = (color(tab, 300, 110), color(tab, 168, 150), color(tab, 360, 470))
+  (sky, moon, rock) = (color(tab, 300, 110), color(tab, 168, 172), color(tab, 360, 470))
   expect sky.r < sky.b < 170 and moon.r > 220 and rock.b < color(tab, 680, 410).b - 20
 
   (beacon, sign, window) = (color(tab, 360, 176), color(tab, 280, 322), color(tab, 479, 382))
@@ -46,7 +46,7 @@ test "the picture comes back after the GPU is lost" {
   tab = open_world()
   tab.lose_gpu(missing_for: 1s)
   pass_time(tab, 3s)
-  expect color(tab, 168, 150).r > 220
+  expect color(tab, 168, 172).r > 220
 }
 
 test "a browser with no GPU is told so" {

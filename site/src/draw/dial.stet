@@ -20,7 +20,7 @@ pub fn draw(edit pass: RenderPass, arrows: [Arrow], light: Light) {
   radius = min(light.seen.size.x / 2 - 15, 138)
   pass.draw_quads(
     gpu.Buffer.of(arrows),
-    :alpha,
+    :premultiplied,
     _ => Quad.square(pivot, radius + 20),
     (pixel, arrow) => {
       offset = pixel.position_2d() - pivot
@@ -31,7 +31,11 @@ pub fn draw(edit pass: RenderPass, arrows: [Arrow], light: Light) {
       nearness = exp((offset.normalize_or_zero().dot(arrow.upwind) - 1) * 3.5)
       ring = light.coverage(outside_ring(offset, beyond)) * nearness * 0.4
       local = vec2(offset.dot(arrow.upwind) - radius, abs(offset.cross(arrow.upwind)))
-      arrow.color.with_alpha(saturate(light.coverage(outside_dart(local)) + ring))
+      paint = saturate(light.coverage(outside_dart(local)) + ring)
+
+      // A dark border keeps the arrow clear against white ice.
+      border = light.coverage(outside_dart(local) - 1.1) * 0.95
+      (arrow.color * paint).with_alpha(max(paint, border))
     },
   )
 }

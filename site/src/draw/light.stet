@@ -1,7 +1,7 @@
 // The light of one frame. Everything is colored by it, so that the parts look like one place.
 import shading { Camera2d, Rgb, Vec2, mix, rgb, vec2 }
 
-pub const moon = vec2(168, 150)
+pub const moon = vec2(168, 172)
 
 // `day` goes from 0 at night to 1 once the sun is up. `seen` is the part of the scene that's in the
 // window, and `pixel` is a pixel's width in cells.
