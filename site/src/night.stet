@@ -59,6 +59,12 @@ pub fn Night.percent_done(self) -> Int {
 pub fn Night.faint_count(self) -> Int { @spell - @layers.size }
 
 pub fn Night.tick(edit self) {
+  // A spell that ends gets a layer if, and only if, its ice is visible.
+  claim if @spell != old @spell {
+    (@layers.size > old @layers.size)
+      == is_visible(@scene.storm.summit.crystals[(old @first_crystal)..])
+  }
+
   spell = @spells.get(@spell) else return
 
   // The droplets are heavy, so that they fly straight and the feathers point true.

@@ -22,6 +22,9 @@ pub type Round {
   // It asks only about winds that left a visible layer, and answers with the wind that froze it.
   claim every layer in @unguessed { layer.is_fair(@night.scene.storm.summit.crystals) }
   claim every verdict in @verdicts { verdict.layer.is_fair(@night.scene.storm.summit.crystals) }
+  // It asks as many questions as there are layers.
+  claim @unguessed.size + @verdicts.size == @night.layers.size
+  claim @night.is_over() or @verdicts.is_empty()
 
 pub fn Round.new(take night: Night) -> Round { Round { unguessed: night.layers, night } }
 

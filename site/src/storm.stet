@@ -30,6 +30,7 @@ pub fn Storm.tally(self) -> Tally {
 pub fn Storm.release(edit self, droplet: Droplet) {
   spec can_enter = droplet.cell().is_on_edge() and old @summit.at(droplet.cell()) == :air
   claim @aloft == if can_enter { old @aloft + [droplet] } else { old @aloft }
+  claim @released - old @released == @aloft.size - old @aloft.size
   claim identical(@summit, old @summit)
 
   if not droplet.cell().is_on_edge() or @summit.is_solid(droplet.cell()) { return }
@@ -107,10 +108,11 @@ pub fn Storm.blow(edit self, wind: Bearing, steer: pure fn(Droplet) -> Velocity)
   }
 }
 
-// These two return the crystals that came off.
+// These two make no ice, and return the crystals that came off.
 
 pub fn Storm.fill(edit self, cells: [Cell], matter: Matter) -> List<Crystal> {
   require matter != :ice
+  claim every crystal in @summit.crystals { (old @summit.crystals).has(crystal) }
 
   fallen = @summit.fill(cells, matter)
   @shed += fallen.size
@@ -118,6 +120,8 @@ pub fn Storm.fill(edit self, cells: [Cell], matter: Matter) -> List<Crystal> {
 }
 
 pub fn Storm.melt(edit self, count: Size) -> List<Crystal> {
+  claim every crystal in @summit.crystals { (old @summit.crystals).has(crystal) }
+
   melted = @summit.melt(count)
   @shed += melted.size
   melted

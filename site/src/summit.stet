@@ -52,7 +52,8 @@ pub fn Summit.freeze(edit self, crystal: Crystal) {
 // those.
 pub fn Summit.melt(edit self, count: Size) -> List<Crystal> {
   claim result.size == min(count, old @crystals.size)
-  claim @crystals.size == old @crystals.size - result.size
+  claim @crystals == (old @crystals)[..old @crystals.size - result.size]
+  claim every crystal in result { (old @crystals).has(crystal) }
 
   var melted = List<Crystal>()
   while melted.size < count and @crystals.size > 0 { melted.push(@melt_newest()) }
@@ -72,6 +73,7 @@ fn Summit.melt_newest(edit self) -> Crystal {
 pub fn Summit.fill(edit self, cells: [Cell], matter: Matter) -> List<Crystal> {
   require matter != :ice
   claim @crystals.size + result.size == old @crystals.size
+  claim every crystal in @crystals { (old @crystals).has(crystal) }
 
   // All the ice is lifted off, and then put back in order wherever it still has a hold.
   lifted = @melt(@crystals.size)
