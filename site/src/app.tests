@@ -139,6 +139,24 @@ test "a sign shows while it's dragged out, stays, and can be removed" {
   expect not is_yellow(color(tab, 580, 230))
 }
 
+test "chipped ice leaves its wire, and is seen to fall" {
+  set_time_limit(12m)
+  tab = open_world()
+  tab.type("Wind", "-90")
+  tab.type("Wetness", "100")
+  tab.click("Wire")
+  drag(tab, (260, 140), (260, 152))
+  wait(6s)
+  tab.type("Wetness", "0")
+  pass_time(tab, 2s)
+  expect icy_points(tab, 248, 130) >= 4 and icy_points(tab, 248, 170) == 0
+
+  tab.click("Chip")
+  drag(tab, (259, 146), (259, 146))
+  pass_time(tab, 600ms)
+  expect icy_points(tab, 248, 130) == 0 and icy_points(tab, 248, 170) >= 1
+}
+
 test "the sun rises on the ice, and a thaw takes the ice away" {
   set_time_limit(12m)
   tab = open_world()

@@ -1,0 +1,42 @@
+import shading { vec2 }
+import ./controls { Stroke }
+
+// A place in the scene or well beyond it, as a window of an odd shape may show.
+data Spot { x: u8, y: u8 }
+
+fn Spot.place(self) -> shading.Vec2 { vec2(F32(@x) * 6 - 400, F32(@y) * 4 - 200) }
+
+type Move = set(Controls) | drag(from: Spot, to: Spot) | guess | next_night | replay
+type Moves = List<Move> where it.size <= 20
+
+test "whatever a person does, each crystal has its barb" (moves: Moves) {
+  set_time_limit(5m)
+  var world = World(1), settings = Controls {}
+  for move in moves {
+    match move {
+      :set(chosen) => settings = chosen
+      :drag(from, to) => {
+        stroke = Stroke { from: from.place(), to: to.place() }
+        world.obey(:drag(stroke), edit settings)
+        world.obey(:finish(stroke), edit settings)
+      }
+      :guess => world.obey(:guess, edit settings)
+      :next_night => world.obey(:next_night, edit settings)
+      :replay => world.obey(:replay, edit settings)
+    }
+
+    world.run_frame(6, edit settings)
+    shown = world.scene(settings.mode)
+    expect shown.plumage.barbs.size == shown.crystal_count()
+  }
+}
+
+test "starting over takes away what was built" {
+  var world = World(1), settings = Controls { tool: :build(:hut) }
+  stroke = Stroke { from: vec2(250, 300), to: vec2(250, 300) }
+  world.obey(:drag(stroke), edit settings)
+  world.obey(:finish(stroke), edit settings)
+  expect world.studio.scene.pieces.size == 5
+  world.obey(:start_over, edit settings)
+  expect world.studio.scene.pieces.size == 4 and settings.tool == :wind
+}
