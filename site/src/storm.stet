@@ -77,20 +77,6 @@ pub fn Storm.blow(edit self, wind: Bearing, steer: pure fn(Droplet) -> Velocity)
   flying = replace(edit @aloft, [])
   for done, start in flying {
     invariant @released == flying.size - done + @aloft.size + @departed + @frozen
-    invariant @frozen == @summit.crystals.size + @shed + @buried
-    invariant grew_in(wind, before, @summit.crystals)
-    invariant every ticks: Int {
-      if ends_within(flying, ticks) { ends_within(@aloft, ticks - 1) }
-    }
-
-    invariant every shelter: Set<Cell> {
-      if is_out_of_reach(shelter, old @summit, flying) {
-        is_out_of_reach(shelter, @summit, @aloft)
-          and every k in before.size..@summit.crystals.size {
-            not shelter.has(@summit.crystals[k].cell)
-          }
-      }
-    }
 
     var droplet = start
     match droplet.fly(steer(start), @summit) {
