@@ -15,7 +15,7 @@ Rime is the ice that freezing fog leaves, and it grows *into* the wind. This pag
 **Every droplet either freezes once or leaves the scene.** These are proved, in storm.stet, droplet.stet and summit.stet:
 - The droplets that have come in always equal those aloft, those that left and those that froze.
 - Each frozen droplet makes one crystal, in a cell of its own. The exception is a droplet whose cell is filled while it's there, which freezes into what filled it. Ice that melts or falls stays counted.
-- No droplet stays aloft for more than 24 seconds of the world's time. To make that so, one that's still there after 15 seconds sinks.
+- Each tick of flight uses up some of a droplet's time, and it has at most 24 seconds' worth. To make that so, one that's still there after 15 seconds sinks.
 
 **Ice gathers only on surfaces that the wind can reach.** These are proved, in the same files:
 - Droplets come in only through open air at the edge of the scene, and neither building nor melting makes ice.
@@ -34,7 +34,7 @@ Rime is the ice that freezing fog leaves, and it grows *into* the wind. This pag
 - That a loop of wire seals what's in it, and the other tools.
 - What the page says and draws. app.tests looks in the picture for the sky, mountain, buildings, fog, ice, falling ice, arrows, cloud and colored layers. A crystal is drawn as a barb several cells long, so its tip may overhang a shelter.
 
-The stars, aurora, glints and droplets' streaks have only been looked at. It has only been run on a software GPU, so its frame rate on a real one isn't known.
+The stars, aurora, glints and droplets' streaks have only been looked at. The page has only been run on a software GPU, so its frame rate on a real one isn't known.
 
 ## The code
 
