@@ -48,12 +48,19 @@ pub fn Summit.freeze(edit self, crystal: Crystal) {
   @crystals.push(crystal)
 }
 
+// What's in a cell hasn't changed, unless it was ice and has gone.
+pub spec fn is_same_or_bared(before: Matter, after: Matter) -> Bool {
+  after == before or (before == :ice and after == :air)
+}
+
 // Takes off up to `count` crystals, and returns them. The newest go first, since nothing clings to
 // those.
 pub fn Summit.melt(edit self, count: Size) -> List<Crystal> {
   claim result.size == min(count, old @crystals.size)
   claim @crystals == (old @crystals)[..old @crystals.size - result.size]
   claim every crystal in result { (old @crystals).has(crystal) }
+  claim every k, crystal in result { crystal == (old @crystals)[old @crystals.size - 1 - k] }
+  claim every cell: Cell { is_same_or_bared((old self).at(cell), @at(cell)) }
 
   var melted = List<Crystal>()
   while melted.size < count and @crystals.size > 0 { melted.push(@melt_newest()) }
@@ -75,16 +82,52 @@ pub fn Summit.fill(edit self, cells: [Cell], matter: Matter) -> List<Crystal> {
   claim @crystals.size + result.size == old @crystals.size
   claim every crystal in @crystals { (old @crystals).has(crystal) }
 
+  // It fills all of those cells, and no others.
+  claim every cell in cells { @at(cell) == matter }
+  claim every cell: Cell {
+    cells.has(cell) or is_same_or_bared((old self).at(cell), @at(cell))
+  }
+
+  // A crystal stays if, and only if, it wasn't displaced and still has its hold. The rest fall.
+  claim every crystal in old @crystals {
+    stays = not cells.has(crystal.cell) and @is_solid(crystal.support)
+    @crystals.has(crystal) == stays and result.has(crystal) != stays
+  }
+
   // All the ice is lifted off, and then put back in order wherever it still has a hold.
   lifted = @melt(@crystals.size)
   var is_filled = List.filled(cell_count, false)
-  for cell in cells {
+  for done, cell in cells {
+    invariant every place: Cell { is_filled[place.index()] == cells[..done].has(place) }
+    invariant every place: Cell {
+      if is_filled[place.index()] { @at(place) == matter }
+    }
+
     @cells[cell.index()] = matter
     is_filled[cell.index()] = true
   }
 
   var fallen = List<Crystal>()
-  for crystal in reverse lifted {
+  for left, crystal in reverse lifted {
+    spec before = old @crystals
+    spec done = before.size - left
+
+    invariant every place: Cell {
+      if is_filled[place.index()] { @at(place) == matter }
+    }
+
+    invariant every k in done..before.size {
+      (is_filled[before[k].cell.index()] or not @is_solid(before[k].cell))
+        and not @crystals.has(before[k])
+        and not fallen.has(before[k])
+    }
+
+    invariant every k in 0..done {
+      has_hold = not is_filled[before[k].cell.index()] and @is_solid(before[k].support)
+      @crystals.has(before[k]) == has_hold and fallen.has(before[k]) != has_hold
+    }
+
+    prove crystal == (old @crystals)[lifted.size - 1 - left]
     stays = not is_filled[crystal.cell.index()] and @can_hold(crystal)
     if stays { @freeze(crystal) } else { fallen.push(crystal) }
   }
