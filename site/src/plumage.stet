@@ -37,6 +37,8 @@ fn Plumage.number_at(self, cell: Cell) -> Size? { Size.of(@numbers[cell.index()]
 
 // The cell that's this many crystals back along a feather, or its root if that comes sooner.
 pub fn Plumage.trace_back(self, tip: Crystal, steps: Size, crystals: [Crystal]) -> Cell {
+  claim result == tip.cell or any other in crystals { other.cell == result }
+
   var crystal = tip
   for _ in 0..steps {
     number = @number_at(crystal.support) else break

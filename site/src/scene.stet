@@ -7,7 +7,7 @@ import ./ground
 import ./pieces { Piece }
 import ./plumage { Plumage }
 import ./storm { Storm, grew_in }
-import ./summit { Matter }
+import ./summit { Matter, is_same_or_bared }
 import ./weather { Weather }
 
 const tool_reach: F32 = 9
@@ -22,6 +22,14 @@ pub type Scene {
   air: Air,
   rng: Rng,
 }
+  // Only a tick touches the fog or makes ice. Building, removing, chipping and melting don't.
+  claim every method except [tick] { @storm.has_stood_still(old @storm) }
+  // Only building and removing change anything but ice.
+  claim every pub method except [tick, build, remove] {
+    every cell: Cell {
+      is_same_or_bared((old @storm.summit).at(cell), @storm.summit.at(cell))
+    }
+  }
 
 pub fn Scene.new(take pieces: List<Piece>, seed: Int) -> Scene {
   var storm = Storm()
@@ -45,12 +53,28 @@ pub fn Scene.tick(edit self, weather: Weather) {
 
 // The rock is left as it is, so that taking the piece away again leaves no hole.
 pub fn Scene.build(edit self, take piece: Piece) {
+  // All of the piece stops the fog, and no rock or wall is lost.
+  claim every cell in piece.cells() { @storm.summit.is_solid(cell) }
+  claim every cell: Cell {
+    before = (old @storm.summit).at(cell)
+    if before is :rock | :built { @storm.summit.at(cell) == before }
+  }
+
   @fill(piece.cells().filter(cell => @storm.summit.at(cell) != :rock), :built)
   @pieces.push(piece)
 }
 
 // Takes away the newest piece that's near a point.
 pub fn Scene.remove(edit self, at: Vec2) {
+  // It opens no hole in the rock, or in a piece that's left.
+  claim every cell: Cell {
+    if (old @storm.summit).at(cell) == :rock { @storm.summit.at(cell) == :rock }
+  }
+
+  claim every cell in @pieces.flat_map(piece => piece.cells()) {
+    if (old @storm.summit).at(cell) == :built { @storm.summit.at(cell) == :built }
+  }
+
   found = @pieces.find_last_where(piece => piece.is_within(tool_reach, at)) else return
   cells = @pieces.remove(found).cells()
   still_built = Set.of(@pieces.flat_map(piece => piece.cells()))
@@ -73,6 +97,7 @@ pub fn Scene.snap_overgrown(edit self) {
   crystals = @storm.summit.crystals
   tips = crystals.filter(crystal => crystal.cell.is_on_edge())
   breaks = tips.map(tip => @plumage.trace_back(tip, snapped_length, crystals))
+  prove every cell in breaks { @storm.summit.at(cell) == :ice }
   @fill(breaks, :air)
 }
 

@@ -1,7 +1,7 @@
 // The fog and the summit that it blows over, with an account of every droplet.
 import ./droplet { Droplet, Velocity, is_sealed }
 import ./grid { Bearing, Cell }
-import ./summit { Crystal, Matter, Summit }
+import ./summit { Crystal, Matter, Summit, is_same_or_bared }
 
 // `shed` counts the crystals that have since melted or fallen off.
 pub type Storm {
@@ -94,11 +94,25 @@ pub fn Storm.blow(edit self, wind: Bearing, steer: pure fn(Droplet) -> Velocity)
   }
 }
 
-// These two make no ice, and return the crystals that came off.
+// No droplet has come in, moved, frozen or left since `before`, and there's no new ice.
+pub spec fn Storm.has_stood_still(self, before: Storm) -> Bool {
+  @aloft == before.aloft
+    and @released == before.released
+    and @departed == before.departed
+    and @frozen == before.frozen
+    and @buried == before.buried
+    and every crystal in @summit.crystals { before.summit.crystals.has(crystal) }
+}
+
+// These two return the crystals that came off.
 
 pub fn Storm.fill(edit self, cells: [Cell], matter: Matter) -> List<Crystal> {
   require matter != :ice
-  claim every crystal in @summit.crystals { (old @summit.crystals).has(crystal) }
+  claim @has_stood_still(old self)
+  claim every cell in cells { @summit.at(cell) == matter }
+  claim every cell: Cell {
+    cells.has(cell) or is_same_or_bared((old @summit).at(cell), @summit.at(cell))
+  }
 
   fallen = @summit.fill(cells, matter)
   @shed += fallen.size
@@ -106,7 +120,9 @@ pub fn Storm.fill(edit self, cells: [Cell], matter: Matter) -> List<Crystal> {
 }
 
 pub fn Storm.melt(edit self, count: Size) -> List<Crystal> {
-  claim every crystal in @summit.crystals { (old @summit.crystals).has(crystal) }
+  claim @has_stood_still(old self)
+  claim @summit.crystals == (old @summit.crystals)[..max(old @summit.crystals.size - count, 0)]
+  claim every cell: Cell { is_same_or_bared((old @summit).at(cell), @summit.at(cell)) }
 
   melted = @summit.melt(count)
   @shed += melted.size
