@@ -27,6 +27,10 @@ fn Weather.course(self, seed: u16) -> Vec2 {
 
 // The droplets that reach the windward edges of the scene in one tick.
 pub fn Weather.arrivals(self, edit rng: Rng) -> List<Droplet> {
+  claim if @wetness == 0 { result.is_empty() }
+
+  // The random fraction below can round up to 1, which would bring a droplet out of dry air.
+  if @wetness == 0 { return [] }
   facing = upwind(@wind).abs()
   front = facing.x * F32(grid.height) + facing.y * F32(grid.width)
   expected = front * thickest_fog * F32(@wetness) / 100
