@@ -38,6 +38,11 @@ pub spec fn Droplet.ticks_left(self) -> Int {
   if @age < ticks_afloat { ticks_afloat - @age + height } else { height - @y / unit }
 }
 
+// This is the droplet that was `earlier`, with less time left.
+pub spec fn Droplet.has_flown_from(self, earlier: Droplet) -> Bool {
+  @seed == earlier.seed and @ticks_left() < earlier.ticks_left()
+}
+
 // A shelter is sealed if there's no way into it from the edge of the scene through open air.
 pub spec fn is_sealed(shelter: Set<Cell>, summit: Summit) -> Bool {
   every inside: Cell {
@@ -51,7 +56,7 @@ pub spec fn is_sealed(shelter: Set<Cell>, summit: Summit) -> Bool {
 
 // Flies for one tick.
 pub fn Droplet.fly(edit self, wanted: Velocity, summit: Summit) -> Fate {
-  claim if result == :aloft { @ticks_left() < old @ticks_left() }
+  claim if result == :aloft { @has_flown_from(old self) }
   claim if result == :departed { @cell().is_on_edge() }
   claim (result == :buried) == summit.is_solid(old @cell())
   claim if result is :frozen(support) {

@@ -6,7 +6,7 @@ import ./grid { Cell }
 import ./ground
 import ./pieces { Piece }
 import ./plumage { Plumage }
-import ./storm { Storm, grew_in }
+import ./storm { Storm, ends_within, grew_in, is_out_of_reach }
 import ./summit { Matter, is_same_or_bared }
 import ./weather { Weather }
 
@@ -41,10 +41,48 @@ pub fn Scene.new(take pieces: List<Piece>, seed: Int) -> Scene {
 pub fn Scene.crystal_count(self) -> Size { @storm.summit.crystals.size }
 
 pub fn Scene.tick(edit self, weather: Weather) {
-  claim grew_in(weather.wind, old @storm.summit.crystals, @storm.summit.crystals)
+  spec before = old @storm
+  claim grew_in(weather.wind, before.summit.crystals, @storm.summit.crystals)
+
+  // It takes nothing away, and adds nothing but ice.
+  claim every cell: Cell {
+    is_same_or_bared(@storm.summit.at(cell), before.summit.at(cell))
+  }
+
+  // No fog or ice appears where the wind can't reach.
+  claim every shelter: Set<Cell> {
+    if is_out_of_reach(shelter, before.summit, before.aloft) {
+      is_out_of_reach(shelter, @storm.summit, @storm.aloft)
+        and every k in before.summit.crystals.size..@storm.summit.crystals.size {
+          not shelter.has(@storm.summit.crystals[k].cell)
+        }
+    }
+  }
+
+  // Each droplet that's aloft was there before or has just arrived, and has used up some of its
+  // time.
+  claim any Weather.arrivals(_, _) returned arrivals {
+    every droplet in @storm.aloft {
+      (any earlier in before.aloft { droplet.has_flown_from(earlier) })
+        or any earlier in arrivals { droplet.has_flown_from(earlier) }
+    }
+  }
+
+  // So dry air clears.
+  claim every ticks: Int {
+    if weather.wetness == 0 and ends_within(before.aloft, ticks) {
+      ends_within(@storm.aloft, ticks - 1)
+    }
+  }
 
   @air.follow(@storm.summit)
-  for droplet in weather.arrivals(edit @rng) { @storm.release(droplet) }
+  arrived = weather.arrivals(edit @rng)
+  for droplet in arrived {
+    invariant every flying in @storm.aloft { before.aloft.has(flying) or arrived.has(flying) }
+
+    @storm.release(droplet)
+  }
+
   drag = weather.drag()
   @storm.blow(weather.wind, droplet => weather.steer(droplet, @air, drag))
   @plumage.grow(@storm.summit.crystals)

@@ -39,7 +39,7 @@ pub fn Storm.release(edit self, droplet: Droplet) {
 }
 
 // The wind can't reach a shelter that's sealed and has no fog in it.
-spec fn is_out_of_reach(shelter: Set<Cell>, summit: Summit, fog: [Droplet]) -> Bool {
+pub spec fn is_out_of_reach(shelter: Set<Cell>, summit: Summit, fog: [Droplet]) -> Bool {
   is_sealed(shelter, summit) and every droplet in fog { not shelter.has(droplet.cell()) }
 }
 
@@ -50,7 +50,7 @@ pub spec fn grew_in(wind: Bearing, before: [Crystal], after: [Crystal]) -> Bool 
     and every k in before.size..after.size { after[k].wind == wind }
 }
 
-spec fn ends_within(fog: [Droplet], ticks: Int) -> Bool {
+pub spec fn ends_within(fog: [Droplet], ticks: Int) -> Bool {
   every droplet in fog { droplet.ticks_left() <= ticks }
 }
 
@@ -58,7 +58,13 @@ spec fn ends_within(fog: [Droplet], ticks: Int) -> Bool {
 pub fn Storm.blow(edit self, wind: Bearing, steer: pure fn(Droplet) -> Velocity) {
   spec before = old @summit.crystals
   claim grew_in(wind, before, @summit.crystals)
-  claim @released == old @released
+  claim @released == old @released and @shed == old @shed
+
+  // There's a flight for each droplet, and each is counted by how it really ended.
+  claim Droplet.fly.calls.size == old @aloft.size
+  claim @departed == old @departed + Droplet.fly.calls.count(call => call.result == :departed)
+  claim @buried == old @buried + Droplet.fly.calls.count(call => call.result == :buried)
+  claim @aloft.size == Droplet.fly.calls.count(call => call.result == :aloft)
 
   // No fog or ice ever appears where the wind can't reach.
   claim every shelter: Set<Cell> {
@@ -73,6 +79,13 @@ pub fn Storm.blow(edit self, wind: Bearing, steer: pure fn(Droplet) -> Velocity)
   claim every ticks: Int {
     if ends_within(old @aloft, ticks) { ends_within(@aloft, ticks - 1) }
   }
+
+  claim every droplet in @aloft {
+    any earlier in old @aloft { droplet.has_flown_from(earlier) }
+  }
+
+  // The wind takes nothing away, and adds nothing but ice.
+  claim every cell: Cell { is_same_or_bared(@summit.at(cell), (old @summit).at(cell)) }
 
   flying = replace(edit @aloft, [])
   for done, start in flying {

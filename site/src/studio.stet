@@ -1,8 +1,10 @@
 // The first mode, in which a person builds things and steers the weather over them.
 import ./camera
 import ./controls { Controls, Stroke }
+import ./grid { Cell }
 import ./pieces { Piece }
 import ./scene { Scene }
+import ./storm { is_out_of_reach }
 import ./wandering
 import ./weather { Weather }
 
@@ -27,6 +29,20 @@ pub fn Studio.new(seed: Int) -> Studio {
 }
 
 pub fn Studio.tick(edit self, edit controls: Controls) {
+  // The fog moves on at every hour, so no droplet is left hanging.
+  claim Scene.tick.calls.size == 1
+
+  // Though ice may snap or melt too, no fog or new ice gets into a place that was sealed off.
+  claim every shelter: Set<Cell> {
+    (before, now) = (old @scene.storm, @scene.storm)
+    if is_out_of_reach(shelter, before.summit, before.aloft) {
+      (every droplet in now.aloft { not shelter.has(droplet.cell()) })
+        and every crystal in now.summit.crystals {
+          if shelter.has(crystal.cell) { before.summit.crystals.has(crystal) }
+        }
+    }
+  }
+
   @ticks += 1
   @ticks_in_sun = if controls.hour == :sunrise { @ticks_in_sun + 1 } else { 0 }
   if controls.is_automatic { @wander(edit controls) }

@@ -1,7 +1,6 @@
 import shading { Vec2, vec2 }
 import ./compass
 import ./controls { Tool }
-import ./grid { Cell }
 
 fn Studio.use(edit self, tool: Tool, path: [Vec2]) {
   var settings = Controls { tool }
