@@ -10,6 +10,7 @@ pub const moves_per_tick = 4
 // A wind that kept turning could carry a droplet around forever. So after this many ticks it sinks,
 // whatever the wind does.
 pub const ticks_afloat = 900
+pub const longest_flight = ticks_afloat + height
 
 // A speed is the distance of one move, which is never more than a cell.
 pub type Speed = Int where -unit <= it <= unit
@@ -33,7 +34,7 @@ pub fn Droplet.cell(self) -> Cell { Cell { x: @x / unit, y: @y / unit } }
 
 // The droplet can't stay aloft for more ticks than this.
 pub spec fn Droplet.ticks_left(self) -> Int {
-  claim 0 < result <= ticks_afloat + height
+  claim 0 < result <= longest_flight
 
   if @age < ticks_afloat { ticks_afloat - @age + height } else { height - @y / unit }
 }

@@ -48,6 +48,13 @@ pub fn Game.phase(self) -> Phase {
 
 // Moves a secret night on by one frame's worth of work.
 pub fn Game.work(edit self) {
+  // Each frame brings the morning nearer.
+  claim if old @phase() == :growing {
+    @round.night.ticks_left() < old @round.night.ticks_left()
+  } else {
+    identical(self, old self)
+  }
+
   var done = 0
   while done < droplets_per_frame and @phase() == :growing {
     @round.tick()

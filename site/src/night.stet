@@ -1,6 +1,8 @@
 // A night that passes in secret, and the layers of ice that its winds leave.
+import ./droplet { longest_flight }
 import ./grid { Bearing, Cell }
 import ./scene { Scene }
+import ./storm { ends_within }
 import ./summit { Crystal }
 import ./weather { Weather }
 
@@ -32,7 +34,7 @@ pub spec fn Layer.is_fair(self, crystals: [Crystal]) -> Bool {
 pub type Night {
   pub readonly scene: Scene,
   pub readonly layers: List<Layer> = [],
-  spells: List<Spell>,
+  pub readonly spells: List<Spell>,
   spell: Size = 0,
   ticks: Int = 0,
   first_crystal: Size,
@@ -42,12 +44,37 @@ pub type Night {
   claim every k in @first_crystal..@scene.crystal_count() {
     @spell < @spells.size and @scene.storm.summit.crystals[k].wind == @spells[@spell].wind
   }
+  // No spell has two layers, and no crystal is in two.
+  claim @layers.size <= @spell <= @spells.size
+  claim every layer in @layers { layer.from < layer.to <= @first_crystal }
+  claim every later in 0..@layers.size {
+    every earlier in 0..later { @layers[earlier].to <= @layers[later].from }
+  }
+  // Each spell begins in clear air, so its ice has no droplet that another wind brought.
+  claim if @ticks == 0 { @scene.storm.aloft.is_empty() }
+  // Once its fog stops coming, the air clears within the longest flight.
+  claim if @spells.get(@spell) is some(blowing) {
+    time_left = blowing.ticks + longest_flight - @ticks
+    @ticks >= 0 and time_left > 0 and ends_within(@scene.storm.aloft, time_left)
+  } else {
+    @ticks == 0
+  }
 
 pub fn Night.new(take scene: Scene, take spells: List<Spell>) -> Night {
+  proved require scene.storm.aloft.is_empty()
+  claim result.spells == spells and result.spell == 0 and result.ticks == 0
+
   Night { first_crystal: scene.crystal_count(), scene, spells }
 }
 
 pub fn Night.is_over(self) -> Bool { @spell >= @spells.size }
+
+// The night can't go on for more ticks than this.
+pub spec fn Night.ticks_left(self) -> Int {
+  claim if @is_over() { result == 0 } else { result > 0 }
+
+  @spells[@spell..].sum(spell => spell.ticks + longest_flight) - @ticks
+}
 
 // This is only a rough figure, since nobody knows how long a wind's last droplets will take.
 pub fn Night.percent_done(self) -> Int {
@@ -59,10 +86,36 @@ pub fn Night.percent_done(self) -> Int {
 pub fn Night.faint_count(self) -> Int { @spell - @layers.size }
 
 pub fn Night.tick(edit self) {
-  // A spell that ends gets a layer if, and only if, its ice is visible.
+  // Every night ends, and then nothing changes.
+  claim if old @is_over() { identical(self, old self) } else { @ticks_left() < old @ticks_left() }
+
+  // The spells blow in turn, and each brings fog for all of its time.
+  claim @spells == old @spells
+  claim Scene.tick.calls.size == if old @is_over() { 0 } else { 1 }
+  claim before Scene.tick(_, blowing) {
+    (old @spells).get(old @spell) is some(planned)
+      and blowing.wind == planned.wind
+      and (blowing.wetness > 0) == (old @ticks < planned.ticks)
+  }
+
+  claim if not old @is_over() and @spell == old @spell {
+    @ticks == old @ticks + 1 and @layers == old @layers and @first_crystal == old @first_crystal
+  }
+
   claim if @spell != old @spell {
-    (@layers.size > old @layers.size)
-      == is_visible(@scene.storm.summit.crystals[(old @first_crystal)..])
+    @spell == old @spell + 1 and @ticks == 0 and old @ticks >= @spells[old @spell].ticks
+  }
+
+  // A spell that ends gets a layer of all its ice if, and only if, that's visible. The earlier
+  // layers are kept.
+  claim if @spell != old @spell {
+    (from, to) = (old @first_crystal, @scene.crystal_count())
+    @first_crystal == to
+      and if is_visible(@scene.storm.summit.crystals[from..]) {
+        @layers == old @layers + [Layer { wind: @spells[old @spell].wind, from, to }]
+      } else {
+        @layers == old @layers
+      }
   }
 
   spell = @spells.get(@spell) else return

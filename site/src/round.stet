@@ -24,18 +24,57 @@ pub type Round {
   claim every verdict in @verdicts { verdict.layer.is_fair(@night.scene.storm.summit.crystals) }
   // It asks as many questions as there are layers.
   claim @unguessed.size + @verdicts.size == @night.layers.size
+  // Each layer is either still hidden, or has been uncovered by just one guess.
+  claim every layer: Layer {
+    @unguessed.count_of(layer) + @verdicts.count(verdict => verdict.layer == layer)
+      == @night.layers.count_of(layer)
+  }
   claim @night.is_over() or @verdicts.is_empty()
+
+// No ice is uncovered twice, and a round isn't over until every layer has been uncovered.
+pub proof fn uncovers_each_layer_once(round: Round) {
+  claim every later in 0..round.verdicts.size {
+    every earlier in 0..later {
+      (one, other) = (round.verdicts[earlier].layer, round.verdicts[later].layer)
+      one.to <= other.from or other.to <= one.from
+    }
+  }
+
+  claim if round.night.is_over() and not round.can_guess() {
+    every layer in round.night.layers {
+      any verdict in round.verdicts { verdict.layer == layer }
+    }
+  }
+
+  (layers, verdicts) = (round.night.layers, round.verdicts)
+  prove every verdict in verdicts { layers.has(verdict.layer) }
+  prove every layer: Layer { layers.count_of(layer) <= 1 }
+  prove every later in 0..verdicts.size {
+    every earlier in 0..later { verdicts[earlier].layer != verdicts[later].layer }
+  }
+}
 
 pub fn Round.new(take night: Night) -> Round { Round { unguessed: night.layers, night } }
 
 // Lets the night go on, if it isn't over.
 pub fn Round.tick(edit self) {
+  claim @night.spells == old @night.spells
+  claim if old @night.is_over() {
+    identical(self, old self)
+  } else {
+    @night.ticks_left() < old @night.ticks_left()
+  }
+
   if @night.is_over() { return }
   @night.tick()
   @unguessed = @night.layers
 }
 
-pub fn Round.can_guess(self) -> Bool { @night.is_over() and not @unguessed.is_empty() }
+pub fn Round.can_guess(self) -> Bool {
+  claim result == (@night.is_over() and @verdicts.size < @night.layers.size)
+
+  @night.is_over() and not @unguessed.is_empty()
+}
 
 // Uncovers the hidden wind that's nearest to the guess.
 pub fn Round.guess(edit self, guess: Bearing) {

@@ -32,6 +32,8 @@ pub type Scene {
   }
 
 pub fn Scene.new(take pieces: List<Piece>, seed: Int) -> Scene {
+  claim result.storm.aloft.is_empty()
+
   var storm = Storm()
   _ = storm.fill(pieces.flat_map(piece => piece.cells()), :built)
   _ = storm.fill(ground.cells(), :rock)
