@@ -30,6 +30,7 @@ pub type Game {
   replayed: Int = replay_ticks,
   rng: Rng,
 }
+  claim 2 <= @round.night.spells.size <= riddles.most_winds
 
 pub fn Game.new(seed: Int) -> Game {
   var rng = random.new(seed)
@@ -90,6 +91,9 @@ pub fn Game.crystals_shown(self) -> Size {
 }
 
 pub fn Game.report(self) -> Report {
+  // There's a color for every answer.
+  claim result.verdicts.size <= result.visible_winds <= riddles.most_winds
+
   all = @earlier_verdicts + @round.verdicts
   Report {
     number: @number,

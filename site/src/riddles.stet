@@ -8,20 +8,40 @@ import ./night { Night, Spell }
 import ./pieces { Piece, crossarm, post }
 import ./scene { Scene }
 
+// The page has a color for each of this many layers.
+pub const most_winds = 4
+
 // Two winds that were closer than this many degrees would leave layers that look like one.
 const closest_winds = 40
 
 // `number` counts the nights from 1. Later ones have more winds.
 pub fn new_night(number: Int, edit rng: Rng) -> Night {
+  claim 2 <= result.spells.size <= 4 and result.layers.is_empty() and not result.is_over()
+
   Night(Scene([sculpture(number, edit rng)], rng.below(1_000_000_000)), spells(number, edit rng))
 }
 
+spec fn are_well_apart(chosen: [Spell]) -> Bool {
+  every later in 0..chosen.size {
+    every earlier in 0..later {
+      compass.degrees_between(chosen[earlier].wind, chosen[later].wind) >= 40
+    }
+  }
+}
+
 fn spells(number: Int, edit rng: Rng) -> List<Spell> {
-  count = (2 + number / 2).clamp(2, 4)
+  claim 2 <= result.size <= 4
+
+  // The winds come from above the horizon, and no two are within 40 degrees.
+  claim every spell in result { spell.wind <= 90 or spell.wind >= 270 }
+  claim are_well_apart(result)
+
+  count = (2 + number / 2).clamp(2, most_winds)
 
   // The winds lie from west to east, and share out the room that they don't need to keep apart.
   room = 180 - (count - 1) * closest_winds
   shifts = List.filled_by(count, _ => rng.below(room + 1)).sorted()
+  prove every shift in shifts { 0 <= shift <= room }
   var chosen = List.filled_by(count, k => Spell {
     wind: compass.from_tilt(-90 + k * closest_winds + shifts[k]),
     ticks: u16(rng.between(1000, 1400) / count),
@@ -29,6 +49,12 @@ fn spells(number: Int, edit rng: Rng) -> List<Spell> {
 
   // From the third night on, one wind is only a gust, which may leave too little to ask about.
   if number >= 3 { chosen[rng.below(count)].ticks = u16(rng.between(30, 220)) }
+  prove every k, spell in chosen {
+    compass.tilt(spell.wind) == -90 + k * closest_winds + shifts[k]
+  }
+
+  prove every spell in chosen { spell.wind <= 90 or spell.wind >= 270 }
+  prove are_well_apart(chosen)
   rng.shuffle(edit chosen)
   chosen
 }

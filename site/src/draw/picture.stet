@@ -7,6 +7,7 @@ import ../beam { Beam }
 import ../camera
 import ../controls { Controls }
 import ../game { Game }
+import ../riddles { most_winds }
 import ../studio { Studio }
 import ../world { World }
 import ./dial { Arrow }
@@ -17,7 +18,7 @@ import ./light { Light }
 import ./sky
 
 // The colors of a round's layers, in the order that they're uncovered. style.css has them too.
-const layer_colors = [
+const layer_colors: [Rgb; most_winds] = [
   rgb(0.04, 0.8, 1), rgb(1, 0.12, 0.35), rgb(0.3, 1, 0.08), rgb(0.08, 0.28, 1.6),
 ]
 
