@@ -58,6 +58,12 @@ pub spec fn is_sealed(shelter: Set<Cell>, summit: Summit) -> Bool {
 // Flies for one tick.
 pub fn Droplet.fly(edit self, wanted: Velocity, summit: Summit) -> Fate {
   claim if result == :aloft { @has_flown_from(old self) }
+  claim if result == :aloft and old @age < ticks_afloat {
+    @velocity == wanted
+      and @x == old @x + wanted.x * moves_per_tick
+      and @y == old @y + wanted.y * moves_per_tick
+  }
+
   claim if result == :departed { @cell().is_on_edge() }
   claim (result == :buried) == summit.is_solid(old @cell())
   claim if result is :frozen(support) {
@@ -75,7 +81,7 @@ pub fn Droplet.fly(edit self, wanted: Velocity, summit: Summit) -> Fate {
 
   // It moves along one axis at a time, so that it can't slip between two corners that meet.
   for move in 0..moves_per_tick {
-    invariant if is_sinking { @y == old @y + move * unit }
+    invariant @x == old @x + move * @velocity.x and @y == old @y + move * @velocity.y
 
     across = @move_to(@x + @velocity.x, @y, summit)
     if across != :aloft { return across }

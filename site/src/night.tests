@@ -1,5 +1,7 @@
-import shading { vec2 }
+import shading { Vec2, vec2 }
+import ./beam { Beam }
 import ./camera
+import ./compass
 import ./pieces { Piece }
 
 fn whole_night(take built: List<Piece>, take spells: List<Spell>) -> Night {
@@ -30,5 +32,32 @@ test "a window of any shape shows all that's in plain view" {
   for cell in grid.cells_around(camera.pivot, vec2(999, 999), is_in_plain_view) {
     within = (cell.center() - seen.top_left) / seen.size
     expect 0 < within.x < 1 and 0 < within.y < 0.7
+  }
+}
+
+// The fog is watched from outside, and neither the spells nor the crystals' labels are read.
+test "while a layer froze, the fog was really moving the way that its answer says" {
+  first = each(-90, -70, -50, -30)
+  winds = [first, first + 120, first + 60].map(compass.from_tilt)
+  block = Piece { beams: [Beam(vec2(360, 170), vec2(360, 290), 120, :wood)] }
+  var night = Night(Scene([block], first), winds.map(wind => Spell { wind, ticks: 250 }))
+
+  // For each tick, the number of crystals before it and the way that the fog was going.
+  var drifts = List<(Int, Vec2)>()
+  while not night.is_over() {
+    fog = night.scene.storm.aloft
+    drift = vec2(F32(fog.sum(one => one.velocity.x)), F32(fog.sum(one => one.velocity.y)))
+    drifts.push((night.scene.crystal_count(), drift))
+    night.tick()
+  }
+
+  expect night.layers.size == 3
+  for layer in night.layers {
+    var total = Vec2.zero()
+    for (count, drift) in drifts {
+      if layer.from < count < layer.to { total += drift }
+    }
+
+    expect compass.degrees_between(compass.bearing_of(-total), layer.wind) <= 2
   }
 }

@@ -2,6 +2,7 @@
 import random { Rng }
 import shading { Vec2, vec2 }
 import ./air { Air }
+import ./droplet { Droplet }
 import ./grid { Cell }
 import ./ground
 import ./pieces { Piece }
@@ -44,7 +45,15 @@ pub fn Scene.crystal_count(self) -> Size { @storm.summit.crystals.size }
 
 pub fn Scene.tick(edit self, weather: Weather) {
   spec before = old @storm
+
+  // The wind that the new ice records is the one that brings the droplets in and steers each
+  // flight.
+  // - That those two functions' floats point the way that their wind blows is only tested.
   claim grew_in(weather.wind, before.summit.crystals, @storm.summit.crystals)
+  claim before Weather.arrivals(bringing, _) { bringing == weather }
+  claim before Droplet.fly(flying, wanted, _) {
+    last Weather.steer(weather, flying, _, _) returned steered and wanted == steered
+  }
 
   // It takes nothing away, and adds nothing but ice.
   claim every cell: Cell {
