@@ -4,7 +4,7 @@ import shading { Vec2, random, vec2 }
 import ./compass
 import ./grid { Cell }
 import ./ground
-import ./summit { Crystal }
+import ./summit { Crystal, are_in_separate_cells }
 
 // A barb with a line of this many growing from it is drawn as a full quill.
 pub const quill_reach = 40
@@ -22,12 +22,32 @@ pub type Plumage {
   pub readonly falling: List<Shard> = [],
   numbers: List<i32>,
 }
+  claim @numbers.size == grid.cell_count
 
 pub fn Plumage.new() -> Plumage { Plumage { numbers: List.filled(grid.cell_count, i32(-1)) } }
 
+// Each crystal has one barb, which has its number and is rooted at its cell. There are no others.
+pub spec fn Plumage.shows(self, crystals: [Crystal]) -> Bool {
+  @barbs.size == crystals.size and every k, crystal in crystals {
+    @numbers[crystal.cell.index()] == k and identical(@barbs[k].at, root_in(crystal.cell))
+  }
+}
+
+// A root is a little off its cell's center, so that the grid doesn't show.
+fn root_in(cell: Cell) -> Vec2 {
+  seed = cell.index() * 3
+  cell.center() + (vec2(random(seed), random(seed + 1)) - 0.5) * 0.6
+}
+
 // Adds barbs for the crystals that have frozen since the last call.
 pub fn Plumage.grow(edit self, crystals: [Crystal]) {
-  for crystal in crystals[@barbs.size..] {
+  proved require are_in_separate_cells(crystals)
+  proved require @barbs.size <= crystals.size and @shows(crystals[..@barbs.size])
+  claim @shows(crystals)
+
+  for done, crystal in crystals[@barbs.size..] {
+    invariant @shows(crystals[..old @barbs.size + done])
+
     @add(crystal)
     @lengthen_quill(crystal, crystals)
   }
@@ -50,7 +70,21 @@ pub fn Plumage.trace_back(self, tip: Crystal, steps: Size, crystals: [Crystal]) 
 
 // Lets go of the barbs of the `fallen` crystals, and numbers those that are `left` afresh.
 pub fn Plumage.shed(edit self, fallen: [Crystal], left: [Crystal]) {
+  proved require are_in_separate_cells(left)
+  proved require every crystal in left {
+    number = @numbers[crystal.cell.index()]
+    0 <= number < @barbs.size
+      and identical(@barbs[number].at, root_in(crystal.cell))
+      and every other in fallen { other.cell != crystal.cell }
+  }
+
+  claim @shows(left)
+
   for crystal in fallen {
+    invariant every kept in left {
+      @numbers[kept.cell.index()] == (old @numbers)[kept.cell.index()]
+    }
+
     index = crystal.cell.index()
     barb = @barbs[@numbers[index]]
     velocity = (vec2(random(index), random(-index)) - 0.5) * 0.2
@@ -59,7 +93,11 @@ pub fn Plumage.shed(edit self, fallen: [Crystal], left: [Crystal]) {
   }
 
   @barbs = left.map(crystal => @barbs[@numbers[crystal.cell.index()]])
-  for number, crystal in left { @numbers[crystal.cell.index()] = i32(number) }
+  for number, crystal in left {
+    invariant every k in 0..number { @numbers[left[k].cell.index()] == k }
+
+    @numbers[crystal.cell.index()] = i32(number)
+  }
 }
 
 // A shard dwindles as it falls.
@@ -74,12 +112,11 @@ pub fn Plumage.fall(edit self) {
 }
 
 fn Plumage.add(edit self, crystal: Crystal) {
-  seed = crystal.cell.index() * 3
   outward = crystal.cell.center() - crystal.support.center()
   var barb = Barb {
-    at: crystal.cell.center() + (vec2(random(seed), random(seed + 1)) - 0.5) * 0.6,
+    at: root_in(crystal.cell),
     lean: (compass.upwind(crystal.wind) * 0.45 + outward).normalize_or_zero(),
-    tone: random(seed + 2),
+    tone: random(crystal.cell.index() * 3 + 2),
   }
 
   if @number_at(crystal.support) is some(number) {

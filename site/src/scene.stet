@@ -23,6 +23,8 @@ pub type Scene {
   air: Air,
   rng: Rng,
 }
+  // The barbs that are drawn are the crystals, in the same order. So a layer's numbers fit both.
+  claim @plumage.shows(@storm.summit.crystals)
   // Only a tick touches the fog or makes ice. Building, removing, chipping and melting don't.
   claim every method except [tick] { @storm.has_stood_still(old @storm) }
   // Only building and removing change anything but ice.

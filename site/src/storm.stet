@@ -122,6 +122,10 @@ pub spec fn Storm.has_stood_still(self, before: Storm) -> Bool {
 pub fn Storm.fill(edit self, cells: [Cell], matter: Matter) -> List<Crystal> {
   require matter != :ice
   claim @has_stood_still(old self)
+  claim every crystal in result {
+    (old @summit.crystals).has(crystal) and not @summit.crystals.has(crystal)
+  }
+
   claim every cell in cells { @summit.at(cell) == matter }
   claim every cell: Cell {
     cells.has(cell) or is_same_or_bared((old @summit).at(cell), @summit.at(cell))
@@ -134,6 +138,10 @@ pub fn Storm.fill(edit self, cells: [Cell], matter: Matter) -> List<Crystal> {
 
 pub fn Storm.melt(edit self, count: Size) -> List<Crystal> {
   claim @has_stood_still(old self)
+  claim every crystal in result {
+    (old @summit.crystals).has(crystal) and not @summit.crystals.has(crystal)
+  }
+
   claim @summit.crystals == (old @summit.crystals)[..max(old @summit.crystals.size - count, 0)]
   claim every cell: Cell { is_same_or_bared((old @summit).at(cell), @summit.at(cell)) }
 

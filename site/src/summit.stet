@@ -23,6 +23,12 @@ pub type Summit { pub readonly cells: List<Matter>, pub readonly crystals: List<
     }
   }
 
+pub spec fn are_in_separate_cells(crystals: [Crystal]) -> Bool {
+  every later in 0..crystals.size {
+    every earlier in 0..later { crystals[later].cell != crystals[earlier].cell }
+  }
+}
+
 pub fn Summit.new() -> Summit {
   Summit { cells: List.filled(cell_count, Matter.air), crystals: [] }
 }
@@ -81,6 +87,7 @@ pub fn Summit.fill(edit self, cells: [Cell], matter: Matter) -> List<Crystal> {
   require matter != :ice
   claim @crystals.size + result.size == old @crystals.size
   claim every crystal in @crystals { (old @crystals).has(crystal) }
+  claim every crystal in result { (old @crystals).has(crystal) }
 
   // It fills all of those cells, and no others.
   claim every cell in cells { @at(cell) == matter }
