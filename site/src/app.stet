@@ -2,9 +2,14 @@
 import browser
 import widgets/tabs
 import ./controls { Mode }
+import ./game { Game }
 import ./page/grow_panel { GrowPanel }
 import ./page/guess_panel { GuessPanel }
 import ./page/session
+import ./world { World }
+
+// Nothing but the player's order uncovers a wind.
+claim never uses Game.guess except [World.obey]
 
 view Page() {
   <main class="dark">

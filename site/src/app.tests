@@ -1,4 +1,4 @@
-import test_tabs { BrowserTab, TestColor, css, open_blank_tab, open_tab, role, wait }
+import test_tabs { BrowserTab, TestColor, becomes_true, css, open_blank_tab, open_tab, role, wait }
 import ./compass
 
 with test_tabs
@@ -257,4 +257,35 @@ test "a round hides its ice until morning, and each guess uncovers one wind and 
   tab.click("Next night")
   wait(100ms)
   expect tab.is_visible("Night 2") and tab.has_text(css(".desk"), " of 200 points")
+}
+
+// All that's on the screen is compared, so that a wind can't show in some new corner of it.
+test "the page says nothing of a wind until it's guessed" {
+  set_time_limit(3m)
+  top = """
+    at /
+    (A mast on a mountain top, growing white feathers of ice into a freezing fog.)
+    Rime on the Summit [Grow] [Guess, on]
+    This page needs WebGPU.
+    Feathers lean into their wind, and leave bare patches straight behind them.
+    Night 1
+    """
+  form = `Your guess overhead <Your guess: "0"> [It blew from here]`
+  tab = open_tab("/")
+  tab.click("Guess")
+  wait(1s)
+  expect tab.screen() == "{top}\nCloud has hidden the summit, and something is growing inside it…"
+
+  expect becomes_true(20s, () => tab.is_visible("It blew from here"))
+  expect tab.screen()
+    == "{top}\n2 winds left feathers to read. Drag the arrow to where one came from.\n{form}"
+
+  tab.click("It blew from here")
+  wait(100ms)
+  expect tab.screen() == """
+    {top}0 of 100 points
+    1 wind is left to find, in the ice that's still white.
+    From west, 58° up32° out, 0 points
+    {form}
+    """
 }

@@ -1,6 +1,8 @@
 // The second mode: one guessing round after another, with a running score.
 import random { Rng }
 import ./grid { Bearing }
+import ./pieces { Piece }
+import ./plumage { Barb }
 import ./riddles
 import ./round { Round, Verdict }
 
@@ -22,17 +24,25 @@ pub data Report {
 const droplets_per_frame = 24_000
 const replay_ticks = 480
 
-// `replayed` counts the ticks since the player asked to see the night again.
+// The round is private, since it has the answers. The page gets only the report, the sculpture and
+// the barbs. `replayed` counts the ticks since the player asked to see the night again.
 pub type Game {
-  pub readonly round: Round,
+  round: Round,
   number: Int = 1,
   earlier_verdicts: List<Verdict> = [],
   replayed: Int = replay_ticks,
   rng: Rng,
 }
   claim 2 <= @round.night.spells.size <= riddles.most_winds
+  // A replay hides some of the ice, so there's none until the round is solved.
+  claim 0 <= @replayed <= replay_ticks
+  claim @replayed == replay_ticks or (@round.night.is_over() and not @round.can_guess())
+  // Only a guess uncovers a wind.
+  claim every method except [guess, next_night] { @round.verdicts == old @round.verdicts }
 
 pub fn Game.new(seed: Int) -> Game {
+  claim result.round.verdicts.is_empty()
+
   var rng = random.new(seed)
   Game { round: Round(riddles.new_night(1, edit rng)), rng }
 }
@@ -67,13 +77,29 @@ pub fn Game.work(edit self) {
 
 pub fn Game.tick(edit self) { @replayed = min(@replayed + 1, replay_ticks) }
 
-pub fn Game.guess(edit self, wind: Bearing) { @round.guess(wind) }
+pub fn Game.guess(edit self, wind: Bearing) {
+  claim if old @phase() == :guessing {
+    @round.verdicts.last() is some(verdict)
+      and verdict.guess == wind
+      and @round.verdicts == old @round.verdicts + [verdict]
+  } else {
+    identical(self, old self)
+  }
+
+  @round.guess(wind)
+}
 
 pub fn Game.replay(edit self) {
   if @phase() == :solved { @replayed = 0 }
 }
 
 pub fn Game.next_night(edit self) {
+  claim if old @phase() == :solved {
+    @phase() == :growing and @earlier_verdicts == old @earlier_verdicts + old @round.verdicts
+  } else {
+    identical(self, old self)
+  }
+
   if @phase() != :solved { return }
   @earlier_verdicts.extend(@round.verdicts)
   @number += 1
@@ -81,8 +107,18 @@ pub fn Game.next_night(edit self) {
   @round = Round(riddles.new_night(@number, edit @rng))
 }
 
+pub fn Game.sculpture(self) -> [Piece] { @round.night.scene.pieces }
+
+pub fn Game.barbs_shown(self) -> [Barb] {
+  // No ice shows before morning, and all of it does while there's a wind to guess.
+  claim if not @round.night.is_over() { result.is_empty() }
+  claim if @round.can_guess() { identical(result, @round.night.scene.plumage.barbs[..]) }
+
+  @round.night.scene.plumage.barbs[..@crystals_shown()]
+}
+
 // How many of the crystals the player may see, counting from the first that froze.
-pub fn Game.crystals_shown(self) -> Size {
+fn Game.crystals_shown(self) -> Size {
   if @phase() == :growing {
     0
   } else {
@@ -91,6 +127,8 @@ pub fn Game.crystals_shown(self) -> Size {
 }
 
 pub fn Game.report(self) -> Report {
+  claim result.verdicts == @round.verdicts and result.visible_winds == @round.night.layers.size
+
   // There's a color for every answer.
   claim result.verdicts.size <= result.visible_winds <= riddles.most_winds
 
@@ -105,4 +143,15 @@ pub fn Game.report(self) -> Report {
     score: all.sum(verdict => verdict.points()),
     possible_score: all.size * round.full_marks,
   }
+}
+
+// Two games give the same report however their hidden winds, their ice and their fog differ.
+// - The report does tell how many layers there are, and how far the night has got.
+pub proof fn report_keeps_the_secret(one: Game, other: Game) {
+  require one.number == other.number and one.earlier_verdicts == other.earlier_verdicts
+  require one.round.verdicts == other.round.verdicts
+  require one.round.night.layers.size == other.round.night.layers.size
+  require one.round.night.is_in_step_with(other.round.night)
+
+  claim one.report() == other.report()
 }

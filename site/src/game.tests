@@ -1,3 +1,6 @@
+// Other tests may look at the answers, though the page can't.
+pub fn secret_round(game: Game) -> read Round { game.round }
+
 test "the ice is hidden until morning, and the score carries over to the next night" {
   var game = Game(1)
   while game.phase() == :growing {

@@ -76,6 +76,14 @@ pub spec fn Night.ticks_left(self) -> Int {
   @spells[@spell..].sum(spell => spell.ticks + longest_flight) - @ticks
 }
 
+// Two nights have spells of the same lengths, and are as far through them. Their winds may differ.
+pub spec fn Night.is_in_step_with(self, other: Night) -> Bool {
+  @spell == other.spell
+    and @ticks == other.ticks
+    and @spells.size == other.spells.size
+    and every k, spell in @spells { spell.ticks == other.spells[k].ticks }
+}
+
 // This is only a rough figure, since nobody knows how long a wind's last droplets will take.
 pub fn Night.percent_done(self) -> Int {
   spell = @spells.get(@spell) else return 100

@@ -1,9 +1,8 @@
 // All that the page shows and can change. None of it is kept on the GPU, so it outlasts one.
 import shading { saturate }
 import ./camera
-import ./controls { Controls, Mode, Order }
+import ./controls { Controls, Order }
 import ./game { Game }
-import ./scene { Scene }
 import ./studio { Studio }
 
 pub const ticks_per_second = 60
@@ -22,10 +21,6 @@ pub fn World.new(seed: Int) -> World { World { studio: Studio(seed), game: Game(
 
 pub fn World.seconds(self) -> F32 { F32(@ticks) / F32(ticks_per_second) }
 
-pub fn World.scene(self, mode: Mode) -> read Scene {
-  if mode == :grow { @studio.scene } else { @game.round.night.scene }
-}
-
 // A secret night runs as fast as the frames come, and not by the clock.
 pub fn World.run_frame(edit self, ticks: Int, edit controls: Controls) {
   if controls.mode == :guess { @game.work() }
@@ -43,6 +38,10 @@ fn World.tick(edit self, edit controls: Controls) {
 }
 
 pub fn World.obey(edit self, order: Order, edit controls: Controls) {
+  // A guess is made only when the player asks, and is the wind that their arrow shows.
+  claim Game.guess.calls.size == if order is :guess { 1 } else { 0 }
+  claim before Game.guess(_, wind) { wind == old controls.guess }
+
   match order {
     :drag(stroke) if controls.mode == :guess => controls.guess = camera.bearing_at(stroke.to)
     :drag(stroke) => @studio.drag(stroke, edit controls)

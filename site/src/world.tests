@@ -26,7 +26,12 @@ test "whatever a person does, each crystal has its barb" (moves: Moves) {
     }
 
     world.run_frame(6, edit settings)
-    shown = world.scene(settings.mode)
+    shown = if settings.mode == :grow {
+      world.studio.scene
+    } else {
+      game.secret_round(world.game).night.scene
+    }
+
     expect shown.plumage.barbs.size == shown.crystal_count()
   }
 }

@@ -5,27 +5,27 @@ import graphics { Frame, RenderPass, Texture }
 import shading {
   Quad, Rgb, Rgba, Vec2, abs, exp, gray, mix, saturate, smoothstep, transparent, white, vec2,
 }
-import ../plumage { Barb, Plumage, quill_reach }
+import ../plumage { Barb, quill_reach }
 import ./light { Light }
 
 // A color for the barbs that are numbered from `from` up to `to`.
 pub data Dye { from: Size, to: Size, color: Rgb }
 
-// Only the first `shown` barbs are drawn.
+// During a replay, a dye may run past the last of the barbs.
 pub fn render_barbs(
   edit frame: Frame,
-  plumage: Plumage,
-  shown: Size,
+  barbs: [Barb],
+  falling: [Barb],
   dyes: [Dye],
   light: Light,
 ) -> Texture {
   sampler = graphics.Sampler { repeats: false, most_mipmaps: 7 }
   frame.render_to_texture(frame.width, frame.height, transparent, sampler: sampler, (edit pass) => {
     pass.camera = light.seen
-    draw_barbs(edit pass, plumage.barbs[..shown], white)
-    draw_barbs(edit pass, plumage.falling.map(shard => shard.barb), white)
+    draw_barbs(edit pass, barbs, white)
+    draw_barbs(edit pass, falling, white)
     for dye in dyes {
-      draw_barbs(edit pass, plumage.barbs[min(dye.from, shown)..min(dye.to, shown)], dye.color)
+      draw_barbs(edit pass, barbs[min(dye.from, barbs.size)..min(dye.to, barbs.size)], dye.color)
     }
   })
 }

@@ -7,6 +7,8 @@ import ../beam { Beam }
 import ../camera
 import ../controls { Controls }
 import ../game { Game }
+import ../pieces { Piece }
+import ../plumage { Barb }
 import ../riddles { most_winds }
 import ../studio { Studio }
 import ../world { World }
@@ -27,19 +29,18 @@ pub fn draw(world: World, controls: Controls, canvas: HTMLCanvasElement) {
   seen = camera.view_for(F32(frame.width) / F32(frame.height))
   day = shading.smoothstep(0, 1, world.day)
   light = Light { time: world.seconds(), day, seen, pixel: seen.size.y / F32(frame.height) }
-  scene = world.scene(controls.mode)
   extras = if controls.mode == :grow {
     studio_extras(world.studio, controls)
   } else {
     game_extras(world.game, controls)
   }
 
-  lamps = gpu.Buffer.of(scene.pieces.filter_map(piece => piece.lamp))
+  lamps = gpu.Buffer.of(extras.pieces.filter_map(piece => piece.lamp))
   motes = gpu.Buffer.of(extras.motes)
 
   lamplight = land.render_lamplight(edit frame, lamps, light)
   wisps = fog.render_wisps(edit frame, motes, light)
-  barbs = ice.render_barbs(edit frame, scene.plumage, extras.barbs_shown, extras.dyes, light)
+  barbs = ice.render_barbs(edit frame, extras.barbs, extras.falling, extras.dyes, light)
   picture = frame.render_to_texture(frame.width, frame.height, transparent, (edit pass) => {
     pass.camera = seen
     pass.fill(pixel => sky.color_at(pixel.position_2d(), light))
@@ -47,12 +48,12 @@ pub fn draw(world: World, controls: Controls, canvas: HTMLCanvasElement) {
     fog.draw_streaks(edit pass, motes, F32(controls.weather.coarseness) / 100, light)
     land.draw(
       edit pass,
-      scene.pieces.flat_map(piece => piece.beams) + extras.draft,
+      extras.pieces.flat_map(piece => piece.beams) + extras.draft,
       light,
       lamplight,
     )
     ice.draw(edit pass, barbs, light, lamplight)
-    ice.draw_glints(edit pass, scene.plumage.barbs[..extras.barbs_shown], light)
+    ice.draw_glints(edit pass, extras.barbs, light)
     fog.draw_veil(edit pass, world.veil, light)
     land.draw_glare(edit pass, lamps, light)
     dial.draw(edit pass, extras.arrows, light)
@@ -63,7 +64,9 @@ pub fn draw(world: World, controls: Controls, canvas: HTMLCanvasElement) {
 
 // The parts of the picture that differ between the modes.
 data Extras {
-  barbs_shown: Size,
+  pieces: [Piece],
+  barbs: [Barb],
+  falling: List<Barb> = [],
   motes: List<Mote> = [],
   draft: List<Beam> = [],
   dyes: List<Dye> = [],
@@ -72,7 +75,9 @@ data Extras {
 
 fn studio_extras(studio: Studio, controls: Controls) -> Extras {
   Extras {
-    barbs_shown: studio.scene.crystal_count(),
+    pieces: studio.scene.pieces,
+    barbs: studio.scene.plumage.barbs,
+    falling: studio.scene.plumage.falling.map(shard => shard.barb),
     motes: studio.scene.storm.aloft.map(droplet => Mote(droplet)),
     draft: studio.draft?.beams else [],
     arrows: if controls.hour == :night { [Arrow(controls.weather.wind, dial.amber)] } else { [] },
@@ -81,8 +86,8 @@ fn studio_extras(studio: Studio, controls: Controls) -> Extras {
 
 // The game shows no droplets, since they'd give the wind away.
 fn game_extras(game: Game, controls: Controls) -> Extras {
-  var extras = Extras { barbs_shown: game.crystals_shown() }
-  for k, verdict in game.round.verdicts {
+  var extras = Extras { pieces: game.sculpture(), barbs: game.barbs_shown() }
+  for k, verdict in game.report().verdicts {
     extras.dyes.push(Dye { from: verdict.layer.from, to: verdict.layer.to, color: layer_colors[k] })
     extras.arrows.push(Arrow(verdict.layer.wind, layer_colors[k] * 1.6))
   }
