@@ -17,7 +17,12 @@ pub fn tilt(wind: Bearing) -> Int {
 
 pub fn from_tilt(degrees: Int) -> Bearing { degrees.floor_mod(360) }
 
-pub fn degrees_between(a: Bearing, b: Bearing) -> Int { min((a - b).abs(), 360 - (a - b).abs()) }
+pub fn degrees_between(a: Bearing, b: Bearing) -> Int {
+  // It's the shorter turn from one to the other.
+  claim 0 <= result <= 180 and ((a + result) % 360 == b or (b + result) % 360 == a)
+
+  min((a - b).abs(), 360 - (a - b).abs())
+}
 
 pub fn describe(wind: Bearing) -> Text {
   side = if wind < 180 { "east" } else { "west" }

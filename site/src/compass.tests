@@ -16,3 +16,7 @@ test "every bearing comes back from its direction and its tilt" {
     expect bearing_of(upwind(wind)) == wind == from_tilt(tilt(wind))
   }
 }
+
+test "no two winds have the same words, so an answer names just one" {
+  expect Set.of(List.filled_by(360, wind => describe(wind))).size == 360
+}

@@ -30,7 +30,11 @@ pub fn Droplet.new(cell: Cell, velocity: Velocity, seed: u16) -> Droplet {
   Droplet { x: cell.x * unit + unit / 2, y: cell.y * unit + unit / 2, velocity, seed }
 }
 
-pub fn Droplet.cell(self) -> Cell { Cell { x: @x / unit, y: @y / unit } }
+pub fn Droplet.cell(self) -> Cell {
+  claim 0 <= @x - result.x * unit < unit and 0 <= @y - result.y * unit < unit
+
+  Cell { x: @x / unit, y: @y / unit }
+}
 
 // The droplet can't stay aloft for more ticks than this.
 pub spec fn Droplet.ticks_left(self) -> Int {
@@ -62,6 +66,13 @@ pub fn Droplet.fly(edit self, wanted: Velocity, summit: Summit) -> Fate {
     @velocity == wanted
       and @x == old @x + wanted.x * moves_per_tick
       and @y == old @y + wanted.y * moves_per_tick
+  }
+
+  // It freezes on whatever it brushes.
+  claim if result == :aloft {
+    every beside: Cell {
+      if @cell().touches(beside) { not summit.is_solid(beside) }
+    }
   }
 
   claim if result == :departed { @cell().is_on_edge() }

@@ -48,6 +48,11 @@ pub fn Game.new(seed: Int) -> Game {
 }
 
 pub fn Game.phase(self) -> Phase {
+  claim (result == :growing) == (@round.night.ticks_left() > 0)
+  claim if result != :growing {
+    (result == :solved) == (@round.verdicts.size == @round.night.layers.size)
+  }
+
   if not @round.night.is_over() {
     :growing
   } else if @round.can_guess() {

@@ -22,6 +22,16 @@ pub fn Cell.is_on_edge(self) -> Bool { @x == 0 or @y == 0 or @x == width - 1 or 
 // Whether two cells share a side.
 pub fn Cell.touches(self, other: Cell) -> Bool { (@x - other.x).abs() + (@y - other.y).abs() == 1 }
 
+// The rules' claims use these three functions as the code does, so a slip in one would hide in
+// both.
+pub proof fn cells_are_laid_out(cell: Cell, other: Cell) {
+  claim (cell.index() == other.index()) == (cell == other)
+  claim cell.is_on_edge() == not (0 < cell.x < width - 1 and 0 < cell.y < height - 1)
+  claim cell.touches(other)
+    == ((cell.x == other.x and (cell.y == other.y + 1 or other.y == cell.y + 1))
+      or (cell.y == other.y and (cell.x == other.x + 1 or other.x == cell.x + 1)))
+}
+
 pub fn Cell.center(self) -> Vec2 { vec2(F32(@x) + 0.5, F32(@y) + 0.5) }
 
 // The cells that pass a test, among those of the scene that are within `reach` of a point.

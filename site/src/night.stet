@@ -19,6 +19,8 @@ pub const fewest_visible = 500
 pub fn is_in_plain_view(cell: Cell) -> Bool { 240 <= cell.x < 480 and 120 <= cell.y < 350 }
 
 pub fn is_visible(ice: [Crystal]) -> Bool {
+  claim result == (ice.count(one => 240 <= one.cell.x < 480 and 120 <= one.cell.y < 350) >= 500)
+
   ice.count(crystal => is_in_plain_view(crystal.cell)) >= fewest_visible
 }
 

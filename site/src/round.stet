@@ -12,7 +12,12 @@ pub const full_marks = 100
 pub fn Verdict.error(self) -> Int { degrees_between(@guess, @layer.wind) }
 
 // A guess within 5 degrees gets full marks, and one that's 30 out gets none.
-pub fn Verdict.points(self) -> Int { (120 - @error() * 4).clamp(0, full_marks) }
+pub fn Verdict.points(self) -> Int {
+  spec out = degrees_between(@guess, @layer.wind)
+  claim 0 <= result <= 100 and (result == 100) == (out <= 5) and (result == 0) == (out >= 30)
+
+  (120 - @error() * 4).clamp(0, full_marks)
+}
 
 pub type Round {
   pub readonly night: Night,

@@ -35,7 +35,11 @@ pub fn Summit.new() -> Summit {
 
 pub fn Summit.at(self, cell: Cell) -> Matter { @cells[cell.index()] }
 
-pub fn Summit.is_solid(self, cell: Cell) -> Bool { @at(cell) != :air }
+pub fn Summit.is_solid(self, cell: Cell) -> Bool {
+  claim result == (@at(cell) is :rock | :built | :ice)
+
+  @at(cell) != :air
+}
 
 pub fn Summit.can_hold(self, crystal: Crystal) -> Bool {
   not @is_solid(crystal.cell)
