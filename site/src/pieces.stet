@@ -16,7 +16,7 @@ pub fn Piece.new(kind: Kind, from: Vec2, to: Vec2) -> Piece {
     :mast => mast(raised(to, 40))
     :fence => fence(raised(from, 22), raised(widened(from, to, 72), 22))
     :sign => sign(raised(from, 26), widened(from, to, 40) - from)
-    :wire => Piece { beams: [Beam(from, widened(from, to, 24), 1.4, :steel)] }
+    :wire => Piece { beams: [strand(from, widened(from, to, 24))] }
     :hut => hut(ground.under(to.x))
   }
 }
@@ -44,6 +44,8 @@ fn raised(at: Vec2, height: F32) -> Vec2 { vec2(at.x, min(at.y, ground.level(at.
 fn widened(from: Vec2, to: Vec2, width: F32) -> Vec2 {
   if (to - from).length() < shortest_drag { from + vec2(width, 0) } else { to }
 }
+
+pub fn strand(from: Vec2, to: Vec2) -> Beam { Beam(from, to, 1.4, :steel) }
 
 pub fn post(top: Vec2, thickness: F32, paint: Paint) -> Beam {
   Beam(top, ground.under(top.x) + vec2(0, 4), thickness, paint)

@@ -76,12 +76,18 @@ pub fn Studio.drag(edit self, stroke: Stroke, edit controls: Controls) {
   }
 }
 
-// A wire follows the pointer in short lengths, so it can be bent into any shape.
+// A wire follows the pointer in short lengths, so it can be bent into any shape. The last length
+// stretches until it's long enough to keep, so the wire ends at the pointer and a loop can be
+// closed.
 fn Studio.trail_wire(edit self, stroke: Stroke) {
   var wire = @draft.take() else Piece { beams: [] }
+  if wire.beams.last() is some(tail) and (tail.to - tail.from).length() <= pieces.shortest_drag {
+    _ = wire.beams.pop()
+  }
+
   end = wire.beams.last()?.to else stroke.from
-  if (stroke.to - end).length() > pieces.shortest_drag {
-    wire.beams.append(Piece(:wire, end, stroke.to).beams)
+  if not wire.beams.is_empty() or (stroke.to - end).length() > pieces.shortest_drag {
+    wire.beams.push(pieces.strand(end, stroke.to))
   }
 
   @draft = wire

@@ -26,6 +26,51 @@ test "no ice forms inside a loop of wire, whichever way the wind blows" {
   expect distances.count(distance => distance < 40) > 300
 }
 
+// Floods the open air from a cell, to see whether there's a way to get this far from it.
+fn Studio.has_way_out(self, from: Cell, reach: Int) -> Bool {
+  var seen = Set<Cell>(), next: List<Cell> = [from]
+  while next.pop() is some(cell) {
+    if seen.has(cell) or @scene.storm.summit.is_solid(cell) { continue }
+    if max((cell.x - from.x).abs(), (cell.y - from.y).abs()) >= reach { return true }
+    seen.add(cell)
+    for (x, y) in [(1, 0), (-1, 0), (0, 1), (0, -1)] {
+      next.push(Cell { x: cell.x + x, y: cell.y + y })
+    }
+  }
+
+  false
+}
+
+// A quick hand makes a few long sides with sharp corners, and a slow one many short ones.
+type Sides = Int where 3 <= it <= 150
+type Radius = Int where 15 <= it <= 60
+
+fn expect_loop_to_seal(sides: Sides, radius: Radius, turn: u8) {
+  var studio = Studio { scene: Scene([], 1), seed: 1 }
+  middle = Cell { x: 150, y: 150 }
+  path = List.filled_by(sides + 1, k => {
+    angle = F32(turn) + (F32(k % sides * 360) / F32(sides)).to_radians()
+    middle.center() + shading.direction(angle) * F32(radius)
+  })
+
+  expect studio.has_way_out(middle, 70)
+  studio.use(:build(:wire), path)
+  expect not studio.has_way_out(middle, 70) and not studio.scene.storm.summit.is_solid(middle)
+}
+
+// The proofs say that nothing gets into a place that's sealed, and this that a loop is one.
+test "a wire that's drawn back to its start has no gap" (sides: Sides, radius: Radius, turn: u8) {
+  expect_loop_to_seal(sides, radius, turn)
+}
+
+test "a loop is closed even if its last stretch is short" { expect_loop_to_seal(21, 15, 0) }
+
+test "a press that hardly moves still makes a wire of the usual length" {
+  var studio = Studio { scene: Scene([], 1), seed: 1 }
+  studio.use(:build(:wire), [vec2(100, 100), vec2(102, 101)])
+  expect studio.scene.pieces[0].beams.map(part => part.to) == [vec2(124, 100)]
+}
+
 test "removing a piece leaves the rock and the pieces that it crossed" {
   var studio = Studio(1)
   before = copy studio.scene.storm.summit.cells
