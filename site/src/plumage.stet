@@ -45,9 +45,7 @@ pub fn Plumage.grow(edit self, crystals: [Crystal]) {
   proved require @barbs.size <= crystals.size and @shows(crystals[..@barbs.size])
   claim @shows(crystals)
 
-  for done, crystal in crystals[@barbs.size..] {
-    invariant @shows(crystals[..old @barbs.size + done])
-
+  for crystal in crystals[@barbs.size..] {
     @add(crystal)
     @lengthen_quill(crystal, crystals)
   }

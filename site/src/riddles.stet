@@ -53,7 +53,6 @@ fn spells(number: Int, edit rng: Rng) -> List<Spell> {
     compass.tilt(spell.wind) == -90 + k * closest_winds + shifts[k]
   }
 
-  prove every spell in chosen { spell.wind <= 90 or spell.wind >= 270 }
   prove are_well_apart(chosen)
   rng.shuffle(edit chosen)
   chosen

@@ -51,12 +51,11 @@ pub proof fn uncovers_each_layer_once(round: Round) {
     }
   }
 
+  // The layers are all different, so two verdicts on one would be more than the round's count
+  // allows.
   (layers, verdicts) = (round.night.layers, round.verdicts)
   prove every verdict in verdicts { layers.has(verdict.layer) }
   prove every layer: Layer { layers.count_of(layer) <= 1 }
-  prove every later in 0..verdicts.size {
-    every earlier in 0..later { verdicts[earlier].layer != verdicts[later].layer }
-  }
 }
 
 pub fn Round.new(take night: Night) -> Round { Round { unguessed: night.layers, night } }

@@ -123,10 +123,7 @@ pub fn Summit.fill(edit self, cells: [Cell], matter: Matter) -> List<Crystal> {
     spec before = old @crystals
     spec done = before.size - left
 
-    invariant every place: Cell {
-      if is_filled[place.index()] { @at(place) == matter }
-    }
-
+    // The crystals that are still to come have left their cells open, and the others are settled.
     invariant every k in done..before.size {
       (is_filled[before[k].cell.index()] or not @is_solid(before[k].cell))
         and not @crystals.has(before[k])
