@@ -60,7 +60,8 @@ pub fn Storm.blow(edit self, wind: Bearing, steer: pure fn(Droplet) -> Velocity)
   claim grew_in(wind, before, @summit.crystals)
   claim @released == old @released and @shed == old @shed
 
-  // There's a flight for each droplet, and each is counted by how it really ended.
+  // Each droplet flies once, and is counted by how that really ended.
+  claim before Droplet.fly(next, _, _) { (old @aloft).get(Droplet.fly.calls.size) == next }
   claim Droplet.fly.calls.size == old @aloft.size
   claim @departed == old @departed + Droplet.fly.calls.count(call => call.result == :departed)
   claim @buried == old @buried + Droplet.fly.calls.count(call => call.result == :buried)
