@@ -37,6 +37,11 @@ pub type Game {
   // A replay hides some of the ice, so there's none until the round is solved.
   claim 0 <= @replayed <= replay_ticks
   claim @replayed == replay_ticks or (@round.night.is_over() and not @round.can_guess())
+  // A night keeps its winds and its layers until the next one.
+  claim every method except [next_night] {
+    @round.night.spells == old @round.night.spells
+      and (old @round.night.layers).is_prefix_of(@round.night.layers)
+  }
   // Only a guess uncovers a wind.
   claim every method except [guess, next_night] { @round.verdicts == old @round.verdicts }
 

@@ -99,6 +99,9 @@ pub fn Night.tick(edit self) {
   // Every night ends, and then nothing changes.
   claim if old @is_over() { identical(self, old self) } else { @ticks_left() < old @ticks_left() }
 
+  // No ice is lost in the night.
+  claim (old @scene.storm.summit.crystals).is_prefix_of(@scene.storm.summit.crystals)
+
   // The spells blow in turn, and each brings fog for all of its time.
   claim @spells == old @spells
   claim Scene.tick.calls.size == if old @is_over() { 0 } else { 1 }

@@ -62,7 +62,7 @@ pub fn Round.new(take night: Night) -> Round { Round { unguessed: night.layers, 
 
 // Lets the night go on, if it isn't over.
 pub fn Round.tick(edit self) {
-  claim @night.spells == old @night.spells
+  claim @night.spells == old @night.spells and (old @night.layers).is_prefix_of(@night.layers)
   claim if old @night.is_over() {
     identical(self, old self)
   } else {

@@ -158,6 +158,8 @@ pub fn Scene.melt(edit self, count: Size) {
 }
 
 fn Scene.fill(edit self, cells: [Cell], matter: Matter) {
+  require matter != :ice
+
   if cells.is_empty() { return }
   fallen = @storm.fill(cells, matter)
   @plumage.shed(fallen, @storm.summit.crystals)
