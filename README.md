@@ -12,32 +12,64 @@ Rime is the ice that freezing fog leaves, and it grows *into* the wind. This pag
 
 ## The rules
 
-**Every droplet either freezes once or leaves the scene.** These are proved, in storm.stet, droplet.stet and summit.stet:
-- The droplets that have come in always equal those aloft, those that left and those that froze.
+### Every droplet either freezes once or leaves the scene
+
+Proved, in droplet.stet, storm.stet and scene.stet:
+- The droplets that have come in always equal those aloft, those that left and those that froze. A tick flies each droplet once, and counts it by how that ended. One leaves only at the edge.
 - Each frozen droplet makes one crystal, in a cell of its own. The exception is a droplet whose cell is filled while it's there, which freezes into what filled it. Ice that melts or falls stays counted.
-- Each tick of flight uses up some of a droplet's time, and it has at most 24 seconds' worth. To make that so, one that's still there after 15 seconds sinks.
+- Each tick of a scene uses up some of every droplet's time, and it has at most 1,440 ticks, which is 24 seconds. To make that so, one that's still there after 15 seconds sinks. Dry air brings no droplets, and so it clears.
+- Building, removing, chipping, snapping and melting leave every droplet and its count as they were.
 
-**Ice gathers only on surfaces that the wind can reach.** These are proved, in the same files:
-- Droplets come in only through open air at the edge of the scene, and neither building nor melting makes ice.
-- While a place is sealed off and has no fog in it, no droplet gets in and no ice forms there. Fog that was already inside when it was sealed can still freeze.
+Only tested: that the page's frames go on calling for ticks, and that wet air brings any droplets.
+
+### Ice gathers only on surfaces that the wind can reach
+
+Proved, in those files, summit.stet and studio.stet:
+- Droplets come in only through open air at the edge of the scene. Only a tick makes ice.
+- While a place is sealed off and has no fog in it, no tick brings a droplet or new ice there. Fog that was already inside when it was sealed can still freeze.
 - Every crystal touches rock, something built, or older ice.
+- Filling or emptying some cells changes just those, and the ice that loses its hold. A crystal falls if, and only if, it was displaced or its support has gone.
+- All the cells of a new piece stop the fog. Removing a piece opens no hole in the rock or in a piece that's left, and the wind, chipping, snapping and melting change nothing but ice.
 
-**A round asks only about winds that left a visible layer, and its answer is the wind that really blew.** These are proved, in night.stet and round.stet:
-- A wind gets a layer if, and only if, it left at least 500 crystals in the middle of the scene, and there are as many questions as layers.
-- Every crystal of a layer froze while the wind was the one that its answer names.
-- A guess uncovers the nearest hidden wind, and changes no ice.
+Only tested: which cells a drag, a piece or a tool picks out. That includes that a loop of wire is sealed, which is tried on generated loops.
 
-**The rest is only tested:**
-- That droplets fly the way that the wind says, so that feathers point into it. In eight sample rounds, each layer's shape points within 15° of its answer.
+### A round asks only about winds that left a visible layer, and its answer is the wind that really blew
+
+Proved, in riddles.stet, night.stet, round.stet, scene.stet and game.stet:
+- A night has two to four winds, so there's a color for each layer. They're chosen from the horizon or above it, and at least 40° apart.
+- The winds blow in turn. Each begins in clear air, and has wet weather for all of its time. It ends within 1,440 ticks of that, so every night ends.
+- A wind gets a layer if, and only if, it left at least 500 crystals in the middle of the scene. The layer is all of that wind's ice and no other's, and is never lost.
+- The wind that an answer names is the one that was given to the code that brought in its layer's droplets and steered them. Until it sinks, a droplet that stays aloft moves just as it's steered.
+- The barbs that the picture is given are the crystals, one each and in the same order.
+- A guess uncovers the nearest hidden wind, and changes no ice. No layer is uncovered twice, and a round is solved only when all have been. A guess scores 100 just when it's within 5°, and nothing just when it's 30° out or more.
+
+The proof stops where the floats begin, so these are only tested:
+- That a wind's number becomes the right direction. For all 360 winds, arriving droplets and those steered in open air head within 12° of it, and within 1° on average. In four sample nights, the fog that made each layer moved within 2° of its answer.
+- That the ice shows its wind. In eight sample rounds, each layer's shape and its drawn barbs both point within 15° of its answer. In 32 more, the barbs are less than 20° out, so following them uncovers the right layer. A barb leans partly by the wind that its crystal records, while the shape comes from the droplets alone. These tests read the barbs' quads, and not pixels.
+- That a window shows the middle of the scene, and that a round has at least two questions.
+
+### The page tells nothing of a wind before it's guessed
+
+A game's round is private, so the compiler lets the page have only its phase, report, sculpture and barbs. Proved, in game.stet, world.stet and app.stet:
+- Two games that are equally far along, with the same answers so far and as many layers, give the same report whatever their hidden winds are.
+- No barb is given out before morning, and all of them are while there's a wind to guess.
+- Only the order to guess uncovers a wind. It uncovers one, for the direction that the player's arrow is set to.
+
+The report does tell how many winds there are. Its progress bar also moves on when a wind's last droplet has gone, and how long that takes depends a little on the wind.
+
+Only tested: all of the screen's text before and after a guess, and that the picture is given no fog, and no arrow or color for a hidden wind.
+
+### The rest
+
+Nothing is proved about a call that panics. The counters, and some indexes that are mostly into the barbs, are checked as the page runs. These are only tested:
 - That one post shelters the next, and that fine droplets slip around a board but not a wire.
-- That a window shows the middle of the scene, that a round has at least two questions, and the scoring.
-- That a loop of wire seals what's in it, and the other tools.
+- That each tool does its job, and the hours and the wandering wind.
 - What the page says and draws. app.tests looks in the picture for the sky, mountain, buildings, fog, ice, falling ice, arrows, cloud and colored layers. A crystal is drawn as a barb several cells long, so its tip may overhang a shelter.
 
 The stars, aurora, glints and droplets' streaks have only been looked at. The page has only been run on a software GPU, so its frame rate on a real one isn't known.
 
 ## The code
 
-It's all in site/src. The rules above are kept in whole numbers, on a grid. air.stet and weather.stet propose where each droplet goes, and can't break them. studio.stet and game.stet are the two modes, and world.stet holds both. draw/ has the shaders, starting from picture.stet, and page/ has the input and the panels.
+It's all in site/src. The rules above are kept in whole numbers, on a grid. air.stet and weather.stet propose where each droplet goes, and can't break the first two. studio.stet and game.stet are the two modes, and world.stet holds both. draw/ has the shaders, starting from picture.stet, and page/ has the input and the panels.
 
 The page uses Stet's look, tabs and icons. It leaves out extra/data_table, since a round's few answers are a color key and not a table; shortcuts, since the buttons and sliders already take the keyboard; and tooltips, toasts and dialog, since one line of hints says what's needed without covering the ice.
