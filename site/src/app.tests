@@ -289,3 +289,33 @@ test "the page says nothing of a wind until it's guessed" {
     {form}
     """
 }
+
+// The first night has two winds.
+fn open_morning() -> BrowserTab {
+  tab = open_tab("/")
+  tab.click("Guess")
+  expect becomes_true(20s, () => tab.is_visible("It blew from here"))
+  tab
+}
+
+test "a double click makes one guess" {
+  set_time_limit(3m)
+  tab = open_morning()
+  tab.double_click("It blew from here")
+  wait(100ms)
+  expect tab.count(css(".verdicts li")) == 1
+}
+
+test "pressing Enter twice on the last guess doesn't skip its answer" {
+  set_time_limit(3m)
+  tab = open_morning()
+  for tilt in ["-30", "-70"] {
+    tab.type("Your guess", tilt)
+    tab.press_in("It blew from here", "enter")
+    wait(100ms)
+  }
+
+  tab.press("enter")
+  wait(100ms)
+  expect tab.count(css(".verdicts li")) == 2
+}
