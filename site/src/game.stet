@@ -42,6 +42,10 @@ pub type Game {
     @round.night.spells == old @round.night.spells
       and (old @round.night.layers).is_prefix_of(@round.night.layers)
   }
+  // One aim of the arrow never costs the player two questions.
+  claim every k in 1..@round.verdicts.size {
+    @round.verdicts[k].guess != @round.verdicts[k - 1].guess
+  }
   // Only a guess uncovers a wind.
   claim every method except [guess, next_night] { @round.verdicts == old @round.verdicts }
 
