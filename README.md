@@ -8,7 +8,7 @@ Rime is the ice that freezing fog leaves, and it grows *into* the wind. This pag
 
 **Grow.** Drag around the mast to swing the wind, and set how wet it is and how heavy its droplets are. Put up masts, fences, signs and huts, or draw any shape in wire. Chip a feather at its root and all of it falls. Call up the sun to see your work, or thaw it. Until you take over, the wind wanders by itself, and each night ends in a sunrise and a thaw. A feather that reaches the edge of the scene snaps.
 
-**Guess.** Cloud hides the summit while two to four winds grow a sculpture. In the morning, drag the arrow to where you think one of them came from. Each guess uncovers the nearest wind that's left, and colors its layer. Within 5° scores 100 points, and 30° out scores none. The order of the winds isn't asked, since feathers on opposite sides don't show it. Nothing is saved across a reload.
+**Guess.** Cloud hides the summit while two to four winds grow a sculpture. In the morning, drag the arrow to where you think one of them came from. Each guess uncovers the nearest wind that's left, and colors its layer. The arrow has to move before the next one. Within 5° scores 100 points, and 30° out scores none. The order of the winds isn't asked, since feathers on opposite sides don't show it. Nothing is saved across a reload.
 
 ## The rules
 
@@ -53,7 +53,7 @@ The proof stops where the floats begin, so these are only tested:
 A game's round is private, so the compiler lets the page have only its phase, report, sculpture and barbs. Proved, in game.stet, world.stet and app.stet:
 - Two games that are equally far along, with the same answers so far and as many layers, give the same report whatever their hidden winds are.
 - No barb is given out before morning, and all of them are while there's a wind to guess.
-- Only the order to guess uncovers a wind. It uncovers one, for the direction that the player's arrow is set to.
+- Only the order to guess uncovers a wind. It uncovers one, for the direction that the player's arrow is set to, unless that repeats the round's last guess. So a double click never costs two questions.
 
 The report does tell how many winds there are. Its progress bar also moves on when a wind's last droplet has gone, and how long that takes depends a little on the wind.
 

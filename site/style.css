@@ -40,6 +40,7 @@ main button[aria-pressed=true] { background: rgb(245 196 107 / 0.16); color: #ff
 .desk progress { width: 100%; }
 .desk form.spread { flex-direction: row; gap: 1rem; }
 .desk form label { flex: 1; }
+.desk form button { min-width: 9.5em; }
 
 /* These are the colors of the layers in the picture. */
 .verdicts { display: grid; grid-template-columns: repeat(auto-fill, minmax(9rem, 1fr)); gap: 0.3rem; margin: 0; padding: 0; }

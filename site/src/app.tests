@@ -209,10 +209,10 @@ fn is_cyan(seen: TestColor) -> Bool { Int(seen.g) > Int(seen.r) + 40 and seen.g 
 
 fn is_pink(seen: TestColor) -> Bool { Int(seen.r) > Int(seen.g) + 65 and seen.b > seen.g }
 
-// Guesses the wind that's 45 degrees up in the west, and returns the tilt of the page's answer.
-fn guess_west(tab: BrowserTab) -> Int {
+// Drags the arrow to a place and guesses, and returns the tilt of the page's answer.
+fn guess_at(tab: BrowserTab, place: (Int, Int)) -> Int {
   tab.set_gpu_drawing(false)
-  drag(tab, (300, 150), (260, 170))
+  drag(tab, (300, 150), place)
   wait(100ms)
   tab.click("It blew from here")
   pass_time(tab, 0s)
@@ -238,14 +238,15 @@ test "a round hides its ice until morning, and each guess uncovers one wind and 
   morning = around_cross(tab)
   expect columns_with(morning, is_icy).size > 15 and columns_with(morning, is_cyan).is_empty()
 
-  first = guess_west(tab)
+  // This is 45 degrees up in the west.
+  first = guess_at(tab, (260, 170))
   arrow = compass.upwind(compass.from_tilt(first)) * 139
   expect is_cyan(color(tab, 360 + arrow.x.to_int_clamped(), 270 + arrow.y.to_int_clamped()))
   expect tab.texts(css(".verdicts small"))[0].starts_with("{(first + 45).abs()}° out")
   expect tab.has_text(role(:status), "1 wind is left")
 
   // The layer of the more westerly wind lies farther west.
-  second = guess_west(tab)
+  second = guess_at(tab, (260, 200))
   solved = around_cross(tab)
   (cyan, pink) = (columns_with(solved, is_cyan), columns_with(solved, is_pink))
   expect cyan.size > 5 and pink.size > 5
@@ -270,15 +271,18 @@ test "the page says nothing of a wind until it's guessed" {
     Feathers lean into their wind, and leave bare patches straight behind them.
     Night 1
     """
-  form = `Your guess overhead <Your guess: "0"> [It blew from here]`
+  slider = `Your guess overhead <Your guess: "0">`
   tab = open_tab("/")
   tab.click("Guess")
   wait(1s)
   expect tab.screen() == "{top}\nCloud has hidden the summit, and something is growing inside it…"
 
   expect becomes_true(20s, () => tab.is_visible("It blew from here"))
-  expect tab.screen()
-    == "{top}\n2 winds left feathers to read. Drag the arrow to where one came from.\n{form}"
+  expect tab.screen() == """
+    {top}
+    2 winds left feathers to read. Drag the arrow to where one came from.
+    {slider} [It blew from here]
+    """
 
   tab.click("It blew from here")
   wait(100ms)
@@ -286,7 +290,7 @@ test "the page says nothing of a wind until it's guessed" {
     {top}0 of 100 points
     1 wind is left to find, in the ice that's still white.
     From west, 58° up32° out, 0 points
-    {form}
+    {slider} [Move the arrow]
     """
 }
 
@@ -304,6 +308,12 @@ test "a double click makes one guess" {
   tab.double_click("It blew from here")
   wait(100ms)
   expect tab.count(css(".verdicts li")) == 1
+  expect tab.attribute("Move the arrow", "aria-disabled") == "true"
+
+  tab.type("Your guess", "1")
+  tab.click("It blew from here")
+  wait(100ms)
+  expect tab.count(css(".verdicts li")) == 2
 }
 
 test "pressing Enter twice on the last guess doesn't skip its answer" {

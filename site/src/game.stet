@@ -91,8 +91,13 @@ pub fn Game.work(edit self) {
 
 pub fn Game.tick(edit self) { @replayed = min(@replayed + 1, replay_ticks) }
 
+pub fn repeats_last_guess(wind: Bearing, verdicts: [Verdict]) -> Bool {
+  verdicts.last()?.guess == wind
+}
+
+// The same guess again comes from a double click, so it's ignored.
 pub fn Game.guess(edit self, wind: Bearing) {
-  claim if old @phase() == :guessing {
+  claim if old @phase() == :guessing and (old @round.verdicts).last()?.guess != wind {
     @round.verdicts.last() is some(verdict)
       and verdict.guess == wind
       and @round.verdicts == old @round.verdicts + [verdict]
@@ -100,7 +105,7 @@ pub fn Game.guess(edit self, wind: Bearing) {
     identical(self, old self)
   }
 
-  @round.guess(wind)
+  if not repeats_last_guess(wind, @round.verdicts) { @round.guess(wind) }
 }
 
 pub fn Game.replay(edit self) {

@@ -1,11 +1,12 @@
 // The question, the answers and the score of the guessing game.
 import ../compass
-import ../game { Report }
+import ../game { Report, repeats_last_guess }
 import ./session
 import ./wind_slider { WindSlider }
 
 pub view GuessPanel() {
   live report = session.report
+  live needs_aiming = repeats_last_guess(session.settings.guess, @report.verdicts)
 
   <p class="hint">"Feathers lean into their wind, and leave bare patches straight behind them."</p>
   <div class="spread">
@@ -36,13 +37,18 @@ pub view GuessPanel() {
           wind={session.settings.guess}
           on.swing={session.adjust(it => it.guess = value)}
         />
-        <button class="primary">"It blew from here"</button>
+        // A button that was really disabled would lose the focus.
+        <button class="primary" aria-disabled={@needs_aiming}>
+          if @needs_aiming { "Move the arrow" } else { "It blew from here" }
+        </button>
       </form>
     }
     :solved => {
       <div class="spread">
-        <button class="primary" autofocus on.click={session.send(:next_night)}>"Next night"</button>
-        <button on.click={session.send(:replay)}>"Watch it grow"</button>
+        <button class="primary" on.click={session.send(:next_night)}>"Next night"</button>
+        // This takes the place and the focus of the button that guessed, since a second press on it
+        // loses nothing.
+        <button autofocus on.click={session.send(:replay)}>"Watch it grow"</button>
       </div>
     }
   }
