@@ -82,6 +82,13 @@ test "removing a piece leaves the rock and the pieces that it crossed" {
   }
 }
 
+test "a click that slips a pixel removes a wire, and not the mast behind it" {
+  var studio = Studio(1)
+  studio.use(:build(:wire), [vec2(330, 200), vec2(390, 200)])
+  studio.use(:remove, [vec2(360, 200), vec2(360.4, 200)])
+  expect studio.scene.pieces == pieces.weather_station()
+}
+
 test "chipped ice falls, and the mast stays" {
   var studio = Studio(1)
   studio.run(400)
