@@ -1,6 +1,7 @@
 import shading { Vec2, vec2 }
 import ./compass
 import ./controls { Tool }
+import ./ground
 
 fn Studio.use(edit self, tool: Tool, path: [Vec2]) {
   var settings = Controls { tool }
@@ -87,6 +88,35 @@ test "a click that slips a pixel removes a wire, and not the mast behind it" {
   studio.use(:build(:wire), [vec2(330, 200), vec2(390, 200)])
   studio.use(:remove, [vec2(360, 200), vec2(360.4, 200)])
   expect studio.scene.pieces == pieces.weather_station()
+}
+
+// A hand on a mouse, or a finger on glass, strays by a few cells while it's down.
+type Stray = Int where -6 <= it <= 6
+type Strays = List<(Stray, Stray)> where it.size <= 8
+type Pile = List<pieces.Kind> where 1 <= it.size <= 4
+
+test "each click with Remove takes just the newest piece of a pile" (pile: Pile, strays: Strays) {
+  var studio = Studio { scene: Scene([], 1), seed: 1 }
+
+  // Any piece that's built with a click here passes through this point.
+  spot = ground.under(300) - vec2(0, 24)
+  for kind in pile { studio.use(:build(kind), [spot]) }
+  built = copy studio.scene.pieces
+
+  for left in reverse 0..pile.size {
+    studio.use(:remove, [spot] + strays.map(((x, y)) => spot + vec2(F32(x), F32(y))))
+    expect studio.scene.pieces == built[..left]
+  }
+}
+
+test "a sweep with Remove takes each piece along its way" {
+  var studio = Studio { scene: Scene([], 1), seed: 1 }
+  for x in 100..200 by 20 {
+    studio.use(:build(:wire), [vec2(F32(x), 100), vec2(F32(x), 140)])
+  }
+
+  studio.use(:remove, List.filled_by(40, k => vec2(80 + F32(k * 3), 120)))
+  expect studio.scene.pieces.is_empty()
 }
 
 test "chipped ice falls, and the mast stays" {
