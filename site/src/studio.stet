@@ -1,4 +1,5 @@
 // The first mode, in which a person builds things and steers the weather over them.
+import shading { Vec2 }
 import ./camera
 import ./controls { Controls, Stroke }
 import ./grid { Cell }
@@ -12,10 +13,15 @@ import ./weather { Weather }
 const crystals_by_sunrise = 21_000
 const sunrise_ticks = 1100
 
-// `draft` is the piece that's being dragged out. The fog ignores it until it's let go.
+// A pointer that has moved less than this many cells may only have slipped.
+const widest_slip: F32 = 18
+
+// `draft` is the piece that's being dragged out. The fog ignores it until it's let go. `removed_at`
+// is where this drag last took a piece away.
 pub type Studio {
   pub readonly scene: Scene,
   pub readonly draft: Piece? = none,
+  removed_at: Vec2? = none,
   seed: Int,
   ticks: Int = 0,
   ticks_in_sun: Int = 0,
@@ -72,8 +78,16 @@ pub fn Studio.drag(edit self, stroke: Stroke, edit controls: Controls) {
     :build(:wire) => @trail_wire(inside)
     :build(kind) => @draft = Piece(kind, inside.from, inside.to)
     :chip => @scene.chip(stroke.to)
-    :remove => @scene.remove(stroke.to)
+    :remove => @remove(stroke.to)
   }
+}
+
+// A click takes one piece, and not those behind it too. A sweep takes more as it moves on.
+fn Studio.remove(edit self, at: Vec2) {
+  if @removed_at is some(last) and (at - last).length() < widest_slip { return }
+  before = @scene.pieces.size
+  @scene.remove(at)
+  if @scene.pieces.size < before { @removed_at = at }
 }
 
 // A wire follows the pointer in short lengths, so it can be bent into any shape. The last length
@@ -94,9 +108,10 @@ fn Studio.trail_wire(edit self, stroke: Stroke) {
 }
 
 pub fn Studio.finish(edit self, stroke: Stroke) {
+  @removed_at = none
   piece = @draft.take() else return
   inside = stroke.within_scene()
   @scene.build(if piece.beams.is_empty() { Piece(:wire, inside.from, inside.to) } else { piece })
 }
 
-pub fn Studio.cancel(edit self) { @draft = none }
+pub fn Studio.cancel(edit self) { (@draft, @removed_at) = (none, none) }
