@@ -181,6 +181,20 @@ test "the count of droplets adds up" {
   expect numbers[0] == numbers[1..].sum()
 }
 
+// A scene that's started over has had fewer droplets than one that has run for a second.
+fn droplets_so_far(tab: BrowserTab) -> Int {
+  tab.texts(css(".tally"))[0].replace(",", "").cut(' ').0.to_int() else panic("there's no count")
+}
+
+test "one press on Start over loses nothing" {
+  tab = open_tab("/")
+  wait(1s)
+  before = droplets_so_far(tab)
+  tab.click("Start over")
+  wait(100ms)
+  expect droplets_so_far(tab) > before
+}
+
 test "the wind wanders only until it's steered" {
   tab = open_tab("/")
   tab.type("Wind", "20")
