@@ -1,5 +1,6 @@
 // The page: a picture that fills the window, with a title over it and controls along the bottom.
 import browser
+import widgets/dialog
 import widgets/tabs
 import ./controls { Mode }
 import ./game { Game }
@@ -10,6 +11,11 @@ import ./world { World }
 
 // Nothing but the player's order uncovers a wind.
 claim never uses Game.guess except [World.obey]
+
+// Nothing wipes the summit until the person has been asked, and has agreed.
+claim before session.send(order) {
+  if order is :start_over { dialog.confirm returned true }
+}
 
 view Page() {
   <main class="dark">
