@@ -6,7 +6,7 @@ Rime is the ice that freezing fog leaves, and it grows *into* the wind. This pag
     stet prove    # proves the claims
     stet test     # runs the tests, which takes some minutes, since some draw in software
 
-**Grow.** Drag around the mast to swing the wind, and set how wet it is and how heavy its droplets are. Put up masts, fences, signs and huts, or draw any shape in wire. A click with Remove takes away the newest piece there, and a sweep takes more. Chip a feather at its root and all of it falls. Call up the sun to see your work, or thaw it. Until you take over, the wind wanders by itself, and each night ends in a sunrise and a thaw. A feather that reaches the edge of the scene snaps.
+**Grow.** Drag around the mast to swing the wind, and set how wet it is and how heavy its droplets are. Put up masts, fences, signs and huts, or draw any shape in wire. A click with Remove takes away the newest piece there, and a sweep takes more. Chip a feather at its root and all of it falls. Call up the sun to see your work, or thaw it. Start over asks first. Until you take over, the wind wanders by itself, and each night ends in a sunrise and a thaw. A feather that reaches the edge of the scene snaps.
 
 **Guess.** Cloud hides the summit while two to four winds grow a sculpture. In the morning, drag the arrow to where you think one of them came from. Each guess uncovers the nearest wind that's left, and colors its layer. The arrow has to move before the next one. Within 5° scores 100 points, and 30° out scores none. The order of the winds isn't asked, since feathers on opposite sides don't show it. Nothing is saved across a reload.
 
@@ -72,4 +72,4 @@ The stars, aurora, glints and droplets' streaks have only been looked at. The pa
 
 It's all in site/src. The rules above are kept in whole numbers, on a grid. air.stet and weather.stet propose where each droplet goes, and can't break the first two. studio.stet and game.stet are the two modes, and world.stet holds both. draw/ has the shaders, starting from picture.stet, and page/ has the input and the panels.
 
-The page uses Stet's look, tabs and icons. It leaves out extra/data_table, since a round's few answers are a color key and not a table; shortcuts, since the buttons and sliders already take the keyboard; and tooltips, toasts and dialog, since one line of hints says what's needed without covering the ice.
+The page uses Stet's look, tabs, icons and dialog. It leaves out extra/data_table, since a round's few answers are a color key and not a table; shortcuts, since the buttons and sliders already take the keyboard; and tooltips and toasts, since one line of hints says what's needed without covering the ice.

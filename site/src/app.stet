@@ -44,5 +44,6 @@ view Page() {
     <tabs.Panel id="modes" class="desk {session.settings.mode.name}">
       if session.settings.mode == :grow { <GrowPanel/> } else { <GuessPanel/> }
     </tabs.Panel>
+    <dialog.ConfirmDialog/>
   </main>
 }

@@ -186,13 +186,20 @@ fn droplets_so_far(tab: BrowserTab) -> Int {
   tab.texts(css(".tally"))[0].replace(",", "").cut(' ').0.to_int() else panic("there's no count")
 }
 
-test "one press on Start over loses nothing" {
+test "Start over loses nothing until the person agrees" {
   tab = open_tab("/")
   wait(1s)
   before = droplets_so_far(tab)
   tab.click("Start over")
   wait(100ms)
+  tab.click("Cancel")
+  wait(100ms)
   expect droplets_so_far(tab) > before
+
+  tab.click("Start over")
+  tab.click("Clear it")
+  wait(100ms)
+  expect droplets_so_far(tab) < before
 }
 
 test "the wind wanders only until it's steered" {

@@ -1,5 +1,6 @@
 // The controls for growing rime by hand.
 import icons { Icon }
+import widgets/dialog
 import ../controls { Hour, Tool }
 import ../weather { Percent }
 import ./session
@@ -80,6 +81,15 @@ view DropletCount() {
   </small>
 }
 
+action ask_to_start_over() {
+  skip if running
+
+  detail = "All that you've built and grown will be lost."
+  if await dialog.confirm("Start over?", detail: detail, accept: "Clear it", is_destructive: true) {
+    session.send(:start_over)
+  }
+}
+
 view Tools() {
   <div class="tools" role="group" aria-label="Tools">
     for button in tool_buttons {
@@ -92,7 +102,7 @@ view Tools() {
         <Icon name={button.icon}/><span class="wide-only">{button.label}</span>
       </button>
     }
-    <button class="ghost small" aria-label="Start over" on.click={session.send(:start_over)}>
+    <button class="ghost small" aria-label="Start over" on.click={ask_to_start_over()}>
       <Icon name={icons.rotate_ccw}/><span class="wide-only">"Start over"</span>
     </button>
   </div>
