@@ -139,6 +139,19 @@ test "a sign shows while it's dragged out, stays, and can be removed" {
   expect not is_yellow(color(tab, 580, 230))
 }
 
+test "a sign can be put up with the keyboard alone" {
+  set_time_limit(12m)
+  tab = open_world()
+  tab.press_in("Sign", "enter")
+
+  // The keys begin at the middle of the window, which is (360, 290), and move by 8 pixels.
+  tab.focus(css("canvas"))
+  for _ in 0..10 { tab.press("right") }
+  tab.press("space")
+  pass_time(tab, 0s)
+  expect is_yellow(color(tab, 470, 290)) and not is_yellow(color(tab, 430, 290))
+}
+
 test "chipped ice leaves its wire, and is seen to fall" {
   set_time_limit(12m)
   tab = open_world()
