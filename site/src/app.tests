@@ -225,6 +225,47 @@ test "the wind wanders only until it's steered" {
   expect tab.value("Wind").starts_with("-")
 }
 
+// The count of droplets soon after a tool is used, which shows any change to what's in their way.
+// Starting over gives each tab the same fog.
+fn tally_after(tool: Str, use: fn(BrowserTab)) -> Text {
+  tab = open_tab("/")
+  tab.click("Start over")
+  tab.click("Clear it")
+  tab.click(tool)
+  wait(100ms)
+  use(tab)
+  wait(2s)
+  tally = tab.texts(css(".tally"))[0]
+  tab.close()
+  tally
+}
+
+test "each tool does the same by the keyboard as by the mouse" {
+  set_time_limit(5m)
+  tool = each("Steer", "Mast", "Fence", "Sign", "Hut", "Wire", "Chip", "Remove")
+
+  // Both drag from the mast's icy top, up and into the wind. The window's middle is (640, 400).
+  by_mouse = tally_after(tool, tab => {
+    tab.point_at(css("canvas"), 640.0, 216.0)
+    tab.pointer_down()
+    for (x, y) in [(632.0, 216.0), (632.0, 208.0), (624.0, 208.0), (616.0, 208.0)] {
+      tab.point_at(css("canvas"), x, y)
+    }
+
+    tab.pointer_up()
+  })
+
+  by_keys = tally_after(tool, tab => {
+    tab.focus(css("canvas"))
+    for _ in 0..23 { tab.press("up") }
+    tab.key_down("space")
+    for key in ["left", "up", "left", "left"] { tab.press(key) }
+    tab.key_up("space")
+  })
+
+  expect by_keys == by_mouse and by_keys != tally_after(tool, _ => {})
+}
+
 // A lattice of points over the cross that the first secret night grows on, each with its column.
 fn around_cross(tab: BrowserTab) -> List<(Int, TestColor)> {
   var seen = List<(Int, TestColor)>()
