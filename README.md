@@ -10,6 +10,8 @@ Rime is the ice that freezing fog leaves, and it grows *into* the wind. This pag
 
 **Guess.** Cloud hides the summit while two to four winds grow a sculpture. In the morning, drag the arrow to where you think one of them came from. Each guess uncovers the nearest wind that's left, and colors its layer. The arrow has to move before the next one. Within 5° scores 100 points, and 30° out scores none. The order of the winds isn't asked, since feathers on opposite sides don't show it. Nothing is saved across a reload.
 
+**With a keyboard,** Tab to the picture. The arrow keys move a crosshair, by one pixel with Shift. Space presses there, so hold it to drag, and Escape cancels a piece that's being drawn.
+
 ## The rules
 
 ### Every droplet either freezes once or leaves the scene
@@ -72,4 +74,4 @@ The stars, aurora, glints and droplets' streaks have only been looked at. The pa
 
 It's all in site/src. The rules above are kept in whole numbers, on a grid. air.stet and weather.stet propose where each droplet goes, and can't break the first two. studio.stet and game.stet are the two modes, and world.stet holds both. draw/ has the shaders, starting from picture.stet, and page/ has the input and the panels.
 
-The page uses Stet's look, tabs, icons and dialog. It leaves out extra/data_table, since a round's few answers are a color key and not a table; shortcuts, since the buttons and sliders already take the keyboard; and tooltips and toasts, since one line of hints says what's needed without covering the ice.
+The page uses Stet's look, tabs, icons and dialog. It leaves out extra/data_table, since a round's few answers are a color key and not a table; shortcuts, since the buttons and sliders already take the keyboard, and the picture's keys are held down and aren't commands; and tooltips and toasts, since one line of hints says what's needed without covering the ice.

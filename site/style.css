@@ -5,6 +5,19 @@
 html, body { margin: 0; height: 100%; overflow: hidden; background: #0d1730; }
 canvas { position: fixed; inset: 0; width: 100%; height: 100%; touch-action: none; cursor: crosshair; }
 
+/* The crosshair shows that the picture has the keyboard. */
+canvas:focus-visible { outline: none; }
+canvas:focus-visible + .crosshair { display: block; }
+.crosshair {
+  display: none; position: fixed; z-index: 1; width: 22px; height: 22px; translate: -50% -50%;
+  border: 2px solid #ffd98c; border-radius: 50%; box-shadow: 0 0 0 2px #050b1c; pointer-events: none;
+  background: radial-gradient(#ffd98c 1.5px, #050b1c 2px 3px, transparent 3.5px);
+}
+.crosshair small {
+  position: absolute; top: 28px; left: 50%; translate: -50%; padding: 0.15rem 0.5rem;
+  border-radius: 8px; background: var(--glass); color: #eef5ff; white-space: nowrap;
+}
+
 main > header {
   position: fixed; inset: 0.8rem 1.1rem auto; display: flex; align-items: center;
   justify-content: space-between; gap: 0.5rem; pointer-events: none;

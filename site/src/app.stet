@@ -1,5 +1,4 @@
 // The page: a picture that fills the window, with a title over it and controls along the bottom.
-import browser
 import widgets/dialog
 import widgets/tabs
 import ./controls { Mode }
@@ -7,6 +6,7 @@ import ./game { Game }
 import ./page/grow_panel { GrowPanel }
 import ./page/guess_panel { GuessPanel }
 import ./page/session
+import ./page/stage { Stage }
 import ./world { World }
 
 // Nothing but the player's order uncovers a wind.
@@ -19,15 +19,7 @@ claim before session.send(order) {
 
 view Page() {
   <main class="dark">
-    <canvas
-      role="img"
-      aria-label="A mast on a mountain top, growing white feathers of ice into a freezing fog."
-      on.mount={await session.play(element)}
-      on.pointerdown={session.press(event)}
-      on.pointermove={session.move(event)}
-      on.pointerup={session.lift(event)}
-      on.pointercancel={session.lift(event, is_canceled: true)}
-    ></canvas>
+    <Stage/>
     <header>
       <h1>"Rime on the Summit"</h1>
       <tabs.Tabs

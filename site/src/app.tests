@@ -229,29 +229,29 @@ test "the wind wanders only until it's steered" {
 // Starting over gives each tab the same fog.
 fn tally_after(tool: Str, use: fn(BrowserTab)) -> Text {
   tab = open_tab("/")
+  tab.set_frame_rate(10)
   tab.click("Start over")
   tab.click("Clear it")
   tab.click(tool)
   wait(100ms)
   use(tab)
-  wait(2s)
+
+  // The air takes a few seconds to bend around something new.
+  wait(4s)
   tally = tab.texts(css(".tally"))[0]
   tab.close()
   tally
 }
 
 test "each tool does the same by the keyboard as by the mouse" {
-  set_time_limit(5m)
+  set_time_limit(12m)
   tool = each("Steer", "Mast", "Fence", "Sign", "Hut", "Wire", "Chip", "Remove")
 
   // Both drag from the mast's icy top, up and into the wind. The window's middle is (640, 400).
   by_mouse = tally_after(tool, tab => {
     tab.point_at(css("canvas"), 640.0, 216.0)
     tab.pointer_down()
-    for (x, y) in [(632.0, 216.0), (632.0, 208.0), (624.0, 208.0), (616.0, 208.0)] {
-      tab.point_at(css("canvas"), x, y)
-    }
-
+    for k in 0..=8 { tab.point_at(css("canvas"), F64(640 - k * 8), 208.0) }
     tab.pointer_up()
   })
 
@@ -259,11 +259,27 @@ test "each tool does the same by the keyboard as by the mouse" {
     tab.focus(css("canvas"))
     for _ in 0..23 { tab.press("up") }
     tab.key_down("space")
-    for key in ["left", "up", "left", "left"] { tab.press(key) }
+    tab.press("up")
+    for _ in 0..8 { tab.press("left") }
     tab.key_up("space")
   })
 
   expect by_keys == by_mouse and by_keys != tally_after(tool, _ => {})
+}
+
+test "Escape, or leaving the picture, cancels a drag by the keyboard" {
+  set_time_limit(5m)
+  key = each("escape", "tab")
+  canceled = tally_after("Mast", tab => {
+    tab.focus(css("canvas"))
+    for _ in 0..30 { tab.press("left") }
+    tab.key_down("space")
+    tab.press(key)
+    tab.focus(css("canvas"))
+    tab.key_up("space")
+  })
+
+  expect canceled == tally_after("Mast", _ => {})
 }
 
 // A lattice of points over the cross that the first secret night grows on, each with its column.

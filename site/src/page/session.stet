@@ -2,8 +2,7 @@
 import browser
 import gpu
 import graphics
-import shading { Vec2, vec2 }
-import ../camera
+import shading { Vec2 }
 import ../controls { Controls, Order, Stroke }
 import ../draw/picture
 import ../game { Report }
@@ -20,8 +19,10 @@ pub var report = Report {}
 var orders: List<Order> = []
 var drag: Drag? = none
 
-// Only the first finger counts.
-data Drag { pointer: Int, from: Vec2 }
+pub type Hand = pointer(id: Int) | keys
+
+// Only the first finger or key to go down counts.
+data Drag { hand: Hand, from: Vec2 }
 
 pub fn send(order: Order) { @orders.push(order) }
 
@@ -31,30 +32,32 @@ pub fn adjust(change: fn(edit Controls)) {
   @settings = changed
 }
 
-pub fn press(event: PointerEvent) {
-  if @drag is not none or event.button != 0 { return }
-  @drag = Drag { pointer: event.id, from: place_of(event) }
-  move(event)
+// In these, `at` is a place in the scene.
+
+pub fn press(hand: Hand, at: Vec2) {
+  if @drag is not none { return }
+  @drag = Drag { hand, from: at }
+  move(hand, at)
 }
 
-pub fn move(event: PointerEvent) {
-  if stroke_of(event) is some(stroke) { send(:drag(stroke)) }
+pub fn move(hand: Hand, at: Vec2) {
+  if drag_by(hand) is some(held) { send(:drag(Stroke { from: held.from, to: at })) }
 }
 
-pub fn lift(event: PointerEvent, is_canceled: Bool = false) {
-  stroke = stroke_of(event) else return
-  send(if is_canceled { :cancel } else { :finish(stroke) })
+pub fn lift(hand: Hand, at: Vec2) {
+  held = drag_by(hand) else return
+  send(:finish(Stroke { from: held.from, to: at }))
   @drag = none
 }
 
-fn stroke_of(event: PointerEvent) -> Stroke? {
-  held = try @drag
-  if held.pointer == event.id { Stroke { from: held.from, to: place_of(event) } } else { none }
+pub fn cancel(hand: Hand) {
+  if drag_by(hand) is none { return }
+  send(:cancel)
+  @drag = none
 }
 
-fn place_of(event: PointerEvent) -> Vec2 {
-  size = vec2(F32(event.width), F32(event.height)).max(vec2(1, 1))
-  camera.place_at(vec2(F32(event.x), F32(event.y)), size)
+fn drag_by(hand: Hand) -> Drag? {
+  if @drag?.hand == hand { @drag } else { none }
 }
 
 // A browser may take its GPU away, as after a long sleep, and then have none for a while.
