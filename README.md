@@ -29,6 +29,7 @@ Only tested: that the page's frames go on calling for ticks, and that wet air br
 Proved, in those files, summit.stet and studio.stet:
 - Droplets come in only through open air at the edge of the scene. Only a tick makes ice.
 - While a place is sealed off and has no fog in it, no tick brings a droplet or new ice there. Fog that was already inside when it was sealed can still freeze.
+- A new crystal forms within four cells, across and down, of where a droplet began that tick. So none forms in an open lee that no droplet comes near.
 - Every crystal touches rock, something built, or older ice.
 - Filling or emptying some cells changes just those, and the ice that loses its hold. A crystal falls if, and only if, it was displaced or its support has gone.
 - All the cells of a new piece stop the fog. Removing a piece opens no hole in the rock or in a piece that's left, and the wind, chipping, snapping and melting change nothing but ice.
@@ -38,7 +39,7 @@ Only tested: which cells a drag, a piece or a tool picks out. That includes that
 ### A round asks only about winds that left a visible layer, and its answer is the wind that really blew
 
 Proved, in riddles.stet, night.stet, round.stet, scene.stet and game.stet:
-- A night has two to four winds, so there's a color for each layer. They're chosen from the horizon or above it, and at least 40° apart.
+- A night has two to four winds, so there's a color for each layer. They come from the horizon or above it, and at least 40° apart.
 - The winds blow in turn. Each begins in clear air, and has wet weather for all of its time. It ends within 1,440 ticks of that, so every night ends.
 - A wind gets a layer if, and only if, it left at least 500 crystals in the middle of the scene. The layer is all of that wind's ice and no other's, and is never lost.
 - The wind that an answer names is the one that was given to the code that brought in its layer's droplets and steered them. Until it sinks, a droplet that stays aloft moves just as it's steered.

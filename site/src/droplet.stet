@@ -38,7 +38,7 @@ pub fn Droplet.cell(self) -> Cell {
 
 // The droplet can't stay aloft for more ticks than this.
 pub spec fn Droplet.ticks_left(self) -> Int {
-  claim 0 < result <= longest_flight
+  claim 0 < result <= longest_flight == 1440
 
   if @age < ticks_afloat { ticks_afloat - @age + height } else { height - @y / unit }
 }
@@ -46,6 +46,11 @@ pub spec fn Droplet.ticks_left(self) -> Int {
 // This is the droplet that was `earlier`, with less time left.
 pub spec fn Droplet.has_flown_from(self, earlier: Droplet) -> Bool {
   @seed == earlier.seed and @ticks_left() < earlier.ticks_left()
+}
+
+// The place is no farther from the droplet than one tick can take it.
+pub spec fn Droplet.is_near(self, place: Cell) -> Bool {
+  (place.x - @cell().x).abs() <= 4 and (place.y - @cell().y).abs() <= 4
 }
 
 // A shelter is sealed if there's no way into it from the edge of the scene through open air.
@@ -61,6 +66,7 @@ pub spec fn is_sealed(shelter: Set<Cell>, summit: Summit) -> Bool {
 
 // Flies for one tick.
 pub fn Droplet.fly(edit self, wanted: Velocity, summit: Summit) -> Fate {
+  claim (old self).is_near(@cell())
   claim if result == :aloft { @has_flown_from(old self) }
   claim if result == :aloft and old @age < ticks_afloat {
     @velocity == wanted

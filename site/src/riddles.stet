@@ -17,6 +17,8 @@ const closest_winds = 40
 // `number` counts the nights from 1. Later ones have more winds.
 pub fn new_night(number: Int, edit rng: Rng) -> Night {
   claim 2 <= result.spells.size <= 4 and result.layers.is_empty() and not result.is_over()
+  claim every spell in result.spells { spell.wind <= 90 or spell.wind >= 270 }
+  claim are_well_apart(result.spells)
 
   Night(Scene([sculpture(number, edit rng)], rng.below(1_000_000_000)), spells(number, edit rng))
 }

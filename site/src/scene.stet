@@ -81,6 +81,15 @@ pub fn Scene.tick(edit self, weather: Weather) {
     }
   }
 
+  // Each new crystal is near a droplet that was there before or has just arrived.
+  claim any Weather.arrivals(_, _) returned arrivals {
+    every k in before.summit.crystals.size..@storm.summit.crystals.size {
+      place = @storm.summit.crystals[k].cell
+      (any earlier in before.aloft { earlier.is_near(place) })
+        or any earlier in arrivals { earlier.is_near(place) }
+    }
+  }
+
   // So dry air clears.
   claim every ticks: Int {
     if weather.wetness == 0 and ends_within(before.aloft, ticks) {

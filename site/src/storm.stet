@@ -76,6 +76,11 @@ pub fn Storm.blow(edit self, wind: Bearing, steer: pure fn(Droplet) -> Velocity)
     }
   }
 
+  // Ice forms only where a droplet has come, and so not in an open lee that the fog passes by.
+  claim every k in before.size..@summit.crystals.size {
+    any droplet in old @aloft { droplet.is_near(@summit.crystals[k].cell) }
+  }
+
   // The longest that any droplet has left goes down, so each one freezes or leaves in the end.
   claim every ticks: Int {
     if ends_within(old @aloft, ticks) { ends_within(@aloft, ticks - 1) }
