@@ -12,6 +12,15 @@ Rime is the ice that freezing fog leaves, and it grows *into* the wind. This pag
 
 **With a keyboard,** Tab to the picture. The arrow keys move a crosshair, by one pixel with Shift. Space presses there, so hold it to drag, and Escape cancels a piece that's being drawn.
 
+## Open questions
+
+The spec doesn't settle these. Each says what the page does today.
+
+1. **Should a player lose points for reading a gust correctly?** A gust that leaves under 500 crystals isn't asked about, but its ice is as white as the rest, and the player hears of it only after the round. Naming it exactly scores 0 and uses up a question. From the third night on, about one night in eight has such a gust with 400 crystals or more, which can be read. The page could warn of it, tint its ice, or let that guess go free.
+2. **Should a reload keep the pieces and the score?** It loses both, with no warning.
+3. **Should building something stop the automatic thaw?** Only steering, choosing an hour or the switch does. So the ice on a person's drawing melts by itself, after about two minutes.
+4. **Should the wind swing below the mountain?** It can, but within about 20° of straight below the rock stops nearly all the ice from forming, and the page doesn't say why.
+
 ## The rules
 
 ### Every droplet either freezes once or leaves the scene
@@ -49,7 +58,7 @@ Proved, in riddles.stet, night.stet, round.stet, scene.stet and game.stet:
 The proof stops where the floats begin, so these are only tested:
 - That a wind's number becomes the right direction. For all 360 winds, arriving droplets and those steered in open air head within 12° of it, and within 1° on average. In four sample nights, the fog that made each layer moved within 2° of its answer.
 - That the ice shows its wind. In eight sample rounds, each layer's shape and its drawn barbs both point within 15° of its answer. In 32 more, the barbs are less than 20° out, so following them uncovers the right layer. A barb leans partly by the wind that its crystal records, while the shape comes from the droplets alone. These tests read the barbs' quads, and not pixels.
-- That a window shows the middle of the scene, and that a round has at least two questions.
+- That a window shows the middle of the scene, and that a round has at least two questions. In a window that's 300 pixels high or less, the panel can cover the bottom of that middle.
 
 ### The page tells nothing of a wind before it's guessed
 
@@ -58,16 +67,18 @@ A game's round is private, so the compiler lets the page have only its phase, re
 - No barb is given out before morning, and all of them are while there's a wind to guess.
 - Only the order to guess uncovers a wind. It uncovers one, for the direction that the player's arrow is set to, unless that repeats the round's last guess. So a double click never costs two questions.
 
-The report does tell how many winds there are. Its progress bar also moves on when a wind's last droplet has gone, and how long that takes depends a little on the wind.
+The report does tell how many winds there are. Its progress bar also moves on when a wind's last droplet has gone, which takes about 170 ticks for a wind from overhead and 250 for a level one. Those 80 ticks pass in a few frames.
 
 Only tested: all of the screen's text before and after a guess, and that the picture is given no fog, and no arrow or color for a hidden wind.
 
 ### The rest
 
+It's proved, in app.stet, that the page gives the order to start over only after the person has said yes to a dialog.
+
 Nothing is proved about a call that panics. The counters, and some indexes that are mostly into the barbs, are checked as the page runs. These are only tested:
 - That one post shelters the next, and that fine droplets slip around a board but not a wire.
-- That each tool does its job, and the hours and the wandering wind.
-- What the page says and draws. app.tests looks in the picture for the sky, mountain, buildings, fog, ice, falling ice, arrows, cloud and colored layers. A crystal is drawn as a barb several cells long, so its tip may overhang a shelter.
+- That each tool does its job, by mouse and by keyboard, and the hours and the wandering wind.
+- What the page says and draws. app.tests looks in the picture for the sky, mountain, buildings, fog, ice, falling ice, arrows, cloud and colored layers. A crystal is drawn as a barb several cells long, so either end of it may overhang a shelter.
 
 The stars, aurora, glints and droplets' streaks have only been looked at. The page has only been run on a software GPU, so its frame rate on a real one isn't known.
 
