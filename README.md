@@ -6,20 +6,18 @@ Rime is the ice that freezing fog leaves, and it grows *into* the wind. This pag
     stet prove    # proves the claims
     stet test     # runs the tests, which takes some minutes, since some draw in software
 
-**Grow.** Drag around the mast to swing the wind, and set how wet it is and how heavy its droplets are. Put up masts, fences, signs and huts, or draw any shape in wire. A click with Remove takes away the newest piece there, and a sweep takes more. Chip a feather at its root and all of it falls. Call up the sun to see your work, or thaw it. Start over asks first. Until you take over, the wind wanders by itself, and each night ends in a sunrise and a thaw. A feather that reaches the edge of the scene snaps.
+**Grow.** Drag around the mast to swing the wind, as far as 30° below the horizon, and set how wet it is and how heavy its droplets are. Put up masts, fences, signs and huts, or draw any shape in wire. A click with Remove takes away the newest piece there, and a sweep takes more. Chip a feather at its root and all of it falls. Call up the sun to see your work, or thaw it. Start over asks first. Until you take over, the wind wanders by itself, and each night ends in a sunrise and a thaw. Steering switches Automatic off and brings the night back. So does putting up a piece while Automatic is on, and the wind then stays where it was. A feather that reaches the edge of the scene snaps.
 
-**Guess.** Cloud hides the summit while two to four winds grow a sculpture. In the morning, drag the arrow to where you think one of them came from. Each guess uncovers the nearest wind that's left, and colors its layer. The arrow has to move before the next one. Within 5° scores 100 points, and 30° out scores none. The order of the winds isn't asked, since feathers on opposite sides don't show it. Nothing is saved across a reload.
+**Guess.** Cloud hides the summit while two to four winds grow a sculpture. In the morning, drag the arrow to where you think one of them came from. It stops at the horizon. A gust that left too little to read isn't asked about, and its ice is gray. Each guess uncovers the nearest wind that's left, and colors its layer. The arrow has to move before the next one. Within 5° scores 100 points, and 30° out scores none. The order of the winds isn't asked, since feathers on opposite sides don't show it.
+
+In either mode, a drag past a limit gives the nearer one. A drag that's straight below, to the nearest degree, gives the east one.
 
 **With a keyboard,** Tab to the picture. The arrow keys move a crosshair, by one pixel with Shift. Space presses there, so hold it to drag, and Escape cancels a piece that's being drawn.
 
-## Open questions
+## Limits
 
-The spec doesn't settle these. Each says what the page does today.
-
-1. **Should a player lose points for reading a gust correctly?** A gust that leaves under 500 crystals isn't asked about, but its ice is as white as the rest, and the player hears of it only after the round. Naming it exactly scores 0 and uses up a question. From the third night on, about one night in eight has such a gust with 400 crystals or more, which can be read. The page could warn of it, tint its ice, or let that guess go free.
-2. **Should a reload keep the pieces and the score?** It loses both, with no warning.
-3. **Should building something stop the automatic thaw?** Only steering, choosing an hour or the switch does. So the ice on a person's drawing melts by itself, after about two minutes.
-4. **Should the wind swing below the mountain?** It can, but within about 20° of straight below the rock stops nearly all the ice from forming, and the page doesn't say why.
+- A reload keeps nothing. It loses the pieces and the score, with no warning.
+- In a window that's 300 pixels high or less, the panel can cover the bottom of the ice that a round asks about.
 
 ## The rules
 
@@ -58,7 +56,7 @@ Proved, in riddles.stet, night.stet, round.stet, scene.stet and game.stet:
 The proof stops where the floats begin, so these are only tested:
 - That a wind's number becomes the right direction. For all 360 winds, arriving droplets and those steered in open air head within 12° of it, and within 1° on average. In four sample nights, the fog that made each layer moved within 2° of its answer.
 - That the ice shows its wind. In eight sample rounds, each layer's shape and its drawn barbs both point within 15° of its answer. In 32 more, the barbs are less than 20° out, so following them uncovers the right layer. A barb leans partly by the wind that its crystal records, while the shape comes from the droplets alone. These tests read the barbs' quads, and not pixels.
-- That a window shows the middle of the scene, and that a round has at least two questions. In a window that's 300 pixels high or less, the panel can cover the bottom of that middle.
+- That a window shows the middle of the scene, and that a round has at least two questions.
 
 ### The page tells nothing of a wind before it's guessed
 
