@@ -1,6 +1,14 @@
 // Other tests may look at the answers, though the page can't.
 pub fn secret_round(game: Game) -> read Round { game.round }
 
+// A game that begins with this night, and has reached its morning.
+pub fn morning_of(number: Int, seed: Int) -> Game {
+  var rng = random.new(seed)
+  var game = Game { round: Round(riddles.new_night(number, edit rng)), number, rng }
+  while game.phase() == :growing { game.work() }
+  game
+}
+
 test "the ice is hidden until morning, and the score carries over to the next night" {
   var game = Game(1)
   while game.phase() == :growing {
