@@ -136,6 +136,13 @@ pub fn Game.barbs_shown(self) -> [Barb] {
   @round.night.scene.plumage.barbs[..@crystals_shown()]
 }
 
+// Whether the barb with this number belongs to a wind that the player still has to guess.
+pub spec fn Game.is_left_to_guess(self, barb: Int) -> Bool {
+  any layer in @round.night.layers {
+    layer.from <= barb < layer.to and every verdict in @round.verdicts { verdict.layer != layer }
+  }
+}
+
 // How many of the crystals the player may see, counting from the first that froze.
 fn Game.crystals_shown(self) -> Size {
   if @phase() == :growing {

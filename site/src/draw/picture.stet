@@ -73,6 +73,8 @@ data Extras {
   arrows: List<Arrow> = [],
 }
 
+spec fn Extras.is_white(self, barb: Int) -> Bool { not @dyes.any(dye => dye.from <= barb < dye.to) }
+
 fn studio_extras(studio: Studio, controls: Controls) -> Extras {
   Extras {
     pieces: studio.scene.pieces,
@@ -86,6 +88,9 @@ fn studio_extras(studio: Studio, controls: Controls) -> Extras {
 
 // The game shows no droplets, since they'd give the wind away.
 fn game_extras(game: Game, controls: Controls) -> Extras {
+  // A player can trust the white ice: it's all that's left to guess, and nothing else.
+  claim every barb in 0..result.barbs.size { result.is_white(barb) == game.is_left_to_guess(barb) }
+
   var extras = Extras { pieces: game.sculpture(), barbs: game.barbs_shown() }
   for k, verdict in game.report().verdicts {
     extras.dyes.push(Dye { from: verdict.layer.from, to: verdict.layer.to, color: layer_colors[k] })
