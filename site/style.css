@@ -62,6 +62,7 @@ main button[aria-pressed=true] { background: rgb(245 196 107 / 0.16); color: #ff
 .verdicts li:nth-child(2) { color: #ff8fb5; }
 .verdicts li:nth-child(3) { color: #b8f06c; }
 .verdicts li:nth-child(4) { color: #8fb4ff; }
+.gust { display: inline-block; padding-left: 0.5rem; border-left: 0.7rem solid #8c8c8c; }
 
 .desk label:has([role=switch]) { gap: 0.4rem; }
 

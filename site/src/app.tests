@@ -1,5 +1,6 @@
 import test_tabs { BrowserTab, TestColor, becomes_true, css, open_blank_tab, open_tab, role, wait }
 import ./compass
+import ./ground
 
 with test_tabs
 
@@ -419,4 +420,85 @@ test "pressing Enter twice on the last guess doesn't skip its answer" {
   tab.press("enter")
   wait(100ms)
   expect tab.count(css(".verdicts li")) == 2
+}
+
+// Plays on until it's the morning of this night.
+fn play_until(tab: BrowserTab, night: Int) {
+  loop {
+    expect becomes_true(60s, () => tab.is_visible("Your guess"))
+    if tab.is_visible("Night {night}") { return }
+    solve(tab)
+    tab.click("Next night")
+    wait(100ms)
+  }
+}
+
+fn solve(tab: BrowserTab) {
+  while not tab.is_visible("Next night") { guess_again(tab) }
+}
+
+fn guess_again(tab: BrowserTab) {
+  tab.type("Your guess", "{tab.count(css(".verdicts li")) + 1}")
+  tab.click("It blew from here")
+  wait(100ms)
+}
+
+// The first two nights have no gust, and the third has one.
+test "the panel tells of gray ice only while there's some, and a wind to guess" {
+  set_time_limit(5m)
+  note = "The gray ice is from a gust, and isn't asked about."
+  tab = open_morning()
+  always(
+    () => not tab.screen().contains("gust") and not tab.screen().contains("gray"),
+    () => {
+      play_until(tab, 2)
+      solve(tab)
+      tab.click("Next night")
+    },
+  )
+
+  while not tab.is_visible("Your guess") {
+    expect not tab.screen().contains("gust")
+    wait(20ms)
+  }
+
+  expect tab.texts(role(:status))
+    == ["2 winds left feathers to read. Drag the arrow to where one came from. {note}"]
+  guess_again(tab)
+  expect tab.texts(role(:status))
+    == ["1 wind is left to find, in the ice that's still white. {note}"]
+  guess_again(tab)
+  expect tab.texts(role(:status)) == ["That's all, but for a gust that left too little to read."]
+}
+
+fn spread_of(seen: TestColor) -> Int {
+  max(seen.r, max(seen.g, seen.b)) - min(seen.r, min(seen.g, seen.b))
+}
+
+fn is_gray(seen: TestColor) -> Bool { spread_of(seen) < 12 and 90 < seen.g < 170 }
+
+fn is_white(seen: TestColor) -> Bool { spread_of(seen) < 40 and seen.g > 185 }
+
+// A line of points through the ice that's on the ground.
+fn along_ground(tab: BrowserTab) -> List<TestColor> {
+  List.filled_by(
+    150,
+    k => color(tab, 135 + k * 3, ground.level(F32(135 + k * 3)).to_int_clamped() - 4),
+  )
+}
+
+test "a gust's ice is drawn gray, and stays so when no white ice is left" {
+  set_time_limit(12m)
+  tab = open_world()
+  tab.click("Guess")
+  play_until(tab, 3)
+  pass_time(tab, 4s)
+  morning = along_ground(tab)
+  expect morning.count(is_gray) > 10 and morning.count(is_white) > 10
+
+  tab.set_gpu_drawing(false)
+  solve(tab)
+  pass_time(tab, 0s)
+  solved = along_ground(tab)
+  expect solved.count(is_gray) > 10 and solved.count(is_white) == 0
 }

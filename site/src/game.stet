@@ -5,6 +5,7 @@ import ./pieces { Piece }
 import ./plumage { Barb }
 import ./riddles
 import ./round { Round, Verdict }
+import ./spans { Span }
 
 pub type Phase = growing | guessing | solved
 
@@ -15,6 +16,7 @@ pub data Report {
   percent_grown: Int = 0,
   visible_winds: Int = 0,
   faint_winds: Int = 0,
+  has_gust_ice: Bool = false,
   verdicts: List<Verdict> = [],
   score: Int = 0,
   possible_score: Int = 0,
@@ -24,8 +26,9 @@ pub data Report {
 const droplets_per_frame = 24_000
 const replay_ticks = 480
 
-// The round is private, since it has the answers. The page gets only the report, the sculpture and
-// the barbs. `replayed` counts the ticks since the player asked to see the night again.
+// The round is private, since it has the answers. The page gets only the report, the sculpture, the
+// barbs and which of those are a gust's. `replayed` counts the ticks since the player asked to see
+// the night again.
 pub type Game {
   round: Round,
   number: Int = 1,
@@ -136,8 +139,28 @@ pub fn Game.barbs_shown(self) -> [Barb] {
   @round.night.scene.plumage.barbs[..@crystals_shown()]
 }
 
+// The barbs on show that were left by winds which aren't asked about.
+pub fn Game.gusts_shown(self) -> List<Span> {
+  claim every gust in result { gust.from < gust.to <= @barbs_shown().size }
+  claim every barb in 0..@barbs_shown().size { spans.covers(result, barb) != @is_asked_about(barb) }
+
+  spans.gaps(@round.night.layers.map(layer => layer.span()), @crystals_shown())
+}
+
+// Whether the barb with this number belongs to a wind that the round asks about.
+pub spec fn Game.is_asked_about(self, barb: Int) -> Bool {
+  any layer in @round.night.layers { layer.from <= barb < layer.to }
+}
+
 // Whether the barb with this number belongs to a wind that the player still has to guess.
 pub spec fn Game.is_left_to_guess(self, barb: Int) -> Bool {
+  // No barb is in two layers, so none that has been uncovered is still to guess.
+  claim result
+    == (@is_asked_about(barb)
+      and every verdict in @round.verdicts { not (verdict.layer.from <= barb < verdict.layer.to) })
+
+  prove every verdict in @round.verdicts { @round.night.layers.has(verdict.layer) }
+
   any layer in @round.night.layers {
     layer.from <= barb < layer.to and every verdict in @round.verdicts { verdict.layer != layer }
   }
@@ -155,6 +178,9 @@ fn Game.crystals_shown(self) -> Size {
 pub fn Game.report(self) -> Report {
   claim result.verdicts == @round.verdicts and result.visible_winds == @round.night.layers.size
 
+  // It tells of a gust's ice just when some is on show, and so never before morning.
+  claim result.has_gust_ice == any barb in 0..@barbs_shown().size { not @is_asked_about(barb) }
+
   // There's a color for every answer.
   claim result.verdicts.size <= result.visible_winds <= riddles.most_winds
 
@@ -165,6 +191,7 @@ pub fn Game.report(self) -> Report {
     percent_grown: @round.night.percent_done(),
     visible_winds: @round.night.layers.size,
     faint_winds: @round.night.faint_count(),
+    has_gust_ice: not @gusts_shown().is_empty(),
     verdicts: @round.verdicts,
     score: all.sum(verdict => verdict.points()),
     possible_score: all.size * round.full_marks,
@@ -172,12 +199,14 @@ pub fn Game.report(self) -> Report {
 }
 
 // Two games give the same report however their hidden winds, their ice and their fog differ.
-// - The report does tell how many layers there are, and how far the night has got.
+// - The report does tell how many layers there are, and how far the night has got. From morning on,
+//   it also tells whether a gust's ice is on show.
 pub proof fn report_keeps_the_secret(one: Game, other: Game) {
   require one.number == other.number and one.earlier_verdicts == other.earlier_verdicts
   require one.round.verdicts == other.round.verdicts
   require one.round.night.layers.size == other.round.night.layers.size
   require one.round.night.is_in_step_with(other.round.night)
+  require one.phase() == :growing or one.gusts_shown().is_empty() == other.gusts_shown().is_empty()
 
   claim one.report() == other.report()
 }

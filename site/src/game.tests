@@ -1,3 +1,6 @@
+import ./night { Night, Spell }
+import ./scene { Scene }
+
 // Other tests may look at the answers, though the page can't.
 pub fn secret_round(game: Game) -> read Round { game.round }
 
@@ -33,4 +36,17 @@ test "the ice is hidden until morning, and the score carries over to the next ni
 
   game.next_night()
   expect game.report() == Report { number: 2, score: 180, possible_score: 200 }
+}
+
+test "a gust is told of only from morning on, and only if it left any ice" {
+  gust: u16 = each(0, 20)
+  spells = [Spell { wind: 0, ticks: gust }, Spell { wind: 280, ticks: 200 }]
+  night = Night(Scene(pieces.weather_station(), 1), spells)
+  var game = Game { round: Round(night), rng: random.new(1) }
+  while game.phase() == :growing {
+    expect not game.report().has_gust_ice
+    game.work()
+  }
+
+  expect game.report().faint_winds == 1 and game.report().has_gust_ice == (gust > 0)
 }

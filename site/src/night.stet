@@ -2,6 +2,7 @@
 import ./droplet { longest_flight }
 import ./grid { Bearing, Cell }
 import ./scene { Scene }
+import ./spans { Span }
 import ./storm { ends_within }
 import ./summit { Crystal }
 import ./weather { Weather }
@@ -11,6 +12,8 @@ pub data Spell { wind: Bearing, ticks: u16 }
 
 // The crystals that one spell left, which are numbered from `from` up to `to`.
 pub data Layer { wind: Bearing, from: Size, to: Size } where from <= to
+
+pub fn Layer.span(self) -> Span { Span { from: @from, to: @to } }
 
 // It takes this many crystals to cover one side of a sculpture in short feathers.
 pub const fewest_visible = 500

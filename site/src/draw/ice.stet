@@ -6,12 +6,18 @@ import shading {
   Quad, Rgb, Rgba, Vec2, abs, exp, gray, mix, saturate, smoothstep, transparent, white, vec2,
 }
 import ../plumage { Barb, quill_reach }
+import ../spans { Span }
 import ./light { Light }
 
-// A color for the barbs that are numbered from `from` up to `to`.
-pub data Dye { from: Size, to: Size, color: Rgb }
+// A color for a run of barbs.
+pub data Dye { span: Span, color: Rgb }
 
 // During a replay, a dye may run past the last of the barbs.
+pub fn Dye.pick(self, barbs: [Barb]) -> [Barb] {
+  barbs[min(@span.from, barbs.size)..min(@span.to, barbs.size)]
+}
+
+// Only the barbs that have a dye are drawn, and white is one.
 pub fn render_barbs(
   edit frame: Frame,
   barbs: [Barb],
@@ -22,11 +28,8 @@ pub fn render_barbs(
   sampler = graphics.Sampler { repeats: false, most_mipmaps: 7 }
   frame.render_to_texture(frame.width, frame.height, transparent, sampler: sampler, (edit pass) => {
     pass.camera = light.seen
-    draw_barbs(edit pass, barbs, white)
+    for dye in dyes { draw_barbs(edit pass, dye.pick(barbs), dye.color) }
     draw_barbs(edit pass, falling, white)
-    for dye in dyes {
-      draw_barbs(edit pass, barbs[min(dye.from, barbs.size)..min(dye.to, barbs.size)], dye.color)
-    }
   })
 }
 
@@ -37,6 +40,14 @@ fn draw_barbs(edit pass: RenderPass, barbs: [Barb], color: Rgb) {
     barb_quad,
     (pixel, barb) => barb_at(barb, pixel.uv) * color.opaque(),
   )
+}
+
+// style.css has this color too.
+const gust_gray = gray(0.21)
+
+// A gust's ice takes no light, so that it's the same dull gray in the sun, the shade and the moon.
+pub fn draw_gusts(edit pass: RenderPass, barbs: [Barb], gusts: [Span]) {
+  for gust in gusts { draw_barbs(edit pass, barbs[gust.from..gust.to], gust_gray) }
 }
 
 pub fn draw(edit pass: RenderPass, barbs: Texture, light: Light, lamplight: Texture) {
@@ -83,8 +94,8 @@ fn lit_at(barbs: Texture, uv: Vec2, light: Light, lamplight: Rgb) -> Rgba {
 // One barb in this many is a facet that can catch the light.
 const glint_spacing = 23
 
-// Facets flash now and then, each as a small four-pointed star.
-pub fn draw_glints(edit pass: RenderPass, barbs: [Barb], light: Light) {
+// Facets flash now and then, each as a small four-pointed star in the color of its ice.
+pub fn draw_glints(edit pass: RenderPass, barbs: [Barb], color: Rgb, light: Light) {
   facets = List.filled_by(barbs.size / glint_spacing, k => barbs[k * glint_spacing].at)
   pass.draw_quads(
     gpu.Buffer.of(facets),
@@ -93,7 +104,7 @@ pub fn draw_glints(edit pass: RenderPass, barbs: [Barb], light: Light) {
     (pixel, _) => {
       offset = (pixel.uv * 2 - 1).abs()
       shine = exp(offset.x * offset.y * -70) * saturate(1 - offset.length()).powi(3)
-      (light.direct() * 4).with_alpha(shine)
+      (light.direct() * color * 4).with_alpha(shine)
     },
   )
 }

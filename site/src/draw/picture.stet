@@ -2,7 +2,7 @@
 import browser
 import gpu
 import graphics { Frame, RenderPass, Texture }
-import shading { Camera2d, Rgb, Vec2, black, exp, noise, rgb, transparent, vec2 }
+import shading { Camera2d, Rgb, Vec2, black, exp, noise, rgb, transparent, vec2, white }
 import ../beam { Beam }
 import ../camera
 import ../controls { Controls }
@@ -10,6 +10,7 @@ import ../game { Game }
 import ../pieces { Piece }
 import ../plumage { Barb }
 import ../riddles { most_winds }
+import ../spans { Span }
 import ../studio { Studio }
 import ../world { World }
 import ./dial { Arrow }
@@ -40,7 +41,8 @@ pub fn draw(world: World, controls: Controls, canvas: HTMLCanvasElement) {
 
   lamplight = land.render_lamplight(edit frame, lamps, light)
   wisps = fog.render_wisps(edit frame, motes, light)
-  barbs = ice.render_barbs(edit frame, extras.barbs, extras.falling, extras.dyes, light)
+  dyes = extras.white_spans().map(span => Dye { span, color: white }) + extras.dyes
+  barbs = ice.render_barbs(edit frame, extras.barbs, extras.falling, dyes, light)
   picture = frame.render_to_texture(frame.width, frame.height, transparent, (edit pass) => {
     pass.camera = seen
     pass.fill(pixel => sky.color_at(pixel.position_2d(), light))
@@ -52,8 +54,9 @@ pub fn draw(world: World, controls: Controls, canvas: HTMLCanvasElement) {
       light,
       lamplight,
     )
+    ice.draw_gusts(edit pass, extras.barbs, extras.gusts)
     ice.draw(edit pass, barbs, light, lamplight)
-    ice.draw_glints(edit pass, extras.barbs, light)
+    for dye in dyes { ice.draw_glints(edit pass, dye.pick(extras.barbs), dye.color, light) }
     fog.draw_veil(edit pass, world.veil, light)
     land.draw_glare(edit pass, lamps, light)
     dial.draw(edit pass, extras.arrows, light)
@@ -70,10 +73,14 @@ data Extras {
   motes: List<Mote> = [],
   draft: List<Beam> = [],
   dyes: List<Dye> = [],
+  gusts: List<Span> = [],
   arrows: List<Arrow> = [],
 }
 
-spec fn Extras.is_white(self, barb: Int) -> Bool { not @dyes.any(dye => dye.from <= barb < dye.to) }
+// No barb is drawn white under another color, since that would show around its edges.
+fn Extras.white_spans(self) -> List<Span> {
+  spans.gaps(@gusts + @dyes.map(dye => dye.span), @barbs.size)
+}
 
 fn studio_extras(studio: Studio, controls: Controls) -> Extras {
   Extras {
@@ -89,11 +96,32 @@ fn studio_extras(studio: Studio, controls: Controls) -> Extras {
 // The game shows no droplets, since they'd give the wind away.
 fn game_extras(game: Game, controls: Controls) -> Extras {
   // A player can trust the white ice: it's all that's left to guess, and nothing else.
-  claim every barb in 0..result.barbs.size { result.is_white(barb) == game.is_left_to_guess(barb) }
+  claim every barb in 0..result.barbs.size {
+    spans.covers(result.white_spans(), barb) == game.is_left_to_guess(barb)
+  }
 
-  var extras = Extras { pieces: game.sculpture(), barbs: game.barbs_shown() }
+  // The gray ice is all that isn't asked about, and none of it is ever dyed.
+  claim every barb in 0..result.barbs.size {
+    spans.covers(result.gusts, barb) != game.is_asked_about(barb)
+  }
+
+  claim every dye in result.dyes {
+    every barb in dye.span.from..dye.span.to { game.is_asked_about(barb) }
+  }
+
+  var extras = Extras {
+    pieces: game.sculpture(),
+    barbs: game.barbs_shown(),
+    gusts: game.gusts_shown(),
+  }
+
   for k, verdict in game.report().verdicts {
-    extras.dyes.push(Dye { from: verdict.layer.from, to: verdict.layer.to, color: layer_colors[k] })
+    invariant extras.dyes.size == k
+    invariant every j in 0..k {
+      extras.dyes[j].span == game.report().verdicts[j].layer.span()
+    }
+
+    extras.dyes.push(Dye { span: verdict.layer.span(), color: layer_colors[k] })
     extras.arrows.push(Arrow(verdict.layer.wind, layer_colors[k] * 1.6))
   }
 

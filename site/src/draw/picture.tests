@@ -1,4 +1,5 @@
 import ../game { morning_of, secret_round }
+import ../grid { Bearing }
 import ../night { is_in_plain_view }
 
 const style: [u8] = embed "../../style.css"
@@ -30,7 +31,7 @@ test "a round's picture has no fog, and no arrow or color for a wind until it's 
     }
 
     game.guess((layer.wind + 10) % 360)
-    dyes.push(Dye { from: layer.from, to: layer.to, color: layer_colors[k] })
+    dyes.push(Dye { span: Span { from: layer.from, to: layer.to }, color: layer_colors[k] })
     arrows.push(Arrow(layer.wind, layer_colors[k] * 1.6))
   }
 
@@ -38,16 +39,17 @@ test "a round's picture has no fog, and no arrow or color for a wind until it's 
   expect solved.dyes == dyes and solved.arrows == arrows and arrows.size == 2
 }
 
-// The winds that froze the barbs which are drawn white, with one entry for each barb.
-fn white_winds(game: Game) -> List<Int> {
-  extras = game_extras(game, Controls { mode: :guess })
-  var winds = List<Int>()
-  for k, crystal in secret_round(game).night.scene.storm.summit.crystals[..extras.barbs.size] {
-    if not extras.dyes.any(dye => dye.from <= k < dye.to) { winds.push(crystal.wind) }
-  }
+fn seen(game: Game) -> Extras { game_extras(game, Controls { mode: :guess }) }
 
-  winds
+// The wind that froze each of these barbs.
+fn winds_of(game: Game, barbs: [Span]) -> List<Bearing> {
+  crystals = secret_round(game).night.scene.storm.summit.crystals
+  barbs.flat_map(span => crystals[span.from..span.to].map(crystal => crystal.wind))
 }
+
+fn white_winds(game: Game) -> List<Bearing> { winds_of(game, seen(game).white_spans()) }
+
+fn gray_winds(game: Game) -> List<Bearing> { winds_of(game, seen(game).gusts) }
 
 test "a gust that's one crystal short of being asked about isn't white" {
   game = morning_of(3, 27)
@@ -58,4 +60,31 @@ test "a gust that's one crystal short of being asked about isn't white" {
   expect game.report().visible_winds == 2
   expect white_winds(game).count(wind => wind == 56) == 0
   expect white_winds(game).size == crystals.count(crystal => crystal.wind != 56)
+
+  // The rest of its 1,700 crystals are on the ground.
+  expect gray_winds(game) == List.filled(1700, Bearing(56)) and game.report().has_gust_ice
+}
+
+test "a gust stays gray and has no arrow once the round is solved, and as it's replayed" {
+  var game = morning_of(3, 27)
+  game.guess(296)
+  expect Set.of(white_winds(game)) == Set.of([Bearing(349)])
+  game.guess(349)
+  expect game.report().verdicts.map(verdict => verdict.points()) == [100, 100]
+  expect white_winds(game).is_empty() and gray_winds(game) == List.filled(1700, Bearing(56))
+  expect seen(game).dyes.size == 2 and seen(game).arrows.size == 2
+
+  game.replay()
+  crystals = copy secret_round(game).night.scene.storm.summit.crystals
+  while game.barbs_shown().size < crystals.size {
+    game.tick()
+    grown = crystals[..game.barbs_shown().size].map(crystal => crystal.wind)
+    expect white_winds(game).is_empty() and gray_winds(game) == grown.filter(wind => wind == 56)
+  }
+}
+
+test "a night whose winds all left enough has no gray ice" {
+  game = morning_of(5, 1)
+  expect game.report().visible_winds == 4 and not game.report().has_gust_ice
+  expect gray_winds(game).is_empty() and white_winds(game).size == game.barbs_shown().size
 }

@@ -15,7 +15,12 @@ pub view GuessPanel() {
       <small>"{@report.score} of {@report.possible_score} points"</small>
     }
   </div>
-  <p role="status">{prompt(@report)}</p>
+  <p role="status">
+    {prompt(@report)}
+    if @report.phase == :guessing and @report.has_gust_ice {
+      " " <span class="gust">"The gray ice is from a gust, and isn't asked about."</span>
+    }
+  </p>
   <ol class="verdicts" aria-live="polite">
     for k, verdict in @report.verdicts key k {
       <li>
