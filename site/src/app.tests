@@ -226,6 +226,39 @@ test "the wind wanders only until it's steered" {
   expect tab.value("Wind").starts_with("-")
 }
 
+fn build_by_keys(tab: BrowserTab, tool: Str) {
+  tab.click(tool)
+  tab.press_in(css("canvas"), "space")
+  wait(100ms)
+}
+
+test "building switches Automatic off, and it can be switched on again" {
+  tab = open_tab("/")
+  tab.click("Fence")
+  tab.focus(css("canvas"))
+  tab.key_down("space")
+  wait(100ms)
+  tab.press("escape")
+  tab.key_up("space")
+  wait(100ms)
+  expect tab.is_checked("Automatic")
+
+  build_by_keys(tab, "Wire")
+  wind = tab.value("Wind")
+  wait(1s)
+  expect not tab.is_checked("Automatic") and tab.value("Wind") == wind
+
+  tab.click("Sunrise")
+  build_by_keys(tab, "Hut")
+  expect tab.attribute("Sunrise", "aria-pressed") == "true"
+
+  tab.click("Automatic")
+  wait(1s)
+  expect tab.value("Wind") != wind
+  build_by_keys(tab, "Hut")
+  expect tab.attribute("Night", "aria-pressed") == "true" and not tab.is_checked("Automatic")
+}
+
 // The count of droplets soon after a tool is used, which shows any change to what's in their way.
 // Starting over gives each tab the same fog.
 fn tally_after(tool: Str, use: fn(BrowserTab)) -> Text {

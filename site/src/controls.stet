@@ -35,6 +35,11 @@ pub fn Controls.steer(edit self, wind: Bearing) {
 
 pub fn Controls.choose_hour(edit self, hour: Hour) { (@hour, @is_automatic) = (hour, false) }
 
+// Left to itself, the night would end in a thaw, and melt the ice on what a person has built.
+pub fn Controls.take_over(edit self) {
+  if @is_automatic { @choose_hour(:night) }
+}
+
 // A drag across the scene, from where it began to where the pointer is.
 pub data Stroke { from: Vec2, to: Vec2 }
 

@@ -38,6 +38,11 @@ pub fn Studio.tick(edit self, edit controls: Controls) {
   // The fog moves on at every hour, so no droplet is left hanging.
   claim Scene.tick.calls.size == 1
 
+  // Ice melts only in a thaw, and with Automatic off, none begins.
+  claim if not old controls.is_automatic and old controls.hour != :thaw {
+    Scene.melt never called and controls == old controls
+  }
+
   // Though ice may snap or melt too, no fog or new ice gets into a place that was sealed off.
   claim every shelter: Set<Cell> {
     (before, now) = (old @scene.storm, @scene.storm)
@@ -107,11 +112,21 @@ fn Studio.trail_wire(edit self, stroke: Stroke) {
   @draft = wire
 }
 
-pub fn Studio.finish(edit self, stroke: Stroke) {
+pub fn Studio.finish(edit self, stroke: Stroke, edit controls: Controls) {
+  // Putting up a piece while Automatic is on switches it off and brings the night back. Nothing
+  // else about the controls changes.
+  claim controls
+    == if Scene.build.calls.size > 0 and old controls.is_automatic {
+      Controls { ..old controls, hour: :night, is_automatic: false }
+    } else {
+      old controls
+    }
+
   @removed_at = none
   piece = @draft.take() else return
   inside = stroke.within_scene()
   @scene.build(if piece.beams.is_empty() { Piece(:wire, inside.from, inside.to) } else { piece })
+  controls.take_over()
 }
 
 pub fn Studio.cancel(edit self) { (@draft, @removed_at) = (none, none) }

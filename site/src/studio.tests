@@ -1,12 +1,18 @@
 import shading { Vec2, vec2 }
 import ./compass
-import ./controls { Tool }
+import ./controls { Hour, Tool }
 import ./ground
+import ./night
+import ./summit
 
 fn Studio.use(edit self, tool: Tool, path: [Vec2]) {
   var settings = Controls { tool }
+  @trace_path(path, edit settings)
+}
+
+fn Studio.trace_path(edit self, path: [Vec2], edit settings: Controls) {
   for to in path { @drag(Stroke { from: path[0], to }, edit settings) }
-  @finish(Stroke { from: path[0], to: path[path.size - 1] })
+  @finish(Stroke { from: path[0], to: path[path.size - 1] }, edit settings)
 }
 
 fn Studio.run(edit self, ticks: Int, wind: grid.Bearing = 270) {
@@ -135,14 +141,14 @@ test "a drag that's canceled builds nothing" {
   stroke = Stroke { from: vec2(500, 200), to: vec2(500, 200) }
   studio.drag(stroke, edit settings)
   studio.cancel()
-  studio.finish(stroke)
-  expect studio.scene.pieces.size == 4
+  studio.finish(stroke, edit settings)
+  expect studio.scene.pieces.size == 4 and settings.is_automatic
 }
 
 test "left alone, the wind blows from both sides, the sun rises, and a thaw clears the summit" {
   set_time_limit(3m)
   var studio = Studio(1), settings = Controls { weather: Weather { wetness: 100 } }
-  var hours: List<controls.Hour> = [:night], tilts = Set<Int>()
+  var hours: List<Hour> = [:night], tilts = Set<Int>()
   while hours.size < 4 {
     studio.tick(edit settings)
     tilts.add(compass.tilt(settings.weather.wind))
@@ -176,4 +182,55 @@ test "a mast that's asked for beyond the scene is built inside it" {
   var studio = Studio(1)
   studio.use(:build(:mast), [vec2(-100, 200)])
   expect studio.scene.storm.summit.at(Cell { x: 30, y: 210 }) == :built
+}
+
+test "any piece ends Automatic and brings the night back, but leaves an hour that was chosen" {
+  before = Controls {
+    tool: :build(each(pieces.Kind.all)),
+    hour: each(Hour.all),
+    is_automatic: each(true, false),
+  }
+
+  var studio = Studio { scene: Scene([], 1), seed: 1 }, settings = copy before
+  studio.trace_path([vec2(250, 300)], edit settings)
+  hour = if before.is_automatic { Hour.night } else { before.hour }
+  expect settings == Controls { ..before, hour, is_automatic: false }
+}
+
+test "Chip and Remove leave Automatic and the hour as they were" {
+  before = Controls { tool: each(Tool.chip, Tool.remove), hour: :sunrise }
+  var studio = Studio(1), settings = copy before
+  studio.trace_path([vec2(360, 190)], edit settings)
+  expect studio.scene.storm.shed > 0 or studio.scene.pieces.size == 3
+  expect settings == before
+}
+
+// Ice on the far slopes may snap at the edge of the scene, but only a thaw takes this.
+fn Studio.ice_in_the_middle(self) -> List<summit.Crystal> {
+  @scene.storm.summit.crystals.filter(crystal => night.is_in_plain_view(crystal.cell))
+}
+
+test "a hut that's put up in an automatic thaw stops the melting" {
+  var studio = Studio(1), settings = Controls { tool: :build(:hut), hour: :thaw }
+  unmelted = studio.ice_in_the_middle()
+  for _ in 0..10 { studio.tick(edit settings) }
+  expect studio.ice_in_the_middle().size < unmelted.size
+
+  studio.trace_path([vec2(250, 300)], edit settings)
+  left = studio.ice_in_the_middle()
+  for _ in 0..100 { studio.tick(edit settings) }
+  expect left.size > 500 and studio.ice_in_the_middle().starts_with(left)
+}
+
+test "five minutes after a wire is drawn, it's still night and the wind hasn't moved" {
+  set_time_limit(5m)
+  var studio = Studio(1), settings = Controls { tool: :build(:wire) }
+  studio.trace_path([vec2(200, 200), vec2(240, 160)], edit settings)
+  ice = studio.ice_in_the_middle()
+  for _ in 0..5 * 60 * 60 {
+    studio.tick(edit settings)
+    expect settings == Controls { tool: :build(:wire), is_automatic: false }
+  }
+
+  expect ice.size > 500 and studio.ice_in_the_middle().starts_with(ice)
 }

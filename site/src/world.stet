@@ -3,6 +3,7 @@ import shading { saturate }
 import ./camera
 import ./controls { Controls, Order }
 import ./game { Game }
+import ./scene { Scene }
 import ./studio { Studio }
 
 pub const ticks_per_second = 60
@@ -23,6 +24,11 @@ pub fn World.seconds(self) -> F32 { F32(@ticks) / F32(ticks_per_second) }
 
 // A secret night runs as fast as the frames come, and not by the clock.
 pub fn World.run_frame(edit self, ticks: Int, edit controls: Controls) {
+  // With Automatic off, time alone never switches it on, moves the wind or begins a thaw.
+  claim if not old controls.is_automatic {
+    controls == old controls or (old controls.hour == :thaw and controls == Controls { ..old controls, hour: :night })
+  }
+
   if controls.mode == :guess { @game.work() }
   for _ in 0..ticks { @tick(edit controls) }
 }
@@ -42,10 +48,16 @@ pub fn World.obey(edit self, order: Order, edit controls: Controls) {
   claim Game.guess.calls.size == if order is :guess { 1 } else { 0 }
   claim before Game.guess(_, wind) { wind == old controls.guess }
 
+  // Whichever order builds something, Automatic is off afterward. Only starting over switches it on,
+  // and no order begins a thaw.
+  claim if Scene.build.calls.size > 0 { not controls.is_automatic }
+  claim if controls.is_automatic { old controls.is_automatic or order is :start_over }
+  claim if controls.hour == :thaw { old controls.hour == :thaw }
+
   match order {
     :drag(stroke) if controls.mode == :guess => controls.guess = camera.bearing_at(stroke.to)
     :drag(stroke) => @studio.drag(stroke, edit controls)
-    :finish(stroke) => @studio.finish(stroke)
+    :finish(stroke) => @studio.finish(stroke, edit controls)
     :cancel => @studio.cancel()
     :start_over => {
       @studio = Studio(@ticks)
