@@ -1,4 +1,6 @@
+import shading { Vec2, vec2 }
 import test_tabs { BrowserTab, TestColor, becomes_true, css, open_blank_tab, open_tab, role, wait }
+import ./camera
 import ./compass
 import ./ground
 
@@ -109,6 +111,63 @@ test "a drag swings the wind, and its arrow and the new feathers follow" {
   expect tab.is_visible("east, level")
   expect is_amber(color(tab, 498, 270)) and not is_amber(color(tab, 222, 270))
   expect icy_points(tab, 370, 180) >= 6
+}
+
+test "each slider ends at its limits" {
+  set_time_limit(3m)
+  tab = open_morning()
+  expect tab.attribute("Your guess", "min") == "-90" and tab.attribute("Your guess", "max") == "90"
+  tab.click("Grow")
+  for (key, wind) in [("home", "west, 30° down"), ("end", "east, 30° down")] {
+    tab.press_in("Wind", key)
+    expect tab.is_visible(wind)
+      and tab.value("Wind") == tab.attribute("Wind", if key == "home" { "min" } else { "max" })
+  }
+}
+
+// The pixel of a window that shows this place in the scene.
+fn pixel_of(place: Vec2, width: Int, height: Int) -> (F64, F64) {
+  window = vec2(F32(width), F32(height))
+  seen = camera.view_for(window.x / window.y)
+  pixel = (place - seen.top_left) / seen.size * window
+  (F64(pixel.x.round()), F64(pixel.y.round()))
+}
+
+test "a drag stops the wind 30 degrees down, where its arrow is clear of the panel" {
+  set_time_limit(5m)
+  tab = open_tab("/")
+  for (width, height) in [(1280, 720), (800, 370), (390, 760)] {
+    tab.resize(width, height)
+    for (toward, wind) in [
+      (110, "east, 20° down"), (200, "west, 30° down"), (180, "east, 30° down"),
+    ] {
+      (x, y) = pixel_of(camera.pivot + compass.upwind(toward) * 90, width, height)
+      tab.point_at(css("canvas"), x, y)
+      tab.pointer_down()
+      tab.pointer_up()
+      wait(50ms)
+      expect tab.texts(css(".sliders small"))[0] == wind
+    }
+
+    // The ring's radius is at most 138 cells, and its arrow lies within 20 of it.
+    lowest = camera.pivot + compass.upwind(120) * 138 + vec2(0, 20)
+    expect pixel_of(lowest, width, height).1 < tab.bounding_box(css(".desk")).y
+  }
+}
+
+test "the keyboard's crosshair stops at the same limits" {
+  set_time_limit(3m)
+  tab = open_morning()
+
+  // The crosshair begins straight below the ring's center.
+  tab.press_in(css("canvas"), "space")
+  wait(100ms)
+  expect tab.is_visible("east, level")
+  tab.click("Grow")
+  tab.press_in(css("canvas"), "left")
+  tab.press("space")
+  wait(100ms)
+  expect tab.is_visible("west, 30° down")
 }
 
 test "the sliders say what they're set to" {

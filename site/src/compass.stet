@@ -17,6 +17,23 @@ pub fn tilt(wind: Bearing) -> Int {
 
 pub fn from_tilt(degrees: Int) -> Bearing { degrees.floor_mod(360) }
 
+// The wind, stopped at this many degrees to either side of overhead.
+pub fn limited(wind: Bearing, widest_tilt: Int) -> Bearing {
+  require 0 <= widest_tilt < 180
+
+  // It's the nearest wind that's allowed, and straight below gives the east limit.
+  claim result <= widest_tilt or result >= 360 - widest_tilt
+  claim every other: Bearing {
+    if other <= widest_tilt or other >= 360 - widest_tilt {
+      degrees_between(wind, result) <= degrees_between(wind, other)
+    }
+  }
+
+  claim if wind == 180 { result == widest_tilt }
+
+  from_tilt(tilt(wind).clamp(-widest_tilt, widest_tilt))
+}
+
 pub fn degrees_between(a: Bearing, b: Bearing) -> Int {
   // It's the shorter turn from one to the other.
   claim 0 <= result <= 180 and ((a + result) % 360 == b or (b + result) % 360 == a)

@@ -20,3 +20,13 @@ test "every bearing comes back from its direction and its tilt" {
 test "no two winds have the same words, so an answer names just one" {
   expect Set.of(List.filled_by(360, wind => describe(wind))).size == 360
 }
+
+test limited {
+  110, 120 => 110
+  121, 120 => 120
+  180, 120 => 120
+  181, 120 => 240
+  200, 120 => 240
+  230, 90  => 270
+  359, 90  => 359
+}

@@ -1,6 +1,7 @@
 // What a person can set and do. The page's fields are tied to the Controls, and the world both
 // reads and moves them.
 import shading { Vec2, vec2 }
+import ./compass
 import ./grid { Bearing }
 import ./pieces { Kind }
 import ./weather { Weather }
@@ -19,6 +20,11 @@ pub table Hour | label: Str {
   thaw         | "Thaw"
 }
 
+// How many degrees each arrow can swing from overhead. A lower wind would blow into the rock, and
+// no answer is below the horizon.
+pub const widest_wind = 120
+pub const widest_guess = 90
+
 // While `is_automatic` is true, the wind and the hour change by themselves.
 pub data Controls {
   mode: Mode = :grow,
@@ -28,9 +34,19 @@ pub data Controls {
   is_automatic: Bool = true,
   guess: Bearing = 0,
 }
+  // The wind is never more than 30 degrees below the horizon, and a guess is never below it.
+  where not (90 + 30 < weather.wind < 270 - 30) and not (90 < guess < 270)
 
 pub fn Controls.steer(edit self, wind: Bearing) {
-  (@weather.wind, @hour, @is_automatic) = (wind, :night, false)
+  claim @weather.wind == compass.limited(wind, 120)
+
+  (@weather.wind, @hour, @is_automatic) = (compass.limited(wind, widest_wind), :night, false)
+}
+
+pub fn Controls.aim(edit self, guess: Bearing) {
+  claim @guess == compass.limited(guess, 90)
+
+  @guess = compass.limited(guess, widest_guess)
 }
 
 pub fn Controls.choose_hour(edit self, hour: Hour) { (@hour, @is_automatic) = (hour, false) }

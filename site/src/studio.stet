@@ -38,6 +38,9 @@ pub fn Studio.tick(edit self, edit controls: Controls) {
   // The fog moves on at every hour, so no droplet is left hanging.
   claim Scene.tick.calls.size == 1
 
+  // The wind that blows is never more than 30 degrees below the horizon.
+  claim before Scene.tick(_, blowing) { blowing.wind <= 120 or blowing.wind >= 240 }
+
   // Ice melts only in a thaw, and with Automatic off, none begins.
   claim if not old controls.is_automatic and old controls.hour != :thaw {
     Scene.melt never called and controls == old controls

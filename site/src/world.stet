@@ -26,7 +26,8 @@ pub fn World.seconds(self) -> F32 { F32(@ticks) / F32(ticks_per_second) }
 pub fn World.run_frame(edit self, ticks: Int, edit controls: Controls) {
   // With Automatic off, time alone never switches it on, moves the wind or begins a thaw.
   claim if not old controls.is_automatic {
-    controls == old controls or (old controls.hour == :thaw and controls == Controls { ..old controls, hour: :night })
+    controls == old controls
+      or (old controls.hour == :thaw and controls == Controls { ..old controls, hour: :night })
   }
 
   if controls.mode == :guess { @game.work() }
@@ -44,18 +45,19 @@ fn World.tick(edit self, edit controls: Controls) {
 }
 
 pub fn World.obey(edit self, order: Order, edit controls: Controls) {
-  // A guess is made only when the player asks, and is the wind that their arrow shows.
+  // A guess is made only when the player asks, and is the wind that their arrow shows. It's never
+  // below the horizon.
   claim Game.guess.calls.size == if order is :guess { 1 } else { 0 }
-  claim before Game.guess(_, wind) { wind == old controls.guess }
+  claim before Game.guess(_, wind) { wind == old controls.guess and (wind <= 90 or wind >= 270) }
 
-  // Whichever order builds something, Automatic is off afterward. Only starting over switches it on,
-  // and no order begins a thaw.
+  // Whichever order builds something, Automatic is off afterward. Only starting over switches it
+  // on, and no order begins a thaw.
   claim if Scene.build.calls.size > 0 { not controls.is_automatic }
   claim if controls.is_automatic { old controls.is_automatic or order is :start_over }
   claim if controls.hour == :thaw { old controls.hour == :thaw }
 
   match order {
-    :drag(stroke) if controls.mode == :guess => controls.guess = camera.bearing_at(stroke.to)
+    :drag(stroke) if controls.mode == :guess => controls.aim(camera.bearing_at(stroke.to))
     :drag(stroke) => @studio.drag(stroke, edit controls)
     :finish(stroke) => @studio.finish(stroke, edit controls)
     :cancel => @studio.cancel()

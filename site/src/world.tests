@@ -1,5 +1,7 @@
 import shading { vec2 }
+import ./compass
 import ./controls { Stroke }
+import ./grid
 
 // A place in the scene or well beyond it, as a window of an odd shape may show.
 data Spot { x: u8, y: u8 }
@@ -44,4 +46,25 @@ test "starting over takes away what was built" {
   expect world.studio.scene.pieces.size == 5
   world.obey(:start_over, edit settings)
   expect world.studio.scene.pieces.size == 4 and settings.tool == :wind
+}
+
+fn World.drag_toward(edit self, wind: grid.Bearing, edit settings: Controls) {
+  stroke = Stroke { from: camera.pivot, to: camera.pivot + compass.upwind(wind) * 100 }
+  @obey(:drag(stroke), edit settings)
+  @obey(:finish(stroke), edit settings)
+}
+
+test "a guess that's dragged below the horizon is level, and a lower drag makes no second guess" {
+  // This night has a wind from the west, 10 degrees above the horizon.
+  var world = World { studio: Studio(1), game: game.morning_of(1, 47) }
+  var settings = Controls { mode: :guess }
+  world.drag_toward(270 - 40, edit settings)
+  expect compass.describe(settings.guess) == "west, level"
+  world.obey(:guess, edit settings)
+
+  world.drag_toward(270 - 60, edit settings)
+  world.obey(:guess, edit settings)
+  report = world.game.report()
+  expect settings.guess == 270 and report.phase == :guessing
+  expect report.verdicts.map(one => (one.layer.wind, one.error(), one.points())) == [(280, 10, 80)]
 }

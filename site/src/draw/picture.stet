@@ -56,7 +56,10 @@ pub fn draw(world: World, controls: Controls, canvas: HTMLCanvasElement) {
     )
     ice.draw_gusts(edit pass, extras.barbs, extras.gusts)
     ice.draw(edit pass, barbs, light, lamplight)
-    for dye in dyes { ice.draw_glints(edit pass, dye.pick(extras.barbs), dye.color, light) }
+    for dye in dyes {
+      ice.draw_glints(edit pass, dye.pick(extras.barbs), dye.color, light)
+    }
+
     fog.draw_veil(edit pass, world.veil, light)
     land.draw_glare(edit pass, lamps, light)
     dial.draw(edit pass, extras.arrows, light)

@@ -13,7 +13,7 @@ test "each layer that a round can have has a color of its own, in the picture an
 
 test "a round's picture has no fog, and no arrow or color for a wind until it's guessed" {
   var game = Game(each(1, 2))
-  settings = Controls { mode: :guess, guess: 123 }
+  settings = Controls { mode: :guess, guess: 23 }
   while game.phase() == :growing {
     hidden = game_extras(game, settings)
     expect hidden == Extras { pieces: game.sculpture(), barbs: [] }
@@ -27,7 +27,7 @@ test "a round's picture has no fog, and no arrow or color for a wind until it's 
       pieces: game.sculpture(),
       barbs: secret_round(game).night.scene.plumage.barbs,
       dyes,
-      arrows: arrows + [Arrow(123, dial.amber)],
+      arrows: arrows + [Arrow(23, dial.amber)],
     }
 
     game.guess((layer.wind + 10) % 360)

@@ -1,7 +1,7 @@
 // The controls for growing rime by hand.
 import icons { Icon }
 import widgets/dialog
-import ../controls { Hour, Tool }
+import ../controls { Hour, Tool, widest_wind }
 import ../weather { Percent }
 import ./session
 import ./wind_slider { WindSlider }
@@ -112,7 +112,12 @@ view WeatherSliders() {
   live weather = session.settings.weather
 
   <div class="sliders">
-    <WindSlider label="Wind" wind={@weather.wind} on.swing={session.adjust(it => it.steer(value))}/>
+    <WindSlider
+      label="Wind"
+      wind={@weather.wind}
+      widest_tilt={widest_wind}
+      on.swing={session.adjust(it => it.steer(value))}
+    />
     <label>
       <span>"Wetness " <small>{wetness_name(@weather.wetness)}</small></span>
       <input

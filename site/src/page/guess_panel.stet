@@ -1,5 +1,6 @@
 // The question, the answers and the score of the guessing game.
 import ../compass
+import ../controls { widest_guess }
 import ../game { Report, repeats_last_guess }
 import ./session
 import ./wind_slider { WindSlider }
@@ -40,7 +41,8 @@ pub view GuessPanel() {
         <WindSlider
           label="Your guess"
           wind={session.settings.guess}
-          on.swing={session.adjust(it => it.guess = value)}
+          widest_tilt={widest_guess}
+          on.swing={session.adjust(it => it.aim(value))}
         />
         // A button that was really disabled would lose the focus.
         <button class="primary" aria-disabled={@needs_aiming}>
