@@ -402,7 +402,7 @@ fn guess_at(tab: BrowserTab, place: (Int, Int)) -> Int {
   pass_time(tab, 0s)
   answer = tab.texts(css(".verdicts b")).last()
   for wind in 0..360 {
-    if answer == "From {compass.describe(wind)}" { return compass.tilt(wind) }
+    if answer == compass.describe_source(wind) { return compass.tilt(wind) }
   }
 
   panic("the answer isn't a wind")
@@ -473,7 +473,7 @@ test "the page says nothing of a wind until it's guessed" {
   expect tab.screen() == """
     {top}0 of 100 points
     1 wind is left to find, in the ice that's still white.
-    From west, 58° up32° out, 0 points
+    From the west, 58° above the horizon32° out, 0 points
     {slider} [Move the arrow]
     """
 }

@@ -41,14 +41,30 @@ pub fn degrees_between(a: Bearing, b: Bearing) -> Int {
   min((a - b).abs(), 360 - (a - b).abs())
 }
 
+// The side that a wind is on, and how many degrees it is above the horizon.
+fn side_and_height(wind: Bearing) -> (Str, Int) {
+  (if wind < 180 { "east" } else { "west" }, 90 - tilt(wind).abs())
+}
+
+// The short form, for a slider.
 pub fn describe(wind: Bearing) -> Text {
-  side = if wind < 180 { "east" } else { "west" }
-  height = 90 - tilt(wind).abs()
+  (side, height) = side_and_height(wind)
   match height {
     90 => "overhead"
     -90 => "below"
     0 => "{side}, level"
     1..=89 => "{side}, {height}° up"
     else => "{side}, {-height}° down"
+  }
+}
+
+// The long form, for an answer, where "63° up" could be read as blowing upward.
+pub fn describe_source(wind: Bearing) -> Text {
+  (side, height) = side_and_height(wind)
+  match height {
+    90 => "From overhead"
+    0 => "From the {side}, level"
+    1..=89 => "From the {side}, {height}° above the horizon"
+    else => "From the {side}, {-height}° below the horizon"
   }
 }

@@ -7,6 +7,14 @@ test describe {
   359 => "west, 89° up"
 }
 
+test describe_source {
+  0   => "From overhead"
+  27  => "From the east, 63° above the horizon"
+  270 => "From the west, level"
+  296 => "From the west, 26° above the horizon"
+  349 => "From the west, 79° above the horizon"
+}
+
 test "west is to the left, and overhead is up" {
   expect upwind(270).x < -0.999 and upwind(0).y < -0.999
 }
@@ -19,6 +27,7 @@ test "every bearing comes back from its direction and its tilt" {
 
 test "no two winds have the same words, so an answer names just one" {
   expect Set.of(List.filled_by(360, wind => describe(wind))).size == 360
+  expect Set.of(List.filled_by(360, wind => describe_source(wind))).size == 360
 }
 
 test limited {

@@ -25,7 +25,7 @@ pub view GuessPanel() {
   <ol class="verdicts" aria-live="polite">
     for k, verdict in @report.verdicts key k {
       <li>
-        <b>"From {compass.describe(verdict.layer.wind)}"</b>
+        <b>{compass.describe_source(verdict.layer.wind)}</b>
         <small>"{verdict.error()}° out, {verdict.points()} points"</small>
       </li>
     }
