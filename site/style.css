@@ -58,10 +58,10 @@ main button[aria-pressed=true] { background: rgb(245 196 107 / 0.16); color: #ff
 /* These are the colors of the layers in the picture. */
 .verdicts { display: grid; grid-template-columns: repeat(auto-fill, minmax(9rem, 1fr)); gap: 0.3rem; margin: 0; padding: 0; }
 .verdicts li { display: grid; margin: 0; padding-left: 0.5rem; border-left: 3px solid; font-size: 0.8rem; line-height: 1.25; }
-.verdicts li:nth-child(1) { color: #6cf0e6; }
-.verdicts li:nth-child(2) { color: #ff8fb5; }
-.verdicts li:nth-child(3) { color: #b8f06c; }
-.verdicts li:nth-child(4) { color: #8fb4ff; }
+.verdicts li:nth-child(1) { color: #6ce4ff; }
+.verdicts li:nth-child(2) { color: #ff80b0; }
+.verdicts li:nth-child(3) { color: #62e86c; }
+.verdicts li:nth-child(4) { color: #ffe04a; }
 .gust { display: inline-block; padding-left: 0.5rem; border-left: 0.7rem solid #8c8c8c; }
 
 .desk label:has([role=switch]) { gap: 0.4rem; }

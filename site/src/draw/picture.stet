@@ -21,8 +21,9 @@ import ./light { Light }
 import ./sky
 
 // The colors of a round's layers, in the order that they're uncovered. style.css has them too.
+// The yellow is last, since the amber arrow has gone by then.
 const layer_colors: [Rgb; most_winds] = [
-  rgb(0.04, 0.8, 1), rgb(1, 0.12, 0.35), rgb(0.3, 1, 0.08), rgb(0.08, 0.28, 1.6),
+  rgb(0.04, 0.7, 1.2), rgb(1, 0.05, 0.25), rgb(0.05, 0.8, 0.08), rgb(1.3, 0.85, 0.02),
 ]
 
 pub fn draw(world: World, controls: Controls, canvas: HTMLCanvasElement) {

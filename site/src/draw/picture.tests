@@ -1,3 +1,4 @@
+import ../compass { degrees_between }
 import ../game { morning_of, secret_round }
 import ../grid { Bearing }
 import ../night { is_in_plain_view }
@@ -87,4 +88,27 @@ test "a night whose winds all left enough has no gray ice" {
   game = morning_of(5, 1)
   expect game.report().visible_winds == 4 and not game.report().has_gust_ice
   expect gray_winds(game).is_empty() and white_winds(game).size == game.barbs_shown().size
+}
+
+// A color's place on the color wheel, in degrees. It fails for one that's near to gray or white.
+fn hue_of(color: Rgb) -> Bearing {
+  chroma = vec2(color.r - (color.g + color.b) / 2, (color.g - color.b) * 0.866)
+  expect chroma.length() > max(color.r, max(color.g, color.b)) / 2
+  compass.bearing_of(chroma)
+}
+
+fn color_in_key(layer: Int) -> Rgb {
+  rule = style.cut_bytes("li:nth-child({layer + 1}) \{ color: #").1 else panic("it has no rule")
+  shading.srgb(u32(rule[..6].parse_digits(16) else panic("that's no color")))
+}
+
+test "the layers' hues are far apart, none is grayish, and the key's match the picture's" {
+  for later, color in layer_colors {
+    (in_ice, in_key) = (hue_of(exposed(color * 1.6)), hue_of(color_in_key(later)))
+    expect degrees_between(in_ice, in_key) < 20
+    for earlier in 0..later {
+      expect degrees_between(in_ice, hue_of(exposed(layer_colors[earlier] * 1.6))) >= 60
+      expect degrees_between(in_key, hue_of(color_in_key(earlier))) >= 60
+    }
+  }
 }
