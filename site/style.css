@@ -56,8 +56,9 @@ main button[aria-pressed=true] { background: rgb(245 196 107 / 0.16); color: #ff
 .desk form button { min-width: 9.5em; }
 
 /* These are the colors of the layers in the picture. */
-.verdicts { display: grid; grid-template-columns: repeat(auto-fill, minmax(9rem, 1fr)); gap: 0.3rem; margin: 0; padding: 0; }
-.verdicts li { display: grid; margin: 0; padding-left: 0.5rem; border-left: 3px solid; font-size: 0.8rem; line-height: 1.25; }
+.verdicts { display: grid; grid-template-columns: repeat(auto-fit, minmax(9rem, 1fr)); gap: 0.3rem; margin: 0; padding: 0; }
+.verdicts li { display: grid; margin: 0; padding-left: 0.5rem; border-left: 3px solid; font-size: 0.8rem; line-height: 1.15; }
+.verdicts b { font-weight: 500; }
 .verdicts li:nth-child(1) { color: #6ce4ff; }
 .verdicts li:nth-child(2) { color: #ff80b0; }
 .verdicts li:nth-child(3) { color: #62e86c; }
@@ -73,4 +74,12 @@ main button[aria-pressed=true] { background: rgb(245 196 107 / 0.16); color: #ff
 
 @media (max-height: 36rem) {
   .desk { gap: 0; padding-block: 0.2rem; bottom: 0.2rem; zoom: 0.8; }
+  .verdicts:has(+ div) { margin-block: 0.2rem 0.6rem; }
+
+  /* The panel spreads sideways, so that it stays below the ice that's asked about. */
+  .desk.guess { max-width: 62rem; }
+}
+
+@media (max-height: 36rem) and (max-width: 40rem) {
+  .desk.guess { line-height: 1.15; }
 }

@@ -1,5 +1,7 @@
 import shading { Vec2, vec2 }
-import test_tabs { BrowserTab, TestColor, becomes_true, css, open_blank_tab, open_tab, role, wait }
+import test_tabs {
+  BoundingBox, BrowserTab, TestColor, becomes_true, css, open_blank_tab, open_tab, role, wait,
+}
 import ./camera
 import ./compass
 import ./ground
@@ -593,4 +595,32 @@ test "a gust's ice is drawn gray, and stays so when no white ice is left" {
   pass_time(tab, 0s)
   solved = along_ground(tab)
   expect solved.count(is_gray) > 10 and solved.count(is_white) == 0
+}
+
+fn bottom_of(box: BoundingBox) -> F64 { box.y + box.height }
+
+// The fourth night has a gust and three answers, and the fifth has four answers.
+test "the answers have room, and the panel doesn't cover the ice that's asked about" {
+  set_time_limit(12m)
+  tab = open_morning()
+  for (night, answers) in [(4, 3), (5, 4)] {
+    play_until(tab, night)
+    for _ in 1..answers { guess_again(tab) }
+    expect tab.count(css(".gust")) == 4 - answers
+    for (width, height) in [
+      (1280, 720), (1280, 580), (800, 370), (800, 310), (640, 360), (568, 320), (390, 760),
+      (320, 568),
+    ] {
+      tab.resize(width, height)
+      expect pixel_of(vec2(360, 350), width, height).1 <= tab.bounding_box(css(".desk")).y
+    }
+
+    tab.resize(800, 370)
+    guess_again(tab)
+    boxes = tab.bounding_boxes(css(".verdicts li"))
+    expect boxes.size == answers
+    expect boxes.all(box => bottom_of(box) + 6.0 < tab.bounding_box("Next night").y)
+    tab.click("Next night")
+    wait(100ms)
+  }
 }
