@@ -44,6 +44,7 @@ h1 {
 }
 .tools { display: flex; justify-content: space-between; }
 .tools button { flex: auto; min-width: 0; padding-inline: 0.3rem; }
+.tools button[aria-pressed=true] { flex-shrink: 0; }
 main button[aria-pressed=true] { background: rgb(245 196 107 / 0.16); color: #ffd98c; }
 .desk .spread { display: flex; align-items: center; justify-content: space-between; gap: 0.5rem; }
 

@@ -624,3 +624,14 @@ test "the answers have room, and the panel doesn't cover the ice that's asked ab
     wait(100ms)
   }
 }
+
+test "a narrow window shows the name of the chosen tool, and of no other" {
+  set_time_limit(3m)
+  tab = open_tab("/")
+  tab.resize(390, 760)
+  for tool in ["Mast", "Fence", "Sign", "Hut", "Wire", "Chip", "Remove", "Steer"] {
+    tab.click(tool)
+    expect tab.texts(css(".tools span")) == [tool]
+    expect not tab.overflows_horizontally(css(".tools, .tools button"))
+  }
+}
