@@ -181,6 +181,13 @@ test "the sliders say what they're set to" {
   expect tab.texts(css(".sliders small")) == ["west, 30° up", "dry", "heavy"]
 }
 
+// A board from (540, 200) to (600, 240) has a dark border, and red between two white stripes.
+fn expect_trail_sign(tab: BrowserTab) {
+  for (x, y) in [(570, 202), (570, 237), (542, 220), (607, 211)] { expect color(tab, x, y).r < 70 }
+  expect is_icy(color(tab, 570, 214)) and is_icy(color(tab, 570, 226))
+  expect color(tab, 570, 220).r > color(tab, 570, 220).g + 40 and color(tab, 570, 220).g < 90
+}
+
 test "a sign shows while it's dragged out, stays, and can be removed" {
   set_time_limit(12m)
   tab = open_world()
@@ -191,9 +198,11 @@ test "a sign shows while it's dragged out, stays, and can be removed" {
   point(tab, 600, 240)
   pass_time(tab, 0s)
   expect is_yellow(color(tab, 580, 230))
+  expect_trail_sign(tab)
   tab.pointer_up()
   pass_time(tab, 0s)
   expect is_yellow(color(tab, 580, 230))
+  expect_trail_sign(tab)
 
   tab.click("Remove")
   drag(tab, (580, 230), (580, 230))

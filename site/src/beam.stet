@@ -2,7 +2,7 @@
 import shading { Quad, Vec2, abs, vec2 }
 import ./grid { Cell }
 
-pub type Paint = steel | red | wood | yellow | window
+pub type Paint = steel | red | wood | yellow | white | black | window
 
 pub data Beam { from: Vec2, to: Vec2, thickness: F32, paint: Paint }
 

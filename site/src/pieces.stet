@@ -9,7 +9,9 @@ pub type Kind = mast | fence | sign | wire | hut
 pub const shortest_drag: F32 = 6
 
 pub data Lamp { at: Vec2, color: Rgb, blinks: Bool }
-pub data Piece { beams: List<Beam>, lamp: Lamp? = none }
+
+// `markings` are painted over the beams, and catch no fog.
+pub data Piece { beams: List<Beam>, markings: List<Beam> = [], lamp: Lamp? = none }
 
 pub fn Piece.new(kind: Kind, from: Vec2, to: Vec2) -> Piece {
   match kind {
@@ -32,6 +34,8 @@ pub fn weather_station() -> List<Piece> {
 }
 
 pub fn Piece.cells(self) -> List<Cell> { @beams.flat_map(part => part.cells()) }
+
+pub fn Piece.drawn(self) -> List<Beam> { @beams + @markings }
 
 pub fn Piece.is_within(self, reach: F32, at: Vec2) -> Bool {
   @beams.any(part => part.distance_to(at) < reach)
@@ -112,7 +116,29 @@ fn sign(corner: Vec2, size: Vec2) -> Piece {
       Beam(tip - slant, tip + slant, slant.length() * 2, :yellow),
       Beam(middle - half, tip, depth, :yellow),
     ],
+    markings: sign_border(middle - half, tip, way, depth) + blaze(middle, depth),
   }
+}
+
+// A black line just inside the edge of a board, and around its point.
+fn sign_border(tail: Vec2, tip: Vec2, way: F32, depth: F32) -> List<Beam> {
+  (inset, thickness) = (0.9 + depth * 0.05, 0.7 + depth * 0.025)
+  (ahead, down) = (vec2(way, 0), vec2(0, depth / 2 - inset))
+  (back, shoulder) = (tail + ahead * inset, tip - ahead * (inset * 0.41))
+  corners = [back - down, shoulder - down, shoulder + ahead * down.y, shoulder + down, back + down]
+  List.filled_by(corners.size, k => {
+    (from, to) = (corners[k], corners[(k + 1) % corners.size])
+
+    // Each side runs on a little, to fill the corners.
+    overrun = (to - from).normalize_or_zero() * (thickness * 0.3)
+    Beam(from - overrun, to + overrun, thickness, :black)
+  })
+}
+
+// The white, red and white stripes that mark a mountain trail.
+fn blaze(middle: Vec2, depth: F32) -> List<Beam> {
+  (from, to) = (middle - vec2(depth * 0.3, 0), middle + vec2(depth * 0.3, 0))
+  [Beam(from, to, depth * 0.45, :white), Beam(from, to, depth * 0.17, :red)]
 }
 
 fn hut(floor: Vec2) -> Piece {

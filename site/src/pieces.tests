@@ -24,3 +24,20 @@ test "only the part of a piece that's in the scene has cells" {
   expect Piece(:wire, vec2(-50, 20.5), vec2(10, 20.5)).cells().size == 10
   expect Piece(:wire, vec2(-50, -50), vec2(-10, -10)).cells().is_empty()
 }
+
+test "a sign's markings lie on its board, and catch nothing" (from: Cell, to: Cell) {
+  piece = Piece(:sign, from.center(), to.center())
+  board = piece.beams.filter(part => part.paint == :yellow)
+  for marking in piece.markings {
+    (along, across) = (marking.quad().across, marking.quad().down)
+    half = marking.half_size()
+    for side in [vec2(1, 1), vec2(1, -1), vec2(-1, 1), vec2(-1, -1)] {
+      corner = marking.quad().center
+        + along.normalize_or_zero() * (half.x * side.x)
+        + across.normalize_or_zero() * (half.y * side.y)
+      expect board.any(part => part.distance_to(corner) < 0)
+    }
+  }
+
+  expect piece.cells() == Piece { beams: piece.beams }.cells()
+}

@@ -63,6 +63,8 @@ table pigment(paint: Paint) -> Rgb {
   :red    => rgb(0.55, 0.045, 0.03)
   :wood   => rgb(0.3, 0.14, 0.06)
   :yellow => rgb(1.7, 0.68, 0.04)
+  :white  => rgb(4.4, 3.4, 2.1)
+  :black  => rgb(0.06, 0.035, 0.02)
   :window => rgb(3, 1.3, 0.3)
 }
 
@@ -73,7 +75,7 @@ fn beam_at(beam: Beam, at: Vec2, light: Light, lamplight: Rgb) -> Rgba {
   // An edge is lit if a small step toward the light leads out of the beam. A sign is left flat,
   // since a lit edge would show the joint between its board and its point.
   stepped = beam.distance_to(at + light.toward_source() * 0.8)
-  rim = if beam.paint == :yellow { 0 } else { smoothstep(-0.5, 0.4, stepped) }
+  rim = if beam.paint is :yellow | :white | :black { 0 } else { smoothstep(-0.5, 0.4, stepped) }
   grain = 0.8 + 0.35 * noise(beam.local(at) * vec2(0.12, 1.3) + beam.from)
   lit = light.ambient() + light.direct() * (0.2 + rim * 0.4) + lamplight * 0.25
   (pigment(beam.paint) * lit * grain).with_alpha(light.coverage(outside))

@@ -51,7 +51,7 @@ pub fn draw(world: World, controls: Controls, canvas: HTMLCanvasElement) {
     fog.draw_streaks(edit pass, motes, F32(controls.weather.coarseness) / 100, light)
     land.draw(
       edit pass,
-      extras.pieces.flat_map(piece => piece.beams) + extras.draft,
+      extras.pieces.flat_map(piece => piece.drawn()) + extras.draft,
       light,
       lamplight,
     )
@@ -92,7 +92,7 @@ fn studio_extras(studio: Studio, controls: Controls) -> Extras {
     barbs: studio.scene.plumage.barbs,
     falling: studio.scene.plumage.falling.map(shard => shard.barb),
     motes: studio.scene.storm.aloft.map(droplet => Mote(droplet)),
-    draft: studio.draft?.beams else [],
+    draft: studio.draft?.drawn() else [],
     arrows: if controls.hour == :night { [Arrow(controls.weather.wind, dial.amber)] } else { [] },
   }
 }
