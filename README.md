@@ -8,7 +8,7 @@ Rime is the ice that freezing fog leaves, and it grows *into* the wind. This pag
 
 **Grow.** Drag around the mast to swing the wind, as far as 30° below the horizon, and set how wet it is and how heavy its droplets are. Put up masts, fences, signs and huts, or draw any shape in wire. A click with Remove takes away the newest piece there, and a sweep takes more. Chip a feather at its root and all of it falls. Call up the sun to see your work, or thaw it. Start over asks first. Until you take over, the wind wanders by itself, and each night ends in a sunrise and a thaw. Steering switches Automatic off and brings the night back. So does putting up a piece while Automatic is on, and the wind then stays where it was. A feather that reaches the edge of the scene snaps.
 
-**Guess.** Cloud hides the summit while two to four winds grow a sculpture. In the morning, drag the arrow to where you think one of them came from. It stops at the horizon. A gust that left too little to read isn't asked about, and its ice is gray. Each guess uncovers the nearest wind that's left, and colors its layer. The arrow has to move before the next one. Within 5° scores 100 points, and 30° out scores none. The order of the winds isn't asked, since feathers on opposite sides don't show it.
+**Guess.** Cloud hides the summit while two to four winds grow a sculpture. In the morning, drag the arrow to where you think one of them came from. It stops at the horizon. A gust that left too little to read isn't asked about, and its ice is gray. Each guess uncovers the nearest wind that's left, and colors its layer blue, pink, green or yellow, in that order. The arrow has to move before the next one. Within 5° scores 100 points, and 30° out scores none. The order of the winds isn't asked, since feathers on opposite sides don't show it.
 
 In either mode, a drag past a limit gives the nearer one. A drag that's straight below, to the nearest degree, gives the east one.
 
@@ -58,16 +58,34 @@ The proof stops where the floats begin, so these are only tested:
 - That the ice shows its wind. In eight sample rounds, each layer's shape and its drawn barbs both point within 15° of its answer. In 32 more, the barbs are less than 20° out, so following them uncovers the right layer. A barb leans partly by the wind that its crystal records, while the shape comes from the droplets alone. These tests read the barbs' quads, and not pixels.
 - That a window shows the middle of the scene, and that a round has at least two questions.
 
+### Ice is white just when its wind is still to be guessed
+
+Proved, in spans.stet, game.stet and draw/picture.stet:
+- The barbs that a round's picture picks to draw white are those of the layers that haven't been uncovered, and no others.
+- Those that it picks to draw gray are all that are in no layer, in a solved round and a replay too. None of them gets a layer's color.
+- The report says that there's a gust's ice if, and only if, some is on show, and so never before morning.
+
+Only tested: that the shaders then draw them white and gray, what the panel says of a gust, and that the layers' colors are far apart.
+
+### The wind stays above the rock, and what's built doesn't thaw by itself
+
+Proved, in compass.stet, controls.stet, studio.stet and world.stet:
+- The wind that blows in Grow is never more than 30° below the horizon, and a guess is never below it. A wind that's asked for past a limit gives the nearer one, and straight below gives the east one.
+- Putting up a piece while Automatic is on switches it off and brings the night back. It changes no other control, and none at all if Automatic was off.
+- With Automatic off, time alone never switches it on, moves the wind or begins a thaw, and no ice melts outside a thaw. No drag begins a thaw or switches Automatic on.
+
+Only tested: the direction that a drag asks for, the sliders' ends, what the hour buttons and the switch do, and that Chip, Remove and a canceled piece leave Automatic and the hour alone.
+
 ### The page tells nothing of a wind before it's guessed
 
-A game's round is private, so the compiler lets the page have only its phase, report, sculpture and barbs. Proved, in game.stet, world.stet and app.stet:
-- Two games that are equally far along, with the same answers so far and as many layers, give the same report whatever their hidden winds are.
+A game's round is private, so the compiler lets the page have only its phase, report, sculpture and barbs, and which barbs are a gust's. Proved, in game.stet, world.stet and app.stet:
+- Two games that are equally far along, with the same answers so far and as many layers, give the same report whatever their hidden winds are. From morning on, the report also tells whether there's gray ice.
 - No barb is given out before morning, and all of them are while there's a wind to guess.
 - Only the order to guess uncovers a wind. It uncovers one, for the direction that the player's arrow is set to, unless that repeats the round's last guess. So a double click never costs two questions.
 
 The report does tell how many winds there are. Its progress bar also moves on when a wind's last droplet has gone, which takes about 170 ticks for a wind from overhead and 250 for a level one. Those 80 ticks pass in a few frames.
 
-Only tested: all of the screen's text before and after a guess, and that the picture is given no fog, and no arrow or color for a hidden wind.
+Only tested: all of the screen's text before and after a guess, and that the picture is given no fog, no arrow or color for a hidden wind, and no arrow for a gust.
 
 ### The rest
 
@@ -76,7 +94,8 @@ It's proved, in app.stet, that the page gives the order to start over only after
 Nothing is proved about a call that panics. The counters, and some indexes that are mostly into the barbs, are checked as the page runs. These are only tested:
 - That one post shelters the next, and that fine droplets slip around a board but not a wire.
 - That each tool does its job, by mouse and by keyboard, and the hours and the wandering wind.
-- What the page says and draws. app.tests looks in the picture for the sky, mountain, buildings, fog, ice, falling ice, arrows, cloud and colored layers. A crystal is drawn as a barb several cells long, so either end of it may overhang a shelter.
+- What the page says and draws. app.tests looks in the picture for the sky, mountain, buildings, fog, ice, falling ice, arrows, cloud, colored layers, gray ice and a sign's paint. A crystal is drawn as a barb several cells long, so either end of it may overhang a shelter.
+- At several sizes of window, that the panel is clear of the wind's arrow and of the ice that's asked about, that the answers have room, and that the chosen tool is named.
 
 The stars, aurora, glints and droplets' streaks have only been looked at. The page has only been run on a software GPU, so its frame rate on a real one isn't known.
 
