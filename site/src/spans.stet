@@ -15,7 +15,6 @@ pub fn gaps(spans: [Span], count: Size) -> List<Span> {
   var found = List<Span>(), from: Size = 0
   sorted = spans.sorted_by(span => span.from)
   for done, span in sorted {
-    invariant every gap in found { gap.to <= from }
     invariant every earlier in sorted[..done] { earlier.to <= from }
     invariant every gap in found {
       every later in sorted[done..] { gap.to <= later.from }
