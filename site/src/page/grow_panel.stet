@@ -99,7 +99,8 @@ view Tools() {
         aria-pressed={session.settings.tool == button.tool}
         on.click={session.adjust(it => it.tool = button.tool)}
       >
-        <Icon name={button.icon}/><span class.wide-only={session.settings.tool != button.tool}>{button.label}</span>
+        <Icon name={button.icon}/>
+        <span class.wide-only={session.settings.tool != button.tool}>{button.label}</span>
       </button>
     }
     <button class="ghost small" aria-label="Start over" on.click={ask_to_start_over()}>
