@@ -10,13 +10,22 @@ Rime is the ice that freezing fog leaves, and it grows *into* the wind. This pag
 
 **Guess.** Cloud hides the summit while two to four winds grow a sculpture. In the morning, drag the arrow to where you think one of them came from. It stops at the horizon. A gust that left too little to read isn't asked about, and its ice is gray. Each guess uncovers the nearest wind that's left, and colors its layer blue, pink, green or yellow, in that order. The arrow has to move before the next one. Within 5° scores 100 points, and 30° out scores none. The order of the winds isn't asked, since feathers on opposite sides don't show it.
 
-In either mode, a drag past a limit gives the nearer one. A drag that's straight below, to the nearest degree, gives the east one.
+**Set a night,** from Grow, shows your pieces bare of ice, with two to four winds in the order that they'll blow. Choose a wind by its tab or by pressing its arrow, then drag or use the sliders. It stops at the horizon, and blows for 1 to 10 seconds in the fog of any secret night. A new wind blows last, for 8 seconds, from where there's most room. Grow and your game stand still until you go back, and Start over leaves the winds alone.
+
+"Try it" refuses the first two winds that are less than 40° apart, or a summit that won't fit in a link. Otherwise it grows the night in fresh fog. In the morning each visible layer has its color and arrow, in the order that they blew, and the other ice is gray. There's a link if at least two winds are asked about. A trial waits for you while you're away, but changing a wind or a piece withdraws it and its link. Links that you've sent still work.
+
+**A friend's night** is what a link opens, in Guess. It's a round like any other, but its points never join the running score, and a reload plays it afresh. Once it's solved, "Play the usual nights" goes to the ordinary game. "Build on this summit" asks first, and then gives Grow its pieces, with no ice, at night and with Automatic off. Either takes the night out of the address, and the browser's Back brings it back. A link that's cut short, mistyped or past a limit gets "This link is damaged", and the page opens in Grow.
+
+In every mode, a drag past a limit gives the nearer one. A drag that's straight below, to the nearest degree, gives the east one.
 
 **With a keyboard,** Tab to the picture. The arrow keys move a crosshair, by one pixel with Shift. Space presses there, so hold it to drag, and Escape cancels a piece that's being drawn.
 
 ## Limits
 
-- A reload keeps nothing. It loses the pieces and the score, with no warning.
+- A reload keeps nothing. It loses the pieces, the winds that you've set and the score, with no warning.
+- A link has at most 4,000 characters, counting the page's address. Twenty pieces fit, with wire among them that totals twice the scene's width.
+- A link has two to four winds, from the horizon or above, at least 40° apart, of 1 to 10 whole seconds each. Its pieces are ones that could be drawn in Grow. One that breaks any of these is refused at once, and one with fewer than two winds to ask about is refused in the morning.
+- A link hides its winds from a reader, but not from a programmer.
 - In a window that's 300 pixels high or less, the panel can cover the bottom of the ice that a round asks about.
 
 ## The rules
