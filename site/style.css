@@ -42,6 +42,13 @@ h1 {
   position: fixed; inset: 3.5rem 0.6rem auto; width: fit-content; padding: 0.15rem 0.5rem;
   border-radius: 8px; background: rgb(7 13 30 / 0.5); color: #dfe9fb; pointer-events: none;
 }
+
+/* In a wide window the ring reaches the top, so the hint keeps to the left of it and its arrows.
+   They reach 158 cells to either side, at the scale that camera.stet chooses. */
+@media (min-aspect-ratio: 11 / 10) {
+  .hint { max-width: calc(50vw - min(42.7vh, max(30.4vh, 24vw)) - 0.6rem); }
+}
+
 .tools { display: flex; justify-content: space-between; }
 .tools button { flex: auto; min-width: 0; padding-inline: 0.3rem; }
 .tools button[aria-pressed=true] { flex-shrink: 0; }
