@@ -4,6 +4,7 @@ import shading { Vec2, vec2 }
 import ./compass
 import ./grid { Bearing }
 import ./pieces { Kind }
+import ./sketch { margin }
 import ./weather { Weather }
 
 pub table Mode | label: Str {
@@ -61,7 +62,7 @@ pub data Stroke { from: Vec2, to: Vec2 }
 
 // A very wide window sees past the sides of the scene, where there's no fog to build in.
 pub fn Stroke.within_scene(self) -> Stroke {
-  (low, high) = (vec2(30, 30), vec2(F32(grid.width - 30), F32(grid.height)))
+  (low, high) = (vec2(F32(margin), F32(margin)), vec2(F32(grid.width - margin), F32(grid.height)))
   Stroke { from: @from.max(low).min(high), to: @to.max(low).min(high) }
 }
 

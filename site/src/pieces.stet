@@ -23,14 +23,10 @@ pub fn Piece.new(kind: Kind, from: Vec2, to: Vec2) -> Piece {
   }
 }
 
-// What's on the summit when the page opens.
-pub fn weather_station() -> List<Piece> {
-  [
-    fence(ground.under(110) - vec2(0, 34), ground.under(200) - vec2(0, 34)),
-    sign(vec2(290, 322), vec2(-40, 0)),
-    mast(vec2(ground.middle, 176)),
-    hut(ground.under(476)),
-  ]
+// A path of two points is a drag. Only a wire has more, or just the one where it's about to begin.
+pub fn Piece.along(kind: Kind, path: [Vec2]) -> Piece {
+  if path is [from, to] { return Piece(kind, from, to) }
+  Piece { beams: List.filled_by(path.size - 1, k => strand(path[k], path[k + 1])) }
 }
 
 pub fn Piece.cells(self) -> List<Cell> { @beams.flat_map(part => part.cells()) }
@@ -49,7 +45,7 @@ fn widened(from: Vec2, to: Vec2, width: F32) -> Vec2 {
   if (to - from).length() < shortest_drag { from + vec2(width, 0) } else { to }
 }
 
-pub fn strand(from: Vec2, to: Vec2) -> Beam { Beam(from, to, 1.4, :steel) }
+fn strand(from: Vec2, to: Vec2) -> Beam { Beam(from, to, 1.4, :steel) }
 
 pub fn post(top: Vec2, thickness: F32, paint: Paint) -> Beam {
   Beam(top, ground.under(top.x) + vec2(0, 4), thickness, paint)

@@ -1,5 +1,15 @@
 import ./grid { Column, Row }
 
+// What's on the summit when the page opens, laid out without sketches.
+pub fn weather_station() -> List<Piece> {
+  [
+    fence(ground.under(110) - vec2(0, 34), ground.under(200) - vec2(0, 34)),
+    sign(vec2(290, 322), vec2(-40, 0)),
+    mast(vec2(ground.middle, 176)),
+    hut(ground.under(476)),
+  ]
+}
+
 test "everything but a wire stands on the ground" (kind: Kind, from: Cell, to: Cell) {
   piece = Piece(kind, from.center(), to.center())
   expect kind == :wire or piece.beams.any(part => part.to.y >= ground.level(part.to.x))

@@ -124,8 +124,8 @@ pub fn Scene.build(edit self, take piece: Piece) {
   @pieces.push(piece)
 }
 
-// Takes away the newest piece that's near a point.
-pub fn Scene.remove(edit self, at: Vec2) {
+// Takes away the newest piece that's near a point, and returns where it was in the list.
+pub fn Scene.remove(edit self, at: Vec2) -> Size? {
   // It opens no hole in the rock, or in a piece that's left.
   claim every cell: Cell {
     if (old @storm.summit).at(cell) == :rock { @storm.summit.at(cell) == :rock }
@@ -135,10 +135,11 @@ pub fn Scene.remove(edit self, at: Vec2) {
     if (old @storm.summit).at(cell) == :built { @storm.summit.at(cell) == :built }
   }
 
-  found = @pieces.find_last_where(piece => piece.is_within(tool_reach, at)) else return
+  found = @pieces.find_last_where(piece => piece.is_within(tool_reach, at)) else return none
   cells = @pieces.remove(found).cells()
   still_built = Set.of(@pieces.flat_map(piece => piece.cells()))
   @fill(cells.filter(cell => @storm.summit.at(cell) == :built and not still_built.has(cell)), :air)
+  found
 }
 
 // Breaks off the ice that's near a point, and with it all that grew from there.

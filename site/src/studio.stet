@@ -3,8 +3,9 @@ import shading { Vec2 }
 import ./camera
 import ./controls { Controls, Stroke }
 import ./grid { Cell }
-import ./pieces { Piece }
+import ./pieces { Kind, Piece }
 import ./scene { Scene }
+import ./sketch { Sketch }
 import ./storm { is_out_of_reach }
 import ./wandering
 import ./weather { Weather }
@@ -16,11 +17,15 @@ const sunrise_ticks = 1100
 // A pointer that has moved less than this many cells may only have slipped.
 const widest_slip: F32 = 18
 
-// `draft` is the piece that's being dragged out. The fog ignores it until it's let go. `removed_at`
-// is where this drag last took a piece away.
+// A piece that's being dragged out. The fog ignores it until it's let go.
+data Draft { kind: Kind, path: List<Vec2> }
+
+// `sketches` has how each of the scene's pieces was drawn. `removed_at` is where this drag last
+// took a piece away.
 pub type Studio {
   pub readonly scene: Scene,
-  pub readonly draft: Piece? = none,
+  pub readonly sketches: List<Sketch> = [],
+  draft: Draft? = none,
   removed_at: Vec2? = none,
   seed: Int,
   ticks: Int = 0,
@@ -29,10 +34,16 @@ pub type Studio {
 
 // It starts after some seconds of thick fog, so that there are already feathers to see.
 pub fn Studio.new(seed: Int) -> Studio {
-  var scene = Scene(pieces.weather_station(), seed)
-  for _ in 0..330 { scene.tick(Weather { wetness: 100 }) }
-  Studio { scene, seed }
+  var studio = Studio.bare(sketch.weather_station(), seed)
+  for _ in 0..330 { studio.scene.tick(Weather { wetness: 100 }) }
+  studio
 }
+
+pub fn Studio.bare(take sketches: List<Sketch>, seed: Int) -> Studio {
+  Studio { scene: Scene(sketches.map(one => one.piece()), seed), sketches, seed }
+}
+
+pub fn Studio.drafted(self) -> Piece? { @draft.map(draft => Piece.along(draft.kind, draft.path)) }
 
 pub fn Studio.tick(edit self, edit controls: Controls) {
   // The fog moves on at every hour, so no droplet is left hanging.
@@ -84,7 +95,7 @@ pub fn Studio.drag(edit self, stroke: Stroke, edit controls: Controls) {
   match controls.tool {
     :wind => controls.steer(camera.bearing_at(stroke.to))
     :build(:wire) => @trail_wire(inside)
-    :build(kind) => @draft = Piece(kind, inside.from, inside.to)
+    :build(kind) => @draft = Draft { kind, path: [inside.from, inside.to] }
     :chip => @scene.chip(stroke.to)
     :remove => @remove(stroke.to)
   }
@@ -93,26 +104,23 @@ pub fn Studio.drag(edit self, stroke: Stroke, edit controls: Controls) {
 // A click takes one piece, and not those behind it too. A sweep takes more as it moves on.
 fn Studio.remove(edit self, at: Vec2) {
   if @removed_at is some(last) and (at - last).length() < widest_slip { return }
-  before = @scene.pieces.size
-  @scene.remove(at)
-  if @scene.pieces.size < before { @removed_at = at }
+  removed = @scene.remove(at) else return
+  _ = @sketches.remove(removed)
+  @removed_at = at
 }
 
 // A wire follows the pointer in short lengths, so it can be bent into any shape. The last length
 // stretches until it's long enough to keep, so the wire ends at the pointer and a loop can be
 // closed.
 fn Studio.trail_wire(edit self, stroke: Stroke) {
-  var wire = @draft.take() else Piece { beams: [] }
-  if wire.beams.last() is some(tail) and (tail.to - tail.from).length() <= pieces.shortest_drag {
-    _ = wire.beams.pop()
+  var path: List<Vec2> = [stroke.from]
+  if @draft.take() is some(draft) and draft.kind == :wire { path = draft.path }
+  if path is [.., bend, end] and (end - bend).length() <= pieces.shortest_drag { _ = path.pop() }
+  if path.size > 1 or (stroke.to - stroke.from).length() > pieces.shortest_drag {
+    path.push(stroke.to)
   }
 
-  end = wire.beams.last()?.to else stroke.from
-  if not wire.beams.is_empty() or (stroke.to - end).length() > pieces.shortest_drag {
-    wire.beams.push(pieces.strand(end, stroke.to))
-  }
-
-  @draft = wire
+  @draft = Draft { kind: :wire, path }
 }
 
 pub fn Studio.finish(edit self, stroke: Stroke, edit controls: Controls) {
@@ -126,9 +134,12 @@ pub fn Studio.finish(edit self, stroke: Stroke, edit controls: Controls) {
     }
 
   @removed_at = none
-  piece = @draft.take() else return
+  draft = @draft.take() else return
   inside = stroke.within_scene()
-  @scene.build(if piece.beams.is_empty() { Piece(:wire, inside.from, inside.to) } else { piece })
+  drawn =
+    Sketch(draft.kind, if draft.path.size > 1 { draft.path } else { [inside.from, inside.to] })
+  @scene.build(drawn.piece())
+  @sketches.push(drawn)
   controls.take_over()
 }
 

@@ -234,3 +234,30 @@ test "five minutes after a wire is drawn, it's still night and the wind hasn't m
 
   expect ice.size > 500 and studio.ice_in_the_middle().starts_with(ice)
 }
+
+test "the opening summit's sketches lay out the weather station" {
+  expect Studio(1).sketches.map(one => one.piece()) == pieces.weather_station()
+}
+
+// The tool may change in the middle of a drag, by the keyboard or a second finger.
+data Touch { tool: Tool, at: Cell, is_lifted: Bool }
+type Touches = List<Touch> where it.size <= 12
+
+test "whatever is drawn and removed, the sketches lay out the same pieces" (touches: Touches) {
+  set_time_limit(3m)
+  var studio = Studio.bare([], 1), pressed: Vec2? = none
+  for touch in touches {
+    var settings = Controls { tool: touch.tool }
+    stroke = Stroke { from: pressed else touch.at.center(), to: touch.at.center() }
+    studio.drag(stroke, edit settings)
+    if touch.is_lifted { studio.finish(stroke, edit settings) }
+    pressed = if touch.is_lifted { none } else { stroke.from }
+    expect studio.sketches.map(one => one.piece()) == studio.scene.pieces
+  }
+}
+
+test "removing an older piece removes its own sketch" {
+  var studio = Studio(1)
+  studio.use(:remove, [vec2(270, 322)])
+  expect studio.sketches.map(one => one.kind) == [:fence, :mast, :hut]
+}

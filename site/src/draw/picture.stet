@@ -92,7 +92,7 @@ fn studio_extras(studio: Studio, controls: Controls) -> Extras {
     barbs: studio.scene.plumage.barbs,
     falling: studio.scene.plumage.falling.map(shard => shard.barb),
     motes: studio.scene.storm.aloft.map(droplet => Mote(droplet)),
-    draft: studio.draft?.drawn() else [],
+    draft: studio.drafted()?.drawn() else [],
     arrows: if controls.hour == :night { [Arrow(controls.weather.wind, dial.amber)] } else { [] },
   }
 }
