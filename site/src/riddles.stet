@@ -12,7 +12,7 @@ import ./scene { Scene }
 pub const most_winds = 4
 
 // Two winds that were closer than this many degrees would leave layers that look like one.
-const closest_winds = 40
+pub const closest_winds = 40
 
 // `number` counts the nights from 1. Later ones have more winds.
 pub fn new_night(number: Int, edit rng: Rng) -> Night {
@@ -23,7 +23,7 @@ pub fn new_night(number: Int, edit rng: Rng) -> Night {
   Night(Scene([sculpture(number, edit rng)], rng.below(1_000_000_000)), spells(number, edit rng))
 }
 
-spec fn are_well_apart(chosen: [Spell]) -> Bool {
+pub spec fn are_well_apart(chosen: [Spell]) -> Bool {
   every later in 0..chosen.size {
     every earlier in 0..later {
       compass.degrees_between(chosen[earlier].wind, chosen[later].wind) >= 40
