@@ -146,3 +146,28 @@ test "a link that has been sent still grows the same ice" {
   expect night.layers.map(layer => (layer.wind, layer.to)) == [(300, 7025), (45, 15_178)]
   expect night.scene.storm.summit.crystals.sum(crystal => crystal.cell.index()) == 3_925_264_654
 }
+
+// As many of the slowest pieces to lay out as a link has room for.
+pub fn heaviest(kind: Kind) -> Puzzle {
+  corners = [vec2(30, 30), vec2(690, 390)]
+  var puzzle = opening()
+  for count in 1..1000 {
+    sketches: List<Sketch> = if kind == :wire {
+      [Sketch(kind, List.filled_by(count + 1, k => vec2(30, 30) + vec2(660, 510) * F32(k % 2)))]
+    } else {
+      List.filled(count, Sketch(kind, if kind == :mast { corners.reversed() } else { corners }))
+    }
+
+    longer = Puzzle { ..puzzle, sketches }
+    if to(page, longer) is none { break }
+    puzzle = longer
+  }
+
+  puzzle
+}
+
+test "the heaviest links open, and their nights end" {
+  set_time_limit(3m)
+  :night(opened) = open(page, fragment_for(heaviest(each(Kind.all)))) else panic("it's refused")
+  expect opened.sketches.sum(drawn => drawn.xs.size) > 250 and puzzle.morning_of(opened).is_over()
+}
