@@ -27,6 +27,7 @@ h1 {
   color: #eef5ff; text-shadow: 0 1px 12px #050b1c;
 }
 .alert { position: fixed; top: 40%; left: 50%; translate: -50%; }
+.toasts { --toasts-inset: 3.9rem 0.6rem auto auto; width: auto; }
 
 /* The controls lie over the dark rock, where nothing happens. */
 .desk {

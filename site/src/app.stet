@@ -1,6 +1,8 @@
 // The page: a picture that fills the window, with a title over it and controls along the bottom.
+import router
 import widgets/dialog
 import widgets/tabs
+import widgets/toasts
 import ./controls { Mode }
 import ./game { Game }
 import ./page/grow_panel { GrowPanel }
@@ -15,6 +17,14 @@ claim never uses Game.guess except [World.obey]
 // Nothing wipes the summit until the person has been asked, and has agreed.
 claim before session.send(order) {
   if order is :start_over { dialog.confirm returned true }
+}
+
+// The notice stays until it's dismissed, or the address changes.
+task tell_of_damage {
+  run while session.is_link_damaged
+  restart on router.url
+
+  _ = await toasts.show_with_button("This link is damaged", "OK", kind: :error, duration: 0s)
 }
 
 view Page() {
@@ -37,5 +47,6 @@ view Page() {
       if session.settings.mode == :grow { <GrowPanel/> } else { <GuessPanel/> }
     </tabs.Panel>
     <dialog.ConfirmDialog/>
+    <toasts.ToastList/>
   </main>
 }

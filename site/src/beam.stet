@@ -43,14 +43,19 @@ pub fn Beam.cells(self) -> List<Cell> {
   (quad, axis) = (@quad(), @axis())
   reach = quad.across.abs() + quad.down.abs()
   half_width = (@half_size().y + 1) / max(abs(axis.y), 0.001)
-  if half_width >= reach.x { return grid.cells_around(quad.center, reach, cell => @covers(cell)) }
+  if half_width >= reach.x {
+    return grid.cells_around(quad.center, reach, cell => @covers(cell))
+  }
 
-  // A slanting beam fills little of the box around it, so each row is searched just where it crosses.
+  // A slanting beam fills little of the box around it, so each row is searched just where it
+  // crosses.
   var cells = List<Cell>()
   top = (quad.center.y - reach.y).to_int_clamped(0, grid.height)
   for y in top..(quad.center.y + reach.y + 1).to_int_clamped(0, grid.height) {
     crossing = quad.center.x + (F32(y) + 0.5 - quad.center.y) * axis.x / axis.y
-    cells.append(grid.cells_around(vec2(crossing, F32(y)), vec2(half_width, 0), cell => @covers(cell)))
+    cells.append(
+      grid.cells_around(vec2(crossing, F32(y)), vec2(half_width, 0), cell => @covers(cell))
+    )
   }
 
   cells

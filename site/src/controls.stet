@@ -66,4 +66,13 @@ pub fn Stroke.within_scene(self) -> Stroke {
   Stroke { from: @from.max(low).min(high), to: @to.max(low).min(high) }
 }
 
-pub type Order = drag(Stroke) | finish(Stroke) | cancel | start_over | guess | replay | next_night
+// `page` is the page's address, with no query or fragment.
+pub type Order =
+  | drag(Stroke)
+  | finish(Stroke)
+  | cancel
+  | start_over
+  | guess
+  | replay
+  | next_night
+  | open_link(page: Text, fragment: Text)

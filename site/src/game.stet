@@ -1,6 +1,7 @@
 // The second mode: one guessing round after another, with a running score.
 import random { Rng }
 import ./grid { Bearing }
+import ./night { Night }
 import ./pieces { Piece }
 import ./plumage { Barb }
 import ./riddles
@@ -57,6 +58,15 @@ pub fn Game.new(seed: Int) -> Game {
 
   var rng = random.new(seed)
   Game { round: Round(riddles.new_night(1, edit rng)), rng }
+}
+
+// A game that begins with a night that someone else has set.
+pub fn Game.of(take night: Night) -> Game {
+  proved require 2 <= night.spells.size <= riddles.most_winds and not night.is_over()
+  claim identical(result.round.night, night) and result.phase() == :growing
+  claim result.round.verdicts.is_empty() and result.earlier_verdicts.is_empty()
+
+  Game { round: Round(night), rng: random.new(0) }
 }
 
 pub fn Game.phase(self) -> Phase {

@@ -4,9 +4,12 @@ import ./pieces { Kind }
 import ./puzzle { on_the_station }
 import ./sketch { Sketch }
 
-const page = "https://example.com/"
+pub const page = "https://example.com/"
 
-fn opening() -> Puzzle { on_the_station([(-60, 8), (45, 8)]) }
+pub fn opening() -> Puzzle { on_the_station([(-60, 8), (45, 8)]) }
+
+// The part of a puzzle's link that follows the #.
+pub fn fragment_of(puzzle: Puzzle) -> Text { fragment_for(puzzle) }
 
 test "a link opens as the puzzle that it was made from" (puzzle: Puzzle) {
   address = to(page, puzzle) else return

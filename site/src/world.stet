@@ -3,16 +3,24 @@ import shading { saturate }
 import ./camera
 import ./controls { Controls, Order }
 import ./game { Game }
+import ./link
+import ./puzzle { Puzzle, fewest_winds }
 import ./scene { Scene }
 import ./studio { Studio }
 
 pub const ticks_per_second = 60
 
+// A night that came by a link. It's a game of its own, so that its points are too.
+data Visit { puzzle: Puzzle, game: Game }
+
+// `game` has the usual nights, and waits while there's a visit.
 // `day` goes from 0 at night to 1 in sunshine, and `veil` to 1 while cloud hides a secret night.
 // The mode that isn't showing stands still.
 pub type World {
   pub readonly studio: Studio,
-  pub readonly game: Game,
+  game: Game,
+  visit: Visit? = none,
+  pub readonly is_link_damaged: Bool = false,
   pub readonly day: F32 = 0,
   pub readonly veil: F32 = 0,
   ticks: Int = 0,
@@ -22,6 +30,14 @@ pub fn World.new(seed: Int) -> World { World { studio: Studio(seed), game: Game(
 
 pub fn World.seconds(self) -> F32 { F32(@ticks) / F32(ticks_per_second) }
 
+pub fn World.is_friends_night(self) -> Bool { @visit is not none }
+
+pub fn World.game_shown(self) -> read Game { @game_in_play() }
+
+fn World.game_in_play(self) -> edit Game {
+  if edit @visit is some(visit) { visit.game } else { @game }
+}
+
 // A secret night runs as fast as the frames come, and not by the clock.
 pub fn World.run_frame(edit self, ticks: Int, edit controls: Controls) {
   // With Automatic off, time alone never switches it on, moves the wind or begins a thaw.
@@ -30,15 +46,23 @@ pub fn World.run_frame(edit self, ticks: Int, edit controls: Controls) {
       or (old controls.hour == :thaw and controls == Controls { ..old controls, hour: :night })
   }
 
-  if controls.mode == :guess { @game.work() }
+  if controls.mode == :guess { @work_on_game(edit controls) }
   for _ in 0..ticks { @tick(edit controls) }
+}
+
+// Only the morning can show that a hand-made link has too little to ask about.
+fn World.work_on_game(edit self, edit controls: Controls) {
+  @game_in_play().work()
+  if @visit is some(visit) and visit.game.phase() != :growing {
+    if visit.game.report().visible_winds < fewest_winds { @refuse_link(edit controls) }
+  }
 }
 
 fn World.tick(edit self, edit controls: Controls) {
   @ticks += 1
-  if controls.mode == :grow { @studio.tick(edit controls) } else { @game.tick() }
+  if controls.mode == :grow { @studio.tick(edit controls) } else { @game_in_play().tick() }
 
-  is_secret = controls.mode == :guess and @game.phase() == :growing
+  is_secret = controls.mode == :guess and @game_shown().phase() == :growing
   is_night = if controls.mode == :grow { controls.hour == :night } else { is_secret }
   @day = saturate(@day + (if is_night { -0.01 } else { 0.005 }))
   @veil = saturate(@veil + (if is_secret { 0.04 } else { -0.01 }))
@@ -65,8 +89,25 @@ pub fn World.obey(edit self, order: Order, edit controls: Controls) {
       @studio = Studio(@ticks)
       controls = Controls {}
     }
-    :guess => @game.guess(controls.guess)
-    :replay => @game.replay()
-    :next_night => @game.next_night()
+    :guess => @game_in_play().guess(controls.guess)
+    :replay => @game_in_play().replay()
+    :next_night => if @visit is none { @game.next_night() }
+    :open_link(page, fragment) => @open_link(page, fragment, edit controls)
   }
+}
+
+fn World.open_link(edit self, page: Str, fragment: Str, edit controls: Controls) {
+  (@visit, @is_link_damaged) = (none, false)
+  match link.open(page, fragment) {
+    :nothing => {}
+    :damage => @refuse_link(edit controls)
+    :night(puzzle) => {
+      @visit = Visit { game: Game.of(puzzle.night()), puzzle }
+      controls.mode = :guess
+    }
+  }
+}
+
+fn World.refuse_link(edit self, edit controls: Controls) {
+  (@visit, @is_link_damaged, controls.mode) = (none, true, :grow)
 }

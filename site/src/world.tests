@@ -2,6 +2,7 @@ import shading { vec2 }
 import ./compass
 import ./controls { Stroke }
 import ./grid
+import ./puzzle { on_the_station }
 
 // A place in the scene or well beyond it, as a window of an odd shape may show.
 data Spot { x: u8, y: u8 }
@@ -31,7 +32,7 @@ test "whatever a person does, each crystal has its barb" (moves: Moves) {
     shown = if settings.mode == :grow {
       world.studio.scene
     } else {
-      game.secret_round(world.game).night.scene
+      game.secret_round(world.game_shown()).night.scene
     }
 
     expect shown.plumage.barbs.size == shown.crystal_count()
@@ -67,4 +68,48 @@ test "a guess that's dragged below the horizon is level, and a lower drag makes 
   report = world.game.report()
   expect settings.guess == 270 and report.phase == :guessing
   expect report.verdicts.map(one => (one.layer.wind, one.error(), one.points())) == [(280, 10, 80)]
+}
+
+fn World.follow(edit self, puzzle: Puzzle, edit settings: Controls) {
+  @obey(:open_link(link.page, link.fragment_of(puzzle)), edit settings)
+}
+
+fn World.wait_for_morning(edit self, edit settings: Controls, ticks: Int = 1) {
+  while settings.mode == :guess and @game_shown().phase() == :growing {
+    @run_frame(ticks, edit settings)
+  }
+}
+
+fn World.guess(edit self, wind: grid.Bearing, edit settings: Controls) {
+  settings.aim(wind)
+  @obey(:guess, edit settings)
+}
+
+test "a friend's points are shown alone, and the usual game waits as it was" {
+  var world = World(1), settings = Controls { mode: :guess }
+  world.wait_for_morning(edit settings)
+  world.guess(game.secret_round(world.game).night.layers[0].wind, edit settings)
+  usual = world.game_shown().report()
+  expect usual.score == 100
+
+  world.follow(link.opening(), edit settings)
+  world.wait_for_morning(edit settings)
+  for wind in [45, 310] { world.guess(wind, edit settings) }
+  world.obey(:next_night, edit settings)
+  friends = world.game_shown().report()
+  expect (friends.phase, friends.score, friends.possible_score) == (:solved, 180, 200)
+
+  world.obey(:open_link(link.page, ""), edit settings)
+  expect world.game_shown().report() == usual and not world.is_link_damaged
+}
+
+test "a hand-made night with too little to ask about is refused before its morning shows" {
+  var world = World(1), settings = Controls {}
+  world.follow(on_the_station([(-60, each(1, 8)), (45, 1)]), edit settings)
+  while world.is_friends_night() {
+    expect settings.mode == :guess and world.game_shown().phase() == :growing
+    world.run_frame(1, edit settings)
+  }
+
+  expect world.is_link_damaged and settings.mode == :grow and settings.is_automatic
 }

@@ -34,7 +34,7 @@ pub fn draw(world: World, controls: Controls, canvas: HTMLCanvasElement) {
   extras = if controls.mode == :grow {
     studio_extras(world.studio, controls)
   } else {
-    game_extras(world.game, controls)
+    game_extras(world.game_shown(), controls)
   }
 
   lamps = gpu.Buffer.of(extras.pieces.filter_map(piece => piece.lamp))

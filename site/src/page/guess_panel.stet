@@ -1,4 +1,5 @@
 // The question, the answers and the score of the guessing game.
+import router
 import ../compass
 import ../controls { widest_guess }
 import ../game { Report, repeats_last_guess }
@@ -11,7 +12,9 @@ pub view GuessPanel() {
 
   <p class="hint">"Feathers lean into their wind, and leave bare patches straight behind them."</p>
   <div class="spread">
-    <strong>"Night {@report.number}"</strong>
+    <strong>
+      if session.is_friends_night { "A friend's night" } else { "Night {@report.number}" }
+    </strong>
     if @report.possible_score > 0 {
       <small>"{@report.score} of {@report.possible_score} points"</small>
     }
@@ -52,7 +55,11 @@ pub view GuessPanel() {
     }
     :solved => {
       <div class="spread">
-        <button class="primary" on.click={session.send(:next_night)}>"Next night"</button>
+        if session.is_friends_night {
+          <button class="primary" on.click={leave_link()}>"Play the usual nights"</button>
+        } else {
+          <button class="primary" on.click={session.send(:next_night)}>"Next night"</button>
+        }
         // This takes the place and the focus of the button that guessed, since a second press on it
         // loses nothing.
         <button autofocus on.click={session.send(:replay)}>"Watch it grow"</button>
@@ -60,6 +67,9 @@ pub view GuessPanel() {
     }
   }
 }
+
+// The game follows the address, so a friend's night ends when that no longer has it.
+fn leave_link() { router.push("/") }
 
 fn prompt(report: Report) -> Text {
   hidden = report.visible_winds - report.verdicts.size

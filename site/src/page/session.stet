@@ -2,6 +2,7 @@
 import browser
 import gpu
 import graphics
+import router
 import shading { Vec2 }
 import ../controls { Controls, Order, Stroke }
 import ../draw/picture
@@ -15,6 +16,8 @@ pub var has_gpu: Bool? = none
 pub var settings = Controls {}
 pub var tally = Tally {}
 pub var report = Report {}
+pub var is_friends_night = false
+pub var is_link_damaged = false
 
 var orders: List<Order> = []
 var drag: Drag? = none
@@ -60,6 +63,16 @@ fn drag_by(hand: Hand) -> Drag? {
   if @drag?.hand == hand { @drag } else { none }
 }
 
+// The page's own address, which a link to it begins with.
+fn page_address() -> Text { "{window.origin}{router.url.cut('#').0.cut('?').0}" }
+
+// A link that's pasted over the address doesn't reload the page.
+task follow_address {
+  restart on router.url
+
+  send(:open_link(page_address(), router.url.cut('#').1 else ""))
+}
+
 // A browser may take its GPU away, as after a long sleep, and then have none for a while.
 task find_gpu {
   loop {
@@ -100,5 +113,7 @@ fn advance(edit world: World, ticks: Int) {
   world.run_frame(ticks, edit current)
   @settings = current
   @tally = world.studio.scene.storm.tally()
-  @report = world.game.report()
+  @report = world.game_shown().report()
+  @is_friends_night = world.is_friends_night()
+  @is_link_damaged = world.is_link_damaged
 }

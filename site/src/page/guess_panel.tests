@@ -1,0 +1,130 @@
+import test_tabs { BrowserTab, becomes_true, css, open_tab, role, wait }
+import ../link
+import ../puzzle { Puzzle, on_the_station }
+
+with test_tabs
+
+const damaged = "This link is damaged"
+
+fn address_of(puzzle: Puzzle) -> Text { "/#{link.fragment_of(puzzle)}" }
+
+pub fn wait_for_morning(tab: BrowserTab) {
+  expect becomes_true(60s, () => tab.is_visible("Your guess"))
+}
+
+pub fn guess(tab: BrowserTab, tilt: Int) {
+  tab.type("Your guess", "{tilt}")
+  tab.click("It blew from here")
+  wait(100ms)
+}
+
+fn solved_link(puzzle: Puzzle) -> BrowserTab {
+  tab = open_tab(address_of(puzzle))
+  wait_for_morning(tab)
+  for tilt in [45, -50] { guess(tab, tilt) }
+  tab
+}
+
+test "a friend's night is scored alone, starts afresh on a reload, and leads to the usual nights" {
+  set_time_limit(3m)
+  tab = solved_link(link.opening())
+  expect tab.texts(css(".desk strong")) == ["A friend's night"]
+  expect tab.texts(css(".verdicts b"))
+    == ["From the east, 45° above the horizon", "From the west, 30° above the horizon"]
+  expect tab.texts(css(".verdicts small")) == ["0° out, 100 points", "10° out, 80 points"]
+  expect tab.is_visible("180 of 200 points") and not tab.is_visible("Next night")
+
+  tab.reload()
+  wait_for_morning(tab)
+  expect tab.is_visible("A friend's night") and not tab.screen().contains("points")
+  for tilt in [45, -50] { guess(tab, tilt) }
+  tab.click("Play the usual nights")
+  wait(100ms)
+  expect tab.is_visible("Night 1") and not tab.screen().contains("points") and tab.address() == "/"
+
+  tab.back()
+  wait(100ms)
+  expect tab.is_visible("A friend's night") and tab.has_text(role(:status), "Cloud has hidden")
+}
+
+// All that's on the screen is compared, so that a wind can't show in some new corner of it.
+test "a friend is told of a gust's ice, and never of its direction" {
+  set_time_limit(3m)
+  address = address_of(on_the_station([(-60, 8), (0, 1), (45, 8)]))
+  top = """
+    at {address}
+    (A mast on a mountain top, growing white feathers of ice into a freezing fog.)
+    Rime on the Summit [Grow] [Guess, on]
+    This page needs WebGPU.
+    Feathers lean into their wind, and leave bare patches straight behind them.
+    A friend's night
+    """
+  tab = open_tab(address)
+  wait(1s)
+  expect tab.screen() == "{top}\nCloud has hidden the summit, and something is growing inside it…"
+
+  wait_for_morning(tab)
+  expect tab.screen() == """
+    {top}
+    2 winds left feathers to read. Drag the arrow to where one came from. The gray ice is from a gust, and isn't asked about.
+    Your guess overhead <Your guess: "0"> [It blew from here]
+    """
+
+  for tilt in [0, -1] { guess(tab, tilt) }
+  expect tab.screen() == """
+    {top}0 of 200 points
+    That's all, but for a gust that left too little to read.
+    From the east, 45° above the horizon45° out, 0 points
+    From the west, 30° above the horizon59° out, 0 points
+    [Play the usual nights] [Watch it grow]
+    """
+}
+
+test "a damaged link says so, and the page opens as usual" {
+  set_time_limit(5m)
+  good = address_of(link.opening())
+  tab = open_tab(
+    each(
+      good[..good.size - 1],
+      good[..good.size / 2],
+      "{good[..40]}%{good[41..]}",
+      "{good[..40]}é{good[41..]}",
+      good.replace("night", "might"),
+      good + "A".repeat(100_000),
+    )
+  )
+  wait(200ms)
+  expect tab.is_visible(damaged) and tab.is_checked("Automatic")
+  tab.click("Guess")
+  wait_for_morning(tab)
+  expect tab.is_visible("Night 1")
+  tab.click("OK")
+  wait(1s)
+  expect not tab.is_visible(damaged)
+}
+
+test "an address with no night in it gives no message" {
+  tab = open_tab(each("/", "/#", "/#top", "/?from=mail"))
+  wait(200ms)
+  expect not tab.is_visible(damaged) and tab.is_checked("Automatic")
+}
+
+test "a hand-made link with one wind to ask about is refused in the morning" {
+  set_time_limit(3m)
+  tab = open_tab(address_of(on_the_station([(-60, 8), (45, 1)])))
+  always(
+    () => not tab.is_visible("Your guess"),
+    () => { expect becomes_true(60s, () => tab.is_visible(damaged)) },
+  )
+  expect tab.is_checked("Automatic")
+}
+
+test "a link that's pasted over the address plays, even with a query that a mailer added" {
+  set_time_limit(3m)
+  tab = open_tab("/?from=mail#night=")
+  wait(200ms)
+  expect tab.is_visible(damaged)
+  tab.visit("/?from=mail#{link.fragment_of(link.opening())}")
+  wait(1s)
+  expect tab.is_visible("A friend's night") and not tab.is_visible(damaged)
+}
