@@ -60,6 +60,8 @@ main button[aria-pressed=true] { background: rgb(245 196 107 / 0.16); color: #ff
 .desk.guess { max-width: 40rem; }
 .desk p { margin: 0; }
 .desk progress { width: 100%; }
+.onward { flex-wrap: wrap; }
+.onward > :last-child { margin-left: auto; }
 .desk form.spread { flex-direction: row; gap: 1rem; }
 .desk form label { flex: 1; }
 .desk form button { min-width: 9.5em; }

@@ -16,7 +16,7 @@ claim never uses Game.guess except [World.obey]
 
 // Nothing wipes the summit until the person has been asked, and has agreed.
 claim before session.send(order) {
-  if order is :start_over { dialog.confirm returned true }
+  if order is :start_over | :build_on_summit { dialog.confirm returned true }
 }
 
 // The notice stays until it's dismissed, or the address changes.

@@ -75,4 +75,5 @@ pub type Order =
   | guess
   | replay
   | next_night
+  | build_on_summit
   | open_link(page: Text, fragment: Text)

@@ -92,8 +92,17 @@ pub fn World.obey(edit self, order: Order, edit controls: Controls) {
     :guess => @game_in_play().guess(controls.guess)
     :replay => @game_in_play().replay()
     :next_night => if @visit is none { @game.next_night() }
+    :build_on_summit => @build_on_summit(edit controls)
     :open_link(page, fragment) => @open_link(page, fragment, edit controls)
   }
+}
+
+fn World.build_on_summit(edit self, edit controls: Controls) {
+  visit = @visit else return
+  if visit.game.phase() != :solved { return }
+  @studio = Studio.bare(visit.puzzle.sketches, @ticks)
+  controls.choose_hour(:night)
+  controls.mode = :grow
 }
 
 fn World.open_link(edit self, page: Str, fragment: Str, edit controls: Controls) {

@@ -3,6 +3,7 @@ import ./compass
 import ./controls { Stroke }
 import ./grid
 import ./puzzle { on_the_station }
+import ./sketch
 
 // A place in the scene or well beyond it, as a window of an odd shape may show.
 data Spot { x: u8, y: u8 }
@@ -112,4 +113,22 @@ test "a hand-made night with too little to ask about is refused before its morni
   }
 
   expect world.is_link_damaged and settings.mode == :grow and settings.is_automatic
+}
+
+test "a friend's summit can be built on once its night is solved, and not before" {
+  var world = World(1), settings = Controls { hour: :thaw }
+  hut = sketch.Sketch(:hut, [vec2(330, 380), vec2(330, 380)])
+  sent = Puzzle { ..link.opening(), sketches: sketch.weather_station()[1..] + [hut] }
+  world.follow(sent, edit settings)
+  world.wait_for_morning(edit settings)
+  for wind in [45, 300] {
+    world.obey(:build_on_summit, edit settings)
+    expect world.studio.sketches == sketch.weather_station() and settings.mode == :guess
+    world.guess(wind, edit settings)
+  }
+
+  world.obey(:build_on_summit, edit settings)
+  expect world.studio.scene.pieces == world.game_shown().sculpture()
+  expect world.studio.sketches == sent.sketches and world.studio.scene.crystal_count() == 0
+  expect settings == Controls { is_automatic: false, guess: 300 }
 }

@@ -1,5 +1,6 @@
 // The question, the answers and the score of the guessing game.
 import router
+import widgets/dialog
 import ../compass
 import ../controls { widest_guess }
 import ../game { Report, repeats_last_guess }
@@ -54,9 +55,10 @@ pub view GuessPanel() {
       </form>
     }
     :solved => {
-      <div class="spread">
+      <div class="spread onward">
         if session.is_friends_night {
           <button class="primary" on.click={leave_link()}>"Play the usual nights"</button>
+          <button on.click={ask_to_build_on_summit()}>"Build on this summit"</button>
         } else {
           <button class="primary" on.click={session.send(:next_night)}>"Next night"</button>
         }
@@ -70,6 +72,21 @@ pub view GuessPanel() {
 
 // The game follows the address, so a friend's night ends when that no longer has it.
 fn leave_link() { router.push("/") }
+
+action ask_to_build_on_summit() {
+  skip if running
+
+  detail = "These pieces will take the place of all that you've built and grown."
+  if await dialog.confirm(
+    "Build on this summit?",
+    detail: detail,
+    accept: "Replace mine",
+    is_destructive: true,
+  ) {
+    session.send(:build_on_summit)
+    leave_link()
+  }
+}
 
 fn prompt(report: Report) -> Text {
   hidden = report.visible_winds - report.verdicts.size

@@ -76,7 +76,7 @@ test "a friend is told of a gust's ice, and never of its direction" {
     That's all, but for a gust that left too little to read.
     From the east, 45° above the horizon45° out, 0 points
     From the west, 30° above the horizon59° out, 0 points
-    [Play the usual nights] [Watch it grow]
+    [Play the usual nights] [Build on this summit] [Watch it grow]
     """
 }
 
@@ -127,4 +127,29 @@ test "a link that's pasted over the address plays, even with a query that a mail
   tab.visit("/?from=mail#{link.fragment_of(link.opening())}")
   wait(1s)
   expect tab.is_visible("A friend's night") and not tab.is_visible(damaged)
+}
+
+test "Build on this summit changes nothing until the person agrees" {
+  set_time_limit(3m)
+  tab = solved_link(link.opening())
+  solved = tab.screen()
+  tab.click("Build on this summit")
+  tab.click("Cancel")
+  wait(100ms)
+  expect tab.screen() == solved
+  tab.click("Grow")
+  expect tab.is_checked("Automatic")
+  tab.type("Wetness", "0")
+  tab.click("Sunrise")
+  tab.click("Automatic")
+
+  tab.click("Guess")
+  tab.click("Build on this summit")
+  tab.click("Replace mine")
+  wait(100ms)
+  expect tab.attribute("Night", "aria-pressed") == "true" and not tab.is_checked("Automatic")
+  expect tab.texts(css(".tally")) == ["0 droplets: 0 aloft, 0 frozen, 0 blown past"]
+  expect tab.address() == "/"
+  tab.click("Guess")
+  expect tab.is_visible("Night 1")
 }
