@@ -56,7 +56,7 @@ h1 {
 main button[aria-pressed=true] { background: rgb(245 196 107 / 0.16); color: #ffd98c; }
 .desk .spread { display: flex; align-items: center; justify-content: space-between; gap: 0.5rem; }
 
-[role=tablist] { pointer-events: auto; padding: 0 0.9rem; border-radius: 10px; background: var(--glass); }
+header [role=tablist] { pointer-events: auto; padding: 0 0.9rem; border-radius: 10px; background: var(--glass); }
 .desk.guess { max-width: 40rem; }
 .desk p { margin: 0; }
 .desk progress { width: 100%; }
@@ -65,6 +65,14 @@ main button[aria-pressed=true] { background: rgb(245 196 107 / 0.16); color: #ff
 .desk form.spread { flex-direction: row; gap: 1rem; }
 .desk form label { flex: 1; }
 .desk form button { min-width: 9.5em; }
+
+.winds { display: grid; grid-template-columns: repeat(4, minmax(0, 1fr)); gap: 0.3rem; border: 0; box-shadow: none; overflow: visible; }
+.winds [role=tab] {
+  display: grid; gap: 0; justify-content: start; min-height: 0; height: auto; margin: 0; padding: 0.2rem 0.5rem; text-align: left;
+  border: 0; border-radius: 8px; box-shadow: none; background: rgb(190 215 255 / 0.07); color: inherit; font-size: 0.85rem; line-height: 1.15;
+}
+.winds [role=tab][aria-selected=true] { background: rgb(245 196 107 / 0.16); color: #ffd98c; box-shadow: inset 0 0 0 1px; }
+.desk .wind { display: grid; grid-template-columns: minmax(0, 3fr) minmax(0, 2fr) auto auto; align-items: center; gap: 0 0.7rem; margin: 0; padding: 0; }
 
 /* These are the colors of the layers in the picture. */
 .verdicts { display: grid; grid-template-columns: repeat(auto-fit, minmax(9rem, 1fr)); gap: 0.3rem; margin: 0; padding: 0; }
@@ -81,6 +89,11 @@ main button[aria-pressed=true] { background: rgb(245 196 107 / 0.16); color: #ff
 @media (max-width: 40rem) {
   .sliders { gap: 0.7rem; }
   .sliders small { display: block; }
+  .desk.grow .spread { flex-wrap: wrap; gap: 0.2rem; }
+  .desk.grow .spread button { padding-inline: 0.45rem; }
+  .winds { grid-template-columns: repeat(2, minmax(0, 1fr)); }
+  .desk .wind { column-gap: 0.4rem; }
+  .wind button { padding-inline: 0.4rem; }
 }
 
 @media (max-height: 36rem) {
@@ -88,7 +101,7 @@ main button[aria-pressed=true] { background: rgb(245 196 107 / 0.16); color: #ff
   .verdicts:has(+ div) { margin-block: 0.2rem 0.6rem; }
 
   /* The panel spreads sideways, so that it stays below the ice that's asked about. */
-  .desk.guess { max-width: 62rem; }
+  .desk.guess, .desk.set { max-width: 62rem; }
 }
 
 @media (max-height: 36rem) and (max-width: 40rem) {

@@ -8,6 +8,7 @@ import ./game { Game }
 import ./page/grow_panel { GrowPanel }
 import ./page/guess_panel { GuessPanel }
 import ./page/session
+import ./page/set_panel { SetPanel }
 import ./page/stage { Stage }
 import ./world { World }
 
@@ -35,8 +36,8 @@ view Page() {
       <tabs.Tabs
         id="modes"
         aria-label="Modes"
-        items={Mode.all}
-        selected={session.settings.mode}
+        items={[Mode.grow, Mode.guess]}
+        selected={if session.settings.mode == :guess { Mode.guess } else { Mode.grow }}
         on.select={session.adjust(it => it.mode = value)}
       >
         view label(mode) { {mode.label} }
@@ -44,7 +45,11 @@ view Page() {
     </header>
     if session.has_gpu == false { <p class="alert">"This page needs WebGPU."</p> }
     <tabs.Panel id="modes" class="desk {session.settings.mode.name}">
-      if session.settings.mode == :grow { <GrowPanel/> } else { <GuessPanel/> }
+      match session.settings.mode {
+        :grow => <GrowPanel/>
+        :guess => <GuessPanel/>
+        :set => <SetPanel/>
+      }
     </tabs.Panel>
     <dialog.ConfirmDialog/>
     <toasts.ToastList/>

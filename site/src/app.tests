@@ -128,7 +128,7 @@ test "each slider ends at its limits" {
 }
 
 // The pixel of a window that shows this place in the scene.
-fn pixel_of(place: Vec2, width: Int, height: Int) -> (F64, F64) {
+pub fn pixel_of(place: Vec2, width: Int, height: Int) -> (F64, F64) {
   window = vec2(F32(width), F32(height))
   seen = camera.view_for(window.x / window.y)
   pixel = (place - seen.top_left) / seen.size * window
@@ -656,7 +656,7 @@ fn arrow_box(tilt: Int, width: Int, height: Int) -> BoundingBox {
 test "the hint is clear of every arrow, in every mode" {
   set_time_limit(5m)
   tab = open_tab("/")
-  for button in ["Steer", "Sign", "Wire", "Guess"] {
+  for button in ["Steer", "Sign", "Wire", "Set a night", "Guess"] {
     tab.click(button)
     wait(50ms)
     for (width, height) in [(800, 370), (1280, 720), (390, 760), (1000, 620), (568, 320)] {

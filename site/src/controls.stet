@@ -2,14 +2,17 @@
 // reads and moves them.
 import shading { Vec2, vec2 }
 import ./compass
+import ./forecast { Forecast }
 import ./grid { Bearing }
 import ./pieces { Kind }
 import ./sketch { margin }
 import ./weather { Weather }
 
+// Setting a night is reached from Grow, and has no tab of its own.
 pub table Mode | label: Str {
   grow         | "Grow"
   guess        | "Guess"
+  set          | "Set a night"
 }
 
 pub type Tool = wind | build(Kind) | chip | remove
@@ -34,6 +37,7 @@ pub data Controls {
   hour: Hour = :night,
   is_automatic: Bool = true,
   guess: Bearing = 0,
+  forecast: Forecast = Forecast {},
 }
   // The wind is never more than 30 degrees below the horizon, and a guess is never below it.
   where not (90 + 30 < weather.wind < 270 - 30) and not (90 < guess < 270)
@@ -75,5 +79,7 @@ pub type Order =
   | guess
   | replay
   | next_night
+  | set_night
+  | back
   | build_on_summit
   | open_link(page: Text, fragment: Text)

@@ -60,10 +60,19 @@ fn World.work_on_game(edit self, edit controls: Controls) {
 
 fn World.tick(edit self, edit controls: Controls) {
   @ticks += 1
-  if controls.mode == :grow { @studio.tick(edit controls) } else { @game_in_play().tick() }
+  match controls.mode {
+    :grow => @studio.tick(edit controls)
+    :guess => @game_in_play().tick()
+    :set => {}
+  }
 
   is_secret = controls.mode == :guess and @game_shown().phase() == :growing
-  is_night = if controls.mode == :grow { controls.hour == :night } else { is_secret }
+  is_night = match controls.mode {
+    :grow => controls.hour == :night
+    :guess => is_secret
+    :set => true
+  }
+
   @day = saturate(@day + (if is_night { -0.01 } else { 0.005 }))
   @veil = saturate(@veil + (if is_secret { 0.04 } else { -0.01 }))
 }
@@ -82,16 +91,24 @@ pub fn World.obey(edit self, order: Order, edit controls: Controls) {
 
   match order {
     :drag(stroke) if controls.mode == :guess => controls.aim(camera.bearing_at(stroke.to))
+    :drag(stroke) if controls.mode == :set => controls.forecast.drag(stroke)
+    :finish(_) | :cancel if controls.mode == :set => {}
     :drag(stroke) => @studio.drag(stroke, edit controls)
     :finish(stroke) => @studio.finish(stroke, edit controls)
     :cancel => @studio.cancel()
     :start_over => {
       @studio = Studio(@ticks)
-      controls = Controls {}
+      controls = Controls { forecast: controls.forecast }
     }
     :guess => @game_in_play().guess(controls.guess)
     :replay => @game_in_play().replay()
     :next_night => if @visit is none { @game.next_night() }
+    :set_night => {
+      // A second finger can press the button in the middle of a drag.
+      @studio.cancel()
+      controls.mode = :set
+    }
+    :back => controls.mode = :grow
     :build_on_summit => @build_on_summit(edit controls)
     :open_link(page, fragment) => @open_link(page, fragment, edit controls)
   }

@@ -132,3 +132,13 @@ test "a friend's summit can be built on once its night is solved, and not before
   expect world.studio.sketches == sent.sketches and world.studio.scene.crystal_count() == 0
   expect settings == Controls { is_automatic: false, guess: 300 }
 }
+
+test "a piece that's half drawn when a night is set is never built" {
+  var world = World(1), settings = Controls { tool: :build(:hut) }
+  stroke = Stroke { from: vec2(250, 300), to: vec2(250, 300) }
+  for order in [Order.drag(stroke), :set_night, :finish(stroke), :back, :finish(stroke)] {
+    world.obey(order, edit settings)
+  }
+
+  expect world.studio.sketches.size == 4 and settings == Controls { tool: :build(:hut) }
+}

@@ -16,6 +16,9 @@ pub fn Arrow.new(wind: Bearing, color: Rgb) -> Arrow {
 // The color of the arrow that the person steers.
 pub const amber = rgb(2.2, 0.85, 0.12)
 
+// The color of a wind that's been set, while another is chosen.
+pub const pale = rgb(0.7, 0.8, 1)
+
 pub fn draw(edit pass: RenderPass, arrows: [Arrow], light: Light) {
   radius = min(light.seen.size.x / 2 - 15, 138)
   pass.draw_quads(

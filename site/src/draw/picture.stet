@@ -6,6 +6,7 @@ import shading { Camera2d, Rgb, Vec2, black, exp, noise, rgb, transparent, vec2,
 import ../beam { Beam }
 import ../camera
 import ../controls { Controls }
+import ../forecast { Forecast }
 import ../game { Game }
 import ../pieces { Piece }
 import ../plumage { Barb }
@@ -31,10 +32,10 @@ pub fn draw(world: World, controls: Controls, canvas: HTMLCanvasElement) {
   seen = camera.view_for(F32(frame.width) / F32(frame.height))
   day = shading.smoothstep(0, 1, world.day)
   light = Light { time: world.seconds(), day, seen, pixel: seen.size.y / F32(frame.height) }
-  extras = if controls.mode == :grow {
-    studio_extras(world.studio, controls)
-  } else {
-    game_extras(world.game_shown(), controls)
+  extras = match controls.mode {
+    :grow => studio_extras(world.studio, controls)
+    :guess => game_extras(world.game_shown(), controls)
+    :set => forecast_extras(world.studio, controls.forecast)
   }
 
   lamps = gpu.Buffer.of(extras.pieces.filter_map(piece => piece.lamp))
@@ -95,6 +96,17 @@ fn studio_extras(studio: Studio, controls: Controls) -> Extras {
     draft: studio.drafted()?.drawn() else [],
     arrows: if controls.hour == :night { [Arrow(controls.weather.wind, dial.amber)] } else { [] },
   }
+}
+
+// The chosen wind's arrow is drawn last, to lie over the others.
+fn forecast_extras(studio: Studio, forecast: Forecast) -> Extras {
+  var arrows = List<Arrow>()
+  for k, wind in forecast.winds {
+    if k != forecast.chosen { arrows.push(Arrow(wind.from, dial.pale)) }
+  }
+
+  arrows.push(Arrow(forecast.wind().from, dial.amber))
+  Extras { pieces: studio.scene.pieces, barbs: [], arrows }
 }
 
 // The game shows no droplets, since they'd give the wind away.

@@ -40,7 +40,9 @@ test "a round's picture has no fog, and no arrow or color for a wind until it's 
   expect solved.dyes == dyes and solved.arrows == arrows and arrows.size == 2
 }
 
-fn seen(game: Game) -> Extras { game_extras(game, Controls { mode: :guess }) }
+const in_guess = Controls { mode: :guess }
+
+fn seen(game: Game) -> Extras { game_extras(game, in_guess) }
 
 // The wind that froze each of these barbs.
 fn winds_of(game: Game, barbs: [Span]) -> List<Bearing> {

@@ -69,6 +69,7 @@ pub view GrowPanel() {
       />
       "Automatic"
     </label>
+    <button class="small" on.click={session.send(:set_night)}>"Set a night"</button>
   </div>
 }
 

@@ -1,0 +1,83 @@
+// The winds that a person is setting for a friend.
+import shading { Vec2 }
+import ./camera
+import ./compass { degrees_between }
+import ./controls { Stroke, widest_guess }
+import ./grid { Bearing }
+import ./puzzle { Seconds, Wind, Winds, fewest_winds }
+import ./riddles { most_winds }
+
+const usual_seconds = 8
+
+// A press this many degrees from an arrow, or fewer, is on it.
+const arrow_reach = 7
+
+// A drag or a slider changes the wind that's `chosen`.
+pub data Forecast {
+  winds: Winds = [
+    Wind { from: 300, seconds: usual_seconds },
+    Wind { from: 45, seconds: usual_seconds },
+  ],
+  chosen: Size = 0,
+} where chosen < winds.size
+
+pub fn Forecast.wind(self) -> Wind { @winds[@chosen] }
+
+pub fn Forecast.aim(edit self, from: Bearing) {
+  claim @winds
+    == (old @winds).with_item_at(@chosen, Wind { ..old @wind(), from: compass.limited(from, 90) })
+
+  @winds[@chosen].from = compass.limited(from, widest_guess)
+}
+
+pub fn Forecast.set_length(edit self, seconds: Seconds) { @winds[@chosen].seconds = seconds }
+
+pub fn Forecast.drag(edit self, stroke: Stroke) {
+  if stroke.to == stroke.from { @press(stroke.to) } else { @aim(camera.bearing_at(stroke.to)) }
+}
+
+// A press on another wind's arrow chooses it, and moves nothing. Any other aims the chosen wind.
+fn Forecast.press(edit self, at: Vec2) {
+  bearing = camera.bearing_at(at)
+  var nearest = @chosen
+  for k, wind in @winds {
+    if degrees_between(wind.from, bearing) < degrees_between(@winds[nearest].from, bearing) {
+      nearest = k
+    }
+  }
+
+  is_on_arrow =
+    camera.is_near_ring(at) and degrees_between(@winds[nearest].from, bearing) <= arrow_reach
+  if is_on_arrow and nearest != @chosen { @chosen = nearest } else { @aim(bearing) }
+}
+
+pub fn Forecast.can_add(self) -> Bool { @winds.size < most_winds }
+
+pub fn Forecast.can_remove(self) -> Bool { @winds.size > fewest_winds }
+
+// The new wind blows last, from where there's most room.
+pub fn Forecast.add(edit self) {
+  claim @winds.size == min(old @winds.size + 1, 4) and (old @winds).is_prefix_of(@winds)
+
+  if not @can_add() { return }
+  var from: Bearing = 0
+  for tilt in -widest_guess..=widest_guess by 15 {
+    invariant from <= 90 or from >= 270
+
+    if @room_at(compass.from_tilt(tilt)) > @room_at(from) { from = compass.from_tilt(tilt) }
+  }
+
+  self = Forecast { chosen: @winds.size, winds: @winds + [Wind { from, seconds: usual_seconds }] }
+}
+
+fn Forecast.room_at(self, from: Bearing) -> Int {
+  @winds.map(wind => degrees_between(wind.from, from)).min() else panic("there's no wind")
+}
+
+pub fn Forecast.remove(edit self) {
+  claim @winds == if old @winds.size > 2 { (old @winds).without(old @chosen) } else { old @winds }
+
+  if not @can_remove() { return }
+  winds = @winds[..@chosen] + @winds[@chosen + 1..]
+  self = Forecast { chosen: min(@chosen, winds.size - 1), winds }
+}
