@@ -78,10 +78,12 @@ header [role=tablist] { pointer-events: auto; padding: 0 0.9rem; border-radius: 
 .verdicts { display: grid; grid-template-columns: repeat(auto-fit, minmax(9rem, 1fr)); gap: 0.3rem; margin: 0; padding: 0; }
 .verdicts li { display: grid; margin: 0; padding-left: 0.5rem; border-left: 3px solid; font-size: 0.8rem; line-height: 1.15; }
 .verdicts b { font-weight: 500; }
-.verdicts li:nth-child(1) { color: #6ce4ff; }
-.verdicts li:nth-child(2) { color: #ff80b0; }
-.verdicts li:nth-child(3) { color: #62e86c; }
-.verdicts li:nth-child(4) { color: #ffe04a; }
+.desk .layer-1, .verdicts li:nth-child(1) { color: #6ce4ff; }
+.desk .layer-2, .verdicts li:nth-child(2) { color: #ff80b0; }
+.desk .layer-3, .verdicts li:nth-child(3) { color: #62e86c; }
+.desk .layer-4, .verdicts li:nth-child(4) { color: #ffe04a; }
+.desk .mark { padding-left: 0.3rem; border-left: 0.7rem solid; font-size: 0.8rem; }
+.desk .faint { border-color: #8c8c8c; }
 .gust { display: inline-block; padding-left: 0.5rem; border-left: 0.7rem solid #8c8c8c; }
 
 .desk label:has([role=switch]) { gap: 0.4rem; }

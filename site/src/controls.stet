@@ -80,6 +80,7 @@ pub type Order =
   | replay
   | next_night
   | set_night
+  | try_night(page: Text)
   | back
   | build_on_summit
   | open_link(page: Text, fragment: Text)

@@ -1,7 +1,7 @@
 // The second mode: one guessing round after another, with a running score.
 import random { Rng }
 import ./grid { Bearing }
-import ./night { Night }
+import ./night { Night, droplets_per_frame }
 import ./pieces { Piece }
 import ./plumage { Barb }
 import ./riddles
@@ -23,8 +23,6 @@ pub data Report {
   possible_score: Int = 0,
 }
 
-// A frame moves about this many droplets of a secret night, so that the page stays lively.
-const droplets_per_frame = 24_000
 const replay_ticks = 480
 
 // The round is private, since it has the answers. The page gets only the report, the sculpture, the
@@ -96,9 +94,7 @@ pub fn Game.work(edit self) {
   var done = 0
   while done < droplets_per_frame and @phase() == :growing {
     @round.tick()
-
-    // The air takes about as long to move as 500 droplets.
-    done += @round.night.scene.storm.aloft.size + 500
+    done += @round.night.effort()
   }
 }
 

@@ -95,6 +95,12 @@ pub fn Night.percent_done(self) -> Int {
   (@spell * 100 + min(@ticks * 100 / (Int(spell.ticks) + 200), 100)) / @spells.size
 }
 
+// A frame moves about this many droplets of a night, so that the page stays lively.
+pub const droplets_per_frame = 24_000
+
+// What a tick costs, in droplets. The air takes about as long to move as 500 of them.
+pub fn Night.effort(self) -> Int { @scene.storm.aloft.size + 500 }
+
 // How many of the spells so far left too little to ask about.
 pub fn Night.faint_count(self) -> Int { @spell - @layers.size }
 

@@ -7,6 +7,7 @@ import ./link
 import ./puzzle { Puzzle, fewest_winds }
 import ./scene { Scene }
 import ./studio { Studio }
+import ./trial { Trial }
 
 pub const ticks_per_second = 60
 
@@ -20,6 +21,7 @@ pub type World {
   pub readonly studio: Studio,
   game: Game,
   visit: Visit? = none,
+  pub readonly trial: Trial? = none,
   pub readonly is_link_damaged: Bool = false,
   pub readonly day: F32 = 0,
   pub readonly veil: F32 = 0,
@@ -46,8 +48,22 @@ pub fn World.run_frame(edit self, ticks: Int, edit controls: Controls) {
       or (old controls.hour == :thaw and controls == Controls { ..old controls, hour: :night })
   }
 
-  if controls.mode == :guess { @work_on_game(edit controls) }
+  @withdraw_stale_trial(controls)
+  match controls.mode {
+    :grow => {}
+    :guess => @work_on_game(edit controls)
+    :set => if edit @trial is some(tried) { tried.work() }
+  }
+
   for _ in 0..ticks { @tick(edit controls) }
+}
+
+fn World.withdraw_stale_trial(edit self, controls: Controls) {
+  if @trial is some(tried)
+      and (tried.puzzle.winds != controls.forecast.winds
+        or tried.puzzle.sketches != @studio.sketches) {
+    @trial = none
+  }
 }
 
 // Only the morning can show that a hand-made link has too little to ask about.
@@ -66,11 +82,16 @@ fn World.tick(edit self, edit controls: Controls) {
     :set => {}
   }
 
-  is_secret = controls.mode == :guess and @game_shown().phase() == :growing
+  is_secret = match controls.mode {
+    :grow => false
+    :guess => @game_shown().phase() == :growing
+    :set => @trial is some(tried) and tried.is_growing()
+  }
+
   is_night = match controls.mode {
     :grow => controls.hour == :night
     :guess => is_secret
-    :set => true
+    :set => @trial is not some(tried) or tried.morning() is none
   }
 
   @day = saturate(@day + (if is_night { -0.01 } else { 0.005 }))
@@ -108,10 +129,21 @@ pub fn World.obey(edit self, order: Order, edit controls: Controls) {
       @studio.cancel()
       controls.mode = :set
     }
+    :try_night(page) => @try_night(page, controls)
     :back => controls.mode = :grow
     :build_on_summit => @build_on_summit(edit controls)
     :open_link(page, fragment) => @open_link(page, fragment, edit controls)
   }
+
+  @withdraw_stale_trial(controls)
+}
+
+// A second press doesn't start a trial over while it grows.
+fn World.try_night(edit self, page: Str, controls: Controls) {
+  @withdraw_stale_trial(controls)
+  if @trial is some(tried) and tried.is_growing() { return }
+  puzzle = Puzzle { sketches: @studio.sketches, winds: controls.forecast.winds, seed: @ticks }
+  @trial = Trial(puzzle, page)
 }
 
 fn World.build_on_summit(edit self, edit controls: Controls) {

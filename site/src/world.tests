@@ -1,9 +1,11 @@
 import shading { vec2 }
 import ./compass
-import ./controls { Stroke }
+import ./controls { Stroke, Tool }
+import ./forecast { Forecast }
 import ./grid
 import ./puzzle { on_the_station }
 import ./sketch
+import ./weather { Weather }
 
 // A place in the scene or well beyond it, as a window of an odd shape may show.
 data Spot { x: u8, y: u8 }
@@ -141,4 +143,118 @@ test "a piece that's half drawn when a night is set is never built" {
   }
 
   expect world.studio.sketches.size == 4 and settings == Controls { tool: :build(:hut) }
+}
+
+fn World.trace(edit self, tool: Tool, path: [shading.Vec2], edit settings: Controls) {
+  settings.tool = tool
+  for to in path { @obey(:drag(Stroke { from: path[0], to }), edit settings) }
+  @obey(:finish(Stroke { from: path[0], to: path[path.size - 1] }), edit settings)
+}
+
+fn World.begin_trial(edit self, edit settings: Controls) {
+  @obey(:set_night, edit settings)
+  @obey(:try_night(link.page), edit settings)
+  @run_frame(1, edit settings)
+}
+
+// Returns the part of the trial's link that follows the #.
+fn World.end_trial(edit self, edit settings: Controls, ticks: Int = 1) -> Text {
+  while @trial?.outcome() is some(:growing(_)) { @run_frame(ticks, edit settings) }
+  some(:morning(_, some(address))) = @trial?.outcome() else panic("there's no link")
+  address.cut('#').1 else panic("it has no fragment")
+}
+
+test "changing a wind or a piece withdraws a trial for good, and nothing else does" {
+  set_time_limit(3m)
+  (change, is_over) =
+    (each("nothing", "length", "direction", "add", "hut", "remove"), each(false, true))
+  var world = World(1), settings = Controls {}
+  world.begin_trial(edit settings)
+  if is_over { _ = world.end_trial(edit settings) }
+
+  before = copy settings.forecast
+  match change {
+    "length" => settings.forecast.set_length(9)
+    "direction" => world.trace(:wind, [vec2(360, 200)], edit settings)
+    "add" => settings.forecast.add()
+    else => {
+      settings.forecast.chosen = 1
+      world.obey(:back, edit settings)
+      world.trace(:chip, [vec2(360, 190)], edit settings)
+      if change == "hut" { world.trace(:build(:hut), [vec2(270, 380)], edit settings) }
+      if change != "nothing" { world.trace(:remove, [vec2(270, 380)], edit settings) }
+    }
+  }
+
+  world.run_frame(1, edit settings)
+  settings.forecast = before
+  world.obey(:set_night, edit settings)
+  world.run_frame(1, edit settings)
+  expect (world.trial is none) == (change != "nothing")
+}
+
+const loop_middle = vec2(300, 220)
+
+// One guess has been made, and Grow has a closed loop of wire, a hut and some ice.
+fn busy_world(edit settings: Controls) -> World {
+  var world = World(1)
+  settings.mode = :guess
+  world.wait_for_morning(edit settings)
+  world.guess(300, edit settings)
+  settings.mode = :grow
+  loop_path = List.filled_by(22, k => loop_middle + shading.direction(F32(k) * 0.3) * 30)
+  world.trace(:build(:wire), loop_path, edit settings)
+  world.trace(:build(:hut), [vec2(400, 380)], edit settings)
+  settings.weather = Weather { wind: 80, wetness: 20, coarseness: 5 }
+  world.run_frame(200, edit settings)
+  world
+}
+
+test "setting and trying a night change nothing in Grow or the game" {
+  var settings = Controls {}
+  var world = busy_world(edit settings)
+  (before, settings_before) = (copy world, copy settings)
+  world.obey(:set_night, edit settings)
+  world.trace(settings.tool, [vec2(250, 300), vec2(250, 200)], edit settings)
+  world.begin_trial(edit settings)
+  _ = world.end_trial(edit settings)
+  world.obey(:back, edit settings)
+  (now, then) = (world.studio.scene, before.studio.scene)
+  expect now.pieces == then.pieces and now.storm.summit.crystals == then.storm.summit.crystals
+  expect now.storm.aloft == then.storm.aloft and now.storm.tally() == then.storm.tally()
+  expect world.game.report() == before.game.report() and world.game.report().verdicts.size == 1
+  expect settings.forecast != Forecast {}
+  expect settings == Controls { ..settings_before, forecast: settings.forecast }
+}
+
+test "a friend gets the trial's ice, at any frame rate and whatever they played before" {
+  set_time_limit(3m)
+  var settings = Controls {}
+  var world = busy_world(edit settings)
+  world.begin_trial(edit settings)
+  fragment = world.end_trial(edit settings, ticks: 2)
+  tried = world.trial?.morning() else panic("it isn't morning")
+
+  var theirs = Controls {}
+  var friend = if each(false, true) { busy_world(edit theirs) } else { World(2) }
+  friend.obey(:open_link(link.page, fragment), edit theirs)
+  friend.wait_for_morning(edit theirs, ticks: each(0, 6))
+  played = game.secret_round(friend.game_shown()).night
+  expect played.scene.storm.summit.crystals == tried.scene.storm.summit.crystals
+  expect played.layers == tried.layers
+    and friend.game_shown().barbs_shown() == tried.scene.plumage.barbs
+  expect friend.game_shown().sculpture() == world.studio.scene.pieces
+
+  distances =
+    tried.scene.storm.summit.crystals.map(one => (one.cell.center() - loop_middle).length())
+  expect distances.count(away => away < 29) == 0 and distances.count(away => away < 40) > 300
+
+  // They build on it, take the hut away, and set a night on what's left.
+  for wind in [300, 45] { friend.guess(wind, edit theirs) }
+  friend.obey(:build_on_summit, edit theirs)
+  friend.trace(:remove, [vec2(385, 370)], edit theirs)
+  expect friend.studio.scene.pieces == world.studio.scene.pieces[..5]
+  friend.begin_trial(edit theirs)
+  expect link.open(link.page, friend.end_trial(edit theirs)) is :night(again)
+    and again.sketches == world.studio.sketches[..5]
 }

@@ -8,6 +8,7 @@ import ../camera
 import ../controls { Controls }
 import ../forecast { Forecast }
 import ../game { Game }
+import ../night { Layer, Night }
 import ../pieces { Piece }
 import ../plumage { Barb }
 import ../riddles { most_winds }
@@ -35,7 +36,7 @@ pub fn draw(world: World, controls: Controls, canvas: HTMLCanvasElement) {
   extras = match controls.mode {
     :grow => studio_extras(world.studio, controls)
     :guess => game_extras(world.game_shown(), controls)
-    :set => forecast_extras(world.studio, controls.forecast)
+    :set => setting_extras(world, controls.forecast)
   }
 
   lamps = gpu.Buffer.of(extras.pieces.filter_map(piece => piece.lamp))
@@ -87,6 +88,11 @@ fn Extras.white_spans(self) -> List<Span> {
   spans.gaps(@gusts + @dyes.map(dye => dye.span), @barbs.size)
 }
 
+fn Extras.uncover(edit self, layer: Layer, color: Rgb) {
+  @dyes.push(Dye { span: layer.span(), color })
+  @arrows.push(Arrow(layer.wind, color * 1.6))
+}
+
 fn studio_extras(studio: Studio, controls: Controls) -> Extras {
   Extras {
     pieces: studio.scene.pieces,
@@ -96,6 +102,27 @@ fn studio_extras(studio: Studio, controls: Controls) -> Extras {
     draft: studio.drafted()?.drawn() else [],
     arrows: if controls.hour == :night { [Arrow(controls.weather.wind, dial.amber)] } else { [] },
   }
+}
+
+fn setting_extras(world: World, forecast: Forecast) -> Extras {
+  if world.trial is some(tried) and tried.morning() is some(night) {
+    morning_extras(night)
+  } else {
+    forecast_extras(world.studio, forecast)
+  }
+}
+
+// A trial's layers are colored in the order that they blew.
+fn morning_extras(night: Night) -> Extras {
+  barbs = night.scene.plumage.barbs
+  var extras = Extras {
+    pieces: night.scene.pieces,
+    barbs,
+    gusts: spans.gaps(night.layers.map(layer => layer.span()), barbs.size),
+  }
+
+  for k, layer in night.layers { extras.uncover(layer, layer_colors[k]) }
+  extras
 }
 
 // The chosen wind's arrow is drawn last, to lie over the others.
@@ -137,8 +164,7 @@ fn game_extras(game: Game, controls: Controls) -> Extras {
       extras.dyes[j].span == game.report().verdicts[j].layer.span()
     }
 
-    extras.dyes.push(Dye { span: verdict.layer.span(), color: layer_colors[k] })
-    extras.arrows.push(Arrow(verdict.layer.wind, layer_colors[k] * 1.6))
+    extras.uncover(verdict.layer, layer_colors[k])
   }
 
   if game.phase() == :guessing { extras.arrows.push(Arrow(controls.guess, dial.amber)) }

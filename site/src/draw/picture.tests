@@ -2,6 +2,7 @@ import ../compass { degrees_between }
 import ../game { morning_of, secret_round }
 import ../grid { Bearing }
 import ../night { is_in_plain_view }
+import ../puzzle
 
 const style: [u8] = embed "../../style.css"
 
@@ -90,6 +91,27 @@ test "a night whose winds all left enough has no gray ice" {
   game = morning_of(5, 1)
   expect game.report().visible_winds == 4 and not game.report().has_gust_ice
   expect gray_winds(game).is_empty() and white_winds(game).size == game.barbs_shown().size
+}
+
+test "a trial's layers have their colors and arrows in the order that they blew, and a gust has neither" {
+  night = puzzle.morning_of(puzzle.on_the_station([(45, 8), (0, 1), (-60, 8)]))
+  extras = morning_extras(night)
+  crystals = night.scene.storm.summit.crystals
+  expect extras.arrows == [Arrow(45, layer_colors[0] * 1.6), Arrow(300, layer_colors[1] * 1.6)]
+  expect extras.dyes.map(dye => (crystals[dye.span.from].wind, dye.color))
+    == [(45, layer_colors[0]), (300, layer_colors[1])]
+  expect extras.gusts.flat_map(gust => crystals[gust.from..gust.to])
+    == crystals.filter(crystal => crystal.wind == 0)
+  expect extras.barbs.size == crystals.size and extras.white_spans().is_empty()
+}
+
+test "while winds are set, the pieces are bare and each wind has an arrow" {
+  world = World(1)
+  expect setting_extras(world, Forecast {}) == Extras {
+    pieces: world.studio.scene.pieces,
+    barbs: [],
+    arrows: [Arrow(45, dial.pale), Arrow(300, dial.amber)],
+  }
 }
 
 // A color's place on the color wheel, in degrees. It fails for one that's near to gray or white.

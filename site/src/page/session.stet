@@ -8,6 +8,7 @@ import ../controls { Controls, Order, Stroke }
 import ../draw/picture
 import ../game { Report }
 import ../storm { Tally }
+import ../trial { Outcome }
 import ../world { World }
 
 const tick_ms = 1000.0 / F64(world.ticks_per_second)
@@ -16,6 +17,7 @@ pub var has_gpu: Bool? = none
 pub var settings = Controls {}
 pub var tally = Tally {}
 pub var report = Report {}
+pub var outcome = Outcome.untried
 pub var is_friends_night = false
 pub var is_link_damaged = false
 
@@ -64,7 +66,7 @@ fn drag_by(hand: Hand) -> Drag? {
 }
 
 // The page's own address, which a link to it begins with.
-fn page_address() -> Text { "{window.origin}{router.url.cut('#').0.cut('?').0}" }
+pub fn page_address() -> Text { "{window.origin}{router.url.cut('#').0.cut('?').0}" }
 
 // A link that's pasted over the address doesn't reload the page.
 task follow_address {
@@ -114,6 +116,7 @@ fn advance(edit world: World, ticks: Int) {
   @settings = current
   @tally = world.studio.scene.storm.tally()
   @report = world.game_shown().report()
+  @outcome = world.trial?.outcome() else :untried
   @is_friends_night = world.is_friends_night()
   @is_link_damaged = world.is_link_damaged
 }

@@ -4,6 +4,8 @@ import widgets/tabs
 import ../compass
 import ../controls { widest_guess }
 import ../puzzle { longest_wind }
+import ../riddles { closest_winds }
+import ../trial { NamedWind, Outcome }
 import ./session
 import ./wind_slider { WindSlider }
 
@@ -22,15 +24,53 @@ pub view SetPanel() {
     view label(k) { <WindLabel place={k}/> }
   </tabs.Tabs>
   <tabs.Panel id="winds" class="wind"><WindFields/></tabs.Panel>
+  <TrialControls/>
+}
+
+view TrialControls() {
+  <p role="status">{news(session.outcome)}</p>
   <div class="spread">
     <button on.click={session.send(:back)}>"Back"</button>
+    if session.outcome is :growing(percent) {
+      <progress aria-label="The night so far" max="100" value={percent}></progress>
+    }
+    <button
+      class="primary"
+      aria-disabled={session.outcome is :growing(_)}
+      on.click={session.send(:try_night(session.page_address()))}
+    >
+      "Try it"
+    </button>
   </div>
 }
+
+fn news(outcome: Outcome) -> Text {
+  match outcome {
+    :untried => "Try the night to get a link for a friend."
+    :refused(:too_close(one, other)) => "Winds {name_of(one)} and {name_of(other)} are less than {closest_winds}° apart. Move one of them."
+    :refused(:too_big) => "This summit won't fit in a link. Go back and remove some pieces or wire."
+    :growing(_) => "Your night is growing inside the cloud…"
+    :morning(is_asked, some(_)) =>
+      "Your friend will be asked for {is_asked.count(asked => asked)} winds."
+    :morning(_, none) => "No link: fewer than two winds left enough ice. Try longer winds, or build more in the middle."
+  }
+}
+
+fn name_of(wind: NamedWind) -> Text { "{wind.number} ({compass.describe(wind.from)})" }
 
 view WindLabel(place: Int) {
   wind = session.settings.forecast.winds.get(place) else return
 
   <span>"{place + 1}. {compass.describe(wind.from)}, {wind.seconds} s"</span>
+  if session.outcome is :morning(is_asked, _) and is_asked.get(place) is some(asked) {
+    if asked {
+      <small class="mark layer-{is_asked[..place].count(earlier => earlier) + 1}">
+        "asked about"
+      </small>
+    } else {
+      <small class="mark faint">"too faint to ask about"</small>
+    }
+  }
 }
 
 view WindFields() {

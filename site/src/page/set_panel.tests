@@ -1,4 +1,4 @@
-import test_tabs { BrowserTab, css, open_tab, wait }
+import test_tabs { BrowserTab, becomes_true, css, open_tab, role, wait }
 import ../app { pixel_of }
 import ../camera
 import ../compass
@@ -80,4 +80,39 @@ test "the winds outlast Back and Start over, but not a reload" {
   tab.reload()
   press(tab, "Set a night")
   expect winds(tab) == ["1. west, 30° up, 8 s", "2. east, 45° up, 8 s"]
+}
+
+fn news_in(tab: BrowserTab) -> Text { tab.texts(role(:status))[0] }
+
+fn marks(tab: BrowserTab) -> List<Text> { tab.texts(css(".mark")) }
+
+fn try_it(tab: BrowserTab) {
+  press(tab, "Try it")
+  expect tab.is_visible(role(:progressbar)) and marks(tab).is_empty()
+  expect becomes_true(60s, () => not tab.is_visible(role(:progressbar)))
+}
+
+test "winds that are 39 degrees apart are refused by name, and at 40 the trial runs" {
+  set_time_limit(3m)
+  tab = open_setting()
+  set_winds(tab, [(-60, 8), (-21, 8)])
+  press(tab, "Try it")
+  expect news_in(tab)
+    == "Winds 1 (west, 30° up) and 2 (west, 69° up) are less than 40° apart. Move one of them."
+  expect not tab.is_visible(role(:progressbar))
+
+  tab.type("Direction", "-20")
+  try_it(tab)
+  expect marks(tab) == ["asked about", "asked about"]
+}
+
+test "a faint wind is marked, and takes no color" {
+  set_time_limit(3m)
+  tab = open_setting()
+  set_winds(tab, [(-60, 8), (0, 1), (45, 8)])
+  try_it(tab)
+  expect marks(tab) == ["asked about", "too faint to ask about", "asked about"]
+  expect tab.is_visible(css(":nth-child(1) > .layer-1"))
+    and tab.is_visible(css(":nth-child(3) > .layer-2"))
+  expect news_in(tab) == "Your friend will be asked for 2 winds."
 }

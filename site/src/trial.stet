@@ -1,0 +1,70 @@
+// A night that its setter tries out, which has to go well before there's a link to it.
+import ./grid { Bearing }
+import ./link
+import ./night { Night, droplets_per_frame }
+import ./puzzle { Puzzle, fewest_winds }
+
+// A wind's number counts from 1.
+pub data NamedWind { number: Int, from: Bearing }
+
+pub type Refusal = too_close(NamedWind, NamedWind) | too_big
+
+// What the setter is told. `is_asked` has an answer for each wind.
+pub type Outcome =
+  | untried
+  | refused(Refusal)
+  | growing(percent: Int)
+  | morning(is_asked: List<Bool>, link: Text?)
+
+data Run { night: Night, link: Text }
+
+type Stage = refused(Refusal) | begun(Run)
+
+pub type Trial { pub readonly puzzle: Puzzle, stage: Stage }
+
+// `page` is the page's address, with no query or fragment.
+pub fn Trial.new(take puzzle: Puzzle, page: Str) -> Trial {
+  stage: Stage = if puzzle.close_winds() is some((earlier, later)) {
+    :refused(:too_close(name_wind(puzzle, earlier), name_wind(puzzle, later)))
+  } else if link.to(page, puzzle) is some(address) {
+    :begun(Run { night: puzzle.night(), link: address })
+  } else {
+    :refused(:too_big)
+  }
+
+  Trial { puzzle, stage }
+}
+
+fn name_wind(puzzle: Puzzle, place: Size) -> NamedWind {
+  NamedWind { number: place + 1, from: puzzle.winds[place].from }
+}
+
+// Moves the night on by one frame's worth of work.
+pub fn Trial.work(edit self) {
+  if edit @stage is :begun(run) {
+    var done = 0
+    while done < droplets_per_frame and not run.night.is_over() {
+      run.night.tick()
+      done += run.night.effort()
+    }
+  }
+}
+
+pub fn Trial.is_growing(self) -> Bool { @stage is :begun(run) and not run.night.is_over() }
+
+// The night, once it's over.
+pub fn Trial.morning(self) -> read Night? {
+  if @stage is :begun(run) and run.night.is_over() { run.night } else { none }
+}
+
+pub fn Trial.outcome(self) -> Outcome {
+  match @stage {
+    :refused(why) => :refused(why)
+    :begun(run) if not run.night.is_over() => :growing(run.night.percent_done())
+    :begun(run) => {
+      layers = run.night.layers
+      is_asked = @puzzle.winds.map(wind => layers.any(layer => layer.wind == wind.from))
+      :morning(is_asked, if layers.size >= fewest_winds { run.link } else { none })
+    }
+  }
+}

@@ -1,0 +1,26 @@
+import shading { vec2 }
+import ./puzzle { on_the_station }
+import ./sketch { Sketch }
+
+fn outcome_of(puzzle: Puzzle) -> Outcome {
+  var trial = Trial(puzzle, link.page)
+  while trial.is_growing() {
+    expect trial.outcome() is :growing(_) and trial.morning() is none
+    trial.work()
+  }
+
+  trial.outcome()
+}
+
+test "there's a link just when two winds are asked about" {
+  with_a_gust = on_the_station([(-60, 8), (0, 1), (45, 8)])
+  expect outcome_of(with_a_gust) == :morning([true, false, true], link.to(link.page, with_a_gust))
+  expect outcome_of(on_the_station([(-60, 8), (45, 1)])) == :morning([true, false], none)
+  expect outcome_of(Puzzle { ..link.opening(), sketches: [] }) is :morning([false, _], none)
+}
+
+test "a summit that doesn't fit is refused before anything grows" {
+  hut = Sketch(:hut, [vec2(300, 300), vec2(300, 300)])
+  trial = Trial(Puzzle { ..link.opening(), sketches: List.filled(130, hut) }, link.page)
+  expect trial.outcome() == :refused(:too_big) and not trial.is_growing()
+}
