@@ -72,7 +72,8 @@ header [role=tablist] { pointer-events: auto; padding: 0 0.9rem; border-radius: 
   border: 0; border-radius: 8px; box-shadow: none; background: rgb(190 215 255 / 0.07); color: inherit; font-size: 0.85rem; line-height: 1.15;
 }
 .winds [role=tab][aria-selected=true] { background: rgb(245 196 107 / 0.16); color: #ffd98c; box-shadow: inset 0 0 0 1px; }
-.desk .wind { display: grid; grid-template-columns: minmax(0, 3fr) minmax(0, 2fr) auto auto; align-items: center; gap: 0 0.7rem; margin: 0; padding: 0; }
+.desk input[readonly] { flex: 1; width: 0; text-overflow: ellipsis; user-select: text; }
+.desk .wind { display: grid; grid-template-columns: minmax(0, 8fr) minmax(0, 7fr) auto auto; align-items: center; gap: 0 0.7rem; margin: 0; padding: 0; }
 
 /* These are the colors of the layers in the picture. */
 .verdicts { display: grid; grid-template-columns: repeat(auto-fit, minmax(9rem, 1fr)); gap: 0.3rem; margin: 0; padding: 0; }

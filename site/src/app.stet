@@ -5,12 +5,15 @@ import widgets/tabs
 import widgets/toasts
 import ./controls { Mode }
 import ./game { Game }
+import ./page/copier { BrowserCopier, Copier }
 import ./page/grow_panel { GrowPanel }
 import ./page/guess_panel { GuessPanel }
 import ./page/session
 import ./page/set_panel { SetPanel }
 import ./page/stage { Stage }
 import ./world { World }
+
+with Copier = BrowserCopier {}
 
 // Nothing but the player's order uncovers a wind.
 claim never uses Game.guess except [World.obey]

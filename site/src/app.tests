@@ -9,7 +9,7 @@ import ./ground
 with test_tabs
 
 // At this size a pixel is a cell, and the window's corner is at (30, 80) in the scene.
-fn open_world() -> BrowserTab {
+pub fn open_world() -> BrowserTab {
   tab = open_blank_tab()
   tab.add_gpu()
   tab.resize(660, 420)
@@ -21,7 +21,7 @@ fn open_world() -> BrowserTab {
 }
 
 // Only the last few frames are drawn, since a test's GPU is slow.
-fn pass_time(tab: BrowserTab, time: Duration) {
+pub fn pass_time(tab: BrowserTab, time: Duration) {
   tab.set_gpu_drawing(false)
   wait(time)
   tab.set_gpu_drawing(true)
@@ -29,7 +29,7 @@ fn pass_time(tab: BrowserTab, time: Duration) {
 }
 
 // x and y are a place in the scene.
-fn color(tab: BrowserTab, x: Int, y: Int) -> TestColor {
+pub fn color(tab: BrowserTab, x: Int, y: Int) -> TestColor {
   tab.color_at(css("canvas"), F64(x - 30), F64(y - 80))
 }
 
@@ -400,9 +400,9 @@ fn columns_with(points: [(Int, TestColor)], passes: fn(TestColor) -> Bool) -> Li
   points.filter(seen => passes(seen.1)).map(seen => seen.0)
 }
 
-fn is_cyan(seen: TestColor) -> Bool { Int(seen.g) > Int(seen.r) + 40 and seen.g > 130 }
+pub fn is_cyan(seen: TestColor) -> Bool { Int(seen.g) > Int(seen.r) + 40 and seen.g > 130 }
 
-fn is_pink(seen: TestColor) -> Bool { Int(seen.r) > Int(seen.g) + 65 and seen.b > seen.g }
+pub fn is_pink(seen: TestColor) -> Bool { Int(seen.r) > Int(seen.g) + 65 and seen.b > seen.g }
 
 // Drags the arrow to a place and guesses, and returns the tilt of the page's answer.
 fn guess_at(tab: BrowserTab, place: (Int, Int)) -> Int {
@@ -580,7 +580,7 @@ fn spread_of(seen: TestColor) -> Int {
 
 fn is_gray(seen: TestColor) -> Bool { spread_of(seen) < 12 and 90 < seen.g < 170 }
 
-fn is_white(seen: TestColor) -> Bool { spread_of(seen) < 40 and seen.g > 185 }
+pub fn is_white(seen: TestColor) -> Bool { spread_of(seen) < 40 and seen.g > 185 }
 
 // A line of points through the ice that's on the ground.
 fn along_ground(tab: BrowserTab) -> List<TestColor> {

@@ -1,4 +1,5 @@
 // The controls for setting a night for a friend.
+import browser
 import icons { Icon }
 import widgets/tabs
 import ../compass
@@ -6,6 +7,7 @@ import ../controls { widest_guess }
 import ../puzzle { longest_wind }
 import ../riddles { closest_winds }
 import ../trial { NamedWind, Outcome }
+import ./copier { Copier }
 import ./session
 import ./wind_slider { WindSlider }
 
@@ -27,19 +29,53 @@ pub view SetPanel() {
   <TrialControls/>
 }
 
+data Copying { link: Text, did_work: Bool }
+
 view TrialControls() {
-  <p role="status">{news(session.outcome)}</p>
+  var copying: Copying? = none
+  live link: Text? = if session.outcome is :morning(_, made) { made } else { none }
+
+  action copy_link(address: Text) {
+    skip if running
+
+    @copying = Copying { did_work: await Copier.put(address) is :copied, link: address }
+  }
+
+  <p role="status">
+    {news(session.outcome)}
+    if @copying is some(last) and last.link == @link {
+      " "
+      <b>
+        if last.did_work { "Copied." } else { "Couldn't copy it. Select the link and copy that." }
+      </b>
+    }
+  </p>
   <div class="spread">
     <button on.click={session.send(:back)}>"Back"</button>
     if session.outcome is :growing(percent) {
       <progress aria-label="The night so far" max="100" value={percent}></progress>
     }
+    if @link is some(address) {
+      <input
+        readonly
+        aria-label="Link"
+        value={address}
+        on.mount={element.on_click(_ => element.select())}
+      />
+    }
+    // One button does both jobs, so that it keeps the focus.
     <button
       class="primary"
       aria-disabled={session.outcome is :growing(_)}
-      on.click={session.send(:try_night(session.page_address()))}
+      on.click={
+        if @link is some(address) {
+          copy_link(address)
+        } else {
+          session.send(:try_night(session.page_address()))
+        }
+      }
     >
-      "Try it"
+      if @link is none { "Try it" } else { "Copy link" }
     </button>
   </div>
 }

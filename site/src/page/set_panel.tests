@@ -1,7 +1,9 @@
-import test_tabs { BrowserTab, becomes_true, css, open_tab, role, wait }
-import ../app { pixel_of }
+import shading { vec2 }
+import test_tabs { BrowserTab, TestColor, becomes_true, css, open_tab, role, wait }
+import ../app { color, is_cyan, is_pink, is_white, open_world, pass_time, pixel_of }
 import ../camera
 import ../compass
+import ./guess_panel { guess, wait_for_morning }
 
 with test_tabs
 
@@ -115,4 +117,175 @@ test "a faint wind is marked, and takes no color" {
   expect tab.is_visible(css(":nth-child(1) > .layer-1"))
     and tab.is_visible(css(":nth-child(3) > .layer-2"))
   expect news_in(tab) == "Your friend will be asked for 2 winds."
+}
+
+// The link that the page shows, as a path to visit.
+fn link_in(tab: BrowserTab) -> Text {
+  address = tab.value("Link")
+  expect address.starts_with("http") and address.size <= 4000
+  "/#{address.cut('#').1 else panic("it has no fragment")}"
+}
+
+test "a link that's copied plays in another browser and window, with the same answers" {
+  set_time_limit(5m)
+  tab = open_setting()
+  tab.resize(1280, 720)
+  try_it(tab)
+  expect marks(tab) == ["asked about", "asked about"]
+  press(tab, "Copy link")
+  expect tab.copied() == tab.value("Link") and news_in(tab).ends_with(" Copied.")
+  expect tab.stored_keys(:local).is_empty() and tab.stored_keys(:session).is_empty()
+  for word in ["west", "east"] { expect not link_in(tab).contains(word) }
+
+  friend = open_tab(link_in(tab), browser: "phone")
+  tab.close()
+  friend.resize(390, 760)
+  wait_for_morning(friend)
+  for tilt in [45, -50] { guess(friend, tilt) }
+  expect friend.texts(css(".verdicts b"))
+    == ["From the east, 45° above the horizon", "From the west, 30° above the horizon"]
+  expect friend.is_visible("A friend's night") and friend.is_visible("180 of 200 points")
+}
+
+data LockedCopier {}
+
+LockedCopier is Copier {
+  fn put(self, _: Str) -> Copier.put { :refused }
+}
+
+test "Copy link says when it didn't work, and says nothing of a later link"
+    with Copier = LockedCopier {} {
+  set_time_limit(3m)
+  tab = open_setting()
+  try_it(tab)
+  press(tab, "Copy link")
+  expect news_in(tab).ends_with("Couldn't copy it. Select the link and copy that.")
+  tab.type("Length", "7")
+  wait(100ms)
+  try_it(tab)
+  expect news_in(tab) == "Your friend will be asked for 2 winds."
+}
+
+test "with a short wind, or no pieces, there's no link and the page says why" {
+  set_time_limit(5m)
+  why =
+    "No link: fewer than two winds left enough ice. Try longer winds, or build more in the middle."
+  tab = open_setting()
+  set_winds(tab, [(-60, 8), (45, 1)])
+  try_it(tab)
+  expect marks(tab) == ["asked about", "too faint to ask about"]
+  expect news_in(tab) == why and not tab.is_visible("Link") and not tab.is_visible("Copy link")
+
+  // The crosshair sweeps along the ground, through every piece.
+  tab.type("Length", "8")
+  for button in ["Back", "Remove"] { press(tab, button) }
+  tab.focus(css("canvas"))
+  for _ in 0..19 { tab.press("down") }
+  for _ in 0..45 { tab.press("left") }
+  tab.key_down("space")
+  for _ in 0..75 { tab.press("right") }
+  tab.key_up("space")
+  press(tab, "Set a night")
+  try_it(tab)
+  expect marks(tab)[0] == "too faint to ask about"
+    and news_in(tab) == why
+    and not tab.is_visible("Link")
+}
+
+const four_winds: List<(Int, Int)> = [(-90, 10), (-30, 10), (30, 10), (90, 10)]
+
+test "changing a length withdraws the link, and the one that was sent still plays" {
+  set_time_limit(5m)
+  tab = open_setting()
+  set_winds(tab, four_winds)
+  try_it(tab)
+  expect marks(tab) == List.filled(4, "asked about")
+  sent = link_in(tab)
+  for button in ["Back", "Set a night"] { press(tab, button) }
+  expect link_in(tab) == sent
+
+  tab.type("Length", "1")
+  wait(100ms)
+  expect marks(tab).is_empty() and not tab.is_visible("Link") and tab.is_visible("Try it")
+  tab.visit(sent)
+  wait_for_morning(tab)
+  expect news_in(tab).starts_with("4 winds left feathers")
+}
+
+// The panel is below the ice that's asked about, and has all of its controls inside it.
+fn expect_panel_to_fit(tab: BrowserTab) {
+  for (width, height) in [(1280, 720), (800, 370), (390, 760)] {
+    tab.resize(width, height)
+    desk = tab.bounding_box(css(".desk"))
+    expect pixel_of(vec2(360, 350), width, height).1 <= desk.y
+    expect not tab.overflows_horizontally(css(".desk, .desk button, .desk label"))
+    boxes = tab.bounding_boxes(css(".desk button, .desk input, .desk [role=status]"))
+    for k, box in boxes {
+      expect desk.x < box.x and box.x + box.width < desk.x + desk.width and box.width > 20.0
+      expect not boxes[..k].any(other => other.overlaps(box))
+    }
+  }
+}
+
+test "with four winds, every panel fits and is clear of the ice that's asked about"
+    with Copier = LockedCopier {} {
+  set_time_limit(12m)
+  tab = open_tab("/")
+  expect_panel_to_fit(tab)
+  press(tab, "Set a night")
+  set_winds(tab, [(-79, 10), (-41, 10), (41, 10), (79, 10)])
+  press(tab, "Try it")
+  expect_panel_to_fit(tab)
+
+  set_winds(tab, [(-79, 1), (-30, 1), (30, 1), (79, 1)])
+  try_it(tab)
+  expect_panel_to_fit(tab)
+
+  set_winds(tab, four_winds)
+  press(tab, "Try it")
+  expect_panel_to_fit(tab)
+  expect becomes_true(60s, () => tab.is_visible("Copy link"))
+  press(tab, "Copy link")
+  expect_panel_to_fit(tab)
+
+  tab.visit(link_in(tab))
+  wait_for_morning(tab)
+  for tilt in 1..=4 {
+    guess(tab, tilt)
+    expect_panel_to_fit(tab)
+  }
+
+  expect tab.is_visible("Build on this summit")
+}
+
+// How many of 16 points on an upright line beside the mast's top pass a test.
+fn beside_mast(tab: BrowserTab, x: Int, passes: fn(TestColor) -> Bool) -> Int {
+  List.filled_by(16, k => color(tab, x, 186 + k * 2)).count(passes)
+}
+
+test "a trial's ice is drawn blue and pink, a friend's is white, and a withdrawn trial's is gone" {
+  set_time_limit(12m)
+  (west, east) = (352, 367)
+  tab = open_world()
+  press(tab, "Set a night")
+  pass_time(tab, 0s)
+  expect beside_mast(tab, west, is_white) == 0
+
+  tab.set_gpu_drawing(false)
+  try_it(tab)
+  pass_time(tab, 4s)
+  expect beside_mast(tab, west, is_cyan) >= 6 and beside_mast(tab, east, is_pink) >= 6
+  sent = link_in(tab)
+  tab.type("Length", "7")
+  pass_time(tab, 0s)
+  expect beside_mast(tab, west, is_cyan) == 0 and beside_mast(tab, east, is_pink) == 0
+
+  tab.set_gpu_drawing(false)
+  tab.visit(sent)
+  wait_for_morning(tab)
+  pass_time(tab, 4s)
+  expect beside_mast(tab, west, is_white) >= 4 and beside_mast(tab, east, is_white) >= 4
+  guess(tab, 45)
+  pass_time(tab, 0s)
+  expect beside_mast(tab, west, is_cyan) == 0 and beside_mast(tab, east, is_cyan) >= 6
 }
