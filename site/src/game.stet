@@ -1,7 +1,7 @@
 // The second mode: one guessing round after another, with a running score.
 import random { Rng }
 import ./grid { Bearing }
-import ./night { Night, droplets_per_frame }
+import ./night { Night, Spell, droplets_per_frame }
 import ./pieces { Piece }
 import ./plumage { Barb }
 import ./riddles
@@ -66,6 +66,15 @@ pub fn Game.of(take night: Night) -> Game {
 
   Game { round: Round(night), rng: random.new(0) }
 }
+
+pub spec fn Game.has_night(self, night: Night) -> Bool { identical(@round.night, night) }
+
+// The game has had one night, with these winds.
+pub spec fn Game.is_only(self, spells: [Spell]) -> Bool {
+  @round.night.spells == spells and @earlier_verdicts.is_empty()
+}
+
+pub fn Game.question_count(self) -> Size { @round.night.layers.size }
 
 pub fn Game.phase(self) -> Phase {
   claim (result == :growing) == (@round.night.ticks_left() > 0)

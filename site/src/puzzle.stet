@@ -46,15 +46,18 @@ pub fn Puzzle.close_winds(self) -> (Size, Size)? {
   none
 }
 
-// The night at its dusk. A trial and a friend's round both begin with this.
-pub fn Puzzle.night(self) -> Night {
-  claim result.spells.size == @winds.size and result.layers.is_empty() and not result.is_over()
+pub fn Puzzle.spells(self) -> List<Spell> {
+  claim result.size == @winds.size
   claim every k, wind in @winds {
-    result.spells[k].wind == wind.from and result.spells[k].ticks == wind.seconds * 60
+    result[k].wind == wind.from and result[k].ticks == wind.seconds * 60
   }
 
-  Night(
-    Scene(@sketches.map(one => one.piece()), @seed),
-    @winds.map(wind => Spell { wind: wind.from, ticks: u16(wind.seconds * ticks_per_second) }),
-  )
+  @winds.map(wind => Spell { wind: wind.from, ticks: u16(wind.seconds * ticks_per_second) })
+}
+
+// The night at its dusk. A trial and a friend's round both begin with this.
+pub fn Puzzle.night(self) -> Night {
+  claim result.spells == @spells() and result.layers.is_empty() and not result.is_over()
+
+  Night(Scene(@sketches.map(one => one.piece()), @seed), @spells())
 }

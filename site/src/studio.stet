@@ -31,6 +31,9 @@ pub type Studio {
   ticks: Int = 0,
   ticks_in_sun: Int = 0,
 }
+  // So a link has every piece that's on the summit, and no other.
+  claim @scene.pieces.size == @sketches.size
+  claim every k, drawn in @sketches { identical(@scene.pieces[k], drawn.piece()) }
 
 // It starts after some seconds of thick fog, so that there are already feathers to see.
 pub fn Studio.new(seed: Int) -> Studio {

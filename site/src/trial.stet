@@ -24,6 +24,15 @@ pub type Trial { pub readonly puzzle: Puzzle, stage: Stage }
 
 // `page` is the page's address, with no query or fragment.
 pub fn Trial.new(take puzzle: Puzzle, page: Str) -> Trial {
+  // It's refused just when two winds are too close or there's no room in a link. Otherwise its
+  // night and its link are made from one puzzle.
+  claim identical(result.puzzle, puzzle)
+  claim (result.stage is :refused(_))
+    == (puzzle.close_winds() is not none or link.to(page, puzzle) is none)
+  claim if result.stage is :begun(run) {
+    identical(run.night, puzzle.night()) and link.to(page, puzzle) == run.link
+  }
+
   stage: Stage = if puzzle.close_winds() is some((earlier, later)) {
     :refused(:too_close(name_wind(puzzle, earlier), name_wind(puzzle, later)))
   } else if link.to(page, puzzle) is some(address) {
@@ -58,6 +67,13 @@ pub fn Trial.morning(self) -> read Night? {
 }
 
 pub fn Trial.outcome(self) -> Outcome {
+  // The link is given out just when the night is over, and has two layers or more.
+  claim match @stage {
+    :begun(run) if run.night.is_over() and run.night.layers.size >= 2 =>
+      result is :morning(_, some(given)) and given == run.link
+    else => result is not :morning(_, some(_))
+  }
+
   match @stage {
     :refused(why) => :refused(why)
     :begun(run) if not run.night.is_over() => :growing(run.night.percent_done())

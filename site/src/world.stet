@@ -27,6 +27,14 @@ pub type World {
   pub readonly veil: F32 = 0,
   ticks: Int = 0,
 }
+  // A friend's night has just its link's winds, and no points but its own.
+  claim if @visit is some(visit) {
+    visit.puzzle.close_winds() is none and visit.game.is_only(visit.puzzle.spells())
+  }
+  // Its morning never shows with fewer than two winds to guess.
+  claim if @visit is some(visit) and visit.game.phase() != :growing {
+    visit.game.question_count() >= 2
+  }
 
 pub fn World.new(seed: Int) -> World { World { studio: Studio(seed), game: Game(seed) } }
 
@@ -44,9 +52,18 @@ fn World.game_in_play(self) -> edit Game {
 pub fn World.run_frame(edit self, ticks: Int, edit controls: Controls) {
   // With Automatic off, time alone never switches it on, moves the wind or begins a thaw.
   claim if not old controls.is_automatic {
-    controls == old controls
-      or (old controls.hour == :thaw and controls == Controls { ..old controls, hour: :night })
+    same = Controls { ..old controls, mode: controls.mode }
+    controls == same
+      or (old controls.hour == :thaw and controls == Controls { ..same, hour: :night })
   }
+
+  // It changes the mode only by refusing a link.
+  claim controls.mode == old controls.mode
+    or (old @visit is not none and @visit is none and @is_link_damaged and controls.mode == :grow)
+
+  claim if old controls.mode == :set { @has_only_set(old self, controls, old controls) }
+  claim if old @visit is not none { identical(@game, old @game) }
+  claim @is_trial_current(controls)
 
   @withdraw_stale_trial(controls)
   match controls.mode {
@@ -56,6 +73,21 @@ pub fn World.run_frame(edit self, ticks: Int, edit controls: Controls) {
   }
 
   for _ in 0..ticks { @tick(edit controls) }
+}
+
+// Nothing of Grow or of either game has changed, and no control but the mode and the winds to set.
+spec fn World.has_only_set(self, before: World, controls: Controls, earlier: Controls) -> Bool {
+  identical(@studio, before.studio)
+    and identical(@game, before.game)
+    and identical(@visit, before.visit)
+    and controls == Controls { ..earlier, mode: controls.mode, forecast: controls.forecast }
+}
+
+// Any trial, and so any link on show, is of the winds and the pieces as they are now.
+spec fn World.is_trial_current(self, controls: Controls) -> Bool {
+  if @trial is some(tried) {
+    tried.puzzle.winds == controls.forecast.winds and tried.puzzle.sketches == @studio.sketches
+  }
 }
 
 fn World.withdraw_stale_trial(edit self, controls: Controls) {
@@ -70,7 +102,9 @@ fn World.withdraw_stale_trial(edit self, controls: Controls) {
 fn World.work_on_game(edit self, edit controls: Controls) {
   @game_in_play().work()
   if @visit is some(visit) and visit.game.phase() != :growing {
-    if visit.game.report().visible_winds < fewest_winds { @refuse_link(edit controls) }
+    if visit.game.question_count() >= fewest_winds { return }
+    @visit = none
+    @report_damage(edit controls)
   }
 }
 
@@ -109,6 +143,23 @@ pub fn World.obey(edit self, order: Order, edit controls: Controls) {
   claim if Scene.build.calls.size > 0 { not controls.is_automatic }
   claim if controls.is_automatic { old controls.is_automatic or order is :start_over }
   claim if controls.hour == :thaw { old controls.hour == :thaw }
+
+  // Setting and trying a night change nothing in Grow or the game, and a friend's night changes
+  // nothing in the usual one.
+  claim if old controls.mode == :set
+      and order is :drag(_) | :finish(_) | :cancel | :try_night(_) | :back {
+    @has_only_set(old self, controls, old controls)
+  }
+
+  claim if order is :set_night {
+    identical(@studio.scene, old @studio.scene)
+      and identical(@game, old @game)
+      and identical(@visit, old @visit)
+      and controls == Controls { ..old controls, mode: :set }
+  }
+
+  claim if old @visit is not none or order is :open_link(_, _) { identical(@game, old @game) }
+  claim @is_trial_current(controls)
 
   match order {
     :drag(stroke) if controls.mode == :guess => controls.aim(camera.bearing_at(stroke.to))
@@ -155,10 +206,18 @@ fn World.build_on_summit(edit self, edit controls: Controls) {
 }
 
 fn World.open_link(edit self, page: Str, fragment: Str, edit controls: Controls) {
+  // What's played is the night that the link holds, and a damaged link plays none.
+  claim match link.open(page, fragment) {
+    :night(puzzle) => @visit is some(visit) and visit.game.has_night(puzzle.night())
+    else => @visit is none
+  }
+
+  claim @is_link_damaged == (link.open(page, fragment) is :damage)
+
   (@visit, @is_link_damaged) = (none, false)
   match link.open(page, fragment) {
     :nothing => {}
-    :damage => @refuse_link(edit controls)
+    :damage => @report_damage(edit controls)
     :night(puzzle) => {
       @visit = Visit { game: Game.of(puzzle.night()), puzzle }
       controls.mode = :guess
@@ -166,6 +225,6 @@ fn World.open_link(edit self, page: Str, fragment: Str, edit controls: Controls)
   }
 }
 
-fn World.refuse_link(edit self, edit controls: Controls) {
-  (@visit, @is_link_damaged, controls.mode) = (none, true, :grow)
+fn World.report_damage(edit self, edit controls: Controls) {
+  (@is_link_damaged, controls.mode) = (true, :grow)
 }

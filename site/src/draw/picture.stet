@@ -114,6 +114,11 @@ fn setting_extras(world: World, forecast: Forecast) -> Extras {
 
 // A trial's layers are colored in the order that they blew.
 fn morning_extras(night: Night) -> Extras {
+  claim result.dyes.map(dye => dye.span) == night.layers.map(layer => layer.span())
+  claim every barb in 0..result.barbs.size {
+    spans.covers(result.gusts, barb) != any layer in night.layers { layer.from <= barb < layer.to }
+  }
+
   barbs = night.scene.plumage.barbs
   var extras = Extras {
     pieces: night.scene.pieces,
