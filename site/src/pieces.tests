@@ -56,10 +56,18 @@ test "a beam's cells are all those of the scene that it covers" (from: Cell, to:
   set_time_limit(3m)
   end = to.center() + F32(nudge) / 256
   beam = Beam(from.center(), end, [F32(0.7), 1.4, 4.2, 90][nudge % 4], :steel)
-  expect beam.cells() == grid.cells_around(Vec2.zero(), vec2(999, 999), cell => beam.covers(cell))
+  expect beam.cells() == grid.cells_around(
+    Vec2.zero(),
+    vec2(999, 999),
+    cell => beam.distance_to(cell.center()) <= 0.25,
+  )
 }
 
 test "a beam that's nearly level has all of its cells" {
   beam = Beam(vec2(30, 200.3), vec2(690, 200.3 + F32(each(0..60)) * 0.1), 1.4, :steel)
-  expect beam.cells() == grid.cells_around(Vec2.zero(), vec2(999, 999), cell => beam.covers(cell))
+  expect beam.cells() == grid.cells_around(
+    Vec2.zero(),
+    vec2(999, 999),
+    cell => beam.distance_to(cell.center()) <= 0.25,
+  )
 }

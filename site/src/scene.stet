@@ -38,7 +38,7 @@ pub fn Scene.new(take pieces: List<Piece>, seed: Int) -> Scene {
   claim result.storm.aloft.is_empty()
 
   var storm = Storm()
-  _ = storm.fill(pieces.flat_map(piece => piece.cells()), :built)
+  for piece in pieces { _ = storm.fill(piece.cells(), :built) }
   _ = storm.fill(ground.cells(), :rock)
   Scene { air: Air(storm.summit), storm, pieces, plumage: Plumage(), rng: random.new(seed) }
 }
@@ -137,9 +137,26 @@ pub fn Scene.remove(edit self, at: Vec2) -> Size? {
 
   found = @pieces.find_last_where(piece => piece.is_within(tool_reach, at)) else return none
   cells = @pieces.remove(found).cells()
-  still_built = Set.of(@pieces.flat_map(piece => piece.cells()))
-  @fill(cells.filter(cell => @storm.summit.at(cell) == :built and not still_built.has(cell)), :air)
+  still_built = footprint(@pieces)
+  @fill(
+    cells.filter(cell => @storm.summit.at(cell) == :built and not still_built[cell.index()]),
+    :air,
+  )
   found
+}
+
+// Whether each cell is in a piece. A link can pile up pieces that have millions of cells in all, so
+// they're never listed at once.
+fn footprint(pieces: [Piece]) -> List<Bool> {
+  claim result.size == grid.cell_count
+  claim every cell in pieces.flat_map(piece => piece.cells()) { result[cell.index()] }
+
+  var is_built = List.filled(grid.cell_count, false)
+  for piece in pieces {
+    for cell in piece.cells() { is_built[cell.index()] = true }
+  }
+
+  is_built
 }
 
 // Breaks off the ice that's near a point, and with it all that grew from there.

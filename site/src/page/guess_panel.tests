@@ -1,5 +1,6 @@
 import test_tabs { BrowserTab, becomes_true, css, open_tab, role, wait }
 import ../link
+import ../pieces { Kind }
 import ../puzzle { Puzzle, on_the_station }
 
 with test_tabs
@@ -152,4 +153,12 @@ test "Build on this summit changes nothing until the person agrees" {
   expect tab.address() == "/"
   tab.click("Guess")
   expect tab.is_visible("Night 1")
+}
+
+test "the heaviest links reach their morning, or are refused in it" {
+  set_time_limit(5m)
+  tab = open_tab(address_of(link.heaviest(each(Kind.wire, Kind.sign))))
+  wait(100ms)
+  expect tab.is_visible("A friend's night")
+  expect becomes_true(60s, () => tab.is_visible("Your guess") or tab.is_visible(damaged))
 }
