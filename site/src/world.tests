@@ -12,7 +12,7 @@ data Spot { x: u8, y: u8 }
 
 fn Spot.place(self) -> shading.Vec2 { vec2(F32(@x) * 6 - 400, F32(@y) * 4 - 200) }
 
-type Move = set(Controls) | drag(from: Spot, to: Spot) | guess | next_night | replay
+type Move = set(Controls) | drag(from: Spot, to: Spot) | guess | next_night | replay | try_night
 type Moves = List<Move> where it.size <= 20
 
 test "whatever a person does, each crystal has its barb" (moves: Moves) {
@@ -29,6 +29,7 @@ test "whatever a person does, each crystal has its barb" (moves: Moves) {
       :guess => world.obey(:guess, edit settings)
       :next_night => world.obey(:next_night, edit settings)
       :replay => world.obey(:replay, edit settings)
+      :try_night => world.begin_trial(edit settings)
     }
 
     world.run_frame(6, edit settings)

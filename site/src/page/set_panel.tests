@@ -289,3 +289,21 @@ test "a trial's ice is drawn blue and pink, a friend's is white, and a withdrawn
   pass_time(tab, 0s)
   expect beside_mast(tab, west, is_cyan) == 0 and beside_mast(tab, east, is_cyan) >= 6
 }
+
+test "the keyboard keeps its place from Grow to the link" {
+  set_time_limit(3m)
+  tab = open_tab("/")
+  tab.press_in("Set a night", "enter")
+  wait(100ms)
+  tab.press("tab")
+  expect tab.is_focused(css(".winds [aria-selected=true]"))
+  tab.press_in("Try it", "enter")
+  expect becomes_true(60s, () => tab.is_visible("Link"))
+  expect tab.is_focused("Copy link")
+}
+
+test "no run of clicks and keys breaks the page" {
+  set_time_limit(5m)
+  tab = open_setting()
+  tab.run_random_steps(60)
+}
