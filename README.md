@@ -23,9 +23,10 @@ In every mode, a drag past a limit gives the nearer one. A drag that's straight 
 ## Limits
 
 - A reload keeps nothing. It loses the pieces, the winds that you've set and the score, with no warning.
-- A link has at most 4,000 characters, counting the page's address. Twenty pieces fit, with wire among them that totals twice the scene's width.
-- A link has two to four winds, from the horizon or above, at least 40° apart, of 1 to 10 whole seconds each. Its pieces are ones that could be drawn in Grow. One that breaks any of these is refused at once, and one with fewer than two winds to ask about is refused in the morning.
+- A link has at most 4,000 characters, counting the page's address. Twenty pieces fit, with wire among them that totals twice the scene's width, if that address has up to 700. So do about 125 pieces with no wire. The slowest summit that fits holds the page up for about a second as it opens.
+- A link has two to four winds, from the horizon or above, at least 40° apart, of 1 to 10 whole seconds each. Each of its pieces is drawn through points that a drag in Grow can reach, which is two points for all but a wire. One that breaks any of these is refused at once, and one with fewer than two winds to ask about is refused in the morning.
 - A link hides its winds from a reader, but not from a programmer.
+- A link holds how to grow its ice, and not the ice. So a later change to the pieces or the fog would change the nights that have been sent. link.tests keeps one, to catch that.
 - In a window that's 300 pixels high or less, the panel can cover the bottom of the ice that a round asks about.
 
 ## The rules
@@ -54,8 +55,8 @@ Only tested: which cells a drag, a piece or a tool picks out. That includes that
 
 ### A round asks only about winds that left a visible layer, and its answer is the wind that really blew
 
-Proved, in riddles.stet, night.stet, round.stet, scene.stet and game.stet:
-- A night has two to four winds, so there's a color for each layer. They come from the horizon or above it, and at least 40° apart.
+Proved, in riddles.stet, puzzle.stet, world.stet, night.stet, round.stet, scene.stet and game.stet:
+- A night, whether it's a usual one or a friend's, has two to four winds, so there's a color for each layer. They come from the horizon or above it, and at least 40° apart.
 - The winds blow in turn. Each begins in clear air, and has wet weather for all of its time. It ends within 1,440 ticks of that, so every night ends.
 - A wind gets a layer if, and only if, it left at least 500 crystals in the middle of the scene. The layer is all of that wind's ice and no other's, and is never lost.
 - The wind that an answer names is the one that was given to the code that brought in its layer's droplets and steered them. Until it sinks, a droplet that stays aloft moves just as it's steered.
@@ -65,7 +66,7 @@ Proved, in riddles.stet, night.stet, round.stet, scene.stet and game.stet:
 The proof stops where the floats begin, so these are only tested:
 - That a wind's number becomes the right direction. For all 360 winds, arriving droplets and those steered in open air head within 12° of it, and within 1° on average. In four sample nights, the fog that made each layer moved within 2° of its answer.
 - That the ice shows its wind. In eight sample rounds, each layer's shape and its drawn barbs both point within 15° of its answer. In 32 more, the barbs are less than 20° out, so following them uncovers the right layer. A barb leans partly by the wind that its crystal records, while the shape comes from the droplets alone. These tests read the barbs' quads, and not pixels.
-- That a window shows the middle of the scene, and that a round has at least two questions.
+- That a window shows the middle of the scene, and that a usual round has at least two questions.
 
 ### Ice is white just when its wind is still to be guessed
 
@@ -92,24 +93,46 @@ A game's round is private, so the compiler lets the page have only its phase, re
 - No barb is given out before morning, and all of them are while there's a wind to guess.
 - Only the order to guess uncovers a wind. It uncovers one, for the direction that the player's arrow is set to, unless that repeats the round's last guess. So a double click never costs two questions.
 
-The report does tell how many winds there are. Its progress bar also moves on when a wind's last droplet has gone, which takes about 170 ticks for a wind from overhead and 250 for a level one. Those 80 ticks pass in a few frames.
+The report does tell how many winds there are. Its progress bar also moves on when a wind's last droplet has gone, which takes about 170 ticks for a wind from overhead and 250 for a level one. Those 80 ticks pass in a few frames. It moves faster through a short wind than a long one.
 
 Only tested: all of the screen's text before and after a guess, and that the picture is given no fog, no arrow or color for a hidden wind, and no arrow for a gust.
 
+### A link plays the night that its setter tried, or none
+
+Proved, in studio.stet, link.stet, trial.stet and world.stet:
+- Grow's pieces are just what their sketches lay out. After each order and each frame, any trial is of the present sketches and winds.
+- A trial is refused if, and only if, two of its winds are less than 40° apart or its link wouldn't fit. It gives out its link just when its night is over and has two layers or more.
+- A link has at most 4,000 characters, and reads back as exactly the sketches, winds and fog that it was made from. The trial and the friend's round both begin as the night that those make.
+- A link that's cut short after its `#`, or has any one character changed there, is found to be damaged. A damaged link plays no night.
+- No link that's played has over 4,000 characters or breaks a limit on the winds, and no friend's morning has fewer than two winds to guess.
+
+Only tested:
+- That the two nights, having begun alike, end with the same ice, crystal for crystal, at other frame rates and after other play. The page has only been run in Chromium.
+- That twenty pieces fit, that a character which is dropped or added is noticed, and that the heaviest links and forged ones open without a hang or a panic.
+- Which winds are marked as asked about, their colors and arrows, the page's messages, copying, and reading the address.
+
+### Setting a night, or playing a friend's, leaves the rest alone
+
+Proved, in world.stet:
+- While a night is being set, time, drags, "Try it" and "Back" change nothing in Grow or in either game, and none of their controls. "Set a night" itself changes neither Grow's scene nor a game.
+- Opening and playing a friend's night changes nothing in the usual game, and a friend's game has no points from any other night. The two do share the arrow that guesses.
+
+Only tested: that the panel's tabs, sliders and buttons change just the winds, and what "Build on this summit" does.
+
 ### The rest
 
-It's proved, in app.stet, that the page gives the order to start over only after the person has said yes to a dialog.
+It's proved, in app.stet, that the page gives the order to start over, or to build on a friend's summit, only after the person has said yes to a dialog.
 
 Nothing is proved about a call that panics. The counters, and some indexes that are mostly into the barbs, are checked as the page runs. These are only tested:
 - That one post shelters the next, and that fine droplets slip around a board but not a wire.
 - That each tool does its job, by mouse and by keyboard, and the hours and the wandering wind.
 - What the page says and draws. app.tests looks in the picture for the sky, mountain, buildings, fog, ice, falling ice, arrows, cloud, colored layers, gray ice and a sign's paint. A crystal is drawn as a barb several cells long, so either end of it may overhang a shelter.
-- At several sizes of window, that the panel is clear of the wind's arrow and of the ice that's asked about, that the answers have room, and that the chosen tool is named.
+- At several sizes of window, that the panel is clear of the wind's arrow and of the ice that's asked about, that the hint is clear of every arrow, that the answers and the controls for four winds have room, and that the chosen tool is named.
 
 The stars, aurora, glints and droplets' streaks have only been looked at. The page has only been run on a software GPU, so its frame rate on a real one isn't known.
 
 ## The code
 
-It's all in site/src. The rules above are kept in whole numbers, on a grid. air.stet and weather.stet propose where each droplet goes, and can't break the first two. studio.stet and game.stet are the two modes, and world.stet holds both. draw/ has the shaders, starting from picture.stet, and page/ has the input and the panels.
+It's all in site/src. The rules above are kept in whole numbers, on a grid. air.stet and weather.stet propose where each droplet goes, and can't break the first two. studio.stet and game.stet are the two modes, forecast.stet and trial.stet set a night, and world.stet holds them all. A link carries a Puzzle, whose layout is recorded in saved/. draw/ has the shaders, starting from picture.stet, and page/ has the input and the panels.
 
-The page uses Stet's look, tabs, icons and dialog. It leaves out extra/data_table, since a round's few answers are a color key and not a table; shortcuts, since the buttons and sliders already take the keyboard, and the picture's keys are held down and aren't commands; and tooltips and toasts, since one line of hints says what's needed without covering the ice.
+The page uses Stet's look, tabs, icons, dialog and toasts. It leaves out extra/data_table, since a round's few answers are a color key and not a table; shortcuts, since the buttons and sliders already take the keyboard, and the picture's keys are held down and aren't commands; extra/sortable, since the winds aren't put in order by dragging; and tooltips, since one hint says what's needed without covering the ice. Only a damaged link gets a toast, and a trial's news stays in the panel, beside its link.
