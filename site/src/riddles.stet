@@ -23,7 +23,7 @@ pub fn new_night(number: Int, edit rng: Rng) -> Night {
   Night(Scene([sculpture(number, edit rng)], rng.below(1_000_000_000)), spells(number, edit rng))
 }
 
-pub spec fn are_well_apart(chosen: [Spell]) -> Bool {
+spec fn are_well_apart(chosen: [Spell]) -> Bool {
   every later in 0..chosen.size {
     every earlier in 0..later {
       compass.degrees_between(chosen[earlier].wind, chosen[later].wind) >= 40
