@@ -8,6 +8,8 @@ Rime is the ice that freezing fog leaves, and it grows *into* the wind. This pag
 
 **Grow.** Drag around the mast to swing the wind, as far as 30° below the horizon, and set how wet it is and how heavy its droplets are. Put up masts, fences, signs and huts, or draw any shape in wire. A click with Remove takes away the newest piece there, and a sweep takes more. Chip a feather at its root and all of it falls. Call up the sun to see your work, or thaw it. Start over asks first. Until you take over, the wind wanders by itself, and each night ends in a sunrise and a thaw. Steering switches Automatic off and brings the night back. So does putting up a piece while Automatic is on, and the wind then stays where it was. A feather that reaches the edge of the scene snaps.
 
+**Puff,** in Grow, lets out a little fog where you press. It scatters up to 100 droplets over a round patch that reaches 12 cells, at any wetness, and holding or dragging adds no more. They set off with the wind, and from then on they're ordinary fog. Those that would fall in rock, a piece or ice, or outside the scene, aren't made. Nor are those in a place that's sealed off, such as a closed loop of wire, since ice gathers only where the wind can reach. A puff switches Automatic off and brings the night back, and leaves the wind, the sliders and any trial as they were. A press that makes no droplets changes nothing.
+
 **Guess.** Cloud hides the summit while two to four winds grow a sculpture. In the morning, drag the arrow to where you think one of them came from. It stops at the horizon. A gust that left too little to read isn't asked about, and its ice is gray. Each guess uncovers the nearest wind that's left, and colors its layer blue, pink, green or yellow, in that order. The arrow has to move before the next one. Within 5° scores 100 points, and 30° out scores none. The order of the winds isn't asked, since feathers on opposite sides don't show it.
 
 **Set a night,** from Grow, shows your pieces bare of ice, with two to four winds in the order that they'll blow. Choose a wind by its tab or by pressing its arrow, then drag or use the sliders. It stops at the horizon, and blows for 1 to 10 seconds in the fog of any secret night. A new wind blows last, for 8 seconds, from where there's most room. Grow and your game stand still until you go back, and Start over leaves the winds alone.
