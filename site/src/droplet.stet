@@ -16,8 +16,8 @@ pub const longest_flight = ticks_afloat + height
 pub type Speed = Int where -unit <= it <= unit
 pub data Velocity { x: Speed, y: Speed }
 
-type Across = Int where 0 <= it < width * unit
-type Down = Int where 0 <= it < height * unit
+pub type Across = Int where 0 <= it < width * unit
+pub type Down = Int where 0 <= it < height * unit
 type Age = Int where 0 <= it <= ticks_afloat
 
 // `seed` is a random number that tells this droplet from the others.

@@ -25,8 +25,9 @@ pub type Scene {
 }
   // The barbs that are drawn are the crystals, in the same order. So a layer's numbers fit both.
   claim @plumage.shows(@storm.summit.crystals)
-  // Only a tick touches the fog or makes ice. Building, removing, chipping and melting don't.
-  claim every method except [tick] { @storm.has_stood_still(old @storm) }
+  // Only a tick or a puff touches the fog. Building, removing, chipping and melting don't, and they
+  // make no ice.
+  claim every method except [tick, puff] { @storm.has_stood_still(old @storm) }
   // Only building and removing change anything but ice.
   claim every pub method except [tick, build, remove] {
     every cell: Cell {
@@ -109,6 +110,15 @@ pub fn Scene.tick(edit self, weather: Weather) {
   @storm.blow(weather.wind, droplet => weather.steer(droplet, @air, drag))
   @plumage.grow(@storm.summit.crystals)
   @plumage.fall()
+}
+
+// Returns how many droplets it made.
+pub fn Scene.puff(edit self, at: Vec2, weather: Weather, edit rng: Rng) -> Size {
+  // It makes no ice, and moves none of the fog that was there.
+  claim identical(@storm.summit, old @storm.summit)
+  claim (old @storm.aloft).is_prefix_of(@storm.aloft)
+
+  @storm.puff(weather.puff(at, edit rng))
 }
 
 // The rock is left as it is, so that taking the piece away again leaves no hole.

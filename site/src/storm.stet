@@ -1,5 +1,6 @@
 // The fog and the summit that it blows over, with an account of every droplet.
 import ./droplet { Droplet, Velocity, is_sealed }
+import ./exposure
 import ./grid { Bearing, Cell }
 import ./summit { Crystal, Matter, Summit, is_same_or_bared }
 
@@ -26,7 +27,7 @@ pub fn Storm.tally(self) -> Tally {
   Tally { released: @released, aloft: @aloft.size, frozen: @frozen, departed: @departed }
 }
 
-// Lets a droplet in, if it's in open air at the edge of the scene. There's no other way in.
+// Lets a droplet in, if it's in open air at the edge of the scene.
 pub fn Storm.release(edit self, droplet: Droplet) {
   spec can_enter = droplet.cell().is_on_edge() and old @summit.at(droplet.cell()) == :air
   claim @aloft == if can_enter { old @aloft + [droplet] } else { old @aloft }
@@ -36,6 +37,15 @@ pub fn Storm.release(edit self, droplet: Droplet) {
   if not droplet.cell().is_on_edge() or @summit.is_solid(droplet.cell()) { return }
   @aloft.push(droplet)
   @released += 1
+}
+
+// Lets in those of a puff's droplets that are where the wind can reach, and returns how many.
+pub fn Storm.puff(edit self, droplets: [Droplet]) -> Size {
+  is_reached = exposure.survey(@summit)
+  made = droplets.filter(droplet => is_reached[droplet.cell().index()])
+  @aloft.extend(made)
+  @released += made.size
+  made.size
 }
 
 // The wind can't reach a shelter that's sealed and has no fog in it.

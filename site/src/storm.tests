@@ -16,27 +16,27 @@ fn storm_with_box(has_door: Bool) -> Storm {
 }
 
 // Sends a droplet along every third row from 0 to 57, and waits until they're all gone.
-fn puff(edit storm: Storm) {
+fn send_fog(edit storm: Storm) {
   for y in 0..60 by 3 { storm.release(Droplet(Cell { x: 0, y }, eastward, 0)) }
   while not storm.aloft.is_empty() { storm.blow(270, droplet => droplet.velocity) }
 }
 
 test "a closed box gathers ice on its windward wall alone" {
   var storm = storm_with_box(false)
-  puff(edit storm)
+  send_fog(edit storm)
   expect (storm.released, storm.frozen, storm.departed) == (20, 7, 13)
   expect storm.summit.crystals.all(crystal => crystal.cell.x == 19 and crystal.wind == 270)
 }
 
 test "an open door lets ice onto the far wall" {
   var storm = storm_with_box(true)
-  puff(edit storm)
+  send_fog(edit storm)
   expect storm.summit.crystals.count(crystal => crystal.cell.x == 39) == 3
 }
 
 test "ice grows into the wind" {
   var storm = storm_with_box(false)
-  for _ in 0..5 { puff(edit storm) }
+  for _ in 0..5 { send_fog(edit storm) }
   expect storm.summit.crystals.last()?.cell.x == 15
 }
 
@@ -50,7 +50,18 @@ test "a droplet that's built over counts as frozen, and melted ice stays counted
   var storm = storm_with_box(false)
   storm.release(Droplet(Cell { x: 0, y: 99 }, eastward, 0))
   _ = storm.fill([Cell { x: 0, y: 99 }], :built)
-  puff(edit storm)
+  send_fog(edit storm)
   _ = storm.melt(2)
   expect (storm.frozen, storm.buried, storm.shed, storm.summit.crystals.size) == (8, 1, 2, 5)
+}
+
+test "a puff's droplets are let into open air, but not into a wall or a closed box" {
+  has_door = each(false, true)
+  var storm = storm_with_box(has_door)
+  outside = Droplet(Cell { x: 41, y: 30 }, eastward, 0)
+  in_wall = Droplet(Cell { x: 40, y: 30 }, eastward, 0)
+  inside = Droplet(Cell { x: 30, y: 30 }, eastward, 0)
+  made: List<Droplet> = if has_door { [outside, inside] } else { [outside] }
+  expect storm.puff([outside, in_wall, inside]) == made.size
+  expect storm.aloft == made and storm.released == made.size
 }

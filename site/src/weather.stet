@@ -3,7 +3,7 @@ import random { Rng }
 import shading { Vec2, abs, direction, vec2 }
 import ./air { Air }
 import ./compass { upwind }
-import ./droplet { Droplet, Velocity, unit }
+import ./droplet { Across, Down, Droplet, Velocity, unit }
 import ./grid { Bearing, Cell }
 
 pub type Percent = Int where 0 <= it <= 100
@@ -19,6 +19,10 @@ const thickest_fog: F32 = 0.03
 
 // Eddies give each droplet its own wind, within this many radians of the true one.
 const widest_stray: F32 = 0.2
+
+// A puff has this many droplets, within this many cells of its middle.
+const puff_droplets = 100
+const puff_reach: F32 = 12
 
 // The way that the wind blows for the droplet that has this seed.
 fn Weather.course(self, seed: u16) -> Vec2 {
@@ -49,6 +53,21 @@ fn entrance(course: Vec2, edit rng: Rng) -> Cell {
   } else {
     Cell { x: rng.below(grid.width), y: if course.y > 0 { 0 } else { grid.height - 1 } }
   }
+}
+
+// Droplets that are scattered evenly over a round patch, less any that fall outside the scene.
+pub fn Weather.puff(self, middle: Vec2, edit rng: Rng) -> List<Droplet> {
+  var scattered = List<Droplet>()
+  for _ in 0..puff_droplets {
+    (turn, area) = rng.float32_pair()
+    place = (middle + direction((turn * 360).to_radians()) * (area.sqrt() * puff_reach)) * F32(unit)
+    x = Across.of(place.x.floor().to_int_clamped()) else continue
+    y = Down.of(place.y.floor().to_int_clamped()) else continue
+    seed = u16(rng.below(65536))
+    scattered.push(Droplet { x, y, velocity: in_units(@course(seed) * wind_speed), seed })
+  }
+
+  scattered
 }
 
 // How much of the air's velocity a droplet takes on in one tick. A fine one turns with the air,
