@@ -22,6 +22,10 @@ In every mode, a drag past a limit gives the nearer one. A drag that's straight 
 
 **With a keyboard,** Tab to the picture. The arrow keys move a crosshair, by one pixel with Shift. Space presses there, so hold it to drag, and Escape cancels a piece that's being drawn.
 
+## A question for the owner
+
+Should a puff put fog in a place that's sealed off? SPEC.md says that ice gathers only on surfaces that the wind can reach, so for now it doesn't. But the ticket for Puff expects some droplets at the mast's foot, at (360, 384), and that press makes none. Seen from the side, the mast's legs and braces close off all the air within 12 cells of there. A press by either leg makes some.
+
 ## Limits
 
 - A reload keeps nothing. It loses the pieces, the winds that you've set and the score, with no warning.

@@ -349,7 +349,7 @@ fn tally_after(tool: Str, use: fn(BrowserTab)) -> Text {
 
 test "each tool does the same by the keyboard as by the mouse" {
   set_time_limit(12m)
-  tool = each("Steer", "Mast", "Fence", "Sign", "Hut", "Wire", "Chip", "Remove")
+  tool = each("Steer", "Puff", "Mast", "Fence", "Sign", "Hut", "Wire", "Chip", "Remove")
 
   // Both drag from the mast's icy top, up and into the wind. The window's middle is (640, 400).
   by_mouse = tally_after(tool, tab => {
@@ -638,7 +638,7 @@ test "a narrow window shows the name of the chosen tool, and of no other" {
   set_time_limit(3m)
   tab = open_tab("/")
   tab.resize(390, 760)
-  for tool in ["Mast", "Fence", "Sign", "Hut", "Wire", "Chip", "Remove", "Steer"] {
+  for tool in ["Puff", "Mast", "Fence", "Sign", "Hut", "Wire", "Chip", "Remove", "Steer"] {
     tab.click(tool)
     expect tab.texts(css(".tools span")) == [tool]
     expect not tab.overflows_horizontally(css(".tools, .tools button"))
@@ -656,7 +656,7 @@ fn arrow_box(tilt: Int, width: Int, height: Int) -> BoundingBox {
 test "the hint is clear of every arrow, in every mode" {
   set_time_limit(5m)
   tab = open_tab("/")
-  for button in ["Steer", "Sign", "Wire", "Set a night", "Guess"] {
+  for button in ["Steer", "Puff", "Sign", "Wire", "Set a night", "Guess"] {
     tab.click(button)
     wait(50ms)
     for (width, height) in [(800, 370), (1280, 720), (390, 760), (1000, 620), (568, 320)] {

@@ -15,7 +15,7 @@ pub table Mode | label: Str {
   set          | "Set a night"
 }
 
-pub type Tool = wind | build(Kind) | chip | remove
+pub type Tool = wind | puff | build(Kind) | chip | remove
 
 // Fog comes only at night. A thaw ends in a new night, once the ice has gone.
 pub table Hour | label: Str {
@@ -70,8 +70,10 @@ pub fn Stroke.within_scene(self) -> Stroke {
   Stroke { from: @from.max(low).min(high), to: @to.max(low).min(high) }
 }
 
-// `page` is the page's address, with no query or fragment.
+// A `press` comes once, before the first `drag` of a stroke. `page` is the page's address, with no
+// query or fragment.
 pub type Order =
+  | press(Vec2)
   | drag(Stroke)
   | finish(Stroke)
   | cancel

@@ -1,4 +1,5 @@
 // The first mode, in which a person builds things and steers the weather over them.
+import random
 import shading { Vec2 }
 import ./camera
 import ./controls { Controls, Stroke }
@@ -21,7 +22,7 @@ const widest_slip: F32 = 18
 data Draft { kind: Kind, path: List<Vec2> }
 
 // `sketches` has how each of the scene's pieces was drawn. `removed_at` is where this drag last
-// took a piece away.
+// took a piece away, and `puffs` counts the presses that have made fog.
 pub type Studio {
   pub readonly scene: Scene,
   pub readonly sketches: List<Sketch> = [],
@@ -30,6 +31,7 @@ pub type Studio {
   seed: Int,
   ticks: Int = 0,
   ticks_in_sun: Int = 0,
+  puffs: Int = 0,
 }
   // So a link has every piece that's on the summit, and no other.
   claim @scene.pieces.size == @sketches.size
@@ -93,10 +95,21 @@ fn Studio.wander(self, edit controls: Controls) {
   }
 }
 
+pub fn Studio.press(edit self, at: Vec2, edit controls: Controls) {
+  if controls.tool != :puff { return }
+
+  // A puff draws none of the fog's random numbers, so neither changes the other.
+  var rng = random.stream(@seed, @puffs)
+  if @scene.puff(at, controls.weather, edit rng) == 0 { return }
+  @puffs += 1
+  controls.choose_hour(:night)
+}
+
 pub fn Studio.drag(edit self, stroke: Stroke, edit controls: Controls) {
   inside = stroke.within_scene()
   match controls.tool {
     :wind => controls.steer(camera.bearing_at(stroke.to))
+    :puff => {}
     :build(:wire) => @trail_wire(inside)
     :build(kind) => @draft = Draft { kind, path: [inside.from, inside.to] }
     :chip => @scene.chip(stroke.to)

@@ -3,6 +3,7 @@ import ./compass
 import ./controls { Hour, Tool }
 import ./ground
 import ./night
+import ./storm { Tally }
 import ./summit
 
 fn Studio.use(edit self, tool: Tool, path: [Vec2]) {
@@ -11,6 +12,7 @@ fn Studio.use(edit self, tool: Tool, path: [Vec2]) {
 }
 
 fn Studio.trace_path(edit self, path: [Vec2], edit settings: Controls) {
+  @press(path[0], edit settings)
   for to in path { @drag(Stroke { from: path[0], to }, edit settings) }
   @finish(Stroke { from: path[0], to: path[path.size - 1] }, edit settings)
 }
@@ -249,6 +251,7 @@ test "whatever is drawn and removed, the sketches lay out the same pieces" (touc
   for touch in touches {
     var settings = Controls { tool: touch.tool }
     stroke = Stroke { from: pressed else touch.at.center(), to: touch.at.center() }
+    if pressed is none { studio.press(stroke.from, edit settings) }
     studio.drag(stroke, edit settings)
     if touch.is_lifted { studio.finish(stroke, edit settings) }
     pressed = if touch.is_lifted { none } else { stroke.from }
@@ -260,4 +263,152 @@ test "removing an older piece removes its own sketch" {
   var studio = Studio(1)
   studio.use(:remove, [vec2(270, 322)])
   expect studio.sketches.map(one => one.kind) == [:fence, :mast, :hut]
+}
+
+// The opening summit after a thaw, with no fog aloft. The wind is west, level, and the air is dry.
+fn thawed(edit settings: Controls) -> Studio {
+  var studio = Studio(1)
+  weather = Weather { wind: 270, wetness: 0, coarseness: 100 }
+  settings = Controls { weather, hour: :thaw, is_automatic: false }
+  while settings.hour == :thaw or not studio.scene.storm.aloft.is_empty() {
+    studio.tick(edit settings)
+    if studio.scene.crystal_count() > 0 { settings.hour = :thaw }
+  }
+
+  studio
+}
+
+fn Studio.wait(edit self, seconds: Int, edit settings: Controls) {
+  for _ in 0..seconds * 60 { @tick(edit settings) }
+}
+
+// Puffs and waits, and returns how much that added to each count.
+fn Studio.puff(edit self, at: Vec2, seconds: Int, edit settings: Controls) -> Tally {
+  before = @scene.storm.tally()
+  settings.tool = :puff
+  @trace_path([at], edit settings)
+  @wait(seconds, edit settings)
+  after = @scene.storm.tally()
+  Tally {
+    released: after.released - before.released,
+    aloft: after.aloft - before.aloft,
+    frozen: after.frozen - before.frozen,
+    departed: after.departed - before.departed,
+  }
+}
+
+fn Studio.has_ice_only_in(self, low: (Int, Int), high: (Int, Int)) -> Bool {
+  @scene.crystal_count() > 80
+    and @scene.storm.summit.crystals.all(
+      one => low.0 <= one.cell.x <= high.0 and low.1 <= one.cell.y <= high.1
+    )
+}
+
+test "a puff upwind of the mast's top leaves a tuft there, and the other pieces bare" {
+  var settings = Controls {}
+  var studio = thawed(edit settings)
+  added = studio.puff(vec2(330, 200), 1, edit settings)
+  expect added.released == 100 and added.frozen >= 95
+  studio.wait(3, edit settings)
+  expect studio.has_ice_only_in((345, 176), (359, 224))
+}
+
+test "a puff downwind of the mast blows past, and freezes on its east side in an east wind" {
+  var settings = Controls {}
+  var studio = thawed(edit settings)
+  expect studio.puff(vec2(390, 200), 3, edit settings) == Tally { released: 100, departed: 100 }
+  expect studio.scene.crystal_count() == 0
+
+  settings.steer(90)
+  expect studio.puff(vec2(390, 200), 3, edit settings).frozen >= 95
+  expect studio.has_ice_only_in((360, 176), (375, 224))
+}
+
+test "a fine puff slips around a broad sign, and a heavy one freezes on its face" {
+  var settings = Controls {}
+  var studio = thawed(edit settings)
+  for spot in [ground.under(110), vec2(270, 322), vec2(360, 190), ground.under(476)] {
+    studio.use(:remove, [spot])
+  }
+
+  expect studio.scene.pieces.is_empty()
+  studio.use(:build(:sign), [vec2(340, 180), vec2(400, 260)])
+  studio.wait(10, edit settings)
+
+  settings.weather.coarseness = 0
+  expect studio.puff(vec2(270, 220), 5, edit settings).departed >= 90
+  studio.scene.melt(100)
+  settings.weather.coarseness = 100
+  expect studio.puff(vec2(270, 220), 5, edit settings).frozen >= 95
+  expect studio.has_ice_only_in((325, 180), (339, 260))
+}
+
+test "a puff follows the wind when it's swung" {
+  var settings = Controls {}
+  var studio = thawed(edit settings)
+  settings.weather.coarseness = 0
+  _ = studio.puff(vec2(390, 200), 0, edit settings)
+  settings.steer(90)
+  studio.wait(1, edit settings)
+  expect studio.has_ice_only_in((360, 176), (375, 224))
+}
+
+test "a puff on the ground by either of the mast's legs makes just the droplets that are in the open" {
+  var settings = Controls {}
+  var studio = thawed(edit settings)
+  expect 0 < studio.puff(vec2(each(F32(352), F32(368)), 384), 0, edit settings).released < 100
+  for one in studio.scene.storm.aloft {
+    expect not studio.scene.storm.summit.is_solid(one.cell()) and studio.has_way_out(one.cell(), 40)
+  }
+}
+
+// The ticket expected some droplets here, but they could only make ice where no wind can reach.
+test "a puff between the mast's legs makes none, since all of the air there is sealed off" {
+  var settings = Controls {}
+  var studio = thawed(edit settings)
+  foot = vec2(360, 384)
+  patch = grid.cells_around(foot, vec2(13, 13), cell => (cell.center() - foot).length() < 12.71)
+  air = patch.filter(cell => not studio.scene.storm.summit.is_solid(cell))
+  expect air.size > 100 and not air.any(cell => studio.has_way_out(cell, 40))
+  expect studio.puff(foot, 0, edit settings) == Tally {}
+}
+
+test "a puff puts no fog in a closed loop of wire, and so no ice" {
+  var settings = Controls {}
+  var studio = thawed(edit settings)
+  middle = vec2(150, 150)
+  studio.use(:build(:wire), List.filled_by(22, k => middle + shading.direction(F32(k) * 0.3) * 30))
+  expect studio.puff(middle, 1, edit settings) == Tally {}
+
+  // This patch lies across the wire.
+  expect 30 < studio.puff(middle - vec2(30, 0), 1, edit settings).released < 60
+  ice = studio.scene.storm.summit.crystals
+  expect ice.size > 20 and ice.all(one => (one.cell.center() - middle).length() > 29)
+
+  studio.use(:remove, [middle + vec2(30, 0)])
+  expect studio.puff(middle, 0, edit settings).released == 100
+}
+
+test "a puff ends Automatic and brings the night back, and a press that makes none changes nothing" {
+  before = Controls { tool: :puff, hour: each(Hour.all), is_automatic: each(true, false) }
+  var studio = Studio.bare([], 1), settings = copy before
+  for spot in [vec2(360, 470), vec2(-40, 200), vec2(760, 200)] {
+    studio.trace_path([spot, vec2(200, 200)], edit settings)
+    expect settings == before and studio.scene.storm.tally() == Tally {}
+  }
+
+  studio.trace_path([vec2(200, 200), vec2(200, 200), vec2(300, 200)], edit settings)
+  expect settings == Controls { ..before, hour: :night, is_automatic: false }
+  expect studio.scene.storm.tally() == Tally { released: 100, aloft: 100 }
+}
+
+test "a puff is the same after wet weather as after dry, and the next one differs" {
+  var dry = Studio.bare([], 1), wet = Studio.bare([], 1)
+  var settings = Controls { weather: Weather { wetness: 100 }, is_automatic: false }
+  wet.wait(1, edit settings)
+  _ = wet.puff(vec2(400, 200), 0, edit settings)
+  settings.weather.wetness = 0
+  for _ in 0..2 { _ = dry.puff(vec2(400, 200), 0, edit settings) }
+  (first, second) = (dry.scene.storm.aloft[..100], dry.scene.storm.aloft[100..])
+  expect wet.scene.storm.aloft.ends_with(first) and first != second
 }

@@ -147,7 +147,7 @@ pub fn World.obey(edit self, order: Order, edit controls: Controls) {
   // Setting and trying a night change nothing in Grow or the game, and a friend's night changes
   // nothing in the usual one.
   claim if old controls.mode == :set
-      and order is :drag(_) | :finish(_) | :cancel | :try_night(_) | :back {
+      and order is :press(_) | :drag(_) | :finish(_) | :cancel | :try_night(_) | :back {
     @has_only_set(old self, controls, old controls)
   }
 
@@ -162,6 +162,7 @@ pub fn World.obey(edit self, order: Order, edit controls: Controls) {
   claim @is_trial_current(controls)
 
   match order {
+    :press(at) => if controls.mode == :grow { @studio.press(at, edit controls) }
     :drag(stroke) if controls.mode == :guess => controls.aim(camera.bearing_at(stroke.to))
     :drag(stroke) if controls.mode == :set => controls.forecast.drag(stroke)
     :finish(_) | :cancel if controls.mode == :set => {}

@@ -23,6 +23,7 @@ test "whatever a person does, each crystal has its barb" (moves: Moves) {
       :set(chosen) => settings = chosen
       :drag(from, to) => {
         stroke = Stroke { from: from.place(), to: to.place() }
+        world.obey(:press(stroke.from), edit settings)
         world.obey(:drag(stroke), edit settings)
         world.obey(:finish(stroke), edit settings)
       }
@@ -148,6 +149,7 @@ test "a piece that's half drawn when a night is set is never built" {
 
 fn World.trace(edit self, tool: Tool, path: [shading.Vec2], edit settings: Controls) {
   settings.tool = tool
+  @obey(:press(path[0]), edit settings)
   for to in path { @obey(:drag(Stroke { from: path[0], to }), edit settings) }
   @obey(:finish(Stroke { from: path[0], to: path[path.size - 1] }), edit settings)
 }
@@ -258,4 +260,31 @@ test "a friend gets the trial's ice, at any frame rate and whatever they played 
   friend.begin_trial(edit theirs)
   expect link.open(link.page, friend.end_trial(edit theirs)) is :night(again)
     and again.sketches == world.studio.sketches[..5]
+}
+
+test "a tool or a mode that's chosen in the middle of a drag gives no puff" {
+  var world = World(1), settings = each(Controls {}, Controls { tool: :puff, mode: :guess })
+  before = world.studio.scene.storm.tally()
+  stroke = Stroke { from: vec2(450, 160), to: vec2(450, 160) }
+  world.obey(:press(stroke.from), edit settings)
+  (settings.tool, settings.mode) = (:puff, :grow)
+  for order in [Order.drag(stroke), :finish(stroke)] { world.obey(order, edit settings) }
+  expect world.studio.scene.storm.tally() == before and settings.is_automatic
+}
+
+test "puffs change neither a trial's link and ice nor the usual night's" {
+  set_time_limit(3m)
+  var plain = World(1), puffed = World(1), settings = Controls {}, theirs = Controls {}
+  for _ in 0..3 { puffed.trace(:puff, [vec2(330, 200)], edit theirs) }
+  expect puffed.studio.scene.storm.released == plain.studio.scene.storm.released + 300
+
+  plain.begin_trial(edit settings)
+  puffed.begin_trial(edit theirs)
+  expect puffed.end_trial(edit theirs) == plain.end_trial(edit settings)
+  expect puffed.trial?.morning()?.scene.storm.summit == plain.trial?.morning()?.scene.storm.summit
+
+  (settings.mode, theirs.mode) = (:guess, :guess)
+  plain.wait_for_morning(edit settings)
+  puffed.wait_for_morning(edit theirs)
+  expect puffed.game_shown().barbs_shown() == plain.game_shown().barbs_shown()
 }

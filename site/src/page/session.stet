@@ -42,6 +42,7 @@ pub fn adjust(change: fn(edit Controls)) {
 pub fn press(hand: Hand, at: Vec2) {
   if @drag is not none { return }
   @drag = Drag { hand, from: at }
+  send(:press(at))
   move(hand, at)
 }
 
