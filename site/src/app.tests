@@ -92,6 +92,34 @@ test "fog pales the sky, and clears when the air is dry" {
   expect color(tab, 300, 110).b < 110
 }
 
+// The blue in 9 points of a short upright line, added up.
+fn paleness(tab: BrowserTab, x: Int) -> Int {
+  List.filled_by(9, k => Int(color(tab, x, 192 + k * 2).b)).sum()
+}
+
+test "in dry air a puff shows where it's let out, with no tail upwind, and is seen to travel" {
+  set_time_limit(12m)
+  tab = open_world()
+  for (slider, setting) in [("Wind", "0"), ("Wind", "-90"), ("Wetness", "0"), ("Droplets", "100")] {
+    tab.type(slider, setting)
+  }
+
+  tab.click("Puff")
+  pass_time(tab, 6s)
+  columns = [385, 440, 570]
+  clear = columns.map(x => paleness(tab, x))
+
+  // A frame is 6 ticks, in which the puff goes 18 cells.
+  drag(tab, (430, 200), (430, 200))
+  wait(100ms)
+  fresh = columns.map(x => paleness(tab, x))
+  expect (fresh[0] - clear[0]).abs() < 9 * 5 and fresh[1] > clear[1] + 9 * 50
+
+  pass_time(tab, 700ms)
+  later = columns.map(x => paleness(tab, x))
+  expect (later[1] - clear[1]).abs() < 9 * 10 and later[2] > clear[2] + 9 * 30
+}
+
 fn is_amber(seen: TestColor) -> Bool { seen.r > 235 and seen.g > 190 and seen.b < 150 }
 
 fn is_yellow(seen: TestColor) -> Bool { Int(seen.r) > Int(seen.b) + 80 }

@@ -4,19 +4,20 @@ import gpu
 import graphics { Frame, RenderPass, Texture }
 import shading { Quad, Rgb, Rgba, Vec2, abs, fract, smoothstep, white }
 import ../camera
-import ../droplet { Droplet, unit }
+import ../droplet { Droplet, moves_per_tick, unit }
 import ../grid
 import ../weather
 import ./light { Light }
 import ./sky { billows }
 
-// `luck` is a random number from 0 to 1.
-pub data Mote { at: Vec2, velocity: Vec2, luck: F32 }
+// `moves` is how many it has made so far, and `luck` is a random number from 0 to 1.
+pub data Mote { at: Vec2, velocity: Vec2, moves: F32, luck: F32 }
 
 pub fn Mote.new(droplet: Droplet) -> Mote {
   Mote {
     at: shading.vec2(F32(droplet.x), F32(droplet.y)) / F32(unit),
     velocity: weather.in_cells(droplet.velocity),
+    moves: F32(droplet.age * moves_per_tick),
     luck: fract(F32(droplet.seed) / 97),
   }
 }
@@ -51,10 +52,11 @@ pub fn draw_streaks(edit pass: RenderPass, motes: gpu.Buffer<Mote>, coarseness: 
 // A very wide window sees past the sides of the scene, so the fog thins out toward them.
 fn within_scene(at: Vec2) -> F32 { smoothstep(-20, 60, min(at.x, F32(grid.width) - at.x)) }
 
-// It trails behind the droplet, and so doesn't reach into a shelter.
+// It trails behind the droplet, over the way that it has come, and so doesn't reach into a shelter.
+// A new puff's droplets have come no way yet.
 fn Mote.trail(self, length: F32, width: F32) -> Quad {
   heading = @velocity.normalize_or_zero()
-  across = @velocity * length + heading * width
+  across = @velocity * min(length, @moves / 2) + heading * width
   Quad { center: @at - across, across, down: heading.perpendicular() * width }
 }
 
