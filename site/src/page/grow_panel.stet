@@ -10,7 +10,7 @@ data ToolButton { key label: Text, tool: Tool, icon: icons.Drawing }
 
 const tool_buttons: List<ToolButton> = [
   ToolButton { label: "Steer", tool: :wind, icon: icons.wind },
-  ToolButton { label: "Puff", tool: :puff, icon: icons.spray_can },
+  ToolButton { label: "Puff", tool: :puff, icon: icons.cloud_fog },
   ToolButton { label: "Mast", tool: :build(:mast), icon: icons.radio_tower },
   ToolButton { label: "Fence", tool: :build(:fence), icon: icons.fence },
   ToolButton { label: "Sign", tool: :build(:sign), icon: icons.milestone },
@@ -22,7 +22,7 @@ const tool_buttons: List<ToolButton> = [
 
 table hint(tool: Tool) -> Str {
   :wind          => "Drag around the mast to swing the wind. The feathers grow into it."
-  :puff          => "Press to let out a puff of fog. It's easiest to follow in dry air."
+  :puff          => "Press to puff fog anywhere the wind can reach. Dry air shows it best."
   :build(:mast)  => "Press where the top of the mast should be."
   :build(:fence) => "Drag along the line of the fence. Each post shelters the next."
   :build(:sign)  => "Drag out a sign. Make it broad, and fine droplets slip around it."
