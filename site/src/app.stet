@@ -11,12 +11,17 @@ import ./page/guess_panel { GuessPanel }
 import ./page/session
 import ./page/set_panel { SetPanel }
 import ./page/stage { Stage }
+import ./storm { Storm }
+import ./studio { Studio }
 import ./world { World }
 
 with Copier = BrowserCopier {}
 
 // Nothing but the player's order uncovers a wind.
 claim never uses Game.guess except [World.obey]
+
+// Only a press in Grow makes a puff, so no secret night has one.
+claim never uses Storm.puff except [Studio.press]
 
 // Nothing wipes the summit until the person has been asked, and has agreed.
 claim before session.send(order) {

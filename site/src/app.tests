@@ -124,7 +124,9 @@ fn is_amber(seen: TestColor) -> Bool { seen.r > 235 and seen.g > 190 and seen.b 
 
 fn is_yellow(seen: TestColor) -> Bool { Int(seen.r) > Int(seen.b) + 80 }
 
-pub fn point(tab: BrowserTab, x: Int, y: Int) { tab.point_at(css("canvas"), F64(x - 30), F64(y - 80)) }
+pub fn point(tab: BrowserTab, x: Int, y: Int) {
+  tab.point_at(css("canvas"), F64(x - 30), F64(y - 80))
+}
 
 pub fn drag(tab: BrowserTab, from: (Int, Int), to: (Int, Int)) {
   point(tab, from.0, from.1)

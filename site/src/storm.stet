@@ -1,6 +1,6 @@
 // The fog and the summit that it blows over, with an account of every droplet.
 import ./droplet { Droplet, Velocity, is_sealed }
-import ./exposure
+import ./exposure { is_exposed, is_way_in }
 import ./grid { Bearing, Cell }
 import ./summit { Crystal, Matter, Summit, is_same_or_bared }
 
@@ -41,6 +41,25 @@ pub fn Storm.release(edit self, droplet: Droplet) {
 
 // Lets in those of a puff's droplets that are where the wind can reach, and returns how many.
 pub fn Storm.puff(edit self, droplets: [Droplet]) -> Size {
+  // The counts go up by just the droplets that it makes, and nothing else changes.
+  claim result <= droplets.size and @aloft.size == old @aloft.size + result
+  claim (old @aloft).is_prefix_of(@aloft)
+  claim identical(self, Storm { ..old self, aloft: @aloft, released: old @released + result })
+
+  // None is put in anything solid, or in a place that's sealed off.
+  claim every droplet in @aloft[old @aloft.size..] {
+    droplets.has(droplet) and is_exposed(droplet.cell(), @summit)
+  }
+
+  // None is left out if there's a way to it.
+  claim every path: List<Cell> {
+    every droplet in droplets {
+      if is_way_in(path, @summit) and path.has(droplet.cell()) {
+        @aloft[old @aloft.size..].has(droplet)
+      }
+    }
+  }
+
   is_reached = exposure.survey(@summit)
   made = droplets.filter(droplet => is_reached[droplet.cell().index()])
   @aloft.extend(made)

@@ -96,6 +96,25 @@ fn Studio.wander(self, edit controls: Controls) {
 }
 
 pub fn Studio.press(edit self, at: Vec2, edit controls: Controls) {
+  spec before = old @scene.storm
+  claim 0 <= @scene.storm.released - before.released <= 100
+  claim @scene.storm.released - before.released == @scene.storm.aloft.size - before.aloft.size
+
+  // A puff switches Automatic off and brings the night back. A press that makes no droplets changes
+  // nothing.
+  claim if @scene.storm.released == before.released {
+    identical(self, old self) and controls == old controls
+  } else {
+    controls == Controls { ..old controls, hour: :night, is_automatic: false }
+  }
+
+  // No fog gets into a place that the wind can't reach.
+  claim every shelter: Set<Cell> {
+    if is_out_of_reach(shelter, before.summit, before.aloft) {
+      is_out_of_reach(shelter, @scene.storm.summit, @scene.storm.aloft)
+    }
+  }
+
   if controls.tool != :puff { return }
 
   // A puff draws none of the fog's random numbers, so neither changes the other.

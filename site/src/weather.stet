@@ -57,6 +57,8 @@ fn entrance(course: Vec2, edit rng: Rng) -> Cell {
 
 // Droplets that are scattered evenly over a round patch, less any that fall outside the scene.
 pub fn Weather.puff(self, middle: Vec2, edit rng: Rng) -> List<Droplet> {
+  claim result.size <= 100
+
   var scattered = List<Droplet>()
   for _ in 0..puff_droplets {
     (turn, area) = rng.float32_pair()

@@ -144,6 +144,21 @@ pub fn World.obey(edit self, order: Order, edit controls: Controls) {
   claim if controls.is_automatic { old controls.is_automatic or order is :start_over }
   claim if controls.hour == :thaw { old controls.hour == :thaw }
 
+  // A press with Puff in Grow gives one puff, and nothing else gives any. Apart from that, only a
+  // new summit changes the count of droplets.
+  spec is_puff = order is :press(_) and old controls.mode == :grow and old controls.tool == :puff
+  claim Scene.puff.calls.size == if is_puff { 1 } else { 0 }
+  claim if not is_puff and order is not :start_over | :build_on_summit {
+    @studio.scene.storm.released == old @studio.scene.storm.released
+  }
+
+  // A puff changes neither game, and withdraws no trial.
+  claim if order is :press(_) {
+    identical(@game, old @game)
+      and identical(@visit, old @visit)
+      and if (old self).is_trial_current(old controls) { identical(@trial, old @trial) }
+  }
+
   // Setting and trying a night change nothing in Grow or the game, and a friend's night changes
   // nothing in the usual one.
   claim if old controls.mode == :set
