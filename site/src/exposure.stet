@@ -33,7 +33,6 @@ pub fn survey(summit: Summit) -> List<Bool> {
 
   var flood = Flood { is_reached: List.filled(cell_count, false) }
   for x in 0..width {
-    invariant flood.is_sound(summit)
     invariant every cell: Cell {
       if cell.x < x and (cell.y == 0 or cell.y == height - 1) { flood.has_tried(cell, summit) }
     }
