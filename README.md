@@ -8,7 +8,7 @@ Rime is the ice that freezing fog leaves, and it grows *into* the wind. This pag
 
 **Grow.** Drag around the mast to swing the wind, as far as 30° below the horizon, and set how wet it is and how heavy its droplets are. Put up masts, fences, signs and huts, or draw any shape in wire. A click with Remove takes away the newest piece there, and a sweep takes more. Chip a feather at its root and all of it falls. Call up the sun to see your work, or thaw it. Start over asks first. Until you take over, the wind wanders by itself, and each night ends in a sunrise and a thaw. Steering switches Automatic off and brings the night back. So does putting up a piece while Automatic is on, and the wind then stays where it was. A feather that reaches the edge of the scene snaps.
 
-**Puff,** in Grow, lets out a little fog where you press. It scatters up to 100 droplets over a round patch that reaches 12 cells, at any wetness, and holding or dragging adds no more. They set off with the wind, and from then on they're ordinary fog. Those that would fall in rock, a piece or ice, or outside the scene, aren't made. Nor are those in a place that's sealed off, such as a closed loop of wire, since ice gathers only where the wind can reach. A puff switches Automatic off and brings the night back, and leaves the wind, the sliders and any trial as they were. A press that makes no droplets changes nothing.
+**Puff,** in Grow, lets out a little fog where you press. It scatters up to 100 droplets over a round patch that reaches 12 cells, at any wetness, and holding or dragging adds no more. They set off with the wind, and from then on they're ordinary fog. Those that would fall in rock, a piece or ice, or outside the scene, aren't made. Nor are those in a place that's sealed off, such as a closed loop of wire or the gaps in a mast or a fence, since ice gathers only where the wind can reach. A puff switches Automatic off and brings the night back, and leaves the wind, the sliders and any trial as they were. A press that makes no droplets changes nothing.
 
 **Guess.** Cloud hides the summit while two to four winds grow a sculpture. In the morning, drag the arrow to where you think one of them came from. It stops at the horizon. A gust that left too little to read isn't asked about, and its ice is gray. Each guess uncovers the nearest wind that's left, and colors its layer blue, pink, green or yellow, in that order. The arrow has to move before the next one. Within 5° scores 100 points, and 30° out scores none. The order of the winds isn't asked, since feathers on opposite sides don't show it.
 
@@ -49,15 +49,25 @@ Only tested: that the page's frames go on calling for ticks, and that wet air br
 
 ### Ice gathers only on surfaces that the wind can reach
 
-Proved, in those files, summit.stet and studio.stet:
-- Droplets come in only through open air at the edge of the scene. Only a tick makes ice.
-- While a place is sealed off and has no fog in it, no tick brings a droplet or new ice there. Fog that was already inside when it was sealed can still freeze.
+Proved, in those files, summit.stet, exposure.stet and studio.stet:
+- The wind brings droplets in only through open air at the edge of the scene. A puff puts them only in open air that isn't sealed off. Only a tick makes ice.
+- While a place is sealed off and has no fog in it, no tick or puff brings a droplet or new ice there. Fog that was already inside when it was sealed can still freeze.
 - A new crystal forms within four cells, across and down, of where a droplet began that tick. So none forms in an open lee that no droplet comes near.
 - Every crystal touches rock, something built, or older ice.
 - Filling or emptying some cells changes just those, and the ice that loses its hold. A crystal falls if, and only if, it was displaced or its support has gone.
 - All the cells of a new piece stop the fog. Removing a piece opens no hole in the rock or in a piece that's left, and the wind, chipping, snapping and melting change nothing but ice.
 
 Only tested: which cells a drag, a piece or a tool picks out. That includes that a loop of wire is sealed, which is tried on generated loops.
+
+### One press gives at most one puff, and only in Grow
+
+Proved, in storm.stet, studio.stet, world.stet and app.stet:
+- A press with Puff in Grow gives one puff. No other order gives any, and no secret night or trial has one.
+- A puff makes at most 100 droplets, and the count goes up by just those. Of the droplets that it scatters, it makes each one that has a way through open air to the edge of the scene.
+- One that makes any switches Automatic off and brings the night back, and changes no other control. A press that makes none changes nothing in Grow.
+- A press changes neither game, and withdraws no trial.
+
+Only tested: that the page sends one press each time that the pointer or Space goes down; that a puff scatters 100 droplets within 12 cells, which set off with the wind and are the same at any wetness; and that it can be seen.
 
 ### A round asks only about winds that left a visible layer, and its answer is the wind that really blew
 
@@ -130,15 +140,15 @@ Only tested: that the panel's tabs, sliders and buttons change just the winds, a
 It's proved, in app.stet, that the page gives the order to start over, or to build on a friend's summit, only after the person has said yes to a dialog.
 
 Nothing is proved about a call that panics. The counters, and some indexes that are mostly into the barbs, are checked as the page runs. These are only tested:
-- That one post shelters the next, and that fine droplets slip around a board but not a wire.
+- That one post shelters the next, that fine droplets slip around a board but not a wire, and where a puff's droplets end up.
 - That each tool does its job, by mouse and by keyboard, and the hours and the wandering wind.
-- What the page says and draws. app.tests looks in the picture for the sky, mountain, buildings, fog, ice, falling ice, arrows, cloud, colored layers, gray ice and a sign's paint. A crystal is drawn as a barb several cells long, so either end of it may overhang a shelter.
-- At several sizes of window, that the panel is clear of the wind's arrow and of the ice that's asked about, that the hint is clear of every arrow, that the answers and the controls for four winds have room, and that the chosen tool is named.
+- What the page says and draws. app.tests looks in the picture for the sky, mountain, buildings, fog, a puff, ice, falling ice, arrows, cloud, colored layers, gray ice and a sign's paint. A crystal is drawn as a barb several cells long, so either end of it may overhang a shelter.
+- At several sizes of window, that the panel is clear of the wind's arrow and of the ice that's asked about, that the hint is clear of every arrow, that the answers and the controls for four winds have room, and that the tools fit and the chosen one is named.
 
 The stars, aurora, glints and droplets' streaks have only been looked at. The page has only been run on a software GPU, so its frame rate on a real one isn't known.
 
 ## The code
 
-It's all in site/src. The rules above are kept in whole numbers, on a grid. air.stet and weather.stet propose where each droplet goes, and can't break the first two. studio.stet and game.stet are the two modes, forecast.stet and trial.stet set a night, and world.stet holds them all. A link carries a Puzzle, whose layout is recorded in saved/. draw/ has the shaders, starting from picture.stet, and page/ has the input and the panels.
+It's all in site/src. The rules above are kept in whole numbers, on a grid. air.stet and weather.stet propose where each droplet starts and goes, and can't break the first two. studio.stet and game.stet are the two modes, forecast.stet and trial.stet set a night, and world.stet holds them all. A link carries a Puzzle, whose layout is recorded in saved/. draw/ has the shaders, starting from picture.stet, and page/ has the input and the panels.
 
 The page uses Stet's look, tabs, icons, dialog and toasts. It leaves out extra/data_table, since a round's few answers are a color key and not a table; shortcuts, since the buttons and sliders already take the keyboard, and the picture's keys are held down and aren't commands; extra/sortable, since the winds aren't put in order by dragging; and tooltips, since one hint says what's needed without covering the ice. Only a damaged link gets a toast, and a trial's news stays in the panel, beside its link.
