@@ -55,19 +55,25 @@ Proved, in those files, summit.stet, exposure.stet and studio.stet:
 - A new crystal forms within four cells, across and down, of where a droplet began that tick. So none forms in an open lee that no droplet comes near.
 - Every crystal touches rock, something built, or older ice.
 - Filling or emptying some cells changes just those, and the ice that loses its hold. A crystal falls if, and only if, it was displaced or its support has gone.
-- All the cells of a new piece stop the fog. Removing a piece opens no hole in the rock or in a piece that's left, and the wind, chipping, snapping and melting change nothing but ice.
+- All the cells of a piece that you put up stop the fog. Removing a piece opens no hole in the rock or in a piece that's left, and the wind, chipping, snapping and melting change nothing but ice.
 
-Only tested: which cells a drag, a piece or a tool picks out. That includes that a loop of wire is sealed, which is tried on generated loops.
+Only tested:
+- Which cells a drag, a piece or a tool picks out. That includes that a loop of wire is sealed, which is tried on generated loops.
+- That the rock and the pieces that a scene begins with stop the fog, as on the opening summit or in a friend's night.
 
 ### One press gives at most one puff, and only in Grow
 
 Proved, in storm.stet, studio.stet, world.stet and app.stet:
-- A press with Puff in Grow gives one puff. No other order gives any, and no secret night or trial has one.
+- A press with Puff in Grow gives one puff. Holding, dragging and letting go give none, and no secret night or trial has one.
 - A puff makes at most 100 droplets, and the count goes up by just those. Of the droplets that it scatters, it makes each one that has a way through open air to the edge of the scene.
-- One that makes any switches Automatic off and brings the night back, and changes no other control. A press that makes none changes nothing in Grow.
-- A press changes neither game, and withdraws no trial.
+- A puff that makes any droplets switches Automatic off and brings the night back, and changes no other control. One that makes none changes nothing in Grow.
+- A puff changes neither game, and withdraws no trial.
 
-Only tested: that the page sends one press each time that the pointer or Space goes down; that a puff scatters 100 droplets within 12 cells, which set off with the wind and are the same at any wetness; and that it can be seen.
+Only tested:
+- That the page sends one press each time that the pointer or Space goes down.
+- That the rest of a click or a drag with Puff leaves the wind, the pieces and any trial alone. The last two rules above are proved only for the moment of pressing.
+- That a puff scatters 100 droplets within 12 cells, which set off with the wind and are the same at any wetness, and that it can be seen.
+- That a puff follows a wind that's swung. That's tested with the finest droplets, and the heaviest don't turn back.
 
 ### A round asks only about winds that left a visible layer, and its answer is the wind that really blew
 
@@ -81,8 +87,10 @@ Proved, in riddles.stet, puzzle.stet, world.stet, night.stet, round.stet, scene.
 
 The proof stops where the floats begin, so these are only tested:
 - That a wind's number becomes the right direction. For all 360 winds, arriving droplets and those steered in open air head within 12° of it, and within 1° on average. In four sample nights, the fog that made each layer moved within 2° of its answer.
-- That the ice shows its wind. In eight sample rounds, each layer's shape and its drawn barbs both point within 15° of its answer. In 32 more, the barbs are less than 20° out, so following them uncovers the right layer. A barb leans partly by the wind that its crystal records, while the shape comes from the droplets alone. These tests read the barbs' quads, and not pixels.
-- That a window shows the middle of the scene, and that a usual round has at least two questions.
+- That the ice of a usual night shows its wind. In eight sample rounds, each layer's shape and its drawn barbs both point within 15° of its answer. In 32 more, the barbs are less than 20° out, so following them uncovers the right layer. A barb leans partly by the wind that its crystal records, while the shape comes from the droplets alone. These tests measure the barbs, and not the picture's pixels.
+- That a window shows the middle of the scene, that a usual round has at least two questions, and that the score adds up.
+
+Nothing checks that a friend's night can be read. Where a wind grazes a long, flat piece, its feathers can point 30° away from it, and following them then scores nothing.
 
 ### Ice is white just when its wind is still to be guessed
 
@@ -107,7 +115,7 @@ Only tested: the direction that a drag asks for, the sliders' ends, what the hou
 A game's round is private, so the compiler lets the page have only its phase, report, sculpture and barbs, and which barbs are a gust's. Proved, in game.stet, world.stet and app.stet:
 - Two games that are equally far along, with the same answers so far and as many layers, give the same report whatever their hidden winds are. From morning on, the report also tells whether there's gray ice.
 - No barb is given out before morning, and all of them are while there's a wind to guess.
-- Only the order to guess uncovers a wind. It uncovers one, for the direction that the player's arrow is set to, unless that repeats the round's last guess. So a double click never costs two questions.
+- Only a guess uncovers a wind. It uncovers one, for the direction that the player's arrow is set to, unless that repeats the round's last guess. So a double click never costs two questions.
 
 The report does tell how many winds there are. Its progress bar also moves on when a wind's last droplet has gone, which takes about 170 ticks for a wind from overhead and 250 for a level one. Those 80 ticks pass in a few frames. It moves faster through a short wind than a long one.
 
@@ -116,16 +124,19 @@ Only tested: all of the screen's text before and after a guess, and that the pic
 ### A link plays the night that its setter tried, or none
 
 Proved, in studio.stet, link.stet, trial.stet and world.stet:
-- Grow's pieces are just what their sketches lay out. After each order and each frame, any trial is of the present sketches and winds.
+- Each of Grow's pieces has a sketch, which is the points that it was drawn through, and is just what that sketch lays out. Any trial is always of the present sketches and winds.
 - A trial is refused if, and only if, two of its winds are less than 40° apart or its link wouldn't fit. It gives out its link just when its night is over and has two layers or more.
-- A link has at most 4,000 characters, and reads back as exactly the sketches, winds and fog that it was made from. The trial and the friend's round both begin as the night that those make.
-- A link that's cut short after its `#`, or has any one character changed there, is found to be damaged. A damaged link plays no night.
+- A link has at most 4,000 characters, and reads back as exactly the sketches, winds and fog that it was made from. The trial and the friend's round begin as the same night, with those winds.
+- A link is found to be damaged if the part after its `#` is cut short but not gone, or has any one character changed. A damaged link plays no night.
 - No link that's played has over 4,000 characters or breaks a limit on the winds, and no friend's morning has fewer than two winds to guess.
 
 Only tested:
+- That the night has the link's pieces in it.
 - That the two nights, having begun alike, end with the same ice, crystal for crystal, at other frame rates and after other play. The page has only been run in Chromium.
 - That twenty pieces fit, that a character which is dropped or added is noticed, and that the heaviest links and forged ones open without a hang or a panic.
 - Which winds are marked as asked about, their colors and arrows, the page's messages, copying, and reading the address.
+
+A link that has lost all that follows its `#` opens Grow with no message. So can one whose `night=` is badly mangled, as when the `=` has become `%3D`.
 
 ### Setting a night, or playing a friend's, leaves the rest alone
 
@@ -137,7 +148,7 @@ Only tested: that the panel's tabs, sliders and buttons change just the winds, a
 
 ### The rest
 
-It's proved, in app.stet, that the page gives the order to start over, or to build on a friend's summit, only after the person has said yes to a dialog.
+It's proved, in app.stet, that the page starts over, or builds on a friend's summit, only after the person has said yes to a dialog.
 
 Nothing is proved about a call that panics. The counters, and some indexes that are mostly into the barbs, are checked as the page runs. These are only tested:
 - That one post shelters the next, that fine droplets slip around a board but not a wire, and where a puff's droplets end up.
