@@ -7,7 +7,7 @@ import ./guess_panel { guess, wait_for_morning }
 
 with test_tabs
 
-fn press(tab: BrowserTab, button: Str) {
+pub fn press(tab: BrowserTab, button: Str) {
   tab.click(button)
   wait(100ms)
 }
@@ -88,7 +88,7 @@ fn news_in(tab: BrowserTab) -> Text { tab.texts(role(:status))[0] }
 
 fn marks(tab: BrowserTab) -> List<Text> { tab.texts(css(".mark")) }
 
-fn try_it(tab: BrowserTab) {
+pub fn try_it(tab: BrowserTab) {
   press(tab, "Try it")
   expect tab.is_visible(role(:progressbar)) and marks(tab).is_empty()
   expect becomes_true(60s, () => not tab.is_visible(role(:progressbar)))
@@ -120,7 +120,7 @@ test "a faint wind is marked, and takes no color" {
 }
 
 // The link that the page shows, as a path to visit.
-fn link_in(tab: BrowserTab) -> Text {
+pub fn link_in(tab: BrowserTab) -> Text {
   address = tab.value("Link")
   expect address.starts_with("http") and address.size <= 4000
   "/#{address.cut('#').1 else panic("it has no fragment")}"

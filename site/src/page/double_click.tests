@@ -1,0 +1,94 @@
+import test_tabs { BrowserTab, css, open_tab, wait }
+import ../link
+import ../pieces { Kind }
+import ./set_panel { link_in, press, try_it }
+
+with test_tabs
+
+pub type Hand = mouse | finger
+
+pub fn open_window(width: Int, height: Int) -> BrowserTab {
+  tab = open_tab("/")
+  tab.resize(width, height)
+  tab.set_frame_rate(20)
+  wait(100ms)
+  tab
+}
+
+// The path is in the window's pixels, and may begin on anything.
+pub fn stroke(tab: BrowserTab, hand: Hand, path: [(F64, F64)]) {
+  top = if tab.is_visible(css("dialog")) { css("dialog") } else { css("html") }
+  corner = tab.bounding_box(top)
+  for k, at in path {
+    (x, y) = (at.0 - corner.x, at.1 - corner.y)
+    match hand {
+      :mouse => {
+        tab.point_at(top, x, y)
+        if k == 0 { tab.pointer_down() }
+      }
+      :finger if k == 0 => tab.finger_down(top, x, y)
+      :finger => tab.finger_move(top, x, y)
+    }
+  }
+
+  if hand == :mouse { tab.pointer_up() } else { tab.finger_up() }
+}
+
+fn click_twice(tab: BrowserTab, hand: Hand, at: (F64, F64), gap: Duration) {
+  stroke(tab, hand, [at])
+  wait(gap)
+  stroke(tab, hand, [at])
+  wait(1s)
+}
+
+fn middle_of(tab: BrowserTab, button: Str) -> (F64, F64) {
+  box = tab.bounding_box(button)
+  (box.x + box.width / 2.0, box.y + box.height / 2.0)
+}
+
+// What's been added to the opening summit. A trial's link is the only place where the page lists
+// it.
+pub fn added_pieces(tab: BrowserTab) -> List<Kind> {
+  press(tab, "Set a night")
+  try_it(tab)
+  :night(sent) = link.open(link.page, link_in(tab)[2..]) else panic("the link is damaged")
+  press(tab, "Back")
+  kinds = sent.sketches.map(one => one.kind)
+  expect kinds.starts_with([:fence, :sign, :mast, :hut])
+  kinds[4..]
+}
+
+test "a double click on Cancel removes no wire, and a click a second later does" {
+  set_time_limit(12m)
+  (hand, gap) = each((Hand.mouse, 100ms), (Hand.mouse, 250ms), (Hand.finger, 250ms))
+  tab = open_window(1280, 720)
+  press(tab, "Wire")
+  stroke(tab, hand, [(690.0, 396.0), (860.0, 396.0)])
+  for button in ["Remove", "Start over"] { press(tab, button) }
+  click_twice(tab, hand, (720.0, 396.0), gap)
+  expect not tab.is_visible("Cancel") and added_pieces(tab) == [:wire]
+
+  stroke(tab, hand, [(720.0, 396.0)])
+  expect added_pieces(tab).is_empty()
+}
+
+test "a double click on Clear it leaves Automatic on" {
+  set_time_limit(5m)
+  (hand, gap) = (each(Hand.all), each(100ms, 250ms))
+  tab = open_window(1280, 720)
+  for button in ["Sunrise", "Start over"] { press(tab, button) }
+  click_twice(tab, hand, middle_of(tab, "Clear it"), gap)
+  expect tab.is_checked("Automatic")
+}
+
+test "a double click on Back puts up no mast, and keeps the morning and its link" {
+  set_time_limit(5m)
+  tab = open_window(800, 370)
+  for button in ["Mast", "Set a night"] { press(tab, button) }
+  try_it(tab)
+  (morning, sent) = (tab.screen(), link_in(tab))
+  click_twice(tab, each(Hand.all), (41.0, 351.0), 100ms)
+  expect tab.is_checked("Automatic")
+  press(tab, "Set a night")
+  expect tab.screen() == morning and link_in(tab) == sent
+}
