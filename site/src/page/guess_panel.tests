@@ -7,7 +7,7 @@ with test_tabs
 
 const damaged = "This link is damaged"
 
-fn address_of(puzzle: Puzzle) -> Text { "/#{link.fragment_of(puzzle)}" }
+pub fn address_of(puzzle: Puzzle) -> Text { "/#{link.fragment_of(puzzle)}" }
 
 pub fn wait_for_morning(tab: BrowserTab) {
   expect becomes_true(60s, () => tab.is_visible("Your guess"))
