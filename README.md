@@ -20,6 +20,8 @@ Rime is the ice that freezing fog leaves, and it grows *into* the wind. This pag
 
 In every mode, a drag past a limit gives the nearer one. A drag that's straight below, to the nearest degree, gives the east one.
 
+**A double click** on a button that goes away counts once. When a click or tap removes a button, moves it or covers it with a question, a second press at that spot within half a second does nothing, even if it goes on to drag. The spot reaches 10 pixels for a mouse, and 24 for a finger or a pen. A button that stays takes both clicks.
+
 **With a keyboard,** Tab to the picture. The arrow keys move a crosshair, by one pixel with Shift. Space presses there, so hold it to drag, and Escape cancels a piece that's being drawn.
 
 ## A question for the owner
@@ -152,6 +154,7 @@ It's proved, in app.stet, that the page starts over, or builds on a friend's sum
 
 Nothing is proved about a call that panics. The counters, and some indexes that are mostly into the barbs, are checked as the page runs. These are only tested:
 - That one post shelters the next, that fine droplets slip around a board but not a wire, and where a puff's droplets end up.
+- That a second press does nothing where a button has gone, by mouse and by finger.
 - That each tool does its job, by mouse and by keyboard, and the hours and the wandering wind.
 - What the page says and draws. app.tests looks in the picture for the sky, mountain, buildings, fog, a puff, ice, falling ice, arrows, cloud, colored layers, gray ice and a sign's paint. A crystal is drawn as a barb several cells long, so either end of it may overhang a shelter.
 - At several sizes of window, that the panel is clear of the wind's arrow and of the ice that's asked about, that the hint is clear of every arrow, that the answers and the controls for four winds have room, and that the tools fit and the chosen one is named.

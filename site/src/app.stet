@@ -6,6 +6,7 @@ import widgets/toasts
 import ./controls { Mode }
 import ./game { Game }
 import ./page/copier { BrowserCopier, Copier }
+import ./page/double_click
 import ./page/grow_panel { GrowPanel }
 import ./page/guess_panel { GuessPanel }
 import ./page/session
@@ -37,7 +38,7 @@ task tell_of_damage {
 }
 
 view Page() {
-  <main class="dark">
+  <double_click.Guard class="dark">
     <Stage/>
     <header>
       <h1>"Rime on the Summit"</h1>
@@ -61,5 +62,5 @@ view Page() {
     </tabs.Panel>
     <dialog.ConfirmDialog/>
     <toasts.ToastList/>
-  </main>
+  </double_click.Guard>
 }

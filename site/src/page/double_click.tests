@@ -183,3 +183,37 @@ test "a second press doesn't reach a button or a slider that the first one uncov
     expect tab.is_visible("Clear it")
   }
 }
+
+test "a press that's elsewhere, later or by the keyboard works" {
+  set_time_limit(5m)
+  (how, hand) = (each("elsewhere", "later", "by key"), each(Hand.all))
+  tab = open_window(1280, 720)
+  press(tab, "Start over")
+  stroke(tab, hand, [(720.0, 396.0)])
+  wait(if how == "later" { 501ms } else { 50ms })
+  expect tab.is_checked("Automatic") and not tab.is_visible("Cancel")
+  match how {
+    "elsewhere" => stroke(tab, hand, [(if hand == :mouse { 731.0 } else { 745.0 }, 396.0)])
+    "later" => stroke(tab, hand, [(720.0, 396.0)])
+    else => {
+      stroke(tab, hand, [(720.0, 396.0)])
+      tab.press_in("Sunrise", "enter")
+    }
+  }
+
+  wait(100ms)
+  expect not tab.is_checked("Automatic")
+}
+
+test "a button that stays takes both clicks, and its neighbor takes a quick one" {
+  set_time_limit(3m)
+  hand = each(Hand.all)
+  tab = open_window(1280, 720)
+  (puff, mast) = (tab.bounding_box("Puff"), tab.bounding_box("Mast"))
+  for x in [puff.x + puff.width - 4.0, mast.x + 4.0] { stroke(tab, hand, [(x, mast.y + 12.0)]) }
+  expect tab.attribute("Mast", "aria-pressed") == "true"
+
+  press(tab, "Set a night")
+  click_twice(tab, hand, middle_of(tab, "Add a wind"), 100ms)
+  expect tab.count(css(".winds [role=tab]")) == 4
+}

@@ -3,6 +3,7 @@
 import browser
 import shading { Vec2, round, saturate, vec2 }
 import ../camera
+import ./double_click
 import ./session
 
 // An arrow key moves the crosshair by this many pixels, or with Shift by one.
@@ -20,7 +21,11 @@ pub view Stage() {
     tabindex="0"
     on.mount={await session.play(element)}
     on.mousedown={event.prevent_default()}
-    on.pointerdown={if event.button == 0 { session.press(:pointer(event.id), place_of(event)) }}
+    on.pointerdown={
+      if event.button == 0 and not double_click.is_stray(event) {
+        session.press(:pointer(event.id), place_of(event))
+      }
+    }
     on.pointermove={session.move(:pointer(event.id), place_of(event))}
     on.pointerup={session.lift(:pointer(event.id), place_of(event))}
     on.pointercancel={session.cancel(:pointer(event.id))}
