@@ -3,6 +3,7 @@ import test_tabs { BrowserTab, TestColor, becomes_true, css, open_tab, role, wai
 import ../app { color, is_cyan, is_pink, is_white, open_world, pass_time, pixel_of }
 import ../camera
 import ../compass
+import ./double_click { Hand, open_window, stroke }
 import ./guess_panel { guess, wait_for_morning }
 
 with test_tabs
@@ -71,6 +72,32 @@ test "a drag to 40 degrees below the east horizon gives east, level" {
   tab.pointer_up()
   wait(100ms)
   expect winds(tab) == ["1. west, 30° up, 8 s", "2. east, level, 8 s"]
+}
+
+fn chosen_wind(tab: BrowserTab) -> List<Text> { tab.texts(css(".winds [aria-selected=true] span")) }
+
+test "choosing a wind by its arrow keeps the morning and the link, and dragging it doesn't" {
+  set_time_limit(5m)
+  hand = each(Hand.all)
+  tab = open_window(1280, 720)
+  press(tab, "Set a night")
+  try_it(tab)
+  sent = link_in(tab)
+  east_arrow = (836.0, 139.0)
+  stroke(tab, hand, [(400.0, 172.0)])
+  wait(100ms)
+  expect chosen_wind(tab) == ["1. west, 30° up, 8 s"]
+
+  stroke(tab, hand, [east_arrow, (837.0, 139.0)])
+  for _ in 0..2 { stroke(tab, hand, [east_arrow]) }
+  wait(100ms)
+  expect chosen_wind(tab) == ["2. east, 45° up, 8 s"]
+  expect marks(tab) == ["asked about", "asked about"] and link_in(tab) == sent
+
+  stroke(tab, hand, [east_arrow, (908.0, 321.0)])
+  wait(100ms)
+  expect winds(tab) == ["1. west, 30° up, 8 s", "2. east, level, 8 s"]
+  expect marks(tab).is_empty() and not tab.is_visible("Link")
 }
 
 test "the winds outlast Back and Start over, but not a reload" {
