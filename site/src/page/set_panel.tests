@@ -1,3 +1,4 @@
+import random
 import shading { vec2 }
 import test_tabs { BrowserTab, TestColor, becomes_true, css, open_tab, role, wait }
 import ../app { color, is_cyan, is_pink, is_white, open_world, pass_time, pixel_of }
@@ -98,6 +99,48 @@ test "choosing a wind by its arrow keeps the morning and the link, and dragging 
   wait(100ms)
   expect winds(tab) == ["1. west, 30° up, 8 s", "2. east, level, 8 s"]
   expect marks(tab).is_empty() and not tab.is_visible("Link")
+}
+
+// A pixel of a wind's arrow. `along` goes from 0 at its point to 1 at its tail, and `across` from
+// -1 to 1 between its edges.
+fn on_arrow(tilt: Int, along: F64, across: F64, width: Int, height: Int) -> (F64, F64) {
+  radius = min(camera.view_for(F32(width) / F32(height)).size.x / 2 - 15, 138)
+  upwind = compass.upwind(compass.from_tilt(tilt))
+  (out, aside) = (radius - 9 + F32(along) * 19, F32(along * across) * 7.5)
+  pixel_of(camera.pivot + upwind * out + upwind.perpendicular() * aside, width, height)
+}
+
+// The tilt of the wind that comes from a pixel's direction.
+fn tilt_toward(at: (F64, F64), width: Int, height: Int) -> Text {
+  place = camera.place_at(vec2(F32(at.0), F32(at.1)), vec2(F32(width), F32(height)))
+  "{compass.tilt(camera.bearing_at(place))}"
+}
+
+test "a press anywhere on any arrow only chooses it, until it has been over 10 pixels away" {
+  set_time_limit(12m)
+  (width, height, hand) =
+    each((1280, 720, Hand.mouse), (800, 370, Hand.mouse), (390, 760, Hand.finger))
+  tab = open_window(width, height)
+  press(tab, "Set a night")
+  tilts = [-75, -30, 20, 65]
+  set_winds(tab, tilts.map(tilt => (tilt, 8)))
+  before = winds(tab)
+  slips = [(0.0, 0.0), (1.0, 0.0), (0.0, -10.0), (-6.0, 8.0), (7.0, 7.0), (-3.0, -2.0)]
+  var rng = random.new(width)
+  for _ in 0..12 {
+    k = rng.below(4)
+    (x, y) = on_arrow(tilts[k], rng.float(), rng.float() * 2.0 - 1.0, width, height)
+    near = List.filled_by(3, _ => slips[rng.below(6)]).map(slip => (x + slip.0, y + slip.1))
+    stroke(tab, hand, [(x, y)] + near)
+    wait(100ms)
+    expect winds(tab) == before and chosen_wind(tab) == [before[k]]
+
+    // Once it's a drag, it stays one.
+    stroke(tab, hand, [(x, y), (x + 10.0, y + 1.0)] + near)
+    wait(100ms)
+    expect tab.value("Direction") == tilt_toward(near[2], width, height)
+    tab.type("Direction", "{tilts[k]}")
+  }
 }
 
 test "the winds outlast Back and Start over, but not a reload" {
