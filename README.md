@@ -12,7 +12,7 @@ Rime is the ice that freezing fog leaves, and it grows *into* the wind. This pag
 
 **Guess.** Cloud hides the summit while two to four winds grow a sculpture. In the morning, drag the arrow to where you think one of them came from. It stops at the horizon. A gust that left too little to read isn't asked about, and its ice is gray. Each guess uncovers the nearest wind that's left, and colors its layer blue, pink, green or yellow, in that order. The arrow has to move before the next one. Within 5° scores 100 points, and 30° out scores none. The order of the winds isn't asked, since feathers on opposite sides don't show it.
 
-**Set a night,** from Grow, shows your pieces bare of ice, with two to four winds in the order that they'll blow. Choose a wind by its tab or by pressing its arrow, then drag or use the sliders. It stops at the horizon, and blows for 1 to 10 seconds in the fog of any secret night. A new wind blows last, for 8 seconds, from where there's most room. Grow and your game stand still until you go back, and Start over leaves the winds alone.
+**Set a night,** from Grow, shows your pieces bare of ice, with two to four winds in the order that they'll blow. Choose a wind by its tab or by pressing its arrow, then drag or use the sliders. A press on an arrow moves nothing until the pointer, or the crosshair, has been more than 10 pixels from where it went down, and a press off the arrows aims the chosen wind at once. In a trial's morning, a wind that isn't asked about has no arrow, but can still be pressed where that was. A wind stops at the horizon, and blows for 1 to 10 seconds in the fog of any secret night. A new wind blows last, for 8 seconds, from where there's most room. Grow and your game stand still until you go back, and Start over leaves the winds alone.
 
 "Try it" refuses the first two winds that are less than 40° apart, or a summit that won't fit in a link. Otherwise it grows the night in fresh fog. In the morning each visible layer has its color and arrow, in the order that they blew, and the other ice is gray. There's a link if at least two winds are asked about. A trial waits for you while you're away, but changing a wind or a piece withdraws it and its link. Links that you've sent still work.
 

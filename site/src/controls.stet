@@ -61,13 +61,14 @@ pub fn Controls.take_over(edit self) {
   if @is_automatic { @choose_hour(:night) }
 }
 
-// A drag across the scene, from where it began to where the pointer is.
-pub data Stroke { from: Vec2, to: Vec2 }
+// A drag across the scene, from where it began to where the pointer is. It `has_strayed` once the
+// pointer has been too far from where it began to have only slipped.
+pub data Stroke { from: Vec2, to: Vec2, has_strayed: Bool = false }
 
 // A very wide window sees past the sides of the scene, where there's no fog to build in.
 pub fn Stroke.within_scene(self) -> Stroke {
   (low, high) = (vec2(F32(margin), F32(margin)), vec2(F32(grid.width - margin), F32(grid.height)))
-  Stroke { from: @from.max(low).min(high), to: @to.max(low).min(high) }
+  Stroke { ..self, from: @from.max(low).min(high), to: @to.max(low).min(high) }
 }
 
 // A `press` comes once, before the first `drag` of a stroke. `page` is the page's address, with no

@@ -2,7 +2,7 @@
 import shading { Vec2 }
 import ./camera
 import ./compass { degrees_between }
-import ./controls { Stroke, widest_guess }
+import ./controls { widest_guess }
 import ./grid { Bearing }
 import ./puzzle { Seconds, Wind, Winds, fewest_winds }
 import ./riddles { most_winds }
@@ -32,12 +32,11 @@ pub fn Forecast.aim(edit self, from: Bearing) {
 
 pub fn Forecast.set_length(edit self, seconds: Seconds) { @winds[@chosen].seconds = seconds }
 
-pub fn Forecast.drag(edit self, stroke: Stroke) {
-  if stroke.to == stroke.from { @press(stroke.to) } else { @aim(camera.bearing_at(stroke.to)) }
-}
+// The place in the list of the wind whose arrow is here. Where two overlap it's the nearer, and
+// then the chosen one, which is drawn on top.
+pub fn Forecast.arrow_at(self, at: Vec2) -> Size? {
+  claim if result is some(k) { k < @winds.size }
 
-// A press on another wind's arrow chooses it, and moves nothing. Any other aims the chosen wind.
-fn Forecast.press(edit self, at: Vec2) {
   bearing = camera.bearing_at(at)
   var nearest = @chosen
   for k, wind in @winds {
@@ -48,7 +47,7 @@ fn Forecast.press(edit self, at: Vec2) {
 
   is_on_arrow =
     camera.is_near_ring(at) and degrees_between(@winds[nearest].from, bearing) <= arrow_reach
-  if is_on_arrow and nearest != @chosen { @chosen = nearest } else { @aim(bearing) }
+  if is_on_arrow { nearest } else { none }
 }
 
 pub fn Forecast.can_add(self) -> Bool { @winds.size < most_winds }

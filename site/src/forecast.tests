@@ -14,12 +14,12 @@ test "winds are added last and well apart, up to four, and the chosen one is rem
   expect forecast.winds == winds_of([(45, 8), (0, 8)])
 }
 
-test "a press on an arrow chooses its wind, and one elsewhere moves the chosen wind" {
-  var forecast = Forecast {}
-  forecast.press(on_the_ring(50))
-  expect forecast == Forecast { chosen: 1 }
-  forecast.press(on_the_ring(-50))
-  expect forecast == Forecast { winds: winds_of([(-60, 8), (-50, 8)]), chosen: 1 }
-  forecast.press(camera.pivot + compass.upwind(300) * 50)
-  expect forecast == Forecast { winds: winds_of([(-60, 8), (-60, 8)]), chosen: 1 }
+test "a place is on the nearest arrow, if it's close to that and to the ring" {
+  forecast = Forecast {}
+  expect [50, -60, -50].map(tilt => forecast.arrow_at(on_the_ring(tilt)))
+    == [some(1), some(0), none]
+  expect forecast.arrow_at(camera.pivot + compass.upwind(300) * 50) is none
+
+  piled = Forecast { winds: winds_of([(20, 8), (20, 8), (26, 8)]), chosen: 1 }
+  expect [20, 25].map(tilt => piled.arrow_at(on_the_ring(tilt))) == [some(1), some(2)]
 }

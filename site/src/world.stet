@@ -1,6 +1,7 @@
 // All that the page shows and can change. None of it is kept on the GPU, so it outlasts one.
 import shading { saturate }
 import ./camera
+import ./compass
 import ./controls { Controls, Order }
 import ./game { Game }
 import ./link
@@ -16,7 +17,8 @@ data Visit { puzzle: Puzzle, game: Game }
 
 // `game` has the usual nights, and waits while there's a visit.
 // `day` goes from 0 at night to 1 in sunshine, and `veil` to 1 while cloud hides a secret night.
-// The mode that isn't showing stands still.
+// The mode that isn't showing stands still. `is_on_arrow` tells whether the latest press, while a
+// night was being set, went down on a wind's arrow.
 pub type World {
   pub readonly studio: Studio,
   game: Game,
@@ -26,6 +28,7 @@ pub type World {
   pub readonly day: F32 = 0,
   pub readonly veil: F32 = 0,
   ticks: Int = 0,
+  is_on_arrow: Bool = false,
 }
   // A friend's night has just its link's winds, and no points but its own.
   claim if @visit is some(visit) {
@@ -63,6 +66,7 @@ pub fn World.run_frame(edit self, ticks: Int, edit controls: Controls) {
 
   claim if old controls.mode == :set { @has_only_set(old self, controls, old controls) }
   claim if old @visit is not none { identical(@game, old @game) }
+  claim @is_on_arrow == old @is_on_arrow
   claim @is_trial_current(controls)
 
   @withdraw_stale_trial(controls)
@@ -166,6 +170,25 @@ pub fn World.obey(edit self, order: Order, edit controls: Controls) {
     @has_only_set(old self, controls, old controls)
   }
 
+  // A press on a wind's arrow chooses that wind. Until the pointer strays, the rest of that press
+  // moves no wind and withdraws no trial. Any other drag aims the chosen wind.
+  claim if old controls.mode == :set and order is :press(at) {
+    pressed = (old controls.forecast).arrow_at(at)
+    @is_on_arrow == (pressed is not none)
+      and controls.forecast.chosen == (pressed else old controls.forecast.chosen)
+      and controls.forecast.winds == old controls.forecast.winds
+  }
+
+  claim if order is not :press(_) { @is_on_arrow == old @is_on_arrow }
+  claim if old controls.mode == :set and order is :drag(_) | :finish(_) | :cancel {
+    if order is :drag(stroke) and (stroke.has_strayed or not @is_on_arrow) {
+      controls.forecast.wind().from == compass.limited(camera.bearing_at(stroke.to), 90)
+    } else {
+      controls == old controls
+        and if (old self).is_trial_current(old controls) { identical(@trial, old @trial) }
+    }
+  }
+
   claim if order is :set_night {
     identical(@studio.scene, old @studio.scene)
       and identical(@game, old @game)
@@ -177,9 +200,18 @@ pub fn World.obey(edit self, order: Order, edit controls: Controls) {
   claim @is_trial_current(controls)
 
   match order {
+    :press(at) if controls.mode == :set => {
+      pressed = controls.forecast.arrow_at(at)
+      @is_on_arrow = pressed is not none
+      if pressed is some(k) { controls.forecast.chosen = k }
+    }
     :press(at) => if controls.mode == :grow { @studio.press(at, edit controls) }
     :drag(stroke) if controls.mode == :guess => controls.aim(camera.bearing_at(stroke.to))
-    :drag(stroke) if controls.mode == :set => controls.forecast.drag(stroke)
+    :drag(stroke) if controls.mode == :set => {
+      if stroke.has_strayed or not @is_on_arrow {
+        controls.forecast.aim(camera.bearing_at(stroke.to))
+      }
+    }
     :finish(_) | :cancel if controls.mode == :set => {}
     :drag(stroke) => @studio.drag(stroke, edit controls)
     :finish(stroke) => @studio.finish(stroke, edit controls)

@@ -1,5 +1,4 @@
 import shading { vec2 }
-import ./compass
 import ./controls { Stroke, Tool }
 import ./forecast { Forecast }
 import ./grid

@@ -4,6 +4,7 @@ import gpu
 import graphics
 import router
 import shading { Vec2 }
+import ../camera
 import ../controls { Controls, Order, Stroke }
 import ../draw/picture
 import ../game { Report }
@@ -12,6 +13,9 @@ import ../trial { Outcome }
 import ../world { World }
 
 const tick_ms = 1000.0 / F64(world.ticks_per_second)
+
+// A pointer that has moved this many pixels, or fewer, may only have slipped.
+const widest_slip: F32 = 10
 
 pub var has_gpu: Bool? = none
 pub var settings = Controls {}
@@ -26,8 +30,17 @@ var drag: Drag? = none
 
 pub type Hand = pointer(id: Int) | keys
 
+// A pixel of a window, and that window's size.
+pub data Spot { pixel: Vec2, window: Vec2 }
+
+fn Spot.place(self) -> Vec2 { camera.place_at(@pixel, @window) }
+
 // Only the first finger or key to go down counts.
-data Drag { hand: Hand, from: Vec2 }
+data Drag { hand: Hand, from: Spot, has_strayed: Bool = false }
+
+fn Drag.stroke_to(self, to: Spot) -> Stroke {
+  Stroke { from: @from.place(), to: to.place(), has_strayed: @has_strayed }
+}
 
 pub fn send(order: Order) { @orders.push(order) }
 
@@ -37,22 +50,23 @@ pub fn adjust(change: fn(edit Controls)) {
   @settings = changed
 }
 
-// In these, `at` is a place in the scene.
-
-pub fn press(hand: Hand, at: Vec2) {
+pub fn press(hand: Hand, at: Spot) {
   if @drag is not none { return }
   @drag = Drag { hand, from: at }
-  send(:press(at))
+  send(:press(at.place()))
   move(hand, at)
 }
 
-pub fn move(hand: Hand, at: Vec2) {
-  if drag_by(hand) is some(held) { send(:drag(Stroke { from: held.from, to: at })) }
+pub fn move(hand: Hand, at: Spot) {
+  var held = drag_by(hand) else return
+  if (at.pixel - held.from.pixel).length() > widest_slip { held.has_strayed = true }
+  @drag = held
+  send(:drag(held.stroke_to(at)))
 }
 
-pub fn lift(hand: Hand, at: Vec2) {
+pub fn lift(hand: Hand, at: Spot) {
   held = drag_by(hand) else return
-  send(:finish(Stroke { from: held.from, to: at }))
+  send(:finish(held.stroke_to(at)))
   @drag = none
 }
 

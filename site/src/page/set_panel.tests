@@ -143,6 +143,35 @@ test "a press anywhere on any arrow only chooses it, until it has been over 10 p
   }
 }
 
+test "a press off the arrows aims at once, and follows the smallest move" {
+  set_time_limit(3m)
+  tab = open_window(800, 370)
+  press(tab, "Set a night")
+  stroke(tab, :mouse, [(400.0, 27.0)])
+  wait(100ms)
+  expect winds(tab) == ["1. overhead, 8 s", "2. east, 45° up, 8 s"]
+  stroke(tab, :mouse, [(538.0, 165.0), (538.0, 160.0)])
+  wait(100ms)
+  expect winds(tab) == ["1. east, 2° up, 8 s", "2. east, 45° up, 8 s"]
+}
+
+test "Space on an arrow chooses it, and moves it only on the second step" {
+  set_time_limit(3m)
+  tab = open_window(800, 370)
+  press(tab, "Set a night")
+
+  // The crosshair goes from (400, 185) to (496, 65).
+  tab.focus(css("canvas"))
+  for _ in 0..12 { tab.press("right") }
+  for _ in 0..15 { tab.press("up") }
+  tab.key_down("space")
+  for wind in ["2. east, 45° up, 8 s", "2. east, 42° up, 8 s"] {
+    tab.press("right")
+    wait(100ms)
+    expect chosen_wind(tab) == [wind]
+  }
+}
+
 test "the winds outlast Back and Start over, but not a reload" {
   set_time_limit(3m)
   tab = open_setting()

@@ -2,9 +2,8 @@
 // crosshair.
 import browser
 import shading { Vec2, round, saturate, vec2 }
-import ../camera
 import ./double_click
-import ./session
+import ./session { Spot }
 
 // An arrow key moves the crosshair by this many pixels, or with Shift by one.
 const key_step: F32 = 8
@@ -23,14 +22,14 @@ pub view Stage() {
     on.mousedown={event.prevent_default()}
     on.pointerdown={
       if event.button == 0 and not double_click.is_stray(event) {
-        session.press(:pointer(event.id), place_of(event))
+        session.press(:pointer(event.id), spot_of(event))
       }
     }
-    on.pointermove={session.move(:pointer(event.id), place_of(event))}
-    on.pointerup={session.lift(:pointer(event.id), place_of(event))}
+    on.pointermove={session.move(:pointer(event.id), spot_of(event))}
+    on.pointerup={session.lift(:pointer(event.id), spot_of(event))}
     on.pointercancel={session.cancel(:pointer(event.id))}
     on.keydown={press_key(event)}
-    on.keyup={if event.key == " " { session.lift(:keys, place_of_crosshair()) }}
+    on.keyup={if event.key == " " { session.lift(:keys, spot_of_crosshair()) }}
     on.blur={session.cancel(:keys)}
   ></canvas>
   <div class="crosshair" style.left="{@crosshair.x * 100}%" style.top="{@crosshair.y * 100}%">
@@ -48,7 +47,7 @@ fn press_key(event: KeyEvent) {
     "ArrowRight" => move_crosshair(vec2(step, 0))
     "ArrowUp" => move_crosshair(vec2(0, -step))
     "ArrowDown" => move_crosshair(vec2(0, step))
-    " " => if not event.repeat { session.press(:keys, place_of_crosshair()) }
+    " " => if not event.repeat { session.press(:keys, spot_of_crosshair()) }
     "Escape" => session.cancel(:keys)
     else => return
   }
@@ -58,17 +57,17 @@ fn press_key(event: KeyEvent) {
 
 fn move_crosshair(pixels: Vec2) {
   @crosshair = (@crosshair + pixels / window_size()).map(saturate)
-  session.move(:keys, place_of_crosshair())
+  session.move(:keys, spot_of_crosshair())
 }
 
 // It's rounded to a pixel, so that a loop which comes back to its start is closed.
-fn place_of_crosshair() -> Vec2 {
-  camera.place_at((@crosshair * window_size()).map(round), window_size())
+fn spot_of_crosshair() -> Spot {
+  Spot { pixel: (@crosshair * window_size()).map(round), window: window_size() }
 }
 
-fn place_of(event: PointerEvent) -> Vec2 {
+fn spot_of(event: PointerEvent) -> Spot {
   size = vec2(F32(event.width), F32(event.height)).max(vec2(1, 1))
-  camera.place_at(vec2(F32(event.x), F32(event.y)), size)
+  Spot { pixel: vec2(F32(event.x), F32(event.y)), window: size }
 }
 
 // The picture fills the window.
