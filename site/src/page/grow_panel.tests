@@ -1,6 +1,8 @@
 import shading { vec2 }
 import test_tabs { BrowserTab, becomes_true, css, open_tab, wait }
 import ../app { drag, pixel_of, point }
+import ./double_click { added_pieces, open_window, stroke }
+import ./set_panel { link_in, press, try_it }
 
 with test_tabs
 
@@ -162,4 +164,34 @@ test "the tools all fit, with Puff after Steer and the chosen one named" {
       }
     }
   }
+}
+
+test "a hut that would be below the window isn't built, and one that shows is" {
+  set_time_limit(5m)
+  tab = open_window(1280, 630)
+  press(tab, "Hut")
+  stroke(tab, :mouse, [(1220.0, 300.0)])
+  wait(100ms)
+  expect tab.is_checked("Automatic")
+  stroke(tab, :mouse, [(1100.0, 300.0)])
+  wait(100ms)
+  expect not tab.is_checked("Automatic") and added_pieces(tab) == [:hut]
+}
+
+test "a wire in the rock isn't built and keeps the link, and one that stands out of it is" {
+  set_time_limit(5m)
+  tab = open_window(390, 760)
+  press(tab, "Set a night")
+  try_it(tab)
+  sent = link_in(tab)
+  for button in ["Back", "Wire"] { press(tab, button) }
+  stroke(tab, :finger, [(195.0, 580.0)])
+  wait(100ms)
+  expect tab.is_checked("Automatic")
+  press(tab, "Set a night")
+  expect link_in(tab) == sent
+
+  press(tab, "Back")
+  stroke(tab, :finger, [(195.0, 580.0), (300.0, 400.0)])
+  expect added_pieces(tab) == [:wire]
 }
