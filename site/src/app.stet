@@ -12,6 +12,7 @@ import ./page/guess_panel { GuessPanel }
 import ./page/session
 import ./page/set_panel { SetPanel }
 import ./page/stage { Stage }
+import ./scene { Scene }
 import ./storm { Storm }
 import ./studio { Studio }
 import ./world { World }
@@ -23,6 +24,9 @@ claim never uses Game.guess except [World.obey]
 
 // Only a press in Grow makes a puff, so no secret night has one.
 claim never uses Storm.puff except [Studio.press]
+
+// Every piece that's put up has passed the test that it can be seen.
+claim never uses Scene.build except [Studio.finish]
 
 // Nothing wipes the summit until the person has been asked, and has agreed.
 claim before session.send(order) {

@@ -29,3 +29,6 @@ pub fn place_at(pixel: Vec2, window: Vec2) -> Vec2 {
   seen = view_for(window.x / window.y)
   seen.top_left + (pixel / window).map(shading.saturate) * seen.size
 }
+
+// The row that the bottom edge of a window of this size is in. It may be below the scene.
+pub fn bottom_row(window: Vec2) -> Int { place_at(window, window).y.floor().to_int_clamped() }

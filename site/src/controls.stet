@@ -62,8 +62,14 @@ pub fn Controls.take_over(edit self) {
 }
 
 // A drag across the scene, from where it began to where the pointer is. It `has_strayed` once the
-// pointer has been too far from where it began to have only slipped.
-pub data Stroke { from: Vec2, to: Vec2, has_strayed: Bool = false }
+// pointer has been too far from where it began to have only slipped. `window_bottom` is the row
+// that the window's bottom edge is in.
+pub data Stroke {
+  from: Vec2,
+  to: Vec2,
+  has_strayed: Bool = false,
+  window_bottom: Int = grid.height,
+}
 
 // A very wide window sees past the sides of the scene, where there's no fog to build in.
 pub fn Stroke.within_scene(self) -> Stroke {

@@ -21,6 +21,12 @@ const widest_slip: F32 = 18
 // A piece that's being dragged out. The fog ignores it until it's let go.
 data Draft { kind: Kind, path: List<Vec2> }
 
+// What it comes to, if it's let go at the end of this stroke.
+fn Draft.sketch(self, stroke: Stroke) -> Sketch {
+  inside = stroke.within_scene()
+  Sketch(@kind, if @path.size > 1 { @path } else { [inside.from, inside.to] })
+}
+
 // `sketches` has how each of the scene's pieces was drawn. `removed_at` is where this drag last
 // took a piece away, and `puffs` counts the presses that have made fog.
 pub type Studio {
@@ -168,11 +174,19 @@ pub fn Studio.finish(edit self, stroke: Stroke, edit controls: Controls) {
       old controls
     }
 
+  // A piece is put up if, and only if, some of it is both out of the rock and at least 10 cells
+  // above the window's bottom edge. Otherwise the summit is as it was.
+  claim if old @draft is some(draft) and any cell in draft.sketch(stroke).piece().cells() {
+    (old @scene.storm.summit).at(cell) != :rock and cell.y + 10 <= stroke.window_bottom
+  } {
+    Scene.build.calls.size == 1 and @sketches == old @sketches + [draft.sketch(stroke)]
+  } else {
+    Scene.build never called and identical(@scene, old @scene) and @sketches == old @sketches
+  }
+
   @removed_at = none
   draft = @draft.take() else return
-  inside = stroke.within_scene()
-  drawn =
-    Sketch(draft.kind, if draft.path.size > 1 { draft.path } else { [inside.from, inside.to] })
+  drawn = draft.sketch(stroke)
   @scene.build(drawn.piece())
   @sketches.push(drawn)
   controls.take_over()

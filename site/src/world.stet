@@ -163,6 +163,13 @@ pub fn World.obey(edit self, order: Order, edit controls: Controls) {
       and if (old self).is_trial_current(old controls) { identical(@trial, old @trial) }
   }
 
+  // Letting go of a press that builds nothing changes no piece, control or trial.
+  claim if order is :finish(_) and Scene.build never called {
+    identical(@studio.scene, old @studio.scene)
+      and controls == old controls
+      and if (old self).is_trial_current(old controls) { identical(@trial, old @trial) }
+  }
+
   // Setting and trying a night change nothing in Grow or the game, and a friend's night changes
   // nothing in the usual one.
   claim if old controls.mode == :set

@@ -39,7 +39,12 @@ fn Spot.place(self) -> Vec2 { camera.place_at(@pixel, @window) }
 data Drag { hand: Hand, from: Spot, has_strayed: Bool = false }
 
 fn Drag.stroke_to(self, to: Spot) -> Stroke {
-  Stroke { from: @from.place(), to: to.place(), has_strayed: @has_strayed }
+  Stroke {
+    from: @from.place(),
+    to: to.place(),
+    has_strayed: @has_strayed,
+    window_bottom: camera.bottom_row(to.window),
+  }
 }
 
 pub fn send(order: Order) { @orders.push(order) }
