@@ -6,7 +6,7 @@ Rime is the ice that freezing fog leaves, and it grows *into* the wind. This pag
     stet prove    # proves the claims
     stet test     # runs the tests, which takes some minutes, since some draw in software
 
-**Grow.** Drag around the mast to swing the wind, as far as 30° below the horizon, and set how wet it is and how heavy its droplets are. Put up masts, fences, signs and huts, or draw any shape in wire. A click with Remove takes away the newest piece there, and a sweep takes more. Chip a feather at its root and all of it falls. Call up the sun to see your work, or thaw it. Start over asks first. Until you take over, the wind wanders by itself, and each night ends in a sunrise and a thaw. Steering switches Automatic off and brings the night back. So does putting up a piece while Automatic is on, and the wind then stays where it was. A feather that reaches the edge of the scene snaps.
+**Grow.** Drag around the mast to swing the wind, as far as 30° below the horizon, and set how wet it is and how heavy its droplets are. Put up masts, fences, signs and huts, or draw any shape in wire. A piece is put up only if some part of it is both out of the rock and at least 10 cells above the window's bottom edge. Otherwise nothing changes, not even Automatic or a trial. A click with Remove takes away the newest piece there, and a sweep takes more. Chip a feather at its root and all of it falls. Call up the sun to see your work, or thaw it. Start over asks first. Until you take over, the wind wanders by itself, and each night ends in a sunrise and a thaw. Steering switches Automatic off and brings the night back. So does putting up a piece while Automatic is on, and the wind then stays where it was. A feather that reaches the edge of the scene snaps.
 
 **Puff,** in Grow, lets out a little fog where you press. It scatters up to 100 droplets over a round patch that reaches 12 cells, at any wetness, and holding or dragging adds no more. They set off with the wind, and from then on they're ordinary fog. Those that would fall in rock, a piece or ice, or outside the scene, aren't made. Nor are those in a place that's sealed off, such as a closed loop of wire or the gaps in a mast or a fence, since ice gathers only where the wind can reach. A puff switches Automatic off and brings the night back, and leaves the wind, the sliders and any trial as they were. A press that makes no droplets changes nothing.
 
@@ -35,6 +35,7 @@ Should a puff put fog in a place that's sealed off? SPEC.md says that ice gather
 - A link has two to four winds, from the horizon or above, at least 40° apart, of 1 to 10 whole seconds each. Each of its pieces is drawn through points that a drag in Grow can reach, which is two points for all but a wire. One that breaks any of these is refused at once, and one with fewer than two winds to ask about is refused in the morning.
 - A link hides its winds from a reader, but not from a programmer.
 - A link holds how to grow its ice, and not the ice. So a later change to the pieces or the fog would change the nights that have been sent. link.tests keeps one, to catch that.
+- The panel, or resizing the window, can still hide a piece. A link keeps all its pieces, seen or not.
 - In a window that's 300 pixels high or less, the panel can cover the bottom of the ice that a round asks about.
 
 ## The rules

@@ -123,6 +123,8 @@ pub fn Scene.puff(edit self, at: Vec2, weather: Weather, edit rng: Rng) -> Size 
 
 // The rock is left as it is, so that taking the piece away again leaves no hole.
 pub fn Scene.build(edit self, take piece: Piece) {
+  claim @pieces.size == old @pieces.size + 1
+
   // All of the piece stops the fog, and no rock or wall is lost.
   claim every cell in piece.cells() { @storm.summit.is_solid(cell) }
   claim every cell: Cell {

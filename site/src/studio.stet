@@ -18,6 +18,9 @@ const sunrise_ticks = 1100
 // A pointer that has moved less than this many cells may only have slipped.
 const widest_slip: F32 = 18
 
+// A new piece has to reach this many cells above the window's bottom edge.
+const least_shown = 10
+
 // A piece that's being dragged out. The fog ignores it until it's let go.
 data Draft { kind: Kind, path: List<Vec2> }
 
@@ -187,9 +190,16 @@ pub fn Studio.finish(edit self, stroke: Stroke, edit controls: Controls) {
   @removed_at = none
   draft = @draft.take() else return
   drawn = draft.sketch(stroke)
-  @scene.build(drawn.piece())
+  piece = drawn.piece()
+  if not @would_show(piece, stroke.window_bottom) { return }
+  @scene.build(piece)
   @sketches.push(drawn)
   controls.take_over()
+}
+
+fn Studio.would_show(self, piece: Piece, window_bottom: Int) -> Bool {
+  piece.cells()
+    .any(cell => @scene.storm.summit.at(cell) != :rock and cell.y + least_shown <= window_bottom)
 }
 
 pub fn Studio.cancel(edit self) { (@draft, @removed_at) = (none, none) }

@@ -138,6 +138,25 @@ test "chipped ice falls, and the mast stays" {
   expect studio.scene.plumage.falling.is_empty()
 }
 
+test "a piece has to reach 10 cells above the window's bottom edge, and out of the rock" {
+  // The first wire is in rows 199 and 200. The rock by the mast's foot begins at about row 384.
+  (from, to, window_bottom, is_built) = each(
+    (vec2(100, 200), vec2(150, 200), 209, true),
+    (vec2(100, 200), vec2(150, 200), 208, false),
+    (vec2(360, 440), vec2(360, 378), 475, true),
+    (vec2(360, 440), vec2(360, 390), 475, false),
+    // This is out of the rock only where it's too low, and high enough only in the rock.
+    (vec2(500, 430), vec2(680, 480), 450, false),
+  )
+  before = Controls { tool: :build(:wire), hour: :thaw }
+  var studio = Studio.bare([], 1), settings = copy before
+  stroke = Stroke { from, to, window_bottom }
+  studio.drag(stroke, edit settings)
+  studio.finish(stroke, edit settings)
+  expect (studio.scene.pieces.size == 1) == is_built and (settings != before) == is_built
+  expect studio.drafted() is none
+}
+
 test "a drag that's canceled builds nothing" {
   var studio = Studio(1), settings = Controls { tool: :build(:mast) }
   stroke = Stroke { from: vec2(500, 200), to: vec2(500, 200) }

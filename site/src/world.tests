@@ -136,6 +136,20 @@ test "a friend's summit can be built on once its night is solved, and not before
   expect settings == Controls { is_automatic: false, guess: 300 }
 }
 
+test "a link keeps the pieces that can't be seen" {
+  var world = World(1), settings = Controls {}
+  unseen = [
+    sketch.Sketch(:wire, [vec2(300, 450), vec2(400, 450)]),
+    sketch.Sketch(:hut, [vec2(690, 300), vec2(690, 300)]),
+  ]
+  sent = Puzzle { ..link.opening(), sketches: sketch.weather_station() + unseen }
+  world.follow(sent, edit settings)
+  world.wait_for_morning(edit settings)
+  for wind in [45, 300] { world.guess(wind, edit settings) }
+  world.obey(:build_on_summit, edit settings)
+  expect world.game_shown().sculpture().size == 6 and world.studio.sketches == sent.sketches
+}
+
 test "a piece that's half drawn when a night is set is never built" {
   var world = World(1), settings = Controls { tool: :build(:hut) }
   stroke = Stroke { from: vec2(250, 300), to: vec2(250, 300) }
