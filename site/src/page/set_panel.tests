@@ -1,5 +1,5 @@
 import random
-import shading { vec2 }
+import shading { Vec2, vec2 }
 import test_tabs { BrowserTab, TestColor, becomes_true, css, open_tab, role, wait }
 import ../app { color, is_cyan, is_pink, is_white, open_world, pass_time, pixel_of }
 import ../camera
@@ -289,6 +289,48 @@ test "with a short wind, or no pieces, there's no link and the page says why" {
   expect marks(tab)[0] == "too faint to ask about"
     and news_in(tab) == why
     and not tab.is_visible("Link")
+}
+
+// The window is 1280 by 720, and the ends of the drag are cells.
+fn build(tab: BrowserTab, tool: Str, from: Vec2, to: Vec2) {
+  press(tab, tool)
+  stroke(tab, :mouse, [pixel_of(from, 1280, 720), pixel_of(to, 1280, 720)])
+}
+
+const too_little = "too little in the middle"
+
+test "a wall of ice outside the middle isn't called faint, or a gust" {
+  set_time_limit(5m)
+  tab = open_window(1280, 720)
+  build(tab, "Sign", vec2(160, 180), vec2(220, 270))
+  press(tab, "Set a night")
+  set_winds(tab, [(-90, 10), (0, 10), (60, 10)])
+  try_it(tab)
+  expect marks(tab) == [too_little, "asked about", "asked about"]
+
+  tab.visit(link_in(tab))
+  wait_for_morning(tab)
+  expect news_in(tab)
+    == "2 winds left feathers to read. Drag the arrow to where one came from. The gray ice isn't asked about."
+  for tilt in [0, 60] { guess(tab, tilt) }
+  expect news_in(tab) == "That's every wind that's asked about."
+}
+
+test "longer winds are advised at 1 second each, and not at 10" {
+  set_time_limit(5m)
+  tab = open_window(1280, 720)
+  press(tab, "Set a night")
+  set_winds(tab, [(-60, 1), (45, 1)])
+  try_it(tab)
+  expect news_in(tab).contains("Try longer winds") and not tab.is_visible("Link")
+
+  press(tab, "Back")
+  build(tab, "Fence", vec2(200, 140), vec2(520, 140))
+  press(tab, "Set a night")
+  set_winds(tab, [(-30, 10), (30, 10)])
+  try_it(tab)
+  expect not tab.screen().contains("longer") and not tab.is_visible("Link")
+  expect marks(tab) == ["asked about", too_little]
 }
 
 const four_winds: List<(Int, Int)> = [(-90, 10), (-30, 10), (30, 10), (90, 10)]
