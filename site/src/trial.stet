@@ -9,12 +9,13 @@ pub data NamedWind { number: Int, from: Bearing }
 
 pub type Refusal = too_close(NamedWind, NamedWind) | too_big
 
-// What the setter is told. `is_asked` has an answer for each wind.
+// What the setter is told. `is_asked` has an answer for each wind, and `might_need_longer` tells
+// whether one that isn't asked about could have blown for longer.
 pub type Outcome =
   | untried
   | refused(Refusal)
   | growing(percent: Int)
-  | morning(is_asked: List<Bool>, link: Text?)
+  | morning(is_asked: List<Bool>, link: Text?, might_need_longer: Bool)
 
 data Run { night: Night, link: Text }
 
@@ -70,8 +71,15 @@ pub fn Trial.outcome(self) -> Outcome {
   // The link is given out just when the night is over, and has two layers or more.
   claim match @stage {
     :begun(run) if run.night.is_over() and run.night.layers.size >= 2 =>
-      result is :morning(_, some(given)) and given == run.link
-    else => result is not :morning(_, some(_))
+      result is :morning(_, some(given), _) and given == run.link
+    else => result is not :morning(_, some(_), _)
+  }
+
+  // A longer wind is thought of just when one that left no layer is under 10 seconds.
+  claim if result is :morning(_, _, might_need_longer) and @stage is :begun(run) {
+    might_need_longer == any wind in @puzzle.winds {
+      wind.seconds < 10 and every layer in run.night.layers { layer.wind != wind.from }
+    }
   }
 
   match @stage {
@@ -80,7 +88,7 @@ pub fn Trial.outcome(self) -> Outcome {
     :begun(run) => {
       layers = run.night.layers
       is_asked = @puzzle.winds.map(wind => layers.any(layer => layer.wind == wind.from))
-      :morning(is_asked, if layers.size >= fewest_winds { run.link } else { none })
+      :morning(is_asked, if layers.size >= fewest_winds { run.link } else { none }, true)
     }
   }
 }

@@ -176,7 +176,7 @@ fn World.begin_trial(edit self, edit settings: Controls) {
 // Returns the part of the trial's link that follows the #.
 fn World.end_trial(edit self, edit settings: Controls, ticks: Int = 1) -> Text {
   while @trial?.outcome() is some(:growing(_)) { @run_frame(ticks, edit settings) }
-  some(:morning(_, some(address))) = @trial?.outcome() else panic("there's no link")
+  some(:morning(_, some(address), _)) = @trial?.outcome() else panic("there's no link")
   address.cut('#').1 else panic("it has no fragment")
 }
 

@@ -81,6 +81,7 @@ data Extras {
   dyes: List<Dye> = [],
   gusts: List<Span> = [],
   arrows: List<Arrow> = [],
+  outlines_middle: Bool = false,
 }
 
 // No barb is drawn white under another color, since that would show around its edges.
@@ -118,6 +119,9 @@ fn morning_extras(night: Night) -> Extras {
   claim every barb in 0..result.barbs.size {
     spans.covers(result.gusts, barb) != any layer in night.layers { layer.from <= barb < layer.to }
   }
+
+  // The middle is outlined just when some wind left too little there.
+  claim if night.is_over() { result.outlines_middle == (night.layers.size < night.spells.size) }
 
   barbs = night.scene.plumage.barbs
   var extras = Extras {

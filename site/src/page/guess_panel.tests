@@ -1,7 +1,9 @@
+import shading { vec2 }
 import test_tabs { BrowserTab, becomes_true, css, open_tab, role, wait }
 import ../link
 import ../pieces { Kind }
-import ../puzzle { Puzzle, on_the_station }
+import ../puzzle { Puzzle, on_the_station, winds_of }
+import ../sketch { Sketch }
 
 with test_tabs
 
@@ -79,6 +81,35 @@ test "a friend is told of a gust's ice, and never of its direction" {
     From the west, 30° above the horizon59° out, 0 points
     [Play the usual nights] [Build on this summit] [Watch it grow]
     """
+}
+
+test "whichever winds go unasked, and why, a friend never reads of a gust" {
+  set_time_limit(5m)
+  far_sign = Sketch(:sign, [vec2(160, 180), vec2(220, 270)])
+  (winds, unasked) = each(
+    (winds_of([(-60, 8), (45, 8)]), 0),
+    (winds_of([(0, 1), (-60, 8), (45, 8), (90, 1)]), 2),
+    (winds_of([(0, 10), (60, 10), (-90, 10)]), 1),
+  )
+  tab = open_tab(address_of(Puzzle {
+    sketches: sketch.weather_station() + [far_sign],
+    winds,
+    seed: 1,
+  }))
+
+  always(
+    () => not tab.screen().contains("gust"),
+    () => {
+      wait_for_morning(tab)
+      for tilt in unasked..winds.size {
+        expect tab.has_text(role(:status), "The gray ice isn't asked about.") == (unasked > 0)
+        guess(tab, tilt)
+      }
+    },
+  )
+
+  ending = if unasked > 0 { "that's asked about" } else { "of the night" }
+  expect tab.texts(role(:status)) == ["That's every wind {ending}."]
 }
 
 test "a damaged link says so, and the page opens as usual" {

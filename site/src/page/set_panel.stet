@@ -33,7 +33,7 @@ data Copying { link: Text, did_work: Bool }
 
 view TrialControls() {
   var copying: Copying? = none
-  live link: Text? = if session.outcome is :morning(_, made) { made } else { none }
+  live link: Text? = if session.outcome is :morning(_, made, _) { made } else { none }
 
   action copy_link(address: Text) {
     skip if running
@@ -86,9 +86,9 @@ fn news(outcome: Outcome) -> Text {
     :refused(:too_close(one, other)) => "Winds {name_of(one)} and {name_of(other)} are less than {closest_winds}° apart. Move one of them."
     :refused(:too_big) => "This summit won't fit in a link. Go back and remove some pieces or wire."
     :growing(_) => "Your night is growing inside the cloud…"
-    :morning(is_asked, some(_)) =>
+    :morning(is_asked, some(_), _) =>
       "Your friend will be asked for {is_asked.count(asked => asked)} winds."
-    :morning(_, none) => "No link: fewer than two winds left enough ice. Try longer winds, or build more in the middle."
+    :morning(_, none, _) => "No link: fewer than two winds left enough ice. Try longer winds, or build more in the middle."
   }
 }
 
@@ -98,7 +98,7 @@ view WindLabel(place: Int) {
   wind = session.settings.forecast.winds.get(place) else return
 
   <span>"{place + 1}. {compass.describe(wind.from)}, {wind.seconds} s"</span>
-  if session.outcome is :morning(is_asked, _) and is_asked.get(place) is some(asked) {
+  if session.outcome is :morning(is_asked, _, _) and is_asked.get(place) is some(asked) {
     if asked {
       <small class="mark layer-{is_asked[..place].count(earlier => earlier) + 1}">
         "asked about"
