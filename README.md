@@ -14,9 +14,9 @@ Rime is the ice that freezing fog leaves, and it grows *into* the wind. This pag
 
 **Set a night,** from Grow, shows your pieces bare of ice, with two to four winds in the order that they'll blow. Choose a wind by its tab or by pressing its arrow, then drag or use the sliders. A press on an arrow moves nothing until the pointer, or the crosshair, has been more than 10 pixels from where it went down, and a press off the arrows aims the chosen wind at once. In a trial's morning, a wind that isn't asked about has no arrow, but can still be pressed where that was. A wind stops at the horizon, and blows for 1 to 10 seconds in the fog of any secret night. A new wind blows last, for 8 seconds, from where there's most room. Grow and your game stand still until you go back, and Start over leaves the winds alone.
 
-"Try it" refuses the first two winds that are less than 40° apart, or a summit that won't fit in a link. Otherwise it grows the night in fresh fog. In the morning each visible layer has its color and arrow, in the order that they blew, and the other ice is gray. There's a link if at least two winds are asked about. A trial waits for you while you're away, but changing a wind or a piece withdraws it and its link. Links that you've sent still work.
+"Try it" refuses the first two winds that are less than 40° apart, or a summit that won't fit in a link. Otherwise it grows the night in fresh fog. In the morning each visible layer has its color and arrow, in the order that they blew, and the other ice is gray. A wind that isn't asked about is marked "too little in the middle", and the middle is then outlined, from cell (240, 120) to (480, 350). There's a link if at least two winds are asked about. If there's none, longer winds are advised only when one that isn't asked about is under 10 seconds. A trial waits for you while you're away, but changing a wind or a piece withdraws it and its link. Links that you've sent still work.
 
-**A friend's night** is what a link opens, in Guess. It's a round like any other, but its points never join the running score, and a reload plays it afresh. Once it's solved, "Play the usual nights" goes to the ordinary game. "Build on this summit" asks first, and then gives Grow its pieces, with no ice, at night and with Automatic off. Either takes the night out of the address, and the browser's Back brings it back. A link that's cut short, mistyped or past a limit gets "This link is damaged", and the page opens in Grow.
+**A friend's night** is what a link opens, in Guess. It's a round like any other, but its points never join the running score, and a reload plays it afresh. It never speaks of a gust, since gray ice may be from a long wind, and it has no outline. Once it's solved, "Play the usual nights" goes to the ordinary game. "Build on this summit" asks first, and then gives Grow its pieces, with no ice, at night and with Automatic off. Either takes the night out of the address, and the browser's Back brings it back. A link that's cut short, mistyped or past a limit gets "This link is damaged", and the page opens in Grow.
 
 In every mode, a drag past a limit gives the nearer one. A drag that's straight below, to the nearest degree, gives the east one.
 

@@ -18,8 +18,14 @@ pub fn Layer.span(self) -> Span { Span { from: @from, to: @to } }
 // It takes this many crystals to cover one side of a sculpture in short feathers.
 pub const fewest_visible = 500
 
-// The middle of the scene, above the ground, which a window of any shape shows.
-pub fn is_in_plain_view(cell: Cell) -> Bool { 240 <= cell.x < 480 and 120 <= cell.y < 350 }
+// The middle of the scene, above the ground, which a window of any shape shows. It begins at one
+// of these cells, and ends just before the other.
+pub const middle_from = Cell { x: 240, y: 120 }
+pub const middle_to = Cell { x: 480, y: 350 }
+
+pub fn is_in_plain_view(cell: Cell) -> Bool {
+  middle_from.x <= cell.x < middle_to.x and middle_from.y <= cell.y < middle_to.y
+}
 
 pub fn is_visible(ice: [Crystal]) -> Bool {
   claim result == (ice.count(one => 240 <= one.cell.x < 480 and 120 <= one.cell.y < 350) >= 500)

@@ -2,7 +2,7 @@
 import ./grid { Bearing }
 import ./link
 import ./night { Night, droplets_per_frame }
-import ./puzzle { Puzzle, fewest_winds }
+import ./puzzle { Puzzle, Wind, fewest_winds, longest_wind }
 
 // A wind's number counts from 1.
 pub data NamedWind { number: Int, from: Bearing }
@@ -86,9 +86,18 @@ pub fn Trial.outcome(self) -> Outcome {
     :refused(why) => :refused(why)
     :begun(run) if not run.night.is_over() => :growing(run.night.percent_done())
     :begun(run) => {
-      layers = run.night.layers
-      is_asked = @puzzle.winds.map(wind => layers.any(layer => layer.wind == wind.from))
-      :morning(is_asked, if layers.size >= fewest_winds { run.link } else { none }, true)
+      is_asked = @puzzle.winds.map(wind => has_layer(run.night, wind))
+      might_need_longer =
+        @puzzle.winds.any(wind => wind.seconds < longest_wind and not has_layer(run.night, wind))
+      :morning(
+        is_asked,
+        if run.night.layers.size >= fewest_winds { run.link } else { none },
+        might_need_longer,
+      )
     }
   }
+}
+
+fn has_layer(night: Night, wind: Wind) -> Bool {
+  night.layers.any(layer => layer.wind == wind.from)
 }

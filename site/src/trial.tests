@@ -14,9 +14,18 @@ fn outcome_of(puzzle: Puzzle) -> Outcome {
 
 test "there's a link just when two winds are asked about" {
   with_a_gust = on_the_station([(-60, 8), (0, 1), (45, 8)])
-  expect outcome_of(with_a_gust) == :morning([true, false, true], link.to(link.page, with_a_gust), true)
+  expect outcome_of(with_a_gust)
+    == :morning([true, false, true], link.to(link.page, with_a_gust), true)
   expect outcome_of(on_the_station([(-60, 8), (45, 1)])) == :morning([true, false], none, true)
   expect outcome_of(Puzzle { ..link.opening(), sketches: [] }) is :morning([false, _], none, _)
+}
+
+test "a longer wind is thought of only for one that isn't asked about and is under 10 seconds" {
+  fence = Sketch(:fence, [vec2(200, 140), vec2(520, 140)])
+  (first, second) = (each(9, 10), each(9, 10))
+  winds = puzzle.winds_of([(-30, first), (30, second)])
+  sheltered = Puzzle { sketches: sketch.weather_station() + [fence], winds, seed: 1 }
+  expect outcome_of(sheltered) == :morning([true, false], none, second < 10)
 }
 
 test "a summit that doesn't fit is refused before anything grows" {

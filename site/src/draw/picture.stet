@@ -20,6 +20,7 @@ import ./fog { Mote }
 import ./ice { Dye }
 import ./land
 import ./light { Light }
+import ./middle
 import ./sky
 
 // The colors of a round's layers, in the order that they're uncovered. style.css has them too.
@@ -65,6 +66,7 @@ pub fn draw(world: World, controls: Controls, canvas: HTMLCanvasElement) {
 
     fog.draw_veil(edit pass, world.veil, light)
     land.draw_glare(edit pass, lamps, light)
+    if extras.outlines_middle { middle.draw_outline(edit pass, light) }
     dial.draw(edit pass, extras.arrows, light)
   })
 
@@ -121,13 +123,16 @@ fn morning_extras(night: Night) -> Extras {
   }
 
   // The middle is outlined just when some wind left too little there.
-  claim if night.is_over() { result.outlines_middle == (night.layers.size < night.spells.size) }
+  claim if night.is_over() {
+    result.outlines_middle == (night.layers.size < night.spells.size)
+  }
 
   barbs = night.scene.plumage.barbs
   var extras = Extras {
     pieces: night.scene.pieces,
     barbs,
     gusts: spans.gaps(night.layers.map(layer => layer.span()), barbs.size),
+    outlines_middle: night.faint_count() > 0,
   }
 
   for k, layer in night.layers { extras.uncover(layer, layer_colors[k]) }

@@ -105,6 +105,12 @@ test "a trial's layers have their colors and arrows in the order that they blew,
   expect extras.barbs.size == crystals.size and extras.white_spans().is_empty()
 }
 
+test "a trial's morning outlines the middle just when a wind isn't asked about" {
+  seconds = each(1, 8)
+  night = puzzle.morning_of(puzzle.on_the_station([(-60, 8), (45, seconds)]))
+  expect morning_extras(night).outlines_middle == (seconds == 1)
+}
+
 test "while winds are set, the pieces are bare and each wind has an arrow" {
   world = World(1)
   expect setting_extras(world, Forecast {}) == Extras {

@@ -21,9 +21,9 @@ pub view GuessPanel() {
     }
   </div>
   <p role="status">
-    {prompt(@report)}
+    {prompt(@report, session.is_friends_night)}
     if @report.phase == :guessing and @report.has_gust_ice {
-      " " <span class="gust">"The gray ice is from a gust, and isn't asked about."</span>
+      " " <span class="gust">{gray_ice_note(session.is_friends_night)}</span>
     }
   </p>
   <ol class="verdicts" aria-live="polite">
@@ -88,14 +88,21 @@ action ask_to_build_on_summit() {
   }
 }
 
-fn prompt(report: Report) -> Text {
+// In a friend's night, a wind that isn't asked about may have blown for as long as any other.
+table gray_ice_note(is_friends_night: Bool) -> Str {
+  true  => "The gray ice isn't asked about."
+  false => "The gray ice is from a gust, and isn't asked about."
+}
+
+fn prompt(report: Report, is_friends_night: Bool) -> Text {
   hidden = report.visible_winds - report.verdicts.size
   match report.phase {
     :growing => "Cloud has hidden the summit, and something is growing inside it…"
     :guessing if report.verdicts.is_empty() => "{hidden.with_noun("wind", "winds")} left feathers to read. Drag the arrow to where one came from."
     :guessing =>
       "{hidden.with_noun("wind is", "winds are")} left to find, in the ice that's still white."
-    :solved if report.faint_winds > 0 => "That's all, but for a gust that left too little to read."
-    :solved => "That's every wind of the night."
+    :solved if report.faint_winds == 0 => "That's every wind of the night."
+    :solved if is_friends_night => "That's every wind that's asked about."
+    :solved => "That's all, but for a gust that left too little to read."
   }
 }

@@ -51,7 +51,7 @@ test "a friend's night is scored alone, starts afresh on a reload, and leads to 
 }
 
 // All that's on the screen is compared, so that a wind can't show in some new corner of it.
-test "a friend is told of a gust's ice, and never of its direction" {
+test "a friend is told of a short wind's ice, and never of its direction" {
   set_time_limit(3m)
   address = address_of(on_the_station([(-60, 8), (0, 1), (45, 8)]))
   top = """
@@ -69,14 +69,14 @@ test "a friend is told of a gust's ice, and never of its direction" {
   wait_for_morning(tab)
   expect tab.screen() == """
     {top}
-    2 winds left feathers to read. Drag the arrow to where one came from. The gray ice is from a gust, and isn't asked about.
+    2 winds left feathers to read. Drag the arrow to where one came from. The gray ice isn't asked about.
     Your guess overhead <Your guess: "0"> [It blew from here]
     """
 
   for tilt in [0, -1] { guess(tab, tilt) }
   expect tab.screen() == """
     {top}0 of 200 points
-    That's all, but for a gust that left too little to read.
+    That's every wind that's asked about.
     From the east, 45° above the horizon45° out, 0 points
     From the west, 30° above the horizon59° out, 0 points
     [Play the usual nights] [Build on this summit] [Watch it grow]

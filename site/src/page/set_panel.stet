@@ -88,7 +88,9 @@ fn news(outcome: Outcome) -> Text {
     :growing(_) => "Your night is growing inside the cloud…"
     :morning(is_asked, some(_), _) =>
       "Your friend will be asked for {is_asked.count(asked => asked)} winds."
-    :morning(_, none, _) => "No link: fewer than two winds left enough ice. Try longer winds, or build more in the middle."
+    :morning(_, none, true) => "No link: fewer than two winds left enough ice. Try longer winds, or build more in the middle."
+    :morning(_, none, false) =>
+      "No link: fewer than two winds left enough ice in the middle. Build more there."
   }
 }
 
@@ -104,7 +106,7 @@ view WindLabel(place: Int) {
         "asked about"
       </small>
     } else {
-      <small class="mark faint">"too faint to ask about"</small>
+      <small class="mark unasked">"too little in the middle"</small>
     }
   }
 }

@@ -9,6 +9,8 @@ import ./guess_panel { guess, wait_for_morning }
 
 with test_tabs
 
+const too_little = "too little in the middle"
+
 pub fn press(tab: BrowserTab, button: Str) {
   tab.click(button)
   wait(100ms)
@@ -207,12 +209,12 @@ test "winds that are 39 degrees apart are refused by name, and at 40 the trial r
   expect marks(tab) == ["asked about", "asked about"]
 }
 
-test "a faint wind is marked, and takes no color" {
+test "a short wind is marked, and takes no color" {
   set_time_limit(3m)
   tab = open_setting()
   set_winds(tab, [(-60, 8), (0, 1), (45, 8)])
   try_it(tab)
-  expect marks(tab) == ["asked about", "too faint to ask about", "asked about"]
+  expect marks(tab) == ["asked about", too_little, "asked about"]
   expect tab.is_visible(css(":nth-child(1) > .layer-1"))
     and tab.is_visible(css(":nth-child(3) > .layer-2"))
   expect news_in(tab) == "Your friend will be asked for 2 winds."
@@ -272,7 +274,7 @@ test "with a short wind, or no pieces, there's no link and the page says why" {
   tab = open_setting()
   set_winds(tab, [(-60, 8), (45, 1)])
   try_it(tab)
-  expect marks(tab) == ["asked about", "too faint to ask about"]
+  expect marks(tab) == ["asked about", too_little]
   expect news_in(tab) == why and not tab.is_visible("Link") and not tab.is_visible("Copy link")
 
   // The crosshair sweeps along the ground, through every piece.
@@ -286,9 +288,7 @@ test "with a short wind, or no pieces, there's no link and the page says why" {
   tab.key_up("space")
   press(tab, "Set a night")
   try_it(tab)
-  expect marks(tab)[0] == "too faint to ask about"
-    and news_in(tab) == why
-    and not tab.is_visible("Link")
+  expect marks(tab)[0] == too_little and news_in(tab) == why and not tab.is_visible("Link")
 }
 
 // The window is 1280 by 720, and the ends of the drag are cells.
@@ -296,8 +296,6 @@ fn build(tab: BrowserTab, tool: Str, from: Vec2, to: Vec2) {
   press(tab, tool)
   stroke(tab, :mouse, [pixel_of(from, 1280, 720), pixel_of(to, 1280, 720)])
 }
-
-const too_little = "too little in the middle"
 
 test "a wall of ice outside the middle isn't called faint, or a gust" {
   set_time_limit(5m)
@@ -360,6 +358,7 @@ fn expect_panel_to_fit(tab: BrowserTab) {
     desk = tab.bounding_box(css(".desk"))
     expect pixel_of(vec2(360, 350), width, height).1 <= desk.y
     expect not tab.overflows_horizontally(css(".desk, .desk button, .desk label"))
+    expect marks(tab).is_empty() or tab.bounding_boxes(css(".mark")).all(line => line.height < 16.0)
     boxes = tab.bounding_boxes(css(".desk button, .desk input, .desk [role=status]"))
     for k, box in boxes {
       expect desk.x < box.x and box.x + box.width < desk.x + desk.width and box.width > 20.0
@@ -380,6 +379,7 @@ test "with four winds, every panel fits and is clear of the ice that's asked abo
 
   set_winds(tab, [(-79, 1), (-30, 1), (30, 1), (79, 1)])
   try_it(tab)
+  expect marks(tab) == List<Text>.filled(4, too_little)
   expect_panel_to_fit(tab)
 
   set_winds(tab, four_winds)
@@ -429,6 +429,30 @@ test "a trial's ice is drawn blue and pink, a friend's is white, and a withdrawn
   guess(tab, 45)
   pass_time(tab, 0s)
   expect beside_mast(tab, west, is_cyan) == 0 and beside_mast(tab, east, is_cyan) >= 6
+}
+
+// How many of the middle's four sides have a white line, with the sky just outside it.
+fn outlined_sides(tab: BrowserTab) -> Int {
+  [(240, 140, -4, 0), (479, 140, 4, 0), (270, 120, 0, -4), (430, 349, 0, 4)].count(
+    ((x, y, east, down)) => is_white(color(tab, x, y))
+      and not is_white(color(tab, x + east, y + down))
+  )
+}
+
+test "the middle is outlined in a trial that has a wind that isn't asked about, and not for a friend" {
+  set_time_limit(12m)
+  tab = open_world()
+  press(tab, "Set a night")
+  set_winds(tab, [(-60, 8), (0, 1), (45, 8)])
+  try_it(tab)
+  pass_time(tab, 4s)
+  expect outlined_sides(tab) == 4
+
+  tab.set_gpu_drawing(false)
+  tab.visit(link_in(tab))
+  wait_for_morning(tab)
+  pass_time(tab, 4s)
+  expect outlined_sides(tab) == 0
 }
 
 test "the keyboard keeps its place from Grow to the link" {
