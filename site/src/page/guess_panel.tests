@@ -135,6 +135,17 @@ test "a damaged link says so, and the page opens as usual" {
   expect not tab.is_visible(damaged)
 }
 
+test "a link whose label is mistyped says that it's damaged, and the page opens in Grow" {
+  set_time_limit(3m)
+  good = address_of(link.opening())
+  expect good.starts_with("/#night=A")
+  tab = open_tab(
+    each(good.replace("=A", "A="), good.replace("=", "%3D"), good.upper_ascii(), "/#nightfall")
+  )
+  wait(200ms)
+  expect tab.is_visible(damaged) and tab.is_checked("Automatic")
+}
+
 test "an address with no night in it gives no message" {
   tab = open_tab(each("/", "/#", "/#top", "/?from=mail"))
   wait(200ms)
