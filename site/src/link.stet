@@ -35,6 +35,12 @@ pub fn open(page: Str, fragment: [u8]) -> Contents {
     page.size + 1 + fragment.size <= 4000 and puzzle.close_winds() is none
   }
 
+  // Whatever begins with "night", in small letters or capitals, is played or called damaged.
+  claim if fragment.size >= 5
+      and every k in 0..5 { fragment[k] == "night"[k] or fragment[k] == "NIGHT"[k] } {
+    result is not :nothing
+  }
+
   if not is_meant_as_a_night(fragment) { return :nothing }
   if page.size + 1 + fragment.size > longest { return :damage }
   sealed = fragment.strip_prefix(label) else return :damage
