@@ -36,6 +36,7 @@ Should a puff put fog in a place that's sealed off? SPEC.md says that ice gather
 - A link hides its winds from a reader, but not from a programmer.
 - A link holds how to grow its ice, and not the ice. So a later change to the pieces or the fog would change the nights that have been sent. link.tests keeps one, to catch that.
 - The panel, or resizing the window, can still hide a piece. A link keeps all its pieces, seen or not.
+- Whatever follows the `#` and begins with "night", in small letters or capitals, is played if it's sound, and is otherwise called damaged. So is a link that's cut short in that word, or mistyped there and whole after it. Any other address opens Grow with no message, even a link that has lost all that follows its `#`.
 - In a window that's 300 pixels high or less, the panel can cover the bottom of the ice that a round asks about.
 
 ## The rules
@@ -130,16 +131,14 @@ Proved, in studio.stet, link.stet, trial.stet and world.stet:
 - Each of Grow's pieces has a sketch, which is the points that it was drawn through, and is just what that sketch lays out. Any trial is always of the present sketches and winds.
 - A trial is refused if, and only if, two of its winds are less than 40° apart or its link wouldn't fit. It gives out its link just when its night is over and has two layers or more.
 - A link has at most 4,000 characters, and reads back as exactly the sketches, winds and fog that it was made from. The trial and the friend's round begin as the same night, with those winds.
-- A link is found to be damaged if the part after its `#` is cut short but not gone, or has any one character changed. A damaged link plays no night.
+- A link is found to be damaged if the part after its `#` is cut short but not gone, or has any one character changed. Whatever begins with "night" there, in small letters or capitals, is either played or found to be damaged. A damaged link plays no night.
 - No link that's played has over 4,000 characters or breaks a limit on the winds, and no friend's morning has fewer than two winds to guess.
 
 Only tested:
 - That the night has the link's pieces in it.
 - That the two nights, having begun alike, end with the same ice, crystal for crystal, at other frame rates and after other play. The page has only been run in Chromium.
-- That twenty pieces fit, that a character which is dropped or added is noticed, and that the heaviest links and forged ones open without a hang or a panic.
+- That twenty pieces fit, that a character which is dropped, added or swapped with the next is noticed, and that the heaviest links and forged ones open without a hang or a panic.
 - Which winds are marked as asked about, their colors and arrows, the page's messages, copying, and reading the address.
-
-A link that has lost all that follows its `#` opens Grow with no message. So can one whose `night=` is badly mangled, as when the `=` has become `%3D`.
 
 ### Setting a night, or playing a friend's, leaves the rest alone
 

@@ -50,10 +50,11 @@ pub fn open(page: Str, fragment: [u8]) -> Contents {
   if puzzle.close_winds() is none { :night(puzzle) } else { :damage }
 }
 
-// A slip in the label itself leaves the rest intact, a character or so from where it should be.
+// A slip in the label's first word leaves the rest intact, a character or so from where it should
+// be.
 fn is_meant_as_a_night(fragment: [u8]) -> Bool {
   if fragment.is_empty() { return false }
-  if fragment.starts_with(label) or label.starts_with(fragment) { return true }
+  if fragment.lower_ascii().starts_with("night") or label.starts_with(fragment) { return true }
   for at in 0..min(label.size + 2, fragment.size) {
     if is_intact(fragment[at..]) { return true }
   }

@@ -37,9 +37,26 @@ test "a link with any one character changed, dropped or added is damaged" {
   }
 }
 
+test "a link with two neighboring characters swapped is damaged" {
+  fragment = fragment_for(opening()).into_bytes()
+  for at in 1..fragment.size {
+    var swapped = copy fragment
+    swapped.swap(at - 1, at)
+    if swapped != fragment { expect open(page, swapped) == :damage }
+  }
+}
+
+test "a label in capitals is damaged, whatever follows it" {
+  sealed = fragment_for(opening())[label.size..]
+  expect open(page, each("NIGHT", "Night", "nighT") + each("", "fall", "={sealed}".bytes))
+    == :damage
+}
+
 test "an address with no night in it isn't damaged" {
-  expect open(page, each("", "top", "nightfall", "utm_source=a-newsletter-about-the-hills"))
-    == :nothing
+  expect open(
+    page,
+    each("", "top", "nigel", "NIGH", "tonight", "utm_source=a-newsletter-about-the-hills"),
+  ) == :nothing
 }
 
 // A wire whose lengths are all as short as Grow keeps, but for a last one that's shorter still.
