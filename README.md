@@ -8,7 +8,7 @@ Rime is the ice that freezing fog leaves, and it grows *into* the wind. This pag
 
 **Grow.** Drag around the mast to swing the wind, as far as 30° below the horizon, and set how wet it is and how heavy its droplets are. Put up masts, fences, signs and huts, or draw any shape in wire. A piece is put up only if some part of it is both out of the rock and at least 10 cells above the window's bottom edge. Otherwise nothing changes, not even Automatic or a trial. A click with Remove takes away the newest piece there, and a sweep takes more. Chip a feather at its root and all of it falls. Call up the sun to see your work, or thaw it. Start over asks first. Until you take over, the wind wanders by itself, and each night ends in a sunrise and a thaw. Steering switches Automatic off and brings the night back. So does putting up a piece while Automatic is on, and the wind then stays where it was. A feather that reaches the edge of the scene snaps.
 
-**Puff,** in Grow, lets out a little fog where you press. It scatters up to 100 droplets over a round patch that reaches 12 cells, at any wetness, and holding or dragging adds no more. They set off with the wind, and from then on they're ordinary fog. Those that would fall in rock, a piece or ice, or outside the scene, aren't made. Nor are those in a place that's sealed off, such as a closed loop of wire or the gaps in a mast or a fence, since ice gathers only where the wind can reach. A puff switches Automatic off and brings the night back, and leaves the wind, the sliders and any trial as they were. A press that makes no droplets changes nothing.
+**Puff,** in Grow, lets out a little fog where you press. It scatters up to 100 droplets over a round patch that reaches 12 cells, at any wetness, and holding or dragging adds no more. They set off with the wind, and from then on they're ordinary fog, which may be too heavy to turn back when the wind is swung. Those that would fall in rock, a piece or ice, or outside the scene, aren't made. Nor are those in a place that's sealed off, such as a closed loop of wire or the gaps in a mast or a fence, since ice gathers only where the wind can reach. A puff switches Automatic off and brings the night back, and leaves the wind, the sliders and any trial as they were. A press that makes no droplets changes nothing.
 
 **Guess.** Cloud hides the summit while two to four winds grow a sculpture. In the morning, drag the arrow to where you think one of them came from. It stops at the horizon. A gust that left too little to read isn't asked about, and its ice is gray. Each guess uncovers the nearest wind that's left, and colors its layer blue, pink, green or yellow, in that order. The arrow has to move before the next one. Within 5° scores 100 points, and 30° out scores none. The order of the winds isn't asked, since feathers on opposite sides don't show it.
 
@@ -24,10 +24,6 @@ In every mode, a drag past a limit gives the nearer one. A drag that's straight 
 
 **With a keyboard,** Tab to the picture. The arrow keys move a crosshair, by one pixel with Shift. Space presses there, so hold it to drag, and Escape cancels a piece that's being drawn.
 
-## A question for the owner
-
-Should a puff put fog in a place that's sealed off? SPEC.md says that ice gathers only on surfaces that the wind can reach, so for now it doesn't. But the ticket for Puff expects some droplets at the mast's foot, at (360, 384), and that press makes none. Seen from the side, the mast's legs and braces close off all the air within 12 cells of there. A press by either leg makes some.
-
 ## Limits
 
 - A reload keeps nothing. It loses the pieces, the winds that you've set and the score, with no warning.
@@ -37,7 +33,8 @@ Should a puff put fog in a place that's sealed off? SPEC.md says that ice gather
 - A link holds how to grow its ice, and not the ice. So a later change to the pieces or the fog would change the nights that have been sent. link.tests keeps one, to catch that.
 - The panel, or resizing the window, can still hide a piece. A link keeps all its pieces, seen or not.
 - Whatever follows the `#` and begins with "night", in small letters or capitals, is played if it's sound, and is otherwise called damaged. So is a link that's cut short in that word, or mistyped there and whole after it. Any other address opens Grow with no message, even a link that has lost all that follows its `#`.
-- In a window that's 300 pixels high or less, the panel can cover the bottom of the ice that a round asks about.
+- In a window that's 300 pixels high or less, the panel can cover the bottom of the ice that a round asks about. On small phones, such as 640 by 360 or 360 by 600, it can also cover ice in a trial or a solved night.
+- A quick sweep with Remove can skip a piece.
 
 ## The rules
 

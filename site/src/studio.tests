@@ -381,7 +381,7 @@ test "a puff on the ground by either of the mast's legs makes just the droplets 
   }
 }
 
-// The ticket expected some droplets here, but they could only make ice where no wind can reach.
+// Droplets here could only make ice where no wind can reach.
 test "a puff between the mast's legs makes none, since all of the air there is sealed off" {
   var settings = Controls {}
   var studio = thawed(edit settings)
