@@ -100,7 +100,7 @@ Proved, in spans.stet, game.stet and draw/picture.stet:
 - Those that it picks to draw gray are all that are in no layer, in a solved round and a replay too. None of them gets a layer's color.
 - The report says that there's a gust's ice if, and only if, some is on show, and so never before morning.
 
-Only tested: that the shaders then draw them white and gray, what the panel says of a gust, and that the layers' colors are far apart.
+Only tested: that the shaders then draw them white and gray, what the panel says of gray ice, and that the layers' colors are far apart.
 
 ### The wind stays above the rock, and what's built doesn't thaw by itself
 
@@ -110,6 +110,16 @@ Proved, in compass.stet, controls.stet, studio.stet and world.stet:
 - With Automatic off, time alone never switches it on, moves the wind or begins a thaw, and no ice melts outside a thaw. No drag begins a thaw or switches Automatic on.
 
 Only tested: the direction that a drag asks for, the sliders' ends, what the hour buttons and the switch do, and that Chip, Remove and a canceled piece leave Automatic and the hour alone.
+
+### A stray press costs no piece, trial or link
+
+Proved, in studio.stet, world.stet and app.stet:
+- A piece that's let go is put up if, and only if, one of its cells is both out of the rock and at least 10 rows above the one given as the window's bottom. Otherwise letting go changes no piece, ice, control or trial.
+- While a night is being set, a press that's found to be on an arrow chooses that wind. The rest of that press moves no wind and withdraws no trial, until the pointer is said to have strayed. Any other drag aims the chosen wind.
+
+Only tested:
+- Which row the window ends in, which arrow a press is on, and that straying is more than 10 pixels.
+- That a second press does nothing where a button has gone, by mouse and by finger, and that other presses still work.
 
 ### The page tells nothing of a wind before it's guessed
 
@@ -124,9 +134,10 @@ Only tested: all of the screen's text before and after a guess, and that the pic
 
 ### A link plays the night that its setter tried, or none
 
-Proved, in studio.stet, link.stet, trial.stet and world.stet:
+Proved, in studio.stet, link.stet, trial.stet, world.stet and draw/picture.stet:
 - Each of Grow's pieces has a sketch, which is the points that it was drawn through, and is just what that sketch lays out. Any trial is always of the present sketches and winds.
 - A trial is refused if, and only if, two of its winds are less than 40° apart or its link wouldn't fit. It gives out its link just when its night is over and has two layers or more.
+- A trial's morning picks longer winds as its advice just when a wind with no layer is under 10 seconds, and picks the outline just when some wind has no layer.
 - A link has at most 4,000 characters, and reads back as exactly the sketches, winds and fog that it was made from. The trial and the friend's round begin as the same night, with those winds.
 - A link is found to be damaged if the part after its `#` is cut short but not gone, or has any one character changed. Whatever begins with "night" there, in small letters or capitals, is either played or found to be damaged. A damaged link plays no night.
 - No link that's played has over 4,000 characters or breaks a limit on the winds, and no friend's morning has fewer than two winds to guess.
@@ -135,7 +146,7 @@ Only tested:
 - That the night has the link's pieces in it.
 - That the two nights, having begun alike, end with the same ice, crystal for crystal, at other frame rates and after other play. The page has only been run in Chromium.
 - That twenty pieces fit, that a character which is dropped, added or swapped with the next is noticed, and that the heaviest links and forged ones open without a hang or a panic.
-- Which winds are marked as asked about, their colors and arrows, the page's messages, copying, and reading the address.
+- Which winds are marked as asked about, their colors and arrows, that the outline is drawn around the middle, the page's messages, copying, and reading the address.
 
 ### Setting a night, or playing a friend's, leaves the rest alone
 
@@ -151,7 +162,6 @@ It's proved, in app.stet, that the page starts over, or builds on a friend's sum
 
 Nothing is proved about a call that panics. The counters, and some indexes that are mostly into the barbs, are checked as the page runs. These are only tested:
 - That one post shelters the next, that fine droplets slip around a board but not a wire, and where a puff's droplets end up.
-- That a second press does nothing where a button has gone, by mouse and by finger.
 - That each tool does its job, by mouse and by keyboard, and the hours and the wandering wind.
 - What the page says and draws. app.tests looks in the picture for the sky, mountain, buildings, fog, a puff, ice, falling ice, arrows, cloud, colored layers, gray ice and a sign's paint. A crystal is drawn as a barb several cells long, so either end of it may overhang a shelter.
 - At several sizes of window, that the panel is clear of the wind's arrow and of the ice that's asked about, that the hint is clear of every arrow, that the answers and the controls for four winds have room, and that the tools fit and the chosen one is named.
