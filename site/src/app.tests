@@ -5,20 +5,17 @@ import test_tabs {
 import ./camera
 import ./compass
 import ./ground
+import ./page/helpers {
+  droplets, guess, is_chosen, open_morning, open_window, pixel_of, play_until, point, press, solve,
+  stroke, tally,
+}
 
 with test_tabs
 
 // At this size a pixel is a cell, and the window's corner is at (30, 80) in the scene.
-pub fn open_world() -> BrowserTab {
-  tab = open_blank_tab()
-  tab.add_gpu()
-  tab.resize(660, 420)
-  tab.set_frame_rate(10)
-  tab.visit("/")
-  tab.set_gpu_drawing(false)
-  wait(200ms)
-  tab
-}
+pub fn open_picture() -> BrowserTab { open_window(660, 420, frame_rate: 10, has_gpu: true) }
+
+fn at(x: Int, y: Int) -> (F64, F64) { (F64(x - 30), F64(y - 80)) }
 
 // Only the last few frames are drawn, since a test's GPU is slow.
 pub fn pass_time(tab: BrowserTab, time: Duration) {
@@ -30,12 +27,12 @@ pub fn pass_time(tab: BrowserTab, time: Duration) {
 
 // x and y are a place in the scene.
 pub fn color(tab: BrowserTab, x: Int, y: Int) -> TestColor {
-  tab.color_at(css("canvas"), F64(x - 30), F64(y - 80))
+  tab.color_at(css("canvas"), at(x, y).0, at(x, y).1)
 }
 
 test "the sky, the mountain and the weather station are drawn" {
   set_time_limit(12m)
-  tab = open_world()
+  tab = open_picture()
   pass_time(tab, 0s)
   (sky, moon, rock) = (color(tab, 300, 110), color(tab, 168, 172), color(tab, 360, 470))
   expect sky.r < sky.b < 170 and moon.r > 220 and rock.b < color(tab, 680, 410).b - 20
@@ -48,7 +45,7 @@ test "the sky, the mountain and the weather station are drawn" {
 
 test "the picture comes back after the GPU is lost" {
   set_time_limit(12m)
-  tab = open_world()
+  tab = open_picture()
   tab.lose_gpu(missing_for: 1s)
   pass_time(tab, 3s)
   expect color(tab, 168, 172).r > 220
@@ -67,7 +64,7 @@ fn icy_points(tab: BrowserTab, x: Int, top: Int) -> Int {
 
 test "white feathers grow on the windward side of the mast, and not in its lee" {
   set_time_limit(12m)
-  tab = open_world()
+  tab = open_picture()
   tab.type("Wind", "-90")
   pass_time(tab, 0s)
   expect icy_points(tab, 354, 180) >= 6 and icy_points(tab, 332, 180) == 0
@@ -83,7 +80,7 @@ fn haze(tab: BrowserTab) -> Int {
 
 test "fog pales the sky, and clears when the air is dry" {
   set_time_limit(12m)
-  tab = open_world()
+  tab = open_picture()
   pass_time(tab, 0s)
   foggy = haze(tab)
   tab.type("Wetness", "0")
@@ -99,7 +96,7 @@ fn paleness(tab: BrowserTab, x: Int) -> Int {
 
 test "in dry air a puff shows where it's let out, with no tail upwind, and is seen to travel" {
   set_time_limit(12m)
-  tab = open_world()
+  tab = open_picture()
   for (slider, setting) in [("Wind", "0"), ("Wind", "-90"), ("Wetness", "0"), ("Droplets", "100")] {
     tab.type(slider, setting)
   }
@@ -110,7 +107,7 @@ test "in dry air a puff shows where it's let out, with no tail upwind, and is se
   clear = columns.map(x => paleness(tab, x))
 
   // A frame is 6 ticks, in which the puff goes 18 cells.
-  drag(tab, (430, 200), (430, 200))
+  stroke(tab, :mouse, [at(430, 200)])
   wait(100ms)
   fresh = columns.map(x => paleness(tab, x))
   expect (fresh[0] - clear[0]).abs() < 9 * 5 and fresh[1] > clear[1] + 9 * 50
@@ -124,21 +121,10 @@ fn is_amber(seen: TestColor) -> Bool { seen.r > 235 and seen.g > 190 and seen.b 
 
 fn is_yellow(seen: TestColor) -> Bool { Int(seen.r) > Int(seen.b) + 80 }
 
-pub fn point(tab: BrowserTab, x: Int, y: Int) {
-  tab.point_at(css("canvas"), F64(x - 30), F64(y - 80))
-}
-
-pub fn drag(tab: BrowserTab, from: (Int, Int), to: (Int, Int)) {
-  point(tab, from.0, from.1)
-  tab.pointer_down()
-  point(tab, to.0, to.1)
-  tab.pointer_up()
-}
-
 test "a drag swings the wind, and its arrow and the new feathers follow" {
   set_time_limit(12m)
-  tab = open_world()
-  drag(tab, (300, 150), (560, 270))
+  tab = open_picture()
+  stroke(tab, :mouse, [at(300, 150), at(560, 270)])
   pass_time(tab, 10s)
   expect tab.is_visible("east, level")
   expect is_amber(color(tab, 498, 270)) and not is_amber(color(tab, 222, 270))
@@ -157,14 +143,6 @@ test "each slider ends at its limits" {
   }
 }
 
-// The pixel of a window that shows this place in the scene.
-pub fn pixel_of(place: Vec2, width: Int, height: Int) -> (F64, F64) {
-  window = vec2(F32(width), F32(height))
-  seen = camera.view_for(window.x / window.y)
-  pixel = (place - seen.top_left) / seen.size * window
-  (F64(pixel.x.round()), F64(pixel.y.round()))
-}
-
 test "a drag stops the wind 30 degrees down, where its arrow is clear of the panel" {
   set_time_limit(5m)
   tab = open_tab("/")
@@ -173,10 +151,7 @@ test "a drag stops the wind 30 degrees down, where its arrow is clear of the pan
     for (toward, wind) in [
       (110, "east, 20° down"), (200, "west, 30° down"), (180, "east, 30° down"),
     ] {
-      (x, y) = pixel_of(camera.pivot + compass.upwind(toward) * 90, width, height)
-      tab.point_at(css("canvas"), x, y)
-      tab.pointer_down()
-      tab.pointer_up()
+      stroke(tab, :mouse, [pixel_of(camera.pivot + compass.upwind(toward) * 90, width, height)])
       wait(50ms)
       expect tab.texts(css(".sliders small"))[0] == wind
     }
@@ -220,12 +195,12 @@ fn expect_trail_sign(tab: BrowserTab) {
 
 test "a sign shows while it's dragged out, stays, and can be removed" {
   set_time_limit(12m)
-  tab = open_world()
+  tab = open_picture()
   tab.click("Sign")
   expect tab.has_text(css(".hint"), "Drag out a sign.")
-  point(tab, 540, 200)
+  point(tab, at(540, 200))
   tab.pointer_down()
-  point(tab, 600, 240)
+  point(tab, at(600, 240))
   pass_time(tab, 0s)
   expect is_yellow(color(tab, 580, 230))
   expect_trail_sign(tab)
@@ -235,14 +210,14 @@ test "a sign shows while it's dragged out, stays, and can be removed" {
   expect_trail_sign(tab)
 
   tab.click("Remove")
-  drag(tab, (580, 230), (580, 230))
+  stroke(tab, :mouse, [at(580, 230)])
   pass_time(tab, 0s)
   expect not is_yellow(color(tab, 580, 230))
 }
 
 test "a sign can be put up with the keyboard alone" {
   set_time_limit(12m)
-  tab = open_world()
+  tab = open_picture()
   tab.press_in("Sign", "enter")
 
   // The keys begin at the middle of the window, which is (360, 290), and move by 8 pixels.
@@ -255,25 +230,25 @@ test "a sign can be put up with the keyboard alone" {
 
 test "chipped ice leaves its wire, and is seen to fall" {
   set_time_limit(12m)
-  tab = open_world()
+  tab = open_picture()
   tab.type("Wind", "-90")
   tab.type("Wetness", "100")
   tab.click("Wire")
-  drag(tab, (260, 140), (260, 152))
+  stroke(tab, :mouse, [at(260, 140), at(260, 152)])
   wait(6s)
   tab.type("Wetness", "0")
   pass_time(tab, 2s)
   expect icy_points(tab, 248, 130) >= 4 and icy_points(tab, 248, 170) == 0
 
   tab.click("Chip")
-  drag(tab, (259, 146), (259, 146))
+  stroke(tab, :mouse, [at(259, 146)])
   pass_time(tab, 600ms)
   expect icy_points(tab, 248, 130) == 0 and icy_points(tab, 248, 170) >= 1
 }
 
 test "the sun rises on the ice, and a thaw takes the ice away" {
   set_time_limit(12m)
-  tab = open_world()
+  tab = open_picture()
   tab.click("Sunrise")
   pass_time(tab, 4s)
   (sun, dawn) = (color(tab, 590, 338), color(tab, 650, 330))
@@ -283,37 +258,29 @@ test "the sun rises on the ice, and a thaw takes the ice away" {
   tab.click("Thaw")
   pass_time(tab, 5s)
   expect icy_points(tab, 350, 180) == 0
-  expect tab.attribute("Night", "aria-pressed") == "true"
+  expect is_chosen(tab, "Night")
 }
 
 test "the count of droplets adds up" {
   tab = open_tab("/")
   wait(200ms)
-  numbers =
-    tab.texts(css(".tally"))[0].replace(",", "").words().list().filter_map(word => word.to_int())
+  numbers = tally(tab)
   expect numbers.size == 4 and numbers.all(number => number > 100)
   expect numbers[0] == numbers[1..].sum()
 }
 
 // A scene that's started over has had fewer droplets than one that has run for a second.
-fn droplets_so_far(tab: BrowserTab) -> Int {
-  tab.texts(css(".tally"))[0].replace(",", "").cut(' ').0.to_int() else panic("there's no count")
-}
-
 test "Start over loses nothing until the person agrees" {
   tab = open_tab("/")
   wait(1s)
-  before = droplets_so_far(tab)
-  tab.click("Start over")
-  wait(100ms)
-  tab.click("Cancel")
-  wait(100ms)
-  expect droplets_so_far(tab) > before
+  before = droplets(tab)
+  press(tab, "Start over")
+  press(tab, "Cancel")
+  expect droplets(tab) > before
 
   tab.click("Start over")
-  tab.click("Clear it")
-  wait(100ms)
-  expect droplets_so_far(tab) < before
+  press(tab, "Clear it")
+  expect droplets(tab) < before
 }
 
 test "the wind wanders only until it's steered" {
@@ -350,18 +317,18 @@ test "building switches Automatic off, and it can be switched on again" {
 
   tab.click("Sunrise")
   build_by_keys(tab, "Hut")
-  expect tab.attribute("Sunrise", "aria-pressed") == "true"
+  expect is_chosen(tab, "Sunrise")
 
   tab.click("Automatic")
   wait(1s)
   expect tab.value("Wind") != wind
   build_by_keys(tab, "Hut")
-  expect tab.attribute("Night", "aria-pressed") == "true" and not tab.is_checked("Automatic")
+  expect is_chosen(tab, "Night") and not tab.is_checked("Automatic")
 }
 
 // The count of droplets soon after a tool is used, which shows any change to what's in their way.
 // Starting over gives each tab the same fog.
-fn tally_after(tool: Str, use: fn(BrowserTab)) -> Text {
+fn tally_after(tool: Str, use: fn(BrowserTab)) -> List<Int> {
   tab = open_tab("/")
   tab.set_frame_rate(10)
   tab.click("Start over")
@@ -372,9 +339,9 @@ fn tally_after(tool: Str, use: fn(BrowserTab)) -> Text {
 
   // The air takes a few seconds to bend around something new.
   wait(4s)
-  tally = tab.texts(css(".tally"))[0]
+  counts = tally(tab)
   tab.close()
-  tally
+  counts
 }
 
 test "each tool does the same by the keyboard as by the mouse" {
@@ -382,12 +349,8 @@ test "each tool does the same by the keyboard as by the mouse" {
   tool = each("Steer", "Puff", "Mast", "Fence", "Sign", "Hut", "Wire", "Chip", "Remove")
 
   // Both drag from the mast's icy top, up and into the wind. The window's middle is (640, 400).
-  by_mouse = tally_after(tool, tab => {
-    tab.point_at(css("canvas"), 640.0, 216.0)
-    tab.pointer_down()
-    for k in 0..=8 { tab.point_at(css("canvas"), F64(640 - k * 8), 208.0) }
-    tab.pointer_up()
-  })
+  path = [(640.0, 216.0)] + List.filled_by(9, k => (F64(640 - k * 8), 208.0))
+  by_mouse = tally_after(tool, tab => stroke(tab, :mouse, path))
 
   by_keys = tally_after(tool, tab => {
     tab.focus(css("canvas"))
@@ -437,7 +400,7 @@ pub fn is_pink(seen: TestColor) -> Bool { Int(seen.r) > Int(seen.g) + 65 and see
 // Drags the arrow to a place and guesses, and returns the tilt of the page's answer.
 fn guess_at(tab: BrowserTab, place: (Int, Int)) -> Int {
   tab.set_gpu_drawing(false)
-  drag(tab, (300, 150), place)
+  stroke(tab, :mouse, [at(300, 150), at(place.0, place.1)])
   wait(100ms)
   tab.click("It blew from here")
   pass_time(tab, 0s)
@@ -451,7 +414,7 @@ fn guess_at(tab: BrowserTab, place: (Int, Int)) -> Int {
 
 test "a round hides its ice until morning, and each guess uncovers one wind and its layer" {
   set_time_limit(12m)
-  tab = open_world()
+  tab = open_picture()
   tab.click("Guess")
   pass_time(tab, 6s)
   expect tab.has_text(role(:status), "Cloud has hidden the summit")
@@ -480,8 +443,7 @@ test "a round hides its ice until morning, and each guess uncovers one wind and 
   tab.click("Watch it grow")
   pass_time(tab, 0s)
   expect columns_with(around_cross(tab), seen => is_cyan(seen) or is_pink(seen)).size < 5
-  tab.click("Next night")
-  wait(100ms)
+  press(tab, "Next night")
   expect tab.is_visible("Night 2") and tab.has_text(css(".desk"), " of 200 points")
 }
 
@@ -509,22 +471,13 @@ test "the page says nothing of a wind until it's guessed" {
     {slider} [It blew from here]
     """
 
-  tab.click("It blew from here")
-  wait(100ms)
+  press(tab, "It blew from here")
   expect tab.screen() == """
     {top}0 of 100 points
     1 wind is left to find, in the ice that's still white.
     From the west, 58° above the horizon32° out, 0 points
     {slider} [Move the arrow]
     """
-}
-
-// The first night has two winds.
-fn open_morning() -> BrowserTab {
-  tab = open_tab("/")
-  tab.click("Guess")
-  expect becomes_true(20s, () => tab.is_visible("It blew from here"))
-  tab
 }
 
 test "a double click makes one guess" {
@@ -535,9 +488,7 @@ test "a double click makes one guess" {
   expect tab.count(css(".verdicts li")) == 1
   expect tab.attribute("Move the arrow", "aria-disabled") == "true"
 
-  tab.type("Your guess", "1")
-  tab.click("It blew from here")
-  wait(100ms)
+  guess(tab, 1)
   expect tab.count(css(".verdicts li")) == 2
 }
 
@@ -553,27 +504,6 @@ test "pressing Enter twice on the last guess doesn't skip its answer" {
   tab.press("enter")
   wait(100ms)
   expect tab.count(css(".verdicts li")) == 2
-}
-
-// Plays on until it's the morning of this night.
-fn play_until(tab: BrowserTab, night: Int) {
-  loop {
-    expect becomes_true(60s, () => tab.is_visible("Your guess"))
-    if tab.is_visible("Night {night}") { return }
-    solve(tab)
-    tab.click("Next night")
-    wait(100ms)
-  }
-}
-
-fn solve(tab: BrowserTab) {
-  while not tab.is_visible("Next night") { guess_again(tab) }
-}
-
-fn guess_again(tab: BrowserTab) {
-  tab.type("Your guess", "{tab.count(css(".verdicts li")) + 1}")
-  tab.click("It blew from here")
-  wait(100ms)
 }
 
 // The first two nights have no gust, and the third has one.
@@ -597,10 +527,10 @@ test "the panel tells of gray ice only while there's some, and a wind to guess" 
 
   expect tab.texts(role(:status))
     == ["2 winds left feathers to read. Drag the arrow to where one came from. {note}"]
-  guess_again(tab)
+  guess(tab, 1)
   expect tab.texts(role(:status))
     == ["1 wind is left to find, in the ice that's still white. {note}"]
-  guess_again(tab)
+  guess(tab, 2)
   expect tab.texts(role(:status)) == ["That's all, but for a gust that left too little to read."]
 }
 
@@ -622,7 +552,7 @@ fn along_ground(tab: BrowserTab) -> List<TestColor> {
 
 test "a gust's ice is drawn gray, and stays so when no white ice is left" {
   set_time_limit(12m)
-  tab = open_world()
+  tab = open_picture()
   tab.click("Guess")
   play_until(tab, 3)
   pass_time(tab, 4s)
@@ -644,7 +574,7 @@ test "the answers have room, and the panel doesn't cover the ice that's asked ab
   tab = open_morning()
   for (night, answers) in [(4, 3), (5, 4)] {
     play_until(tab, night)
-    for _ in 1..answers { guess_again(tab) }
+    for tilt in 1..answers { guess(tab, tilt) }
     expect tab.count(css(".gust")) == 4 - answers
     for (width, height) in [
       (1280, 720), (1280, 580), (800, 370), (800, 310), (640, 360), (568, 320), (390, 760),
@@ -655,12 +585,11 @@ test "the answers have room, and the panel doesn't cover the ice that's asked ab
     }
 
     tab.resize(800, 370)
-    guess_again(tab)
+    guess(tab, answers)
     boxes = tab.bounding_boxes(css(".verdicts li"))
     expect boxes.size == answers
     expect boxes.all(box => bottom_of(box) + 6.0 < tab.bounding_box("Next night").y)
-    tab.click("Next night")
-    wait(100ms)
+    press(tab, "Next night")
   }
 }
 

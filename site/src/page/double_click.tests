@@ -1,40 +1,12 @@
 import random { Rng }
 import test_tabs { BrowserTab, css, open_tab, wait }
 import ../link
-import ../pieces { Kind }
-import ./guess_panel { address_of, guess, wait_for_morning }
-import ./set_panel { link_in, press, try_it }
+import ./helpers {
+  Hand, added_pieces, address_of, guess, is_chosen, link_in, open_window, press, stroke, try_it,
+  wait_for_morning,
+}
 
 with test_tabs
-
-pub type Hand = mouse | finger
-
-pub fn open_window(width: Int, height: Int) -> BrowserTab {
-  tab = open_tab("/")
-  tab.resize(width, height)
-  tab.set_frame_rate(20)
-  wait(100ms)
-  tab
-}
-
-// The path is in the window's pixels, and may begin on anything.
-pub fn stroke(tab: BrowserTab, hand: Hand, path: [(F64, F64)]) {
-  top = if tab.is_visible(css("dialog")) { css("dialog") } else { css("html") }
-  corner = tab.bounding_box(top)
-  for k, at in path {
-    (x, y) = (at.0 - corner.x, at.1 - corner.y)
-    match hand {
-      :mouse => {
-        tab.point_at(top, x, y)
-        if k == 0 { tab.pointer_down() }
-      }
-      :finger if k == 0 => tab.finger_down(top, x, y)
-      :finger => tab.finger_move(top, x, y)
-    }
-  }
-
-  if hand == :mouse { tab.pointer_up() } else { tab.finger_up() }
-}
 
 fn click_twice(tab: BrowserTab, hand: Hand, at: (F64, F64), gap: Duration) {
   stroke(tab, hand, [at])
@@ -46,18 +18,6 @@ fn click_twice(tab: BrowserTab, hand: Hand, at: (F64, F64), gap: Duration) {
 fn middle_of(tab: BrowserTab, button: Str) -> (F64, F64) {
   box = tab.bounding_box(button)
   (box.x + box.width / 2.0, box.y + box.height / 2.0)
-}
-
-// What's been added to the opening summit. A trial's link is the only place where the page lists
-// it.
-pub fn added_pieces(tab: BrowserTab) -> List<Kind> {
-  press(tab, "Set a night")
-  try_it(tab)
-  :night(sent) = link.open(link.page, link_in(tab)[2..]) else panic("the link is damaged")
-  press(tab, "Back")
-  kinds = sent.sketches.map(one => one.kind)
-  expect kinds.starts_with([:fence, :sign, :mast, :hut])
-  kinds[4..]
 }
 
 test "a double click on Cancel removes no wire, and a click a second later does" {
@@ -211,7 +171,7 @@ test "a button that stays takes both clicks, and its neighbor takes a quick one"
   tab = open_window(1280, 720)
   (puff, mast) = (tab.bounding_box("Puff"), tab.bounding_box("Mast"))
   for x in [puff.x + puff.width - 4.0, mast.x + 4.0] { stroke(tab, hand, [(x, mast.y + 12.0)]) }
-  expect tab.attribute("Mast", "aria-pressed") == "true"
+  expect is_chosen(tab, "Mast")
 
   press(tab, "Set a night")
   click_twice(tab, hand, middle_of(tab, "Add a wind"), 100ms)

@@ -1,47 +1,36 @@
 import shading { vec2 }
 import test_tabs { BrowserTab, becomes_true, css, open_tab, wait }
-import ../app { drag, pixel_of, point }
-import ./double_click { added_pieces, open_window, stroke }
-import ./set_panel { link_in, press, try_it }
+import ./helpers {
+  added_pieces, droplets, is_chosen, link_in, open_window, pixel_of, point, press, stroke, try_it,
+  wait_for_morning, winds,
+}
 
 with test_tabs
 
-// At this size a pixel is a cell, as `point` and `drag` need.
-fn open_with_puff() -> BrowserTab {
-  tab = open_tab("/")
-  tab.resize(660, 420)
-  tab.set_frame_rate(10)
+// At this size the count of droplets shows, and a pixel is a cell.
+fn puff_in_dry_air() -> BrowserTab {
+  tab = open_window(800, 370)
   tab.type("Wetness", "0")
-  tab.click("Puff")
-  wait(200ms)
+  press(tab, "Puff")
   tab
 }
 
-fn puff(tab: BrowserTab, x: Int, y: Int) {
-  drag(tab, (x, y), (x, y))
+// This pixel shows the cell (450, 160).
+const open_sky = (490.0, 55.0)
+
+fn puff(tab: BrowserTab) {
+  stroke(tab, :mouse, [open_sky])
   wait(200ms)
-}
-
-// Only a wide window shows the count.
-fn droplets(tab: BrowserTab) -> Int {
-  tab.resize(800, 370)
-  line = tab.texts(css(".tally"))[0]
-  tab.resize(660, 420)
-  line.replace(",", "").cut(' ').0.to_int() else panic("there's no count")
-}
-
-fn is_chosen(tab: BrowserTab, button: Str) -> Bool {
-  tab.attribute(button, "aria-pressed") == "true"
 }
 
 test "a press gives one puff, however long it's held and wherever it's dragged" {
   set_time_limit(3m)
-  tab = open_with_puff()
+  tab = puff_in_dry_air()
   before = droplets(tab)
-  point(tab, 450, 160)
+  point(tab, open_sky)
   tab.pointer_down()
   wait(2s)
-  for x in [500, 450, 550] { point(tab, x, 160) }
+  for x in [540.0, 490.0, 590.0] { point(tab, (x, 55.0)) }
   tab.pointer_up()
   wait(200ms)
   expect droplets(tab) == before + 100
@@ -60,11 +49,11 @@ test "a press gives one puff, however long it's held and wherever it's dragged" 
 
 test "Space gives no second puff while the pointer is down" {
   set_time_limit(3m)
-  tab = open_with_puff()
+  tab = puff_in_dry_air()
   before = droplets(tab)
   tab.focus(css("canvas"))
   for _ in 0..16 { tab.press("left") }
-  point(tab, 450, 160)
+  point(tab, open_sky)
   tab.pointer_down()
   tab.press("space")
   tab.pointer_up()
@@ -78,76 +67,68 @@ test "Space gives no second puff while the pointer is down" {
 
 test "a press in the rock or outside the scene makes no droplets, and the sun stays up" {
   set_time_limit(3m)
-  tab = open_with_puff()
+  tab = puff_in_dry_air()
   tab.click("Sunrise")
   before = droplets(tab)
 
   // A tall window shows deep rock above the panel, and a wide one sees past the scene's sides.
   for (place, width, height) in [(vec2(360, 420), 390, 760), (vec2(-40, 200), 800, 370)] {
     tab.resize(width, height)
-    (x, y) = pixel_of(place, width, height)
-    tab.point_at(css("canvas"), x, y)
-    tab.pointer_down()
-    tab.pointer_up()
+    stroke(tab, :mouse, [pixel_of(place, width, height)])
     wait(200ms)
   }
 
   expect droplets(tab) == before and is_chosen(tab, "Sunrise")
-  puff(tab, 450, 160)
+  puff(tab)
   expect droplets(tab) == before + 100 and is_chosen(tab, "Night")
 }
 
 test "a puff switches Automatic off and ends a thaw, and leaves the sliders alone" {
   set_time_limit(3m)
-  tab = open_with_puff()
+  tab = puff_in_dry_air()
   expect tab.is_checked("Automatic")
   sliders = tab.texts(css(".sliders small"))
-  puff(tab, 450, 160)
+  puff(tab)
   wait(3s)
   expect not tab.is_checked("Automatic") and tab.texts(css(".sliders small")) == sliders
 
   tab.click("Thaw")
   wait(200ms)
   expect is_chosen(tab, "Thaw")
-  puff(tab, 450, 160)
+  puff(tab)
   expect is_chosen(tab, "Night") and not tab.is_checked("Automatic")
-}
-
-fn choose(tab: BrowserTab, button: Str) {
-  tab.click(button)
-  wait(200ms)
 }
 
 test "puffs keep a trial's link, and there are none while setting a night or guessing" {
   set_time_limit(5m)
-  tab = open_with_puff()
+  tab = puff_in_dry_air()
   tab.set_frame_rate(60)
-  for button in ["Set a night", "Try it"] { choose(tab, button) }
+  for button in ["Set a night", "Try it"] { press(tab, button) }
   expect becomes_true(60s, () => tab.is_visible("Link"))
   (morning, link) = (tab.screen(), tab.value("Link"))
-  choose(tab, "Back")
+  press(tab, "Back")
   before = droplets(tab)
-  for _ in 0..3 { puff(tab, 450, 160) }
-  choose(tab, "Set a night")
+  for _ in 0..3 { puff(tab) }
+  press(tab, "Set a night")
   expect tab.screen() == morning and tab.value("Link") == link
 
-  drag(tab, (300, 150), (160, 270))
+  stroke(tab, :mouse, [(340.0, 45.0), (200.0, 165.0)])
   wait(200ms)
-  expect tab.texts(css(".winds span"))[0] == "1. west, level, 8 s"
+  expect winds(tab)[0] == "1. west, level, 8 s"
 
-  choose(tab, "Guess")
-  expect becomes_true(20s, () => tab.is_visible("Your guess"))
-  drag(tab, (300, 150), (560, 270))
+  press(tab, "Guess")
+  wait_for_morning(tab, within: 20s)
+  stroke(tab, :mouse, [(340.0, 45.0), (600.0, 165.0)])
   wait(200ms)
   expect tab.value("Your guess") == "90"
 
-  choose(tab, "Grow")
+  press(tab, "Grow")
   expect is_chosen(tab, "Puff") and droplets(tab) == before + 300
 }
 
 test "the tools all fit, with Puff after Steer and the chosen one named" {
   set_time_limit(5m)
-  tab = open_with_puff()
+  tab = puff_in_dry_air()
   expect tab.has_text(css(".hint"), "Press to puff fog")
   expect tab.attribute(css(".tools button:nth-child(2)"), "aria-label") == "Puff"
   for (width, height) in [(1280, 720), (800, 370), (390, 760)] {

@@ -4,22 +4,11 @@ import ../link
 import ../pieces { Kind }
 import ../puzzle { Puzzle, on_the_station, winds_of }
 import ../sketch { Sketch }
+import ./helpers { address_of, guess, is_chosen, press, wait_for_morning }
 
 with test_tabs
 
 const damaged = "This link is damaged"
-
-pub fn address_of(puzzle: Puzzle) -> Text { "/#{link.fragment_of(puzzle)}" }
-
-pub fn wait_for_morning(tab: BrowserTab) {
-  expect becomes_true(60s, () => tab.is_visible("Your guess"))
-}
-
-pub fn guess(tab: BrowserTab, tilt: Int) {
-  tab.type("Your guess", "{tilt}")
-  tab.click("It blew from here")
-  wait(100ms)
-}
 
 fn solved_link(puzzle: Puzzle) -> BrowserTab {
   tab = open_tab(address_of(puzzle))
@@ -41,8 +30,7 @@ test "a friend's night is scored alone, starts afresh on a reload, and leads to 
   wait_for_morning(tab)
   expect tab.is_visible("A friend's night") and not tab.screen().contains("points")
   for tilt in [45, -50] { guess(tab, tilt) }
-  tab.click("Play the usual nights")
-  wait(100ms)
+  press(tab, "Play the usual nights")
   expect tab.is_visible("Night 1") and not tab.screen().contains("points") and tab.address() == "/"
 
   tab.back()
@@ -177,8 +165,7 @@ test "Build on this summit changes nothing until the person agrees" {
   tab = solved_link(link.opening())
   solved = tab.screen()
   tab.click("Build on this summit")
-  tab.click("Cancel")
-  wait(100ms)
+  press(tab, "Cancel")
   expect tab.screen() == solved
   tab.click("Grow")
   expect tab.is_checked("Automatic")
@@ -188,9 +175,8 @@ test "Build on this summit changes nothing until the person agrees" {
 
   tab.click("Guess")
   tab.click("Build on this summit")
-  tab.click("Replace mine")
-  wait(100ms)
-  expect tab.attribute("Night", "aria-pressed") == "true" and not tab.is_checked("Automatic")
+  press(tab, "Replace mine")
+  expect is_chosen(tab, "Night") and not tab.is_checked("Automatic")
   expect tab.texts(css(".tally")) == ["0 droplets: 0 aloft, 0 frozen, 0 blown past"]
   expect tab.address() == "/"
   tab.click("Guess")

@@ -1,39 +1,22 @@
 import random
 import shading { Vec2, vec2 }
 import test_tabs { BrowserTab, TestColor, becomes_true, css, open_tab, role, wait }
-import ../app { color, is_cyan, is_pink, is_white, open_world, pass_time, pixel_of }
+import ../app { color, is_cyan, is_pink, is_white, open_picture, pass_time }
 import ../camera
 import ../compass
-import ./double_click { Hand, open_window, stroke }
-import ./guess_panel { guess, wait_for_morning }
+import ./helpers {
+  Hand, choose_wind, guess, link_in, marks, news_in, open_window, pixel_of, press, set_winds,
+  stroke, try_it, wait_for_morning, winds,
+}
 
 with test_tabs
 
 const too_little = "too little in the middle"
 
-pub fn press(tab: BrowserTab, button: Str) {
-  tab.click(button)
-  wait(100ms)
-}
-
 fn open_setting() -> BrowserTab {
   tab = open_tab("/")
   press(tab, "Set a night")
   tab
-}
-
-fn winds(tab: BrowserTab) -> List<Text> { tab.texts(css(".winds span")) }
-
-fn choose(tab: BrowserTab, number: Int) { tab.click(css(".winds [role=tab]:nth-child({number})")) }
-
-// Each wind is given as its tilt from overhead, and its seconds.
-fn set_winds(tab: BrowserTab, wanted: [(Int, Int)]) {
-  while winds(tab).size < wanted.size { tab.click("Add a wind") }
-  for k, (tilt, seconds) in wanted {
-    choose(tab, k + 1)
-    tab.type("Direction", "{tilt}")
-    tab.type("Length", "{seconds}")
-  }
 }
 
 test "it starts with two winds, and there can't be one or five" {
@@ -46,7 +29,7 @@ test "it starts with two winds, and there can't be one or five" {
   for _ in 0..3 { tab.press_in("Add a wind", "enter") }
   expect winds(tab)[2..] == ["3. overhead, 8 s", "4. east, level, 8 s"]
   expect tab.attribute("Add a wind", "aria-disabled") == "true"
-  choose(tab, 1)
+  choose_wind(tab, 1)
   tab.click("Remove this wind")
   expect winds(tab) == ["1. east, 45° up, 8 s", "2. overhead, 8 s", "3. east, level, 8 s"]
 }
@@ -66,13 +49,8 @@ test "a drag to 40 degrees below the east horizon gives east, level" {
   tab.resize(1280, 720)
 
   // The drag begins on the second wind's arrow.
-  for toward in [45, 130] {
-    (x, y) = pixel_of(camera.pivot + compass.upwind(toward) * 130, 1280, 720)
-    tab.point_at(css("canvas"), x, y)
-    if toward == 45 { tab.pointer_down() }
-  }
-
-  tab.pointer_up()
+  path = [45, 130].map(toward => pixel_of(camera.pivot + compass.upwind(toward) * 130, 1280, 720))
+  stroke(tab, :mouse, path)
   wait(100ms)
   expect winds(tab) == ["1. west, 30° up, 8 s", "2. east, level, 8 s"]
 }
@@ -185,16 +163,6 @@ test "the winds outlast Back and Start over, but not a reload" {
   expect winds(tab) == ["1. west, 30° up, 8 s", "2. east, 45° up, 8 s"]
 }
 
-fn news_in(tab: BrowserTab) -> Text { tab.texts(role(:status))[0] }
-
-fn marks(tab: BrowserTab) -> List<Text> { tab.texts(css(".mark")) }
-
-pub fn try_it(tab: BrowserTab) {
-  press(tab, "Try it")
-  expect tab.is_visible(role(:progressbar)) and marks(tab).is_empty()
-  expect becomes_true(60s, () => not tab.is_visible(role(:progressbar)))
-}
-
 test "winds that are 39 degrees apart are refused by name, and at 40 the trial runs" {
   set_time_limit(3m)
   tab = open_setting()
@@ -218,13 +186,6 @@ test "a short wind is marked, and takes no color" {
   expect tab.is_visible(css(":nth-child(1) > .layer-1"))
     and tab.is_visible(css(":nth-child(3) > .layer-2"))
   expect news_in(tab) == "Your friend will be asked for 2 winds."
-}
-
-// The link that the page shows, as a path to visit.
-pub fn link_in(tab: BrowserTab) -> Text {
-  address = tab.value("Link")
-  expect address.starts_with("http") and address.size <= 4000
-  "/#{address.cut('#').1 else panic("it has no fragment")}"
 }
 
 test "a link that's copied plays in another browser and window, with the same answers" {
@@ -407,7 +368,7 @@ fn beside_mast(tab: BrowserTab, x: Int, passes: fn(TestColor) -> Bool) -> Int {
 test "a trial's ice is drawn blue and pink, a friend's is white, and a withdrawn trial's is gone" {
   set_time_limit(12m)
   (west, east) = (352, 367)
-  tab = open_world()
+  tab = open_picture()
   press(tab, "Set a night")
   pass_time(tab, 0s)
   expect beside_mast(tab, west, is_white) == 0
@@ -441,7 +402,7 @@ fn outlined_sides(tab: BrowserTab) -> Int {
 
 test "the middle is outlined in a trial that has a wind that isn't asked about, and not for a friend" {
   set_time_limit(12m)
-  tab = open_world()
+  tab = open_picture()
   press(tab, "Set a night")
   set_winds(tab, [(-60, 8), (0, 1), (45, 8)])
   try_it(tab)
