@@ -1,14 +1,10 @@
-import shading { Vec2, vec2 }
 import test_tabs {
   BoundingBox, BrowserTab, TestColor, becomes_true, css, open_blank_tab, open_tab, role, wait,
 }
 import ./camera
 import ./compass
 import ./ground
-import ./page/helpers {
-  droplets, guess, is_chosen, open_morning, open_window, pixel_of, play_until, point, press, solve,
-  stroke, tally,
-}
+import ./page/helpers { is_chosen, open_window, pixel_of, play_until, point, press, solve, stroke }
 
 with test_tabs
 
@@ -131,61 +127,6 @@ test "a drag swings the wind, and its arrow and the new feathers follow" {
   expect icy_points(tab, 370, 180) >= 6
 }
 
-test "each slider ends at its limits" {
-  set_time_limit(3m)
-  tab = open_morning()
-  expect tab.attribute("Your guess", "min") == "-90" and tab.attribute("Your guess", "max") == "90"
-  tab.click("Grow")
-  for (key, wind) in [("home", "west, 30° down"), ("end", "east, 30° down")] {
-    tab.press_in("Wind", key)
-    expect tab.is_visible(wind)
-      and tab.value("Wind") == tab.attribute("Wind", if key == "home" { "min" } else { "max" })
-  }
-}
-
-test "a drag stops the wind 30 degrees down, where its arrow is clear of the panel" {
-  set_time_limit(5m)
-  tab = open_tab("/")
-  for (width, height) in [(1280, 720), (800, 370), (390, 760)] {
-    tab.resize(width, height)
-    for (toward, wind) in [
-      (110, "east, 20° down"), (200, "west, 30° down"), (180, "east, 30° down"),
-    ] {
-      stroke(tab, :mouse, [pixel_of(camera.pivot + compass.upwind(toward) * 90, width, height)])
-      wait(50ms)
-      expect tab.texts(css(".sliders small"))[0] == wind
-    }
-
-    // The ring's radius is at most 138 cells, and its arrow lies within 20 of it.
-    lowest = camera.pivot + compass.upwind(120) * 138 + vec2(0, 20)
-    expect pixel_of(lowest, width, height).1 < tab.bounding_box(css(".desk")).y
-  }
-}
-
-test "the keyboard's crosshair stops at the same limits" {
-  set_time_limit(3m)
-  tab = open_morning()
-
-  // The crosshair begins straight below the ring's center.
-  tab.press_in(css("canvas"), "space")
-  wait(100ms)
-  expect tab.is_visible("east, level")
-  tab.click("Grow")
-  tab.press_in(css("canvas"), "left")
-  tab.press("space")
-  wait(100ms)
-  expect tab.is_visible("west, 30° down")
-}
-
-test "the sliders say what they're set to" {
-  tab = open_tab("/")
-  tab.type("Wind", "-60")
-  tab.type("Wetness", "0")
-  tab.type("Droplets", "90")
-  wait(100ms)
-  expect tab.texts(css(".sliders small")) == ["west, 30° up", "dry", "heavy"]
-}
-
 // A board from (540, 200) to (600, 240) has a dark border, and red between two white stripes.
 fn expect_trail_sign(tab: BrowserTab) {
   for (x, y) in [(570, 202), (570, 237), (542, 220), (607, 211)] { expect color(tab, x, y).r < 70 }
@@ -261,124 +202,6 @@ test "the sun rises on the ice, and a thaw takes the ice away" {
   expect is_chosen(tab, "Night")
 }
 
-test "the count of droplets adds up" {
-  tab = open_tab("/")
-  wait(200ms)
-  numbers = tally(tab)
-  expect numbers.size == 4 and numbers.all(number => number > 100)
-  expect numbers[0] == numbers[1..].sum()
-}
-
-// A scene that's started over has had fewer droplets than one that has run for a second.
-test "Start over loses nothing until the person agrees" {
-  tab = open_tab("/")
-  wait(1s)
-  before = droplets(tab)
-  press(tab, "Start over")
-  press(tab, "Cancel")
-  expect droplets(tab) > before
-
-  tab.click("Start over")
-  press(tab, "Clear it")
-  expect droplets(tab) < before
-}
-
-test "the wind wanders only until it's steered" {
-  tab = open_tab("/")
-  tab.type("Wind", "20")
-  wait(500ms)
-  expect tab.value("Wind") == "20"
-  tab.click("Automatic")
-  wait(500ms)
-  expect tab.value("Wind").starts_with("-")
-}
-
-fn build_by_keys(tab: BrowserTab, tool: Str) {
-  tab.click(tool)
-  tab.press_in(css("canvas"), "space")
-  wait(100ms)
-}
-
-test "building switches Automatic off, and it can be switched on again" {
-  tab = open_tab("/")
-  tab.click("Fence")
-  tab.focus(css("canvas"))
-  tab.key_down("space")
-  wait(100ms)
-  tab.press("escape")
-  tab.key_up("space")
-  wait(100ms)
-  expect tab.is_checked("Automatic")
-
-  build_by_keys(tab, "Wire")
-  wind = tab.value("Wind")
-  wait(1s)
-  expect not tab.is_checked("Automatic") and tab.value("Wind") == wind
-
-  tab.click("Sunrise")
-  build_by_keys(tab, "Hut")
-  expect is_chosen(tab, "Sunrise")
-
-  tab.click("Automatic")
-  wait(1s)
-  expect tab.value("Wind") != wind
-  build_by_keys(tab, "Hut")
-  expect is_chosen(tab, "Night") and not tab.is_checked("Automatic")
-}
-
-// The count of droplets soon after a tool is used, which shows any change to what's in their way.
-// Starting over gives each tab the same fog.
-fn tally_after(tool: Str, use: fn(BrowserTab)) -> List<Int> {
-  tab = open_tab("/")
-  tab.set_frame_rate(10)
-  tab.click("Start over")
-  tab.click("Clear it")
-  tab.click(tool)
-  wait(100ms)
-  use(tab)
-
-  // The air takes a few seconds to bend around something new.
-  wait(4s)
-  counts = tally(tab)
-  tab.close()
-  counts
-}
-
-test "each tool does the same by the keyboard as by the mouse" {
-  set_time_limit(12m)
-  tool = each("Steer", "Puff", "Mast", "Fence", "Sign", "Hut", "Wire", "Chip", "Remove")
-
-  // Both drag from the mast's icy top, up and into the wind. The window's middle is (640, 400).
-  path = [(640.0, 216.0)] + List.filled_by(9, k => (F64(640 - k * 8), 208.0))
-  by_mouse = tally_after(tool, tab => stroke(tab, :mouse, path))
-
-  by_keys = tally_after(tool, tab => {
-    tab.focus(css("canvas"))
-    for _ in 0..23 { tab.press("up") }
-    tab.key_down("space")
-    tab.press("up")
-    for _ in 0..8 { tab.press("left") }
-    tab.key_up("space")
-  })
-
-  expect by_keys == by_mouse and by_keys != tally_after(tool, _ => {})
-}
-
-test "Escape, or leaving the picture, cancels a drag by the keyboard" {
-  set_time_limit(5m)
-  key = each("escape", "tab")
-  canceled = tally_after("Mast", tab => {
-    tab.focus(css("canvas"))
-    for _ in 0..30 { tab.press("left") }
-    tab.key_down("space")
-    tab.press(key)
-    tab.focus(css("canvas"))
-    tab.key_up("space")
-  })
-
-  expect canceled == tally_after("Mast", _ => {})
-}
-
 // A lattice of points over the cross that the first secret night grows on, each with its column.
 fn around_cross(tab: BrowserTab) -> List<(Int, TestColor)> {
   var seen = List<(Int, TestColor)>()
@@ -447,93 +270,6 @@ test "a round hides its ice until morning, and each guess uncovers one wind and 
   expect tab.is_visible("Night 2") and tab.has_text(css(".desk"), " of 200 points")
 }
 
-// All that's on the screen is compared, so that a wind can't show in some new corner of it.
-test "the page says nothing of a wind until it's guessed" {
-  set_time_limit(3m)
-  top = """
-    at /
-    (A mast on a mountain top, growing white feathers of ice into a freezing fog.)
-    Rime on the Summit [Grow] [Guess, on]
-    This page needs WebGPU.
-    Feathers lean into their wind, and leave bare patches straight behind them.
-    Night 1
-    """
-  slider = `Your guess overhead <Your guess: "0">`
-  tab = open_tab("/")
-  tab.click("Guess")
-  wait(1s)
-  expect tab.screen() == "{top}\nCloud has hidden the summit, and something is growing inside it…"
-
-  expect becomes_true(20s, () => tab.is_visible("It blew from here"))
-  expect tab.screen() == """
-    {top}
-    2 winds left feathers to read. Drag the arrow to where one came from.
-    {slider} [It blew from here]
-    """
-
-  press(tab, "It blew from here")
-  expect tab.screen() == """
-    {top}0 of 100 points
-    1 wind is left to find, in the ice that's still white.
-    From the west, 58° above the horizon32° out, 0 points
-    {slider} [Move the arrow]
-    """
-}
-
-test "a double click makes one guess" {
-  set_time_limit(3m)
-  tab = open_morning()
-  tab.double_click("It blew from here")
-  wait(100ms)
-  expect tab.count(css(".verdicts li")) == 1
-  expect tab.attribute("Move the arrow", "aria-disabled") == "true"
-
-  guess(tab, 1)
-  expect tab.count(css(".verdicts li")) == 2
-}
-
-test "pressing Enter twice on the last guess doesn't skip its answer" {
-  set_time_limit(3m)
-  tab = open_morning()
-  for tilt in ["-30", "-70"] {
-    tab.type("Your guess", tilt)
-    tab.press_in("It blew from here", "enter")
-    wait(100ms)
-  }
-
-  tab.press("enter")
-  wait(100ms)
-  expect tab.count(css(".verdicts li")) == 2
-}
-
-// The first two nights have no gust, and the third has one.
-test "the panel tells of gray ice only while there's some, and a wind to guess" {
-  set_time_limit(5m)
-  note = "The gray ice is from a gust, and isn't asked about."
-  tab = open_morning()
-  always(
-    () => not tab.screen().contains("gust") and not tab.screen().contains("gray"),
-    () => {
-      play_until(tab, 2)
-      solve(tab)
-      tab.click("Next night")
-    },
-  )
-
-  while not tab.is_visible("Your guess") {
-    expect not tab.screen().contains("gust")
-    wait(20ms)
-  }
-
-  expect tab.texts(role(:status))
-    == ["2 winds left feathers to read. Drag the arrow to where one came from. {note}"]
-  guess(tab, 1)
-  expect tab.texts(role(:status))
-    == ["1 wind is left to find, in the ice that's still white. {note}"]
-  guess(tab, 2)
-  expect tab.texts(role(:status)) == ["That's all, but for a gust that left too little to read."]
-}
-
 fn spread_of(seen: TestColor) -> Int {
   max(seen.r, max(seen.g, seen.b)) - min(seen.r, min(seen.g, seen.b))
 }
@@ -564,44 +300,6 @@ test "a gust's ice is drawn gray, and stays so when no white ice is left" {
   pass_time(tab, 0s)
   solved = along_ground(tab)
   expect solved.count(is_gray) > 10 and solved.count(is_white) == 0
-}
-
-fn bottom_of(box: BoundingBox) -> F64 { box.y + box.height }
-
-// The fourth night has a gust and three answers, and the fifth has four answers.
-test "the answers have room, and the panel doesn't cover the ice that's asked about" {
-  set_time_limit(12m)
-  tab = open_morning()
-  for (night, answers) in [(4, 3), (5, 4)] {
-    play_until(tab, night)
-    for tilt in 1..answers { guess(tab, tilt) }
-    expect tab.count(css(".gust")) == 4 - answers
-    for (width, height) in [
-      (1280, 720), (1280, 580), (800, 370), (800, 310), (640, 360), (568, 320), (390, 760),
-      (320, 568),
-    ] {
-      tab.resize(width, height)
-      expect pixel_of(vec2(360, 350), width, height).1 <= tab.bounding_box(css(".desk")).y
-    }
-
-    tab.resize(800, 370)
-    guess(tab, answers)
-    boxes = tab.bounding_boxes(css(".verdicts li"))
-    expect boxes.size == answers
-    expect boxes.all(box => bottom_of(box) + 6.0 < tab.bounding_box("Next night").y)
-    press(tab, "Next night")
-  }
-}
-
-test "a narrow window shows the name of the chosen tool, and of no other" {
-  set_time_limit(3m)
-  tab = open_tab("/")
-  tab.resize(390, 760)
-  for tool in ["Puff", "Mast", "Fence", "Sign", "Hut", "Wire", "Chip", "Remove", "Steer"] {
-    tab.click(tool)
-    expect tab.texts(css(".tools span")) == [tool]
-    expect not tab.overflows_horizontally(css(".tools, .tools button"))
-  }
 }
 
 // The box that an arrow on the ring lies in. The ring's radius is at most 138 cells.

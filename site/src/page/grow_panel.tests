@@ -1,11 +1,106 @@
 import shading { vec2 }
 import test_tabs { BrowserTab, becomes_true, css, open_tab, wait }
+import ../camera
+import ../compass
 import ./helpers {
-  added_pieces, droplets, is_chosen, link_in, open_window, pixel_of, point, press, stroke, try_it,
-  wait_for_morning, winds,
+  added_pieces, droplets, is_chosen, link_in, open_window, pixel_of, point, press, stroke, tally,
+  try_it, wait_for_morning, winds,
 }
 
 with test_tabs
+
+test "the sliders say what they're set to" {
+  tab = open_tab("/")
+  tab.type("Wind", "-60")
+  tab.type("Wetness", "0")
+  tab.type("Droplets", "90")
+  wait(100ms)
+  expect tab.texts(css(".sliders small")) == ["west, 30° up", "dry", "heavy"]
+}
+
+test "the count of droplets adds up" {
+  tab = open_tab("/")
+  wait(200ms)
+  numbers = tally(tab)
+  expect numbers.size == 4 and numbers.all(number => number > 100)
+  expect numbers[0] == numbers[1..].sum()
+}
+
+// A scene that's started over has had fewer droplets than one that has run for a second.
+test "Start over loses nothing until the person agrees" {
+  tab = open_tab("/")
+  wait(1s)
+  before = droplets(tab)
+  press(tab, "Start over")
+  press(tab, "Cancel")
+  expect droplets(tab) > before
+
+  tab.click("Start over")
+  press(tab, "Clear it")
+  expect droplets(tab) < before
+}
+
+test "the wind wanders only until it's steered" {
+  tab = open_tab("/")
+  tab.type("Wind", "20")
+  wait(500ms)
+  expect tab.value("Wind") == "20"
+  tab.click("Automatic")
+  wait(500ms)
+  expect tab.value("Wind").starts_with("-")
+}
+
+fn build_by_keys(tab: BrowserTab, tool: Str) {
+  tab.click(tool)
+  tab.press_in(css("canvas"), "space")
+  wait(100ms)
+}
+
+test "building switches Automatic off, and it can be switched on again" {
+  tab = open_tab("/")
+  tab.click("Fence")
+  tab.focus(css("canvas"))
+  tab.key_down("space")
+  wait(100ms)
+  tab.press("escape")
+  tab.key_up("space")
+  wait(100ms)
+  expect tab.is_checked("Automatic")
+
+  build_by_keys(tab, "Wire")
+  wind = tab.value("Wind")
+  wait(1s)
+  expect not tab.is_checked("Automatic") and tab.value("Wind") == wind
+
+  tab.click("Sunrise")
+  build_by_keys(tab, "Hut")
+  expect is_chosen(tab, "Sunrise")
+
+  tab.click("Automatic")
+  wait(1s)
+  expect tab.value("Wind") != wind
+  build_by_keys(tab, "Hut")
+  expect is_chosen(tab, "Night") and not tab.is_checked("Automatic")
+}
+
+test "a drag stops the wind 30 degrees down, where its arrow is clear of the panel" {
+  set_time_limit(5m)
+  tab = open_tab("/")
+  for (width, height) in [(1280, 720), (800, 370), (390, 760)] {
+    tab.resize(width, height)
+    for (toward, wind) in [
+      (110, "east, 20° down"), (200, "west, 30° down"), (180, "east, 30° down"),
+    ] {
+      stroke(tab, :mouse, [pixel_of(camera.pivot + compass.upwind(toward) * 90, width, height)])
+      wait(50ms)
+      expect tab.texts(css(".sliders small"))[0] == wind
+    }
+
+    // The ring's radius is at most 138 cells, and its arrow lies within 20 of it.
+    lowest = camera.pivot + compass.upwind(120) * 138 + vec2(0, 20)
+    expect pixel_of(lowest, width, height).1 < tab.bounding_box(css(".desk")).y
+  }
+}
 
 // At this size the count of droplets shows, and a pixel is a cell.
 fn puff_in_dry_air() -> BrowserTab {
@@ -144,6 +239,17 @@ test "the tools all fit, with Puff after Steer and the chosen one named" {
         expect not boxes[..k].any(other => other.overlaps(box))
       }
     }
+  }
+}
+
+test "a narrow window shows the name of the chosen tool, and of no other" {
+  set_time_limit(3m)
+  tab = open_tab("/")
+  tab.resize(390, 760)
+  for tool in ["Puff", "Mast", "Fence", "Sign", "Hut", "Wire", "Chip", "Remove", "Steer"] {
+    tab.click(tool)
+    expect tab.texts(css(".tools span")) == [tool]
+    expect not tab.overflows_horizontally(css(".tools, .tools button"))
   }
 }
 

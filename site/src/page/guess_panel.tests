@@ -1,12 +1,128 @@
 import shading { vec2 }
-import test_tabs { BrowserTab, becomes_true, css, open_tab, role, wait }
+import test_tabs { BoundingBox, BrowserTab, becomes_true, css, open_tab, role, wait }
 import ../link
 import ../pieces { Kind }
 import ../puzzle { Puzzle, on_the_station, winds_of }
 import ../sketch { Sketch }
-import ./helpers { address_of, guess, is_chosen, press, wait_for_morning }
+import ./helpers {
+  address_of, guess, is_chosen, open_morning, pixel_of, play_until, press, solve, wait_for_morning,
+}
 
 with test_tabs
+
+// All that's on the screen is compared, so that a wind can't show in some new corner of it.
+test "the page says nothing of a wind until it's guessed" {
+  set_time_limit(3m)
+  top = """
+    at /
+    (A mast on a mountain top, growing white feathers of ice into a freezing fog.)
+    Rime on the Summit [Grow] [Guess, on]
+    This page needs WebGPU.
+    Feathers lean into their wind, and leave bare patches straight behind them.
+    Night 1
+    """
+  slider = `Your guess overhead <Your guess: "0">`
+  tab = open_tab("/")
+  tab.click("Guess")
+  wait(1s)
+  expect tab.screen() == "{top}\nCloud has hidden the summit, and something is growing inside it…"
+
+  expect becomes_true(20s, () => tab.is_visible("It blew from here"))
+  expect tab.screen() == """
+    {top}
+    2 winds left feathers to read. Drag the arrow to where one came from.
+    {slider} [It blew from here]
+    """
+
+  press(tab, "It blew from here")
+  expect tab.screen() == """
+    {top}0 of 100 points
+    1 wind is left to find, in the ice that's still white.
+    From the west, 58° above the horizon32° out, 0 points
+    {slider} [Move the arrow]
+    """
+}
+
+test "a double click makes one guess" {
+  set_time_limit(3m)
+  tab = open_morning()
+  tab.double_click("It blew from here")
+  wait(100ms)
+  expect tab.count(css(".verdicts li")) == 1
+  expect tab.attribute("Move the arrow", "aria-disabled") == "true"
+
+  guess(tab, 1)
+  expect tab.count(css(".verdicts li")) == 2
+}
+
+test "pressing Enter twice on the last guess doesn't skip its answer" {
+  set_time_limit(3m)
+  tab = open_morning()
+  for tilt in ["-30", "-70"] {
+    tab.type("Your guess", tilt)
+    tab.press_in("It blew from here", "enter")
+    wait(100ms)
+  }
+
+  tab.press("enter")
+  wait(100ms)
+  expect tab.count(css(".verdicts li")) == 2
+}
+
+// The first two nights have no gust, and the third has one.
+test "the panel tells of gray ice only while there's some, and a wind to guess" {
+  set_time_limit(5m)
+  note = "The gray ice is from a gust, and isn't asked about."
+  tab = open_morning()
+  always(
+    () => not tab.screen().contains("gust") and not tab.screen().contains("gray"),
+    () => {
+      play_until(tab, 2)
+      solve(tab)
+      tab.click("Next night")
+    },
+  )
+
+  while not tab.is_visible("Your guess") {
+    expect not tab.screen().contains("gust")
+    wait(20ms)
+  }
+
+  expect tab.texts(role(:status))
+    == ["2 winds left feathers to read. Drag the arrow to where one came from. {note}"]
+  guess(tab, 1)
+  expect tab.texts(role(:status))
+    == ["1 wind is left to find, in the ice that's still white. {note}"]
+  guess(tab, 2)
+  expect tab.texts(role(:status)) == ["That's all, but for a gust that left too little to read."]
+}
+
+fn bottom_of(box: BoundingBox) -> F64 { box.y + box.height }
+
+// The fourth night has a gust and three answers, and the fifth has four answers.
+test "the answers have room, and the panel doesn't cover the ice that's asked about" {
+  set_time_limit(12m)
+  tab = open_morning()
+  for (night, answers) in [(4, 3), (5, 4)] {
+    play_until(tab, night)
+    for tilt in 1..answers { guess(tab, tilt) }
+    expect tab.count(css(".gust")) == 4 - answers
+    for (width, height) in [
+      (1280, 720), (1280, 580), (800, 370), (800, 310), (640, 360), (568, 320), (390, 760),
+      (320, 568),
+    ] {
+      tab.resize(width, height)
+      expect pixel_of(vec2(360, 350), width, height).1 <= tab.bounding_box(css(".desk")).y
+    }
+
+    tab.resize(800, 370)
+    guess(tab, answers)
+    boxes = tab.bounding_boxes(css(".verdicts li"))
+    expect boxes.size == answers
+    expect boxes.all(box => bottom_of(box) + 6.0 < tab.bounding_box("Next night").y)
+    press(tab, "Next night")
+  }
+}
 
 const damaged = "This link is damaged"
 
