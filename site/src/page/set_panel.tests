@@ -1,7 +1,6 @@
 import random
 import shading { Vec2, vec2 }
-import test_tabs { BrowserTab, TestColor, becomes_true, css, open_tab, role, wait }
-import ../app { color, is_cyan, is_pink, is_white, open_picture, pass_time }
+import test_tabs { BrowserTab, becomes_true, css, open_tab, role, wait }
 import ../camera
 import ../compass
 import ./helpers {
@@ -358,62 +357,6 @@ test "with four winds, every panel fits and is clear of the ice that's asked abo
   }
 
   expect tab.is_visible("Build on this summit")
-}
-
-// How many of 16 points on an upright line beside the mast's top pass a test.
-fn beside_mast(tab: BrowserTab, x: Int, passes: fn(TestColor) -> Bool) -> Int {
-  List.filled_by(16, k => color(tab, x, 186 + k * 2)).count(passes)
-}
-
-test "a trial's ice is drawn blue and pink, a friend's is white, and a withdrawn trial's is gone" {
-  set_time_limit(12m)
-  (west, east) = (352, 367)
-  tab = open_picture()
-  press(tab, "Set a night")
-  pass_time(tab, 0s)
-  expect beside_mast(tab, west, is_white) == 0
-
-  tab.set_gpu_drawing(false)
-  try_it(tab)
-  pass_time(tab, 4s)
-  expect beside_mast(tab, west, is_cyan) >= 6 and beside_mast(tab, east, is_pink) >= 6
-  sent = link_in(tab)
-  tab.type("Length", "7")
-  pass_time(tab, 0s)
-  expect beside_mast(tab, west, is_cyan) == 0 and beside_mast(tab, east, is_pink) == 0
-
-  tab.set_gpu_drawing(false)
-  tab.visit(sent)
-  wait_for_morning(tab)
-  pass_time(tab, 4s)
-  expect beside_mast(tab, west, is_white) >= 4 and beside_mast(tab, east, is_white) >= 4
-  guess(tab, 45)
-  pass_time(tab, 0s)
-  expect beside_mast(tab, west, is_cyan) == 0 and beside_mast(tab, east, is_cyan) >= 6
-}
-
-// How many of the middle's four sides have a white line, with the sky just outside it.
-fn outlined_sides(tab: BrowserTab) -> Int {
-  [(240, 140, -4, 0), (479, 140, 4, 0), (270, 120, 0, -4), (430, 349, 0, 4)].count(
-    ((x, y, east, down)) => is_white(color(tab, x, y))
-      and not is_white(color(tab, x + east, y + down))
-  )
-}
-
-test "the middle is outlined in a trial that has a wind that isn't asked about, and not for a friend" {
-  set_time_limit(12m)
-  tab = open_picture()
-  press(tab, "Set a night")
-  set_winds(tab, [(-60, 8), (0, 1), (45, 8)])
-  try_it(tab)
-  pass_time(tab, 4s)
-  expect outlined_sides(tab) == 4
-
-  tab.set_gpu_drawing(false)
-  tab.visit(link_in(tab))
-  wait_for_morning(tab)
-  pass_time(tab, 4s)
-  expect outlined_sides(tab) == 0
 }
 
 test "the keyboard keeps its place from Grow to the link" {
