@@ -1,10 +1,6 @@
-const eastward = Velocity { x: unit, y: 0 }
+import ./summit { summit_with }
 
-fn summit_with(cells: [Cell]) -> Summit {
-  var summit = Summit()
-  _ = summit.fill(cells, :built)
-  summit
-}
+const eastward = Velocity { x: unit, y: 0 }
 
 // Returns how a straight flight ends, and where.
 fn flight(from: Cell, velocity: Velocity, summit: Summit) -> (Fate, Cell) {

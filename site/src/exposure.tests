@@ -1,10 +1,5 @@
 import shading
-
-fn summit_with(walls: [Cell]) -> Summit {
-  var built = Summit()
-  _ = built.fill(walls, :built)
-  built
-}
+import ./summit { summit_with }
 
 fn unreached(walls: [Cell]) -> Int {
   survey(summit_with(walls)).count(is_reached => not is_reached)

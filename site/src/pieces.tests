@@ -10,6 +10,11 @@ pub fn weather_station() -> List<Piece> {
   ]
 }
 
+// A drag that goes once around this point, 30 cells from it, and closes its loop.
+pub fn loop_around(middle: Vec2) -> List<Vec2> {
+  List.filled_by(22, k => middle + shading.direction(F32(k) * 0.3) * 30)
+}
+
 test "everything but a wire stands on the ground" (kind: Kind, from: Cell, to: Cell) {
   piece = Piece(kind, from.center(), to.center())
   expect kind == :wire or piece.beams.any(part => part.to.y >= ground.level(part.to.x))

@@ -27,7 +27,7 @@ test "no ice forms inside a loop of wire, whichever way the wind blows" {
 
   // Fog that was caught inside the loop would freeze there, so it's left to clear first.
   while not studio.scene.storm.aloft.is_empty() { studio.scene.tick(Weather { wetness: 0 }) }
-  studio.use(:build(:wire), List.filled_by(22, k => middle + shading.direction(F32(k) * 0.3) * 30))
+  studio.use(:build(:wire), pieces.loop_around(middle))
   for wind in [270, 0, 90, 200] { studio.run(200, wind) }
   distances =
     studio.scene.storm.summit.crystals.map(crystal => (crystal.cell.center() - middle).length())
@@ -396,7 +396,7 @@ test "a puff puts no fog in a closed loop of wire, and so no ice" {
   var settings = Controls {}
   var studio = thawed(edit settings)
   middle = vec2(150, 150)
-  studio.use(:build(:wire), List.filled_by(22, k => middle + shading.direction(F32(k) * 0.3) * 30))
+  studio.use(:build(:wire), pieces.loop_around(middle))
   expect studio.puff(middle, 1, edit settings) == Tally {}
 
   // This patch lies across the wire.

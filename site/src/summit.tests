@@ -1,3 +1,9 @@
+pub fn summit_with(cells: [Cell]) -> Summit {
+  var summit = Summit()
+  _ = summit.fill(cells, :built)
+  summit
+}
+
 fn at(x: grid.Column) -> Cell { Cell { x, y: 9 } }
 
 // A post in column 10, with a feather of three crystals on its west and one of two on its east.

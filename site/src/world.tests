@@ -2,6 +2,7 @@ import shading { vec2 }
 import ./controls { Stroke, Tool }
 import ./forecast { Forecast }
 import ./grid
+import ./pieces
 import ./puzzle { on_the_station }
 import ./sketch
 import ./weather { Weather }
@@ -218,8 +219,7 @@ fn busy_world(edit settings: Controls) -> World {
   world.wait_for_morning(edit settings)
   world.guess(300, edit settings)
   settings.mode = :grow
-  loop_path = List.filled_by(22, k => loop_middle + shading.direction(F32(k) * 0.3) * 30)
-  world.trace(:build(:wire), loop_path, edit settings)
+  world.trace(:build(:wire), pieces.loop_around(loop_middle), edit settings)
   world.trace(:build(:hut), [vec2(400, 380)], edit settings)
   settings.weather = Weather { wind: 80, wetness: 20, coarseness: 5 }
   world.run_frame(200, edit settings)
