@@ -167,6 +167,18 @@ test "a link that has been sent still grows the same ice" {
   expect night.scene.storm.summit.crystals.sum(crystal => crystal.cell.index()) == 3_925_264_654
 }
 
+// Another that has been sent, with four winds of ten seconds on the opening summit.
+pub const sent_with_four_winds: Text = "night=AKx-lueOg2QJay7p7KQCuBVcqxkOAQoZSgEKGB4KGFoK"
+  + "pANQO38-2tDAl_rwAgAA3EIAAEhD8AI85c9DWGW6Q8AYh_ACAACRQwAAekPwAgAAoUMAAK"
+  + "FDwBPa8AIAALRDAAC0Q_ACAAAwQwAAMEPAe4jwAgAA7kMAAO5D8AIbA8ZDGwPGQxjk"
+
+test "a link with four winds that has been sent still grows as many crystals" {
+  :night(opened) = open(page, sent_with_four_winds) else panic("it's refused")
+  night = puzzle.morning_of(opened)
+  expect night.scene.crystal_count() == 34_461
+  expect night.layers.map(layer => layer.wind) == [270, 330, 30, 90]
+}
+
 // As many of the slowest pieces to lay out as a link has room for.
 pub fn heaviest(kind: Kind) -> Puzzle {
   corners = [vec2(30, 30), vec2(690, 390)]

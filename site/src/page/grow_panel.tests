@@ -18,6 +18,17 @@ test "the sliders say what they're set to" {
   expect tab.texts(css(".sliders small")) == ["west, 30° up", "dry", "heavy"]
 }
 
+test "each name for the wetness and the droplets begins and ends where it should" {
+  tab = open_tab("/")
+  for (setting, wetness, size) in [
+    (0, "dry", "fine"), (1, "thin mist", "fine"), (30, "thin mist", "fine"), (31, "fog", "medium"),
+    (70, "fog", "medium"), (71, "thick cloud", "heavy"), (100, "thick cloud", "heavy"),
+  ] {
+    for slider in ["Wetness", "Droplets"] { tab.type(slider, "{setting}") }
+    expect tab.texts(css(".sliders small"))[1..] == [wetness, size]
+  }
+}
+
 test "the count of droplets adds up" {
   tab = open_tab("/")
   wait(200ms)

@@ -5,7 +5,8 @@ import ../pieces { Kind }
 import ../puzzle { Puzzle, on_the_station, winds_of }
 import ../sketch { Sketch }
 import ./helpers {
-  address_of, guess, is_chosen, open_morning, pixel_of, play_until, press, solve, wait_for_morning,
+  address_of, guess, is_chosen, news_in, open_morning, open_window, pixel_of, play_until, press,
+  solve, wait_for_morning,
 }
 
 with test_tabs
@@ -152,6 +153,16 @@ test "a friend's night is scored alone, starts afresh on a reload, and leads to 
   tab.back()
   wait(100ms)
   expect tab.is_visible("A friend's night") and tab.has_text(role(:status), "Cloud has hidden")
+}
+
+test "a link that has been sent still asks for its four winds" {
+  set_time_limit(3m)
+  tab = open_window(1280, 720)
+  tab.visit("/#{link.sent_with_four_winds}")
+  wait_for_morning(tab)
+  expect news_in(tab).starts_with("4 winds left feathers to read.")
+  for tilt in [-90, -30, 30, 90] { guess(tab, tilt) }
+  expect tab.is_visible("400 of 400 points")
 }
 
 // All that's on the screen is compared, so that a wind can't show in some new corner of it.

@@ -4,7 +4,7 @@ import test_tabs { BrowserTab, becomes_true, css, open_tab, role, wait }
 import ../camera
 import ../compass
 import ./helpers {
-  Hand, choose_wind, guess, link_in, marks, news_in, open_window, pixel_of, press, set_winds,
+  Hand, choose_wind, guess, link_in, marks, news_in, open_window, pixel_of, point, press, set_winds,
   stroke, try_it, wait_for_morning, winds,
 }
 
@@ -78,6 +78,24 @@ test "choosing a wind by its arrow keeps the morning and the link, and dragging 
   wait(100ms)
   expect winds(tab) == ["1. west, 30° up, 8 s", "2. east, level, 8 s"]
   expect marks(tab).is_empty() and not tab.is_visible("Link")
+}
+
+test "a wind that isn't asked about is chosen by a press where its arrow was" {
+  set_time_limit(3m)
+  tab = open_window(1280, 720)
+  press(tab, "Set a night")
+  set_winds(tab, [(-60, 8), (0, 1), (45, 8)])
+  try_it(tab)
+  (marked, sent) = (marks(tab), link_in(tab))
+  expect marked == ["asked about", too_little, "asked about"]
+
+  stroke(tab, :mouse, [(645.0, 55.0)])
+  wait(100ms)
+  expect chosen_wind(tab) == ["2. overhead, 1 s"] and marks(tab) == marked and link_in(tab) == sent
+
+  stroke(tab, :mouse, [(700.0, 200.0)])
+  wait(100ms)
+  expect chosen_wind(tab) == ["2. east, 64° up, 1 s"] and not tab.is_visible("Link")
 }
 
 // A pixel of a wind's arrow. `along` goes from 0 at its point to 1 at its tail, and `across` from
@@ -174,6 +192,26 @@ test "winds that are 39 degrees apart are refused by name, and at 40 the trial r
   tab.type("Direction", "-20")
   try_it(tab)
   expect marks(tab) == ["asked about", "asked about"]
+}
+
+test "a summit that won't fit is refused, but winds that are too close are named first" {
+  set_time_limit(5m)
+  tab = open_window(1280, 720)
+  press(tab, "Hut")
+  point(tab, (300.0, 300.0))
+  for _ in 0..130 {
+    tab.pointer_down()
+    tab.pointer_up()
+  }
+
+  for button in ["Set a night", "Try it"] { press(tab, button) }
+  expect news_in(tab) == "This summit won't fit in a link. Go back and remove some pieces or wire."
+  expect not tab.is_visible(role(:progressbar))
+
+  set_winds(tab, [(-60, 8), (-30, 8)])
+  press(tab, "Try it")
+  expect news_in(tab)
+    == "Winds 1 (west, 30° up) and 2 (west, 60° up) are less than 40° apart. Move one of them."
 }
 
 test "a short wind is marked, and takes no color" {
@@ -289,6 +327,18 @@ test "longer winds are advised at 1 second each, and not at 10" {
   try_it(tab)
   expect not tab.screen().contains("longer") and not tab.is_visible("Link")
   expect marks(tab) == ["asked about", too_little]
+}
+
+test "when every wind is as long as can be, the advice is to build in the middle" {
+  set_time_limit(3m)
+  tab = open_window(1280, 720)
+  press(tab, "Fence")
+  stroke(tab, :mouse, [(330.0, 69.0), (950.0, 69.0)])
+  press(tab, "Set a night")
+  set_winds(tab, [(-30, 10), (30, 10)])
+  try_it(tab)
+  expect news_in(tab)
+    == "No link: fewer than two winds left enough ice in the middle. Build more there."
 }
 
 const four_winds: List<(Int, Int)> = [(-90, 10), (-30, 10), (30, 10), (90, 10)]

@@ -1,5 +1,5 @@
 import test_tabs { BrowserTab, css, open_tab, wait }
-import ./helpers { open_morning, stroke, tally }
+import ./helpers { open_morning, open_window, press, stroke, tally, winds }
 
 with test_tabs
 
@@ -16,6 +16,21 @@ test "the keyboard's crosshair stops at the same limits" {
   tab.press("space")
   wait(100ms)
   expect tab.is_visible("west, 30° down")
+}
+
+test "an arrow key moves the crosshair by 8 pixels, or with Shift by one" {
+  set_time_limit(3m)
+  tab = open_window(1280, 720)
+  press(tab, "Set a night")
+  tab.focus(css("canvas"))
+  for (key, times, wind) in [
+    ("up", 12, "overhead"), ("shift+right", 1, "east, 89° up"), ("right", 1, "east, 81° up"),
+  ] {
+    for _ in 0..times { tab.press(key) }
+    tab.press("space")
+    wait(100ms)
+    expect winds(tab)[0] == "1. {wind}, 8 s"
+  }
 }
 
 // The count of droplets soon after a tool is used, which shows any change to what's in their way.
