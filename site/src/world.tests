@@ -161,6 +161,17 @@ test "a piece that's half drawn when a night is set is never built" {
   expect world.studio.sketches.size == 4 and settings == Controls { tool: :build(:hut) }
 }
 
+test "a piece that's half drawn when Guess is chosen is still put up, or dropped" {
+  is_canceled = each(false, true)
+  var world = World(1), settings = Controls { tool: :build(:hut) }
+  stroke = Stroke { from: vec2(250, 300), to: vec2(250, 300) }
+  world.obey(:drag(stroke), edit settings)
+  settings.mode = :guess
+  world.obey(if is_canceled { :cancel } else { :finish(stroke) }, edit settings)
+  expect world.studio.drafted() is none
+  expect world.studio.sketches.size == if is_canceled { 4 } else { 5 }
+}
+
 fn World.trace(edit self, tool: Tool, path: [shading.Vec2], edit settings: Controls) {
   settings.tool = tool
   @obey(:press(path[0]), edit settings)
