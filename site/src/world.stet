@@ -5,10 +5,10 @@ import ./compass
 import ./controls { Controls, Order }
 import ./game { Game }
 import ./link
+import ./planner { Planner }
 import ./puzzle { Puzzle, fewest_winds }
 import ./scene { Scene }
 import ./studio { Studio }
-import ./trial { Trial }
 
 pub const ticks_per_second = 60
 
@@ -23,7 +23,7 @@ pub type World {
   pub readonly studio: Studio,
   game: Game,
   visit: Visit? = none,
-  pub readonly trial: Trial? = none,
+  pub readonly planner: Planner = Planner(),
   pub readonly is_link_damaged: Bool = false,
   pub readonly day: F32 = 0,
   pub readonly veil: F32 = 0,
@@ -73,7 +73,7 @@ pub fn World.run_frame(edit self, ticks: Int, edit controls: Controls) {
   match controls.mode {
     :grow => {}
     :guess => @work_on_game(edit controls)
-    :set => if edit @trial is some(tried) { tried.work() }
+    :set => @planner.work()
   }
 
   for _ in 0..ticks { @tick(edit controls) }
@@ -89,17 +89,13 @@ spec fn World.has_only_set(self, before: World, controls: Controls, earlier: Con
 
 // Any trial, and so any link on show, is of the winds and the pieces as they are now.
 spec fn World.is_trial_current(self, controls: Controls) -> Bool {
-  if @trial is some(tried) {
+  if @planner.trial is some(tried) {
     tried.puzzle.winds == controls.forecast.winds and tried.puzzle.sketches == @studio.sketches
   }
 }
 
 fn World.withdraw_stale_trial(edit self, controls: Controls) {
-  if @trial is some(tried)
-      and (tried.puzzle.winds != controls.forecast.winds
-        or tried.puzzle.sketches != @studio.sketches) {
-    @trial = none
-  }
+  @planner.withdraw_stale_trial(controls.forecast.winds, @studio.sketches)
 }
 
 // Only the morning can show that a hand-made link has too little to ask about.
@@ -123,13 +119,13 @@ fn World.tick(edit self, edit controls: Controls) {
   is_secret = match controls.mode {
     :grow => false
     :guess => @game_shown().phase() == :growing
-    :set => @trial is some(tried) and tried.is_growing()
+    :set => @planner.is_growing()
   }
 
   is_night = match controls.mode {
     :grow => controls.hour == :night
     :guess => is_secret
-    :set => @trial is not some(tried) or tried.morning() is none
+    :set => @planner.morning() is none
   }
 
   @day = saturate(@day + (if is_night { -0.01 } else { 0.005 }))
@@ -160,14 +156,18 @@ pub fn World.obey(edit self, order: Order, edit controls: Controls) {
   claim if order is :press(_) {
     identical(@game, old @game)
       and identical(@visit, old @visit)
-      and if (old self).is_trial_current(old controls) { identical(@trial, old @trial) }
+      and if (old self).is_trial_current(old controls) {
+        identical(@planner.trial, old @planner.trial)
+      }
   }
 
   // Letting go of a press that builds nothing changes no piece, control or trial.
   claim if order is :finish(_) and Scene.build never called {
     identical(@studio.scene, old @studio.scene)
       and controls == old controls
-      and if (old self).is_trial_current(old controls) { identical(@trial, old @trial) }
+      and if (old self).is_trial_current(old controls) {
+        identical(@planner.trial, old @planner.trial)
+      }
   }
 
   // Setting and trying a night change nothing in Grow or the game, and a friend's night changes
@@ -192,7 +192,9 @@ pub fn World.obey(edit self, order: Order, edit controls: Controls) {
       controls.forecast.wind().from == compass.limited(camera.bearing_at(stroke.to), 90)
     } else {
       controls == old controls
-        and if (old self).is_trial_current(old controls) { identical(@trial, old @trial) }
+        and if (old self).is_trial_current(old controls) {
+          identical(@planner.trial, old @planner.trial)
+        }
     }
   }
 
@@ -244,12 +246,9 @@ pub fn World.obey(edit self, order: Order, edit controls: Controls) {
   @withdraw_stale_trial(controls)
 }
 
-// A second press doesn't start a trial over while it grows.
 fn World.try_night(edit self, page: Str, controls: Controls) {
-  @withdraw_stale_trial(controls)
-  if @trial is some(tried) and tried.is_growing() { return }
   puzzle = Puzzle { sketches: @studio.sketches, winds: controls.forecast.winds, seed: @ticks }
-  @trial = Trial(puzzle, page)
+  @planner.try_night(puzzle, page)
 }
 
 fn World.build_on_summit(edit self, edit controls: Controls) {

@@ -187,8 +187,8 @@ fn World.begin_trial(edit self, edit settings: Controls) {
 
 // Returns the part of the trial's link that follows the #.
 fn World.end_trial(edit self, edit settings: Controls, ticks: Int = 1) -> Text {
-  while @trial?.outcome() is some(:growing(_)) { @run_frame(ticks, edit settings) }
-  some(:morning(_, some(address), _)) = @trial?.outcome() else panic("there's no link")
+  while @planner.outcome() is :growing(_) { @run_frame(ticks, edit settings) }
+  :morning(_, some(address), _) = @planner.outcome() else panic("there's no link")
   address.cut('#').1 else panic("it has no fragment")
 }
 
@@ -218,7 +218,7 @@ test "changing a wind or a piece withdraws a trial for good, and nothing else do
   settings.forecast = before
   world.obey(:set_night, edit settings)
   world.run_frame(1, edit settings)
-  expect (world.trial is none) == (change != "nothing")
+  expect (world.planner.trial is none) == (change != "nothing")
 }
 
 const loop_middle = vec2(300, 220)
@@ -260,7 +260,7 @@ test "a friend gets the trial's ice, at any frame rate and whatever they played 
   var world = busy_world(edit settings)
   world.begin_trial(edit settings)
   fragment = world.end_trial(edit settings, ticks: 2)
-  tried = world.trial?.morning() else panic("it isn't morning")
+  tried = world.planner.morning() else panic("it isn't morning")
 
   var theirs = Controls {}
   var friend = if each(false, true) { busy_world(edit theirs) } else { World(2) }
@@ -305,7 +305,7 @@ test "puffs change neither a trial's link and ice nor the usual night's" {
   plain.begin_trial(edit settings)
   puffed.begin_trial(edit theirs)
   expect puffed.end_trial(edit theirs) == plain.end_trial(edit settings)
-  expect puffed.trial?.morning()?.scene.storm.summit == plain.trial?.morning()?.scene.storm.summit
+  expect puffed.planner.morning()?.scene.storm.summit == plain.planner.morning()?.scene.storm.summit
 
   (settings.mode, theirs.mode) = (:guess, :guess)
   plain.wait_for_morning(edit settings)

@@ -108,7 +108,7 @@ fn studio_extras(studio: Studio, controls: Controls) -> Extras {
 }
 
 fn setting_extras(world: World, forecast: Forecast) -> Extras {
-  if world.trial is some(tried) and tried.morning() is some(night) {
+  if world.planner.morning() is some(night) {
     morning_extras(night)
   } else {
     forecast_extras(world.studio, forecast)

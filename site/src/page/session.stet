@@ -136,7 +136,7 @@ fn advance(edit world: World, ticks: Int) {
   @settings = current
   @tally = world.studio.scene.storm.tally()
   @report = world.game_shown().report()
-  @outcome = world.trial?.outcome() else :untried
+  @outcome = world.planner.outcome()
   @is_friends_night = world.is_friends_night()
   @is_link_damaged = world.is_link_damaged
 }
