@@ -77,13 +77,12 @@ pub fn Stroke.within_scene(self) -> Stroke {
   Stroke { ..self, from: @from.max(low).min(high), to: @to.max(low).min(high) }
 }
 
-// A `press` comes once, before the first `drag` of a stroke. `page` is the page's address, with no
-// query or fragment.
+// What the pointer, or the keyboard's crosshair, does on the picture. A `press` comes once, before
+// the first `drag` of a stroke.
+pub type Gesture = press(Vec2) | drag(Stroke) | finish(Stroke) | cancel
+
+// What a button, or the address, asks for. `page` is the page's address, with no query or fragment.
 pub type Order =
-  | press(Vec2)
-  | drag(Stroke)
-  | finish(Stroke)
-  | cancel
   | start_over
   | guess
   | replay

@@ -2,7 +2,7 @@
 import random
 import shading { Vec2 }
 import ./camera
-import ./controls { Controls, Stroke }
+import ./controls { Controls, Gesture, Stroke }
 import ./grid { Cell }
 import ./pieces { Kind, Piece }
 import ./scene { Scene }
@@ -104,7 +104,31 @@ fn Studio.wander(self, edit controls: Controls) {
   }
 }
 
-pub fn Studio.press(edit self, at: Vec2, edit controls: Controls) {
+pub fn Studio.follow(edit self, gesture: Gesture, edit controls: Controls) {
+  // A press with Puff gives one puff. Nothing else gives any, or changes the count of droplets.
+  spec is_puff = gesture is :press(_) and old controls.tool == :puff
+  claim Scene.puff.calls.size == if is_puff { 1 } else { 0 }
+  claim if not is_puff { @scene.storm.released == old @scene.storm.released }
+
+  // Going down changes no piece, and no wind that's been set for a night.
+  claim if gesture is :press(_) {
+    @sketches == old @sketches and controls.forecast == old controls.forecast
+  }
+
+  // Letting go of a press that builds nothing changes no piece or control.
+  claim if gesture is :finish(_) and Scene.build never called {
+    identical(@scene, old @scene) and @sketches == old @sketches and controls == old controls
+  }
+
+  match gesture {
+    :press(at) => @press(at, edit controls)
+    :drag(stroke) => @drag(stroke, edit controls)
+    :finish(stroke) => @finish(stroke, edit controls)
+    :cancel => @cancel()
+  }
+}
+
+fn Studio.press(edit self, at: Vec2, edit controls: Controls) {
   spec before = old @scene.storm
   claim 0 <= @scene.storm.released - before.released <= 100
   claim @scene.storm.released - before.released == @scene.storm.aloft.size - before.aloft.size
@@ -133,7 +157,7 @@ pub fn Studio.press(edit self, at: Vec2, edit controls: Controls) {
   controls.choose_hour(:night)
 }
 
-pub fn Studio.drag(edit self, stroke: Stroke, edit controls: Controls) {
+fn Studio.drag(edit self, stroke: Stroke, edit controls: Controls) {
   inside = stroke.within_scene()
   match controls.tool {
     :wind => controls.steer(camera.bearing_at(stroke.to))
@@ -167,7 +191,7 @@ fn Studio.trail_wire(edit self, stroke: Stroke) {
   @draft = Draft { kind: :wire, path }
 }
 
-pub fn Studio.finish(edit self, stroke: Stroke, edit controls: Controls) {
+fn Studio.finish(edit self, stroke: Stroke, edit controls: Controls) {
   // Putting up a piece while Automatic is on switches it off and brings the night back. Nothing
   // else about the controls changes.
   claim controls

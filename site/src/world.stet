@@ -1,8 +1,7 @@
 // All that the page shows and can change. None of it is kept on the GPU, so it outlasts one.
 import shading { saturate }
 import ./camera
-import ./compass
-import ./controls { Controls, Order }
+import ./controls { Controls, Gesture, Order }
 import ./game { Game }
 import ./link
 import ./planner { Planner }
@@ -17,8 +16,7 @@ data Visit { puzzle: Puzzle, game: Game }
 
 // `game` has the usual nights, and waits while there's a visit.
 // `day` goes from 0 at night to 1 in sunshine, and `veil` to 1 while cloud hides a secret night.
-// The mode that isn't showing stands still. `is_on_arrow` tells whether the latest press, while a
-// night was being set, went down on a wind's arrow.
+// The mode that isn't showing stands still.
 pub type World {
   pub readonly studio: Studio,
   game: Game,
@@ -28,7 +26,6 @@ pub type World {
   pub readonly day: F32 = 0,
   pub readonly veil: F32 = 0,
   ticks: Int = 0,
-  is_on_arrow: Bool = false,
 }
   // A friend's night has just its link's winds, and no points but its own.
   claim if @visit is some(visit) {
@@ -38,6 +35,12 @@ pub type World {
   claim if @visit is some(visit) and visit.game.phase() != :growing {
     visit.game.question_count() >= 2
   }
+  // Playing it changes nothing in the usual game.
+  claim every pub method {
+    if old @visit is not none { identical(@game, old @game) }
+  }
+  // Nothing but the pointer takes hold of a wind's arrow, or lets go of it.
+  claim every pub method except [follow] { @planner.is_on_arrow == old @planner.is_on_arrow }
 
 pub fn World.new(seed: Int) -> World { World { studio: Studio(seed), game: Game(seed) } }
 
@@ -65,8 +68,6 @@ pub fn World.run_frame(edit self, ticks: Int, edit controls: Controls) {
     or (old @visit is not none and @visit is none and @is_link_damaged and controls.mode == :grow)
 
   claim if old controls.mode == :set { @has_only_set(old self, controls, old controls) }
-  claim if old @visit is not none { identical(@game, old @game) }
-  claim @is_on_arrow == old @is_on_arrow
   claim @is_trial_current(controls)
 
   @withdraw_stale_trial(controls)
@@ -132,72 +133,71 @@ fn World.tick(edit self, edit controls: Controls) {
   @veil = saturate(@veil + (if is_secret { 0.04 } else { -0.01 }))
 }
 
+pub fn World.follow(edit self, gesture: Gesture, edit controls: Controls) {
+  // The mode that's showing gets the gesture, and its own claims say what it does with it.
+  claim match old controls.mode {
+    :grow => Studio.follow.calls.size == 1
+    :guess => World.follow_in_guess.calls.size == 1 and Scene.puff never called
+    :set => Planner.follow.calls.size == 1 and @has_only_set(old self, controls, old controls)
+  }
+
+  // In no mode does it change either game, switch Automatic on or begin a thaw. If it builds
+  // something, Automatic is off afterward.
+  claim identical(@game, old @game) and identical(@visit, old @visit)
+  claim if controls.is_automatic { old controls.is_automatic and Scene.build never called }
+  claim if controls.hour == :thaw { old controls.hour == :thaw }
+
+  // It withdraws a trial if, and only if, it changes a wind or a piece.
+  claim @is_trial_current(controls)
+  claim if (old self).is_trial_current(old controls)
+      and controls.forecast.winds == old controls.forecast.winds
+      and @studio.sketches == old @studio.sketches {
+    identical(@planner.trial, old @planner.trial)
+  }
+
+  match controls.mode {
+    :grow => @studio.follow(gesture, edit controls)
+    :guess => @follow_in_guess(gesture, edit controls)
+    :set => @planner.follow(gesture, edit controls.forecast)
+  }
+
+  @withdraw_stale_trial(controls)
+}
+
+fn World.follow_in_guess(edit self, gesture: Gesture, edit controls: Controls) {
+  // Pressing and dragging move only the arrow that guesses. A second finger can choose Guess in the
+  // middle of a drag, so Grow still hears how that ends.
+  claim if gesture is :press(_) | :drag(_) {
+    identical(self, old self) and controls == Controls { ..old controls, guess: controls.guess }
+  } else {
+    Studio.follow.calls.size == 1
+  }
+
+  match gesture {
+    :press(_) => {}
+    :drag(stroke) => controls.aim(camera.bearing_at(stroke.to))
+    :finish(_) | :cancel => @studio.follow(gesture, edit controls)
+  }
+}
+
 pub fn World.obey(edit self, order: Order, edit controls: Controls) {
   // A guess is made only when the player asks, and is the wind that their arrow shows. It's never
   // below the horizon.
   claim Game.guess.calls.size == if order is :guess { 1 } else { 0 }
   claim before Game.guess(_, wind) { wind == old controls.guess and (wind <= 90 or wind >= 270) }
 
-  // Whichever order builds something, Automatic is off afterward. Only starting over switches it
-  // on, and no order begins a thaw.
-  claim if Scene.build.calls.size > 0 { not controls.is_automatic }
+  // Only starting over switches Automatic on, and no order begins a thaw.
   claim if controls.is_automatic { old controls.is_automatic or order is :start_over }
   claim if controls.hour == :thaw { old controls.hour == :thaw }
 
-  // A press with Puff in Grow gives one puff, and nothing else gives any. Apart from that, only a
-  // new summit changes the count of droplets.
-  spec is_puff = order is :press(_) and old controls.mode == :grow and old controls.tool == :puff
-  claim Scene.puff.calls.size == if is_puff { 1 } else { 0 }
-  claim if not is_puff and order is not :start_over | :build_on_summit {
+  // No order builds or puffs, and only a new summit changes the count of droplets.
+  claim Scene.build never called and Scene.puff never called
+  claim if order is not :start_over | :build_on_summit {
     @studio.scene.storm.released == old @studio.scene.storm.released
   }
 
-  // A puff changes neither game, and withdraws no trial.
-  claim if order is :press(_) {
-    identical(@game, old @game)
-      and identical(@visit, old @visit)
-      and if (old self).is_trial_current(old controls) {
-        identical(@planner.trial, old @planner.trial)
-      }
-  }
-
-  // Letting go of a press that builds nothing changes no piece, control or trial.
-  claim if order is :finish(_) and Scene.build never called {
-    identical(@studio.scene, old @studio.scene)
-      and controls == old controls
-      and if (old self).is_trial_current(old controls) {
-        identical(@planner.trial, old @planner.trial)
-      }
-  }
-
-  // Setting and trying a night change nothing in Grow or the game, and a friend's night changes
-  // nothing in the usual one.
-  claim if old controls.mode == :set
-      and order is :press(_) | :drag(_) | :finish(_) | :cancel | :try_night(_) | :back {
-    @has_only_set(old self, controls, old controls)
-  }
-
-  // A press on a wind's arrow chooses that wind. Until the pointer strays, the rest of that press
-  // moves no wind and withdraws no trial. Any other drag aims the chosen wind.
-  claim if old controls.mode == :set and order is :press(at) {
-    pressed = (old controls.forecast).arrow_at(at)
-    @is_on_arrow == (pressed is not none)
-      and controls.forecast.chosen == (pressed else old controls.forecast.chosen)
-      and controls.forecast.winds == old controls.forecast.winds
-  }
-
-  claim if order is not :press(_) { @is_on_arrow == old @is_on_arrow }
-  claim if old controls.mode == :set and order is :drag(_) | :finish(_) | :cancel {
-    if order is :drag(stroke) and (stroke.has_strayed or not @is_on_arrow) {
-      controls.forecast.wind().from == compass.limited(camera.bearing_at(stroke.to), 90)
-    } else {
-      controls == old controls
-        and if (old self).is_trial_current(old controls) {
-          identical(@planner.trial, old @planner.trial)
-        }
-    }
-  }
-
+  // Setting and trying a night change nothing in Grow or the game.
+  claim if order is :try_night(_) | :back { @has_only_set(old self, controls, old controls) }
   claim if order is :set_night {
     identical(@studio.scene, old @studio.scene)
       and identical(@game, old @game)
@@ -205,26 +205,9 @@ pub fn World.obey(edit self, order: Order, edit controls: Controls) {
       and controls == Controls { ..old controls, mode: :set }
   }
 
-  claim if old @visit is not none or order is :open_link(_, _) { identical(@game, old @game) }
   claim @is_trial_current(controls)
 
   match order {
-    :press(at) if controls.mode == :set => {
-      pressed = controls.forecast.arrow_at(at)
-      @is_on_arrow = pressed is not none
-      if pressed is some(k) { controls.forecast.chosen = k }
-    }
-    :press(at) => if controls.mode == :grow { @studio.press(at, edit controls) }
-    :drag(stroke) if controls.mode == :guess => controls.aim(camera.bearing_at(stroke.to))
-    :drag(stroke) if controls.mode == :set => {
-      if stroke.has_strayed or not @is_on_arrow {
-        controls.forecast.aim(camera.bearing_at(stroke.to))
-      }
-    }
-    :finish(_) | :cancel if controls.mode == :set => {}
-    :drag(stroke) => @studio.drag(stroke, edit controls)
-    :finish(stroke) => @studio.finish(stroke, edit controls)
-    :cancel => @studio.cancel()
     :start_over => {
       @studio = Studio(@ticks)
       controls = Controls { forecast: controls.forecast }
@@ -267,6 +250,9 @@ fn World.open_link(edit self, page: Str, fragment: Str, edit controls: Controls)
   }
 
   claim @is_link_damaged == (link.open(page, fragment) is :damage)
+
+  // The usual game waits as it was.
+  claim identical(@game, old @game)
 
   (@visit, @is_link_damaged) = (none, false)
   match link.open(page, fragment) {

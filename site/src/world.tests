@@ -6,6 +6,7 @@ import ./pieces
 import ./puzzle { on_the_station }
 import ./sketch
 import ./weather { Weather }
+import ./compass
 
 // A place in the scene or well beyond it, as a window of an odd shape may show.
 data Spot { x: u8, y: u8 }
@@ -23,9 +24,9 @@ test "whatever a person does, each crystal has its barb" (moves: Moves) {
       :set(chosen) => settings = chosen
       :drag(from, to) => {
         stroke = Stroke { from: from.place(), to: to.place() }
-        world.obey(:press(stroke.from), edit settings)
-        world.obey(:drag(stroke), edit settings)
-        world.obey(:finish(stroke), edit settings)
+        world.follow(:press(stroke.from), edit settings)
+        world.follow(:drag(stroke), edit settings)
+        world.follow(:finish(stroke), edit settings)
       }
       :guess => world.obey(:guess, edit settings)
       :next_night => world.obey(:next_night, edit settings)
@@ -47,8 +48,8 @@ test "whatever a person does, each crystal has its barb" (moves: Moves) {
 test "starting over takes away what was built" {
   var world = World(1), settings = Controls { tool: :build(:hut) }
   stroke = Stroke { from: vec2(250, 300), to: vec2(250, 300) }
-  world.obey(:drag(stroke), edit settings)
-  world.obey(:finish(stroke), edit settings)
+  world.follow(:drag(stroke), edit settings)
+  world.follow(:finish(stroke), edit settings)
   expect world.studio.scene.pieces.size == 5
   world.obey(:start_over, edit settings)
   expect world.studio.scene.pieces.size == 4 and settings.tool == :wind
@@ -56,8 +57,8 @@ test "starting over takes away what was built" {
 
 fn World.drag_toward(edit self, wind: grid.Bearing, edit settings: Controls) {
   stroke = Stroke { from: camera.pivot, to: camera.pivot + compass.upwind(wind) * 100 }
-  @obey(:drag(stroke), edit settings)
-  @obey(:finish(stroke), edit settings)
+  @follow(:drag(stroke), edit settings)
+  @follow(:finish(stroke), edit settings)
 }
 
 test "a guess that's dragged below the horizon is level, and a lower drag makes no second guess" {
@@ -75,7 +76,7 @@ test "a guess that's dragged below the horizon is level, and a lower drag makes 
   expect report.verdicts.map(one => (one.layer.wind, one.error(), one.points())) == [(280, 10, 80)]
 }
 
-fn World.follow(edit self, puzzle: Puzzle, edit settings: Controls) {
+fn World.visit_link(edit self, puzzle: Puzzle, edit settings: Controls) {
   @obey(:open_link(link.page, link.fragment_of(puzzle)), edit settings)
 }
 
@@ -97,7 +98,7 @@ test "a friend's points are shown alone, and the usual game waits as it was" {
   usual = world.game_shown().report()
   expect usual.score == 100
 
-  world.follow(link.opening(), edit settings)
+  world.visit_link(link.opening(), edit settings)
   world.wait_for_morning(edit settings)
   for wind in [45, 310] { world.guess(wind, edit settings) }
   world.obey(:next_night, edit settings)
@@ -110,7 +111,7 @@ test "a friend's points are shown alone, and the usual game waits as it was" {
 
 test "a hand-made night with too little to ask about is refused before its morning shows" {
   var world = World(1), settings = Controls {}
-  world.follow(on_the_station([(-60, each(1, 8)), (45, 1)]), edit settings)
+  world.visit_link(on_the_station([(-60, each(1, 8)), (45, 1)]), edit settings)
   while world.is_friends_night() {
     expect settings.mode == :guess and world.game_shown().phase() == :growing
     world.run_frame(1, edit settings)
@@ -123,7 +124,7 @@ test "a friend's summit can be built on once its night is solved, and not before
   var world = World(1), settings = Controls { hour: :thaw }
   hut = sketch.Sketch(:hut, [vec2(330, 380), vec2(330, 380)])
   sent = Puzzle { ..link.opening(), sketches: sketch.weather_station()[1..] + [hut] }
-  world.follow(sent, edit settings)
+  world.visit_link(sent, edit settings)
   world.wait_for_morning(edit settings)
   for wind in [45, 300] {
     world.obey(:build_on_summit, edit settings)
@@ -144,7 +145,7 @@ test "a link keeps the pieces that can't be seen" {
     sketch.Sketch(:hut, [vec2(690, 300), vec2(690, 300)]),
   ]
   sent = Puzzle { ..link.opening(), sketches: sketch.weather_station() + unseen }
-  world.follow(sent, edit settings)
+  world.visit_link(sent, edit settings)
   world.wait_for_morning(edit settings)
   for wind in [45, 300] { world.guess(wind, edit settings) }
   world.obey(:build_on_summit, edit settings)
@@ -154,8 +155,10 @@ test "a link keeps the pieces that can't be seen" {
 test "a piece that's half drawn when a night is set is never built" {
   var world = World(1), settings = Controls { tool: :build(:hut) }
   stroke = Stroke { from: vec2(250, 300), to: vec2(250, 300) }
-  for order in [Order.drag(stroke), :set_night, :finish(stroke), :back, :finish(stroke)] {
+  world.follow(:drag(stroke), edit settings)
+  for order in [Order.set_night, :back] {
     world.obey(order, edit settings)
+    world.follow(:finish(stroke), edit settings)
   }
 
   expect world.studio.sketches.size == 4 and settings == Controls { tool: :build(:hut) }
@@ -165,18 +168,18 @@ test "a piece that's half drawn when Guess is chosen is still put up, or dropped
   is_canceled = each(false, true)
   var world = World(1), settings = Controls { tool: :build(:hut) }
   stroke = Stroke { from: vec2(250, 300), to: vec2(250, 300) }
-  world.obey(:drag(stroke), edit settings)
+  world.follow(:drag(stroke), edit settings)
   settings.mode = :guess
-  world.obey(if is_canceled { :cancel } else { :finish(stroke) }, edit settings)
+  world.follow(if is_canceled { :cancel } else { :finish(stroke) }, edit settings)
   expect world.studio.drafted() is none
   expect world.studio.sketches.size == if is_canceled { 4 } else { 5 }
 }
 
 fn World.trace(edit self, tool: Tool, path: [shading.Vec2], edit settings: Controls) {
   settings.tool = tool
-  @obey(:press(path[0]), edit settings)
-  for to in path { @obey(:drag(Stroke { from: path[0], to }), edit settings) }
-  @obey(:finish(Stroke { from: path[0], to: path[path.size - 1] }), edit settings)
+  @follow(:press(path[0]), edit settings)
+  for to in path { @follow(:drag(Stroke { from: path[0], to }), edit settings) }
+  @follow(:finish(Stroke { from: path[0], to: path[path.size - 1] }), edit settings)
 }
 
 fn World.begin_trial(edit self, edit settings: Controls) {
@@ -290,9 +293,9 @@ test "a tool or a mode that's chosen in the middle of a drag gives no puff" {
   var world = World(1), settings = each(Controls {}, Controls { tool: :puff, mode: :guess })
   before = world.studio.scene.storm.tally()
   stroke = Stroke { from: vec2(450, 160), to: vec2(450, 160) }
-  world.obey(:press(stroke.from), edit settings)
+  world.follow(:press(stroke.from), edit settings)
   (settings.tool, settings.mode) = (:puff, :grow)
-  for order in [Order.drag(stroke), :finish(stroke)] { world.obey(order, edit settings) }
+  for gesture in [Gesture.drag(stroke), :finish(stroke)] { world.follow(gesture, edit settings) }
   expect world.studio.scene.storm.tally() == before and settings.is_automatic
 }
 

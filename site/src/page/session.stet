@@ -5,7 +5,7 @@ import graphics
 import router
 import shading { Vec2 }
 import ../camera
-import ../controls { Controls, Order, Stroke }
+import ../controls { Controls, Gesture, Order, Stroke }
 import ../draw/picture
 import ../game { Report }
 import ../storm { Tally }
@@ -25,8 +25,11 @@ pub var outcome = Outcome.untried
 pub var is_friends_night = false
 pub var is_link_damaged = false
 
-var orders: List<Order> = []
+// What has come in since the last frame, in the order that it came.
+var inputs: List<Input> = []
 var drag: Drag? = none
+
+type Input = order(Order) | gesture(Gesture)
 
 pub type Hand = pointer(id: Int) | keys
 
@@ -47,7 +50,9 @@ fn Drag.stroke_to(self, to: Spot) -> Stroke {
   }
 }
 
-pub fn send(order: Order) { @orders.push(order) }
+pub fn send(order: Order) { @inputs.push(:order(order)) }
+
+fn send_gesture(gesture: Gesture) { @inputs.push(:gesture(gesture)) }
 
 pub fn adjust(change: fn(edit Controls)) {
   var changed = @settings
@@ -58,7 +63,7 @@ pub fn adjust(change: fn(edit Controls)) {
 pub fn press(hand: Hand, at: Spot) {
   if @drag is not none { return }
   @drag = Drag { hand, from: at }
-  send(:press(at.place()))
+  send_gesture(:press(at.place()))
   move(hand, at)
 }
 
@@ -66,18 +71,18 @@ pub fn move(hand: Hand, at: Spot) {
   var held = drag_by(hand) else return
   if (at.pixel - held.from.pixel).length() > widest_slip { held.has_strayed = true }
   @drag = held
-  send(:drag(held.stroke_to(at)))
+  send_gesture(:drag(held.stroke_to(at)))
 }
 
 pub fn lift(hand: Hand, at: Spot) {
   held = drag_by(hand) else return
-  send(:finish(held.stroke_to(at)))
+  send_gesture(:finish(held.stroke_to(at)))
   @drag = none
 }
 
 pub fn cancel(hand: Hand) {
   if drag_by(hand) is none { return }
-  send(:cancel)
+  send_gesture(:cancel)
   @drag = none
 }
 
@@ -131,7 +136,13 @@ pub fn play(canvas: HTMLCanvasElement) {
 
 fn advance(edit world: World, ticks: Int) {
   var current = @settings
-  for order in replace(edit @orders, []) { world.obey(order, edit current) }
+  for input in replace(edit @inputs, []) {
+    match input {
+      :order(order) => world.obey(order, edit current)
+      :gesture(gesture) => world.follow(gesture, edit current)
+    }
+  }
+
   world.run_frame(ticks, edit current)
   @settings = current
   @tally = world.studio.scene.storm.tally()
