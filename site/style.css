@@ -85,7 +85,7 @@ header [role=tablist] { pointer-events: auto; padding: 0 0.9rem; border-radius: 
 .desk .layer-4, .verdicts li:nth-child(4) { color: #ffe04a; }
 .desk .mark { padding-left: 0.3rem; border-left: 0.7rem solid; font-size: 0.8rem; }
 .desk .unasked { border-color: #8c8c8c; }
-.gust { display: inline-block; padding-left: 0.5rem; border-left: 0.7rem solid #8c8c8c; }
+.gray-ice-note { display: inline-block; padding-left: 0.5rem; border-left: 0.7rem solid #8c8c8c; }
 
 .desk label:has([role=switch]) { gap: 0.4rem; }
 

@@ -10,14 +10,15 @@ import ./spans { Span }
 
 pub type Phase = growing | guessing | solved
 
-// All that the player is told. It has no wind that hasn't been guessed.
+// All that the player is told. It has no wind that hasn't been guessed. A wind is unasked if it
+// left too little in the middle of the scene, however long it blew.
 pub data Report {
   number: Int = 1,
   phase: Phase = :growing,
   percent_grown: Int = 0,
   visible_winds: Int = 0,
-  faint_winds: Int = 0,
-  has_gust_ice: Bool = false,
+  unasked_winds: Int = 0,
+  has_unasked_ice: Bool = false,
   verdicts: List<Verdict> = [],
   score: Int = 0,
   possible_score: Int = 0,
@@ -26,8 +27,8 @@ pub data Report {
 const replay_ticks = 480
 
 // The round is private, since it has the answers. The page gets only the report, the sculpture, the
-// barbs and which of those are a gust's. `replayed` counts the ticks since the player asked to see
-// the night again.
+// barbs and which of those aren't asked about. `replayed` counts the ticks since the player asked
+// to see the night again.
 pub type Game {
   round: Round,
   number: Int = 1,
@@ -155,8 +156,8 @@ pub fn Game.barbs_shown(self) -> [Barb] {
 }
 
 // The barbs on show that were left by winds which aren't asked about.
-pub fn Game.gusts_shown(self) -> List<Span> {
-  claim every gust in result { gust.from < gust.to <= @barbs_shown().size }
+pub fn Game.unasked_ice_shown(self) -> List<Span> {
+  claim every span in result { span.from < span.to <= @barbs_shown().size }
   claim every barb in 0..@barbs_shown().size { spans.covers(result, barb) != @is_asked_about(barb) }
 
   spans.gaps(@round.night.layers.map(layer => layer.span()), @crystals_shown())
@@ -193,8 +194,8 @@ fn Game.crystals_shown(self) -> Size {
 pub fn Game.report(self) -> Report {
   claim result.verdicts == @round.verdicts and result.visible_winds == @round.night.layers.size
 
-  // It tells of a gust's ice just when some is on show, and so never before morning.
-  claim result.has_gust_ice == any barb in 0..@barbs_shown().size { not @is_asked_about(barb) }
+  // It tells of unasked ice just when some is on show, and so never before morning.
+  claim result.has_unasked_ice == any barb in 0..@barbs_shown().size { not @is_asked_about(barb) }
 
   // There's a color for every answer.
   claim result.verdicts.size <= result.visible_winds <= riddles.most_winds
@@ -205,8 +206,8 @@ pub fn Game.report(self) -> Report {
     phase: @phase(),
     percent_grown: @round.night.percent_done(),
     visible_winds: @round.night.layers.size,
-    faint_winds: @round.night.faint_count(),
-    has_gust_ice: not @gusts_shown().is_empty(),
+    unasked_winds: @round.night.unasked_count(),
+    has_unasked_ice: not @unasked_ice_shown().is_empty(),
     verdicts: @round.verdicts,
     score: all.sum(verdict => verdict.points()),
     possible_score: all.size * round.full_marks,
@@ -215,13 +216,14 @@ pub fn Game.report(self) -> Report {
 
 // Two games give the same report however their hidden winds, their ice and their fog differ.
 // - The report does tell how many layers there are, and how far the night has got. From morning on,
-//   it also tells whether a gust's ice is on show.
+//   it also tells whether any unasked ice is on show.
 pub proof fn report_keeps_the_secret(one: Game, other: Game) {
   require one.number == other.number and one.earlier_verdicts == other.earlier_verdicts
   require one.round.verdicts == other.round.verdicts
   require one.round.night.layers.size == other.round.night.layers.size
   require one.round.night.is_in_step_with(other.round.night)
-  require one.phase() == :growing or one.gusts_shown().is_empty() == other.gusts_shown().is_empty()
+  require one.phase() == :growing
+    or one.unasked_ice_shown().is_empty() == other.unasked_ice_shown().is_empty()
 
   claim one.report() == other.report()
 }

@@ -44,9 +44,9 @@ test "a gust is told of only from morning on, and only if it left any ice" {
   night = Night(Scene(pieces.weather_station(), 1), spells)
   var game = Game { round: Round(night), rng: random.new(1) }
   while game.phase() == :growing {
-    expect not game.report().has_gust_ice
+    expect not game.report().has_unasked_ice
     game.work()
   }
 
-  expect game.report().faint_winds == 1 and game.report().has_gust_ice == (gust > 0)
+  expect game.report().unasked_winds == 1 and game.report().has_unasked_ice == (gust > 0)
 }

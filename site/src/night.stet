@@ -23,14 +23,14 @@ pub const fewest_visible = 500
 pub const middle_from = Cell { x: 240, y: 120 }
 pub const middle_to = Cell { x: 480, y: 350 }
 
-pub fn is_in_plain_view(cell: Cell) -> Bool {
+pub fn is_in_the_middle(cell: Cell) -> Bool {
   middle_from.x <= cell.x < middle_to.x and middle_from.y <= cell.y < middle_to.y
 }
 
 pub fn is_visible(ice: [Crystal]) -> Bool {
   claim result == (ice.count(one => 240 <= one.cell.x < 480 and 120 <= one.cell.y < 350) >= 500)
 
-  ice.count(crystal => is_in_plain_view(crystal.cell)) >= fewest_visible
+  ice.count(crystal => is_in_the_middle(crystal.cell)) >= fewest_visible
 }
 
 // A layer is fair to ask about if it's there to be seen, and all of it froze in the wind it names.
@@ -107,8 +107,8 @@ pub const droplets_per_frame = 24_000
 // What a tick costs, in droplets. The air takes about as long to move as 500 of them.
 pub fn Night.effort(self) -> Int { @scene.storm.aloft.size + 500 }
 
-// How many of the spells so far left too little to ask about.
-pub fn Night.faint_count(self) -> Int { @spell - @layers.size }
+// How many of the spells so far left too little in the middle to be asked about.
+pub fn Night.unasked_count(self) -> Int { @spell - @layers.size }
 
 pub fn Night.tick(edit self) {
   // Every night ends, and then nothing changes.

@@ -17,7 +17,7 @@ test "a gust that leaves only a dusting gets no layer" {
     Spell { wind: 70, ticks: 200 },
   ]
   night = whole_night(pieces.weather_station(), spells)
-  expect night.layers.map(layer => layer.wind) == [270, 70] and night.faint_count() == 1
+  expect night.layers.map(layer => layer.wind) == [270, 70] and night.unasked_count() == 1
   expect night.layers[0].from == 0 and night.layers[0].to < night.layers[1].from
   expect night.layers[1].to == night.scene.crystal_count()
 }
@@ -27,9 +27,9 @@ test "ice that's all down on the slopes gets no layer" {
   expect night.scene.crystal_count() > 1000 and night.layers.is_empty()
 }
 
-test "a window of any shape shows all that's in plain view" {
+test "a window of any shape shows all of the middle" {
   seen = camera.view_for(each(F32(0.2), 0.46, 1, 1.6, 2.4, 6))
-  for cell in grid.cells_around(camera.pivot, vec2(999, 999), is_in_plain_view) {
+  for cell in grid.cells_around(camera.pivot, vec2(999, 999), is_in_the_middle) {
     within = (cell.center() - seen.top_left) / seen.size
     expect 0 < within.x < 1 and 0 < within.y < 0.7
   }

@@ -1,5 +1,5 @@
 import ./compass
-import ./night { is_in_plain_view }
+import ./night { is_in_the_middle }
 import ./sketch
 
 // Each wind is given as its tilt from overhead, and its seconds.
@@ -17,9 +17,9 @@ pub fn morning_of(puzzle: Puzzle) -> Night {
   night
 }
 
-// The ticket's counts vary a little with the fog.
+// Each count is of one wind's crystals. It's only rough, since that varies a little with the fog.
 fn expect_in_the_middle(night: Night, counts: [Int]) {
-  ice = night.scene.storm.summit.crystals.filter(crystal => is_in_plain_view(crystal.cell))
+  ice = night.scene.storm.summit.crystals.filter(crystal => is_in_the_middle(crystal.cell))
   for k, count in counts {
     expect (ice.count(crystal => crystal.wind == night.spells[k].wind) - count).abs()
       < 100 + count / 10

@@ -1,4 +1,4 @@
-import ./night { is_in_plain_view }
+import ./night { is_in_the_middle }
 
 test "a night's winds come from above the horizon, and well apart" (seed: u32, number: u8) {
   var rng = random.new(seed)
@@ -17,12 +17,12 @@ test "the shape of each layer points to its answer" {
   number = each(1..=8)
   var rng = random.new(number), riddle = new_night(number, edit rng)
   while not riddle.is_over() { riddle.tick() }
-  expect riddle.layers.size >= 2 and riddle.faint_count() <= 1
+  expect riddle.layers.size >= 2 and riddle.unasked_count() <= 1
 
   for layer in riddle.layers {
     var growth = Vec2.zero()
     for crystal in riddle.scene.storm.summit.crystals[layer.from..layer.to] {
-      if is_in_plain_view(crystal.cell) {
+      if is_in_the_middle(crystal.cell) {
         growth += crystal.cell.center() - crystal.support.center()
       }
     }

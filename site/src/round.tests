@@ -15,7 +15,7 @@ test points {
   270, 90 => 0
 }
 
-test "each guess uncovers the nearest wind that's left, and never the faint one" {
+test "each guess uncovers the nearest wind that's left, and never the unasked one" {
   spells = [
     Spell { wind: 280, ticks: 200 },
     Spell { wind: 0, ticks: 20 },

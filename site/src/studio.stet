@@ -15,8 +15,8 @@ import ./weather { Weather }
 const crystals_by_sunrise = 21_000
 const sunrise_ticks = 1100
 
-// A pointer that has moved less than this many cells may only have slipped.
-const widest_slip: F32 = 18
+// A drag with Remove has to go this many cells from the last piece that it took to take another.
+const shortest_sweep: F32 = 18
 
 // A new piece has to reach this many cells above the window's bottom edge.
 const least_shown = 10
@@ -171,7 +171,7 @@ fn Studio.drag(edit self, stroke: Stroke, edit controls: Controls) {
 
 // A click takes one piece, and not those behind it too. A sweep takes more as it moves on.
 fn Studio.remove(edit self, at: Vec2) {
-  if @removed_at is some(last) and (at - last).length() < widest_slip { return }
+  if @removed_at is some(last) and (at - last).length() < shortest_sweep { return }
   removed = @scene.remove(at) else return
   _ = @sketches.remove(removed)
   @removed_at = at

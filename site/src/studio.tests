@@ -228,7 +228,7 @@ test "Chip and Remove leave Automatic and the hour as they were" {
 
 // Ice on the far slopes may snap at the edge of the scene, but only a thaw takes this.
 fn Studio.ice_in_the_middle(self) -> List<summit.Crystal> {
-  @scene.storm.summit.crystals.filter(crystal => night.is_in_plain_view(crystal.cell))
+  @scene.storm.summit.crystals.filter(crystal => night.is_in_the_middle(crystal.cell))
 }
 
 test "a hut that's put up in an automatic thaw stops the melting" {

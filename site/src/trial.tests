@@ -13,9 +13,9 @@ fn outcome_of(puzzle: Puzzle) -> Outcome {
 }
 
 test "there's a link just when two winds are asked about" {
-  with_a_gust = on_the_station([(-60, 8), (0, 1), (45, 8)])
-  expect outcome_of(with_a_gust)
-    == :morning([true, false, true], link.to(link.page, with_a_gust), true)
+  with_a_short_wind = on_the_station([(-60, 8), (0, 1), (45, 8)])
+  expect outcome_of(with_a_short_wind)
+    == :morning([true, false, true], link.to(link.page, with_a_short_wind), true)
   expect outcome_of(on_the_station([(-60, 8), (45, 1)])) == :morning([true, false], none, true)
   expect outcome_of(Puzzle { ..link.opening(), sketches: [] }) is :morning([false, _], none, _)
 }

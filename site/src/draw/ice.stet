@@ -43,11 +43,14 @@ fn draw_barbs(edit pass: RenderPass, barbs: [Barb], color: Rgb) {
 }
 
 // style.css has this color too.
-const gust_gray = gray(0.21)
+const unasked_gray = gray(0.21)
 
-// A gust's ice takes no light, so that it's the same dull gray in the sun, the shade and the moon.
-pub fn draw_gusts(edit pass: RenderPass, barbs: [Barb], gusts: [Span]) {
-  for gust in gusts { draw_barbs(edit pass, barbs[gust.from..gust.to], gust_gray) }
+// Ice that isn't asked about takes no light, so that it's the same dull gray in the sun, the shade
+// and the moon.
+pub fn draw_unasked(edit pass: RenderPass, barbs: [Barb], spans: [Span]) {
+  for span in spans {
+    draw_barbs(edit pass, barbs[span.from..span.to], unasked_gray)
+  }
 }
 
 pub fn draw(edit pass: RenderPass, barbs: Texture, light: Light, lamplight: Texture) {

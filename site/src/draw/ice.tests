@@ -35,7 +35,7 @@ fn play_by_eye(number: Int, seed: Int) -> Int {
     played.guess(guess)
   }
 
-  expect layers.size >= 2 and played.night.faint_count() <= 1
+  expect layers.size >= 2 and played.night.unasked_count() <= 1
   expect played.verdicts.map(verdict => verdict.layer) == layers
   played.verdicts.map(verdict => verdict.error()).max() else panic("there were no layers")
 }

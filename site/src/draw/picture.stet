@@ -34,19 +34,19 @@ pub fn draw(world: World, controls: Controls, canvas: HTMLCanvasElement) {
   seen = camera.view_for(F32(frame.width) / F32(frame.height))
   day = shading.smoothstep(0, 1, world.day)
   light = Light { time: world.seconds(), day, seen, pixel: seen.size.y / F32(frame.height) }
-  extras = match controls.mode {
-    :grow => studio_extras(world.studio, controls)
-    :guess => game_extras(world.game_shown(), controls)
-    :set => setting_extras(world, controls.forecast)
+  foreground = match controls.mode {
+    :grow => studio_foreground(world.studio, controls)
+    :guess => game_foreground(world.game_shown(), controls)
+    :set => planner_foreground(world, controls.forecast)
   }
 
-  lamps = gpu.Buffer.of(extras.pieces.filter_map(piece => piece.lamp))
-  motes = gpu.Buffer.of(extras.motes)
+  lamps = gpu.Buffer.of(foreground.pieces.filter_map(piece => piece.lamp))
+  motes = gpu.Buffer.of(foreground.motes)
 
   lamplight = land.render_lamplight(edit frame, lamps, light)
   wisps = fog.render_wisps(edit frame, motes, light)
-  dyes = extras.white_spans().map(span => Dye { span, color: white }) + extras.dyes
-  barbs = ice.render_barbs(edit frame, extras.barbs, extras.falling, dyes, light)
+  dyes = foreground.white_spans().map(span => Dye { span, color: white }) + foreground.dyes
+  barbs = ice.render_barbs(edit frame, foreground.barbs, foreground.falling, dyes, light)
   picture = frame.render_to_texture(frame.width, frame.height, transparent, (edit pass) => {
     pass.camera = seen
     pass.fill(pixel => sky.color_at(pixel.position_2d(), light))
@@ -54,50 +54,50 @@ pub fn draw(world: World, controls: Controls, canvas: HTMLCanvasElement) {
     fog.draw_streaks(edit pass, motes, F32(controls.weather.coarseness) / 100, light)
     land.draw(
       edit pass,
-      extras.pieces.flat_map(piece => piece.drawn()) + extras.draft,
+      foreground.pieces.flat_map(piece => piece.drawn()) + foreground.draft,
       light,
       lamplight,
     )
-    ice.draw_gusts(edit pass, extras.barbs, extras.gusts)
+    ice.draw_unasked(edit pass, foreground.barbs, foreground.unasked_ice)
     ice.draw(edit pass, barbs, light, lamplight)
     for dye in dyes {
-      ice.draw_glints(edit pass, dye.pick(extras.barbs), dye.color, light)
+      ice.draw_glints(edit pass, dye.pick(foreground.barbs), dye.color, light)
     }
 
     fog.draw_veil(edit pass, world.veil, light)
     land.draw_glare(edit pass, lamps, light)
-    if extras.outlines_middle { middle.draw_outline(edit pass, light) }
-    dial.draw(edit pass, extras.arrows, light)
+    if foreground.outlines_middle { middle.draw_outline(edit pass, light) }
+    dial.draw(edit pass, foreground.arrows, light)
   })
 
   show(frame, picture)
 }
 
-// The parts of the picture that differ between the modes.
-data Extras {
+// All that a mode puts in front of the sky and the mountain: its pieces, ice, fog and arrows.
+data Foreground {
   pieces: [Piece],
   barbs: [Barb],
   falling: List<Barb> = [],
   motes: List<Mote> = [],
   draft: List<Beam> = [],
   dyes: List<Dye> = [],
-  gusts: List<Span> = [],
+  unasked_ice: List<Span> = [],
   arrows: List<Arrow> = [],
   outlines_middle: Bool = false,
 }
 
 // No barb is drawn white under another color, since that would show around its edges.
-fn Extras.white_spans(self) -> List<Span> {
-  spans.gaps(@gusts + @dyes.map(dye => dye.span), @barbs.size)
+fn Foreground.white_spans(self) -> List<Span> {
+  spans.gaps(@unasked_ice + @dyes.map(dye => dye.span), @barbs.size)
 }
 
-fn Extras.uncover(edit self, layer: Layer, color: Rgb) {
+fn Foreground.uncover(edit self, layer: Layer, color: Rgb) {
   @dyes.push(Dye { span: layer.span(), color })
   @arrows.push(Arrow(layer.wind, color * 1.6))
 }
 
-fn studio_extras(studio: Studio, controls: Controls) -> Extras {
-  Extras {
+fn studio_foreground(studio: Studio, controls: Controls) -> Foreground {
+  Foreground {
     pieces: studio.scene.pieces,
     barbs: studio.scene.plumage.barbs,
     falling: studio.scene.plumage.falling.map(shard => shard.barb),
@@ -107,19 +107,20 @@ fn studio_extras(studio: Studio, controls: Controls) -> Extras {
   }
 }
 
-fn setting_extras(world: World, forecast: Forecast) -> Extras {
+fn planner_foreground(world: World, forecast: Forecast) -> Foreground {
   if world.planner.morning() is some(night) {
-    morning_extras(night)
+    morning_foreground(night)
   } else {
-    forecast_extras(world.studio, forecast)
+    forecast_foreground(world.studio, forecast)
   }
 }
 
 // A trial's layers are colored in the order that they blew.
-fn morning_extras(night: Night) -> Extras {
+fn morning_foreground(night: Night) -> Foreground {
   claim result.dyes.map(dye => dye.span) == night.layers.map(layer => layer.span())
   claim every barb in 0..result.barbs.size {
-    spans.covers(result.gusts, barb) != any layer in night.layers { layer.from <= barb < layer.to }
+    spans.covers(result.unasked_ice, barb)
+      != any layer in night.layers { layer.from <= barb < layer.to }
   }
 
   // The middle is outlined just when some wind left too little there.
@@ -128,30 +129,30 @@ fn morning_extras(night: Night) -> Extras {
   }
 
   barbs = night.scene.plumage.barbs
-  var extras = Extras {
+  var foreground = Foreground {
     pieces: night.scene.pieces,
     barbs,
-    gusts: spans.gaps(night.layers.map(layer => layer.span()), barbs.size),
-    outlines_middle: night.faint_count() > 0,
+    unasked_ice: spans.gaps(night.layers.map(layer => layer.span()), barbs.size),
+    outlines_middle: night.unasked_count() > 0,
   }
 
-  for k, layer in night.layers { extras.uncover(layer, layer_colors[k]) }
-  extras
+  for k, layer in night.layers { foreground.uncover(layer, layer_colors[k]) }
+  foreground
 }
 
 // The chosen wind's arrow is drawn last, to lie over the others.
-fn forecast_extras(studio: Studio, forecast: Forecast) -> Extras {
+fn forecast_foreground(studio: Studio, forecast: Forecast) -> Foreground {
   var arrows = List<Arrow>()
   for k, wind in forecast.winds {
     if k != forecast.chosen { arrows.push(Arrow(wind.from, dial.pale)) }
   }
 
   arrows.push(Arrow(forecast.wind().from, dial.amber))
-  Extras { pieces: studio.scene.pieces, barbs: [], arrows }
+  Foreground { pieces: studio.scene.pieces, barbs: [], arrows }
 }
 
 // The game shows no droplets, since they'd give the wind away.
-fn game_extras(game: Game, controls: Controls) -> Extras {
+fn game_foreground(game: Game, controls: Controls) -> Foreground {
   // A player can trust the white ice: it's all that's left to guess, and nothing else.
   claim every barb in 0..result.barbs.size {
     spans.covers(result.white_spans(), barb) == game.is_left_to_guess(barb)
@@ -159,30 +160,30 @@ fn game_extras(game: Game, controls: Controls) -> Extras {
 
   // The gray ice is all that isn't asked about, and none of it is ever dyed.
   claim every barb in 0..result.barbs.size {
-    spans.covers(result.gusts, barb) != game.is_asked_about(barb)
+    spans.covers(result.unasked_ice, barb) != game.is_asked_about(barb)
   }
 
   claim every dye in result.dyes {
     every barb in dye.span.from..dye.span.to { game.is_asked_about(barb) }
   }
 
-  var extras = Extras {
+  var foreground = Foreground {
     pieces: game.sculpture(),
     barbs: game.barbs_shown(),
-    gusts: game.gusts_shown(),
+    unasked_ice: game.unasked_ice_shown(),
   }
 
   for k, verdict in game.report().verdicts {
-    invariant extras.dyes.size == k
+    invariant foreground.dyes.size == k
     invariant every j in 0..k {
-      extras.dyes[j].span == game.report().verdicts[j].layer.span()
+      foreground.dyes[j].span == game.report().verdicts[j].layer.span()
     }
 
-    extras.uncover(verdict.layer, layer_colors[k])
+    foreground.uncover(verdict.layer, layer_colors[k])
   }
 
-  if game.phase() == :guessing { extras.arrows.push(Arrow(controls.guess, dial.amber)) }
-  extras
+  if game.phase() == :guessing { foreground.arrows.push(Arrow(controls.guess, dial.amber)) }
+  foreground
 }
 
 fn show(take frame: Frame, picture: Texture) {

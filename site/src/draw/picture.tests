@@ -1,7 +1,7 @@
 import ../compass { degrees_between }
 import ../game { morning_of, secret_round }
 import ../grid { Bearing }
-import ../night { is_in_plain_view }
+import ../night { is_in_the_middle }
 import ../puzzle
 
 const style: [u8] = embed "../../style.css"
@@ -17,15 +17,15 @@ test "a round's picture has no fog, and no arrow or color for a wind until it's 
   var game = Game(each(1, 2))
   settings = Controls { mode: :guess, guess: 23 }
   while game.phase() == :growing {
-    hidden = game_extras(game, settings)
-    expect hidden == Extras { pieces: game.sculpture(), barbs: [] }
+    hidden = game_foreground(game, settings)
+    expect hidden == Foreground { pieces: game.sculpture(), barbs: [] }
     game.work()
   }
 
   layers = copy secret_round(game).night.layers
   var dyes = List<Dye>(), arrows = List<Arrow>()
   for k, layer in layers.reversed() {
-    expect game_extras(game, settings) == Extras {
+    expect game_foreground(game, settings) == Foreground {
       pieces: game.sculpture(),
       barbs: secret_round(game).night.scene.plumage.barbs,
       dyes,
@@ -37,13 +37,13 @@ test "a round's picture has no fog, and no arrow or color for a wind until it's 
     arrows.push(Arrow(layer.wind, layer_colors[k] * 1.6))
   }
 
-  solved = game_extras(game, settings)
+  solved = game_foreground(game, settings)
   expect solved.dyes == dyes and solved.arrows == arrows and arrows.size == 2
 }
 
 const in_guess = Controls { mode: :guess }
 
-fn seen(game: Game) -> Extras { game_extras(game, in_guess) }
+fn seen(game: Game) -> Foreground { game_foreground(game, in_guess) }
 
 // The wind that froze each of these barbs.
 fn winds_of(game: Game, barbs: [Span]) -> List<Bearing> {
@@ -53,12 +53,12 @@ fn winds_of(game: Game, barbs: [Span]) -> List<Bearing> {
 
 fn white_winds(game: Game) -> List<Bearing> { winds_of(game, seen(game).white_spans()) }
 
-fn gray_winds(game: Game) -> List<Bearing> { winds_of(game, seen(game).gusts) }
+fn gray_winds(game: Game) -> List<Bearing> { winds_of(game, seen(game).unasked_ice) }
 
 test "a gust that's one crystal short of being asked about isn't white" {
   game = morning_of(3, 27)
   crystals = secret_round(game).night.scene.storm.summit.crystals
-  in_the_middle = crystals.filter(crystal => is_in_plain_view(crystal.cell))
+  in_the_middle = crystals.filter(crystal => is_in_the_middle(crystal.cell))
   expect [56, 296, 349].map(wind => in_the_middle.count(one => one.wind == wind))
     == [499, 1938, 1645]
   expect game.report().visible_winds == 2
@@ -66,7 +66,7 @@ test "a gust that's one crystal short of being asked about isn't white" {
   expect white_winds(game).size == crystals.count(crystal => crystal.wind != 56)
 
   // The rest of its 1,700 crystals are on the ground.
-  expect gray_winds(game) == List.filled(1700, Bearing(56)) and game.report().has_gust_ice
+  expect gray_winds(game) == List.filled(1700, Bearing(56)) and game.report().has_unasked_ice
 }
 
 test "a gust stays gray and has no arrow once the round is solved, and as it's replayed" {
@@ -89,31 +89,31 @@ test "a gust stays gray and has no arrow once the round is solved, and as it's r
 
 test "a night whose winds all left enough has no gray ice" {
   game = morning_of(5, 1)
-  expect game.report().visible_winds == 4 and not game.report().has_gust_ice
+  expect game.report().visible_winds == 4 and not game.report().has_unasked_ice
   expect gray_winds(game).is_empty() and white_winds(game).size == game.barbs_shown().size
 }
 
-test "a trial's layers have their colors and arrows in the order that they blew, and a gust has neither" {
+test "a trial's layers have their colors and arrows in the order that they blew, and an unasked wind has neither" {
   night = puzzle.morning_of(puzzle.on_the_station([(45, 8), (0, 1), (-60, 8)]))
-  extras = morning_extras(night)
+  foreground = morning_foreground(night)
   crystals = night.scene.storm.summit.crystals
-  expect extras.arrows == [Arrow(45, layer_colors[0] * 1.6), Arrow(300, layer_colors[1] * 1.6)]
-  expect extras.dyes.map(dye => (crystals[dye.span.from].wind, dye.color))
+  expect foreground.arrows == [Arrow(45, layer_colors[0] * 1.6), Arrow(300, layer_colors[1] * 1.6)]
+  expect foreground.dyes.map(dye => (crystals[dye.span.from].wind, dye.color))
     == [(45, layer_colors[0]), (300, layer_colors[1])]
-  expect extras.gusts.flat_map(gust => crystals[gust.from..gust.to])
+  expect foreground.unasked_ice.flat_map(span => crystals[span.from..span.to])
     == crystals.filter(crystal => crystal.wind == 0)
-  expect extras.barbs.size == crystals.size and extras.white_spans().is_empty()
+  expect foreground.barbs.size == crystals.size and foreground.white_spans().is_empty()
 }
 
 test "a trial's morning outlines the middle just when a wind isn't asked about" {
   seconds = each(1, 8)
   night = puzzle.morning_of(puzzle.on_the_station([(-60, 8), (45, seconds)]))
-  expect morning_extras(night).outlines_middle == (seconds == 1)
+  expect morning_foreground(night).outlines_middle == (seconds == 1)
 }
 
 test "while winds are set, the pieces are bare and each wind has an arrow" {
   world = World(1)
-  expect setting_extras(world, Forecast {}) == Extras {
+  expect planner_foreground(world, Forecast {}) == Foreground {
     pieces: world.studio.scene.pieces,
     barbs: [],
     arrows: [Arrow(45, dial.pale), Arrow(300, dial.amber)],

@@ -22,8 +22,8 @@ pub view GuessPanel() {
   </div>
   <p role="status">
     {prompt(@report, session.is_friends_night)}
-    if @report.phase == :guessing and @report.has_gust_ice {
-      " " <span class="gust">{gray_ice_note(session.is_friends_night)}</span>
+    if @report.phase == :guessing and @report.has_unasked_ice {
+      " " <span class="gray-ice-note">{gray_ice_note(session.is_friends_night)}</span>
     }
   </p>
   <ol class="verdicts" aria-live="polite">
@@ -101,7 +101,7 @@ fn prompt(report: Report, is_friends_night: Bool) -> Text {
     :guessing if report.verdicts.is_empty() => "{hidden.with_noun("wind", "winds")} left feathers to read. Drag the arrow to where one came from."
     :guessing =>
       "{hidden.with_noun("wind is", "winds are")} left to find, in the ice that's still white."
-    :solved if report.faint_winds == 0 => "That's every wind of the night."
+    :solved if report.unasked_winds == 0 => "That's every wind of the night."
     :solved if is_friends_night => "That's every wind that's asked about."
     :solved => "That's all, but for a gust that left too little to read."
   }

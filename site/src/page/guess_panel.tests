@@ -107,7 +107,7 @@ test "the answers have room, and the panel doesn't cover the ice that's asked ab
   for (night, answers) in [(4, 3), (5, 4)] {
     play_until(tab, night)
     for tilt in 1..answers { guess(tab, tilt) }
-    expect tab.count(css(".gust")) == 4 - answers
+    expect tab.count(css(".gray-ice-note")) == 4 - answers
     for (width, height) in [
       (1280, 720), (1280, 580), (800, 370), (800, 310), (640, 360), (568, 320), (390, 760),
       (320, 568),
