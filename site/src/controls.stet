@@ -4,6 +4,7 @@ import shading { Vec2, vec2 }
 import ./compass
 import ./forecast { Forecast }
 import ./grid { Bearing }
+import ./limits { horizon_tilt }
 import ./pieces { Kind }
 import ./sketch { margin }
 import ./weather { Weather }
@@ -24,10 +25,8 @@ pub table Hour | label: Str {
   thaw         | "Thaw"
 }
 
-// How many degrees each arrow can swing from overhead. A lower wind would blow into the rock, and
-// no answer is below the horizon.
+// How many degrees Grow's wind can swing from overhead. A lower one would blow into the rock.
 pub const widest_wind = 120
-pub const widest_guess = 90
 
 // While `is_automatic` is true, the wind and the hour change by themselves.
 pub data Controls {
@@ -51,7 +50,7 @@ pub fn Controls.steer(edit self, wind: Bearing) {
 pub fn Controls.aim(edit self, guess: Bearing) {
   claim @guess == compass.limited(guess, 90)
 
-  @guess = compass.limited(guess, widest_guess)
+  @guess = compass.limited(guess, horizon_tilt)
 }
 
 pub fn Controls.choose_hour(edit self, hour: Hour) { (@hour, @is_automatic) = (hour, false) }

@@ -2,10 +2,9 @@
 import shading { Vec2 }
 import ./camera
 import ./compass { degrees_between }
-import ./controls { widest_guess }
 import ./grid { Bearing }
-import ./puzzle { Seconds, Wind, Winds, fewest_winds }
-import ./riddles { most_winds }
+import ./limits { fewest_winds, horizon_tilt, most_winds }
+import ./puzzle { Seconds, Wind, Winds }
 
 const usual_seconds = 8
 
@@ -27,7 +26,7 @@ pub fn Forecast.aim(edit self, from: Bearing) {
   claim @winds
     == (old @winds).with_item_at(@chosen, Wind { ..old @wind(), from: compass.limited(from, 90) })
 
-  @winds[@chosen].from = compass.limited(from, widest_guess)
+  @winds[@chosen].from = compass.limited(from, horizon_tilt)
 }
 
 pub fn Forecast.set_length(edit self, seconds: Seconds) { @winds[@chosen].seconds = seconds }
@@ -60,7 +59,7 @@ pub fn Forecast.add(edit self) {
 
   if not @can_add() { return }
   var from: Bearing = 0
-  for tilt in -widest_guess..=widest_guess by 15 {
+  for tilt in -horizon_tilt..=horizon_tilt by 15 {
     invariant from <= 90 or from >= 270
 
     if @room_at(compass.from_tilt(tilt)) > @room_at(from) { from = compass.from_tilt(tilt) }

@@ -1,6 +1,7 @@
 // The second mode: one guessing round after another, with a running score.
 import random { Rng }
 import ./grid { Bearing }
+import ./limits { most_winds }
 import ./night { Night, Spell, droplets_per_frame }
 import ./pieces { Piece }
 import ./plumage { Barb }
@@ -36,7 +37,7 @@ pub type Game {
   replayed: Int = replay_ticks,
   rng: Rng,
 }
-  claim 2 <= @round.night.spells.size <= riddles.most_winds
+  claim 2 <= @round.night.spells.size <= most_winds
   // A replay hides some of the ice, so there's none until the round is solved.
   claim 0 <= @replayed <= replay_ticks
   claim @replayed == replay_ticks or (@round.night.is_over() and not @round.can_guess())
@@ -61,7 +62,7 @@ pub fn Game.new(seed: Int) -> Game {
 
 // A game that begins with a night that someone else has set.
 pub fn Game.of(take night: Night) -> Game {
-  proved require 2 <= night.spells.size <= riddles.most_winds and not night.is_over()
+  proved require 2 <= night.spells.size <= most_winds and not night.is_over()
   claim identical(result.round.night, night) and result.phase() == :growing
   claim result.round.verdicts.is_empty() and result.earlier_verdicts.is_empty()
 
@@ -198,7 +199,7 @@ pub fn Game.report(self) -> Report {
   claim result.has_unasked_ice == any barb in 0..@barbs_shown().size { not @is_asked_about(barb) }
 
   // There's a color for every answer.
-  claim result.verdicts.size <= result.visible_winds <= riddles.most_winds
+  claim result.verdicts.size <= result.visible_winds <= most_winds
 
   all = @earlier_verdicts + @round.verdicts
   Report {

@@ -2,19 +2,18 @@
 import bytes { Bytes }
 import ./compass { degrees_between }
 import ./grid { Bearing }
+import ./limits {
+  closest_winds, fewest_winds, horizon_tilt, longest_wind, most_winds, shortest_wind,
+}
 import ./night { Night, Spell }
-import ./riddles { closest_winds, most_winds }
-import ./scene { Scene }
+import ./scene { Scene, ticks_per_second }
 import ./sketch { Sketch }
-import ./world { ticks_per_second }
 
-pub const fewest_winds = 2
-pub const longest_wind = 10
-
-pub type Seconds = Int where 1 <= it <= longest_wind
+pub type Seconds = Int where shortest_wind <= it <= longest_wind
 
 // It comes from the horizon or above, where a guess can reach it.
-pub data Wind { from: Bearing, seconds: Seconds } where from <= 90 or from >= 270
+pub data Wind { from: Bearing, seconds: Seconds }
+  where from <= horizon_tilt or from >= 360 - horizon_tilt
 
 // They're in the order that they blow.
 pub type Winds = List<Wind> where fewest_winds <= it.size <= most_winds

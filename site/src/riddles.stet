@@ -4,15 +4,10 @@ import shading { Vec2, direction, vec2 }
 import ./beam { Beam }
 import ./compass
 import ./ground
+import ./limits { closest_winds, fewest_winds, horizon_tilt, most_winds }
 import ./night { Night, Spell }
 import ./pieces { Piece, crossarm, post }
 import ./scene { Scene }
-
-// The page has a color for each of this many layers.
-pub const most_winds = 4
-
-// Two winds that were closer than this many degrees would leave layers that look like one.
-pub const closest_winds = 40
 
 // `number` counts the nights from 1. Later ones have more winds.
 pub fn new_night(number: Int, edit rng: Rng) -> Night {
@@ -38,21 +33,21 @@ fn spells(number: Int, edit rng: Rng) -> List<Spell> {
   claim every spell in result { spell.wind <= 90 or spell.wind >= 270 }
   claim are_well_apart(result)
 
-  count = (2 + number / 2).clamp(2, most_winds)
+  count = (fewest_winds + number / 2).clamp(fewest_winds, most_winds)
 
   // The winds lie from west to east, and share out the room that they don't need to keep apart.
-  room = 180 - (count - 1) * closest_winds
+  room = 2 * horizon_tilt - (count - 1) * closest_winds
   shifts = List.filled_by(count, _ => rng.below(room + 1)).sorted()
   prove every shift in shifts { 0 <= shift <= room }
   var chosen = List.filled_by(count, k => Spell {
-    wind: compass.from_tilt(-90 + k * closest_winds + shifts[k]),
+    wind: compass.from_tilt(-horizon_tilt + k * closest_winds + shifts[k]),
     ticks: u16(rng.between(1000, 1400) / count),
   })
 
   // From the third night on, one wind is only a gust, which may leave too little to ask about.
   if number >= 3 { chosen[rng.below(count)].ticks = u16(rng.between(30, 220)) }
   prove every k, spell in chosen {
-    compass.tilt(spell.wind) == -90 + k * closest_winds + shifts[k]
+    compass.tilt(spell.wind) == -horizon_tilt + k * closest_winds + shifts[k]
   }
 
   prove are_well_apart(chosen)

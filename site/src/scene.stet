@@ -11,6 +11,8 @@ import ./storm { Storm, ends_within, grew_in, is_out_of_reach }
 import ./summit { Matter, is_same_or_bared }
 import ./weather { Weather }
 
+pub const ticks_per_second = 60
+
 const tool_reach: F32 = 9
 
 // A feather that snaps breaks this many crystals from its tip.

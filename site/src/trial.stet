@@ -1,8 +1,9 @@
 // A night that its setter tries out, which has to go well before there's a link to it.
 import ./grid { Bearing }
+import ./limits { fewest_questions, longest_wind }
 import ./link
 import ./night { Night, droplets_per_frame }
-import ./puzzle { Puzzle, Wind, fewest_winds, longest_wind }
+import ./puzzle { Puzzle, Wind }
 
 // A wind's number counts from 1.
 pub data NamedWind { number: Int, from: Bearing }
@@ -91,7 +92,7 @@ pub fn Trial.outcome(self) -> Outcome {
         @puzzle.winds.any(wind => wind.seconds < longest_wind and not has_layer(run.night, wind))
       :morning(
         is_asked,
-        if run.night.layers.size >= fewest_winds { run.link } else { none },
+        if run.night.layers.size >= fewest_questions { run.link } else { none },
         might_need_longer,
       )
     }

@@ -3,13 +3,12 @@ import shading { saturate }
 import ./camera
 import ./controls { Controls, Gesture, Order }
 import ./game { Game }
+import ./limits { fewest_questions }
 import ./link
 import ./planner { Planner }
-import ./puzzle { Puzzle, fewest_winds }
-import ./scene { Scene }
+import ./puzzle { Puzzle }
+import ./scene { Scene, ticks_per_second }
 import ./studio { Studio }
-
-pub const ticks_per_second = 60
 
 // A night that came by a link. It's a game of its own, so that its points are too.
 data Visit { puzzle: Puzzle, game: Game }
@@ -103,7 +102,7 @@ fn World.withdraw_stale_trial(edit self, controls: Controls) {
 fn World.work_on_game(edit self, edit controls: Controls) {
   @game_in_play().work()
   if @visit is some(visit) and visit.game.phase() != :growing {
-    if visit.game.question_count() >= fewest_winds { return }
+    if visit.game.question_count() >= fewest_questions { return }
     @visit = none
     @report_damage(edit controls)
   }

@@ -8,10 +8,10 @@ import ../camera
 import ../controls { Controls }
 import ../forecast { Forecast }
 import ../game { Game }
+import ../limits { most_winds }
 import ../night { Layer, Night }
 import ../pieces { Piece }
 import ../plumage { Barb }
-import ../riddles { most_winds }
 import ../spans { Span }
 import ../studio { Studio }
 import ../world { World }

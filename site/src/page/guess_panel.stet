@@ -2,8 +2,8 @@
 import router
 import widgets/dialog
 import ../compass
-import ../controls { widest_guess }
 import ../game { Report, repeats_last_guess }
+import ../limits { horizon_tilt }
 import ./session
 import ./wind_slider { WindSlider }
 
@@ -45,7 +45,7 @@ pub view GuessPanel() {
         <WindSlider
           label="Your guess"
           wind={session.settings.guess}
-          widest_tilt={widest_guess}
+          widest_tilt={horizon_tilt}
           on.swing={session.adjust(it => it.aim(value))}
         />
         // A button that was really disabled would lose the focus.

@@ -8,11 +8,12 @@ import ../camera
 import ../controls { Controls, Gesture, Order, Stroke }
 import ../draw/picture
 import ../game { Report }
+import ../scene { ticks_per_second }
 import ../storm { Tally }
 import ../trial { Outcome }
 import ../world { World }
 
-const tick_ms = 1000.0 / F64(world.ticks_per_second)
+const tick_ms = 1000.0 / F64(ticks_per_second)
 
 // A pointer that has moved this many pixels, or fewer, may only have slipped.
 const widest_slip: F32 = 10

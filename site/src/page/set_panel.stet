@@ -3,9 +3,7 @@ import browser
 import icons { Icon }
 import widgets/tabs
 import ../compass
-import ../controls { widest_guess }
-import ../puzzle { longest_wind }
-import ../riddles { closest_winds }
+import ../limits { closest_winds, horizon_tilt, longest_wind, shortest_wind }
 import ../trial { NamedWind, Outcome }
 import ./copier { Copier }
 import ./session
@@ -117,7 +115,7 @@ view WindFields() {
   <WindSlider
     label="Direction"
     wind={@forecast.wind().from}
-    widest_tilt={widest_guess}
+    widest_tilt={horizon_tilt}
     on.swing={session.adjust(it => it.forecast.aim(value))}
   />
   <label>
@@ -126,7 +124,7 @@ view WindFields() {
       type="range"
       aria-label="Length"
       aria-valuetext={@forecast.wind().seconds.with_noun("second", "seconds")}
-      min="1"
+      min={shortest_wind}
       max={longest_wind}
       value={@forecast.wind().seconds}
       on.input={session.adjust(it => it.forecast.set_length(value))}
