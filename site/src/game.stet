@@ -2,7 +2,7 @@
 import random { Rng }
 import ./grid { Bearing }
 import ./limits { most_winds }
-import ./night { Night, Spell, droplets_per_frame }
+import ./night { Night, Spell }
 import ./pieces { Piece }
 import ./plumage { Barb }
 import ./riddles
@@ -102,11 +102,7 @@ pub fn Game.work(edit self) {
     identical(self, old self)
   }
 
-  var done = 0
-  while done < droplets_per_frame and @phase() == :growing {
-    @round.tick()
-    done += @round.night.effort()
-  }
+  @round.work()
 }
 
 pub fn Game.tick(edit self) { @replayed = min(@replayed + 1, replay_ticks) }
@@ -161,7 +157,7 @@ pub fn Game.unasked_ice_shown(self) -> List<Span> {
   claim every span in result { span.from < span.to <= @barbs_shown().size }
   claim every barb in 0..@barbs_shown().size { spans.covers(result, barb) != @is_asked_about(barb) }
 
-  spans.gaps(@round.night.layers.map(layer => layer.span()), @crystals_shown())
+  @round.night.unasked_ice(@crystals_shown())
 }
 
 // Whether the barb with this number belongs to a wind that the round asks about.

@@ -101,14 +101,13 @@ pub fn Night.percent_done(self) -> Int {
   (@spell * 100 + min(@ticks * 100 / (Int(spell.ticks) + 200), 100)) / @spells.size
 }
 
-// A frame moves about this many droplets of a night, so that the page stays lively.
-pub const droplets_per_frame = 24_000
-
-// What a tick costs, in droplets. The air takes about as long to move as 500 of them.
-pub fn Night.effort(self) -> Int { @scene.storm.aloft.size + 500 }
-
 // How many of the spells so far left too little in the middle to be asked about.
 pub fn Night.unasked_count(self) -> Int { @spell - @layers.size }
+
+// Those of the first `count` crystals that are in no layer. They're drawn gray.
+pub fn Night.unasked_ice(self, count: Size) -> List<Span> {
+  spans.gaps(@layers.map(layer => layer.span()), count)
+}
 
 pub fn Night.tick(edit self) {
   // Every night ends, and then nothing changes.
@@ -163,4 +162,23 @@ pub fn Night.tick(edit self) {
   layer = Layer { wind: spell.wind, from: @first_crystal, to: @scene.crystal_count() }
   if is_visible(@scene.storm.summit.crystals[layer.from..layer.to]) { @layers.push(layer) }
   (@spell, @ticks, @first_crystal) = (@spell + 1, 0, layer.to)
+}
+
+// A frame moves about this many droplets of a night, so that the page stays lively.
+const droplets_per_frame = 24_000
+
+// What a tick costs, in droplets. The air takes about as long to move as 500 of them.
+fn Night.effort(self) -> Int { @scene.storm.aloft.size + 500 }
+
+// Moves the night on by one frame's worth of work.
+pub fn Night.work(edit self) {
+  // Each frame brings the morning nearer, and then nothing changes.
+  claim if old @is_over() { identical(self, old self) } else { @ticks_left() < old @ticks_left() }
+  claim @spells == old @spells and (old @layers).is_prefix_of(@layers)
+
+  var done = 0
+  while done < droplets_per_frame and not @is_over() {
+    @tick()
+    done += @effort()
+  }
 }

@@ -60,8 +60,8 @@ pub proof fn uncovers_each_layer_once(round: Round) {
 
 pub fn Round.new(take night: Night) -> Round { Round { unguessed: night.layers, night } }
 
-// Lets the night go on, if it isn't over.
-pub fn Round.tick(edit self) {
+// Lets the night go on for a frame, if it isn't over.
+pub fn Round.work(edit self) {
   claim @night.spells == old @night.spells and (old @night.layers).is_prefix_of(@night.layers)
   claim if old @night.is_over() {
     identical(self, old self)
@@ -70,7 +70,7 @@ pub fn Round.tick(edit self) {
   }
 
   if @night.is_over() { return }
-  @night.tick()
+  @night.work()
   @unguessed = @night.layers
 }
 

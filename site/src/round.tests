@@ -24,7 +24,7 @@ test "each guess uncovers the nearest wind that's left, and never the unasked on
   var round = Round(Night(Scene(pieces.weather_station(), 1), spells))
   while not round.night.is_over() {
     round.guess(280)
-    round.tick()
+    round.work()
   }
 
   expect round.verdicts.is_empty()

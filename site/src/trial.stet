@@ -2,7 +2,7 @@
 import ./grid { Bearing }
 import ./limits { fewest_questions, longest_wind }
 import ./link
-import ./night { Night, droplets_per_frame }
+import ./night { Night }
 import ./puzzle { Puzzle, Wind }
 
 // A wind's number counts from 1.
@@ -50,15 +50,8 @@ fn name_wind(puzzle: Puzzle, place: Size) -> NamedWind {
   NamedWind { number: place + 1, from: puzzle.winds[place].from }
 }
 
-// Moves the night on by one frame's worth of work.
 pub fn Trial.work(edit self) {
-  if edit @stage is :begun(run) {
-    var done = 0
-    while done < droplets_per_frame and not run.night.is_over() {
-      run.night.tick()
-      done += run.night.effort()
-    }
-  }
+  if edit @stage is :begun(run) { run.night.work() }
 }
 
 pub fn Trial.is_growing(self) -> Bool { @stage is :begun(run) and not run.night.is_over() }

@@ -28,7 +28,7 @@ test "a barb is drawn long and thin, from its root out to a whiter tip" {
 // Reads each layer in turn, and returns the worst error.
 fn play_by_eye(number: Int, seed: Int) -> Int {
   var rng = random.new(seed), played = Round(riddles.new_night(number, edit rng))
-  while not played.night.is_over() { played.tick() }
+  while not played.night.is_over() { played.work() }
   layers = copy played.night.layers
   for layer in layers {
     guess = reading(played.night.scene.plumage.barbs[layer.from..layer.to])

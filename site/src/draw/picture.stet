@@ -132,7 +132,7 @@ fn morning_foreground(night: Night) -> Foreground {
   var foreground = Foreground {
     pieces: night.scene.pieces,
     barbs,
-    unasked_ice: spans.gaps(night.layers.map(layer => layer.span()), barbs.size),
+    unasked_ice: night.unasked_ice(barbs.size),
     outlines_middle: night.unasked_count() > 0,
   }
 
