@@ -10,13 +10,16 @@ pub data NamedWind { number: Int, from: Bearing }
 
 pub type Refusal = too_close(NamedWind, NamedWind) | too_big
 
-// What the setter is told. `is_asked` has an answer for each wind, and `might_need_longer` tells
-// whether one that isn't asked about could have blown for longer.
-pub type Outcome =
-  | untried
-  | refused(Refusal)
-  | growing(percent: Int)
-  | morning(is_asked: List<Bool>, link: Text?, might_need_longer: Bool)
+// What a trial's morning shows. `is_asked` has an answer for each wind, and `might_need_longer`
+// tells whether one that isn't asked about could have blown for longer.
+pub data Findings { is_asked: List<Bool>, link: Text?, might_need_longer: Bool }
+
+// What the setter is told.
+pub type Outcome = untried | refused(Refusal) | growing(percent: Int) | morning(Findings)
+
+pub fn Outcome.link(self) -> Text? {
+  if self is :morning(found) { found.link } else { none }
+}
 
 data Run { night: Night, link: Text }
 
@@ -65,13 +68,13 @@ pub fn Trial.outcome(self) -> Outcome {
   // The link is given out just when the night is over, and has two layers or more.
   claim match @stage {
     :begun(run) if run.night.is_over() and run.night.layers.size >= 2 =>
-      result is :morning(_, some(given), _) and given == run.link
-    else => result is not :morning(_, some(_), _)
+      result is :morning(found) and found.link == run.link
+    else => if result is :morning(found) { found.link is none }
   }
 
   // A longer wind is thought of just when one that left no layer is under 10 seconds.
-  claim if result is :morning(_, _, might_need_longer) and @stage is :begun(run) {
-    might_need_longer == any wind in @puzzle.winds {
+  claim if result is :morning(found) and @stage is :begun(run) {
+    found.might_need_longer == any wind in @puzzle.winds {
       wind.seconds < 10 and every layer in run.night.layers { layer.wind != wind.from }
     }
   }
@@ -79,16 +82,13 @@ pub fn Trial.outcome(self) -> Outcome {
   match @stage {
     :refused(why) => :refused(why)
     :begun(run) if not run.night.is_over() => :growing(run.night.percent_done())
-    :begun(run) => {
-      is_asked = @puzzle.winds.map(wind => has_layer(run.night, wind))
-      might_need_longer =
-        @puzzle.winds.any(wind => wind.seconds < longest_wind and not has_layer(run.night, wind))
-      :morning(
-        is_asked,
-        if run.night.layers.size >= fewest_questions { run.link } else { none },
-        might_need_longer,
-      )
-    }
+    :begun(run) => :morning(Findings {
+      is_asked: @puzzle.winds.map(wind => has_layer(run.night, wind)),
+      link: if run.night.layers.size >= fewest_questions { run.link } else { none },
+      might_need_longer: @puzzle.winds.any(
+        wind => wind.seconds < longest_wind and not has_layer(run.night, wind)
+      ),
+    })
   }
 }
 

@@ -2,22 +2,29 @@ import shading { vec2 }
 import ./puzzle { on_the_station }
 import ./sketch { Sketch }
 
-fn outcome_of(puzzle: Puzzle) -> Outcome {
+fn findings_of(puzzle: Puzzle) -> Findings {
   var trial = Trial(puzzle, link.page)
   while trial.is_growing() {
     expect trial.outcome() is :growing(_) and trial.morning() is none
     trial.work()
   }
 
-  trial.outcome()
+  :morning(found) = trial.outcome() else panic("it was refused")
+  found
 }
 
 test "there's a link just when two winds are asked about" {
   with_a_short_wind = on_the_station([(-60, 8), (0, 1), (45, 8)])
-  expect outcome_of(with_a_short_wind)
-    == :morning([true, false, true], link.to(link.page, with_a_short_wind), true)
-  expect outcome_of(on_the_station([(-60, 8), (45, 1)])) == :morning([true, false], none, true)
-  expect outcome_of(Puzzle { ..link.opening(), sketches: [] }) is :morning([false, _], none, _)
+  expect findings_of(with_a_short_wind) == Findings {
+    is_asked: [true, false, true],
+    link: link.to(link.page, with_a_short_wind),
+    might_need_longer: true,
+  }
+
+  expect findings_of(on_the_station([(-60, 8), (45, 1)]))
+    == Findings { is_asked: [true, false], link: none, might_need_longer: true }
+  bare = findings_of(Puzzle { ..link.opening(), sketches: [] })
+  expect bare.is_asked is [false, _] and bare.link is none
 }
 
 test "a longer wind is thought of only for one that isn't asked about and is under 10 seconds" {
@@ -25,7 +32,8 @@ test "a longer wind is thought of only for one that isn't asked about and is und
   (first, second) = (each(9, 10), each(9, 10))
   winds = puzzle.winds_of([(-30, first), (30, second)])
   sheltered = Puzzle { sketches: sketch.weather_station() + [fence], winds, seed: 1 }
-  expect outcome_of(sheltered) == :morning([true, false], none, second < 10)
+  expect findings_of(sheltered)
+    == Findings { is_asked: [true, false], link: none, might_need_longer: second < 10 }
 }
 
 test "a summit that doesn't fit is refused before anything grows" {

@@ -191,7 +191,7 @@ fn World.begin_trial(edit self, edit settings: Controls) {
 // Returns the part of the trial's link that follows the #.
 fn World.end_trial(edit self, edit settings: Controls, ticks: Int = 1) -> Text {
   while @planner.outcome() is :growing(_) { @run_frame(ticks, edit settings) }
-  :morning(_, some(address), _) = @planner.outcome() else panic("there's no link")
+  address = @planner.outcome().link() else panic("there's no link")
   address.cut('#').1 else panic("it has no fragment")
 }
 

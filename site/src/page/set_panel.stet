@@ -31,7 +31,7 @@ data Copying { link: Text, did_work: Bool }
 
 view TrialControls() {
   var copying: Copying? = none
-  live link: Text? = if session.outcome is :morning(_, made, _) { made } else { none }
+  live link = session.outcome.link()
 
   action copy_link(address: Text) {
     skip if running
@@ -84,10 +84,10 @@ fn news(outcome: Outcome) -> Text {
     :refused(:too_close(one, other)) => "Winds {name_of(one)} and {name_of(other)} are less than {closest_winds}° apart. Move one of them."
     :refused(:too_big) => "This summit won't fit in a link. Go back and remove some pieces or wire."
     :growing(_) => "Your night is growing inside the cloud…"
-    :morning(is_asked, some(_), _) =>
-      "Your friend will be asked for {is_asked.count(asked => asked)} winds."
-    :morning(_, none, true) => "No link: fewer than two winds left enough ice. Try longer winds, or build more in the middle."
-    :morning(_, none, false) =>
+    :morning(found) if found.link is not none =>
+      "Your friend will be asked for {found.is_asked.count(asked => asked)} winds."
+    :morning(found) if found.might_need_longer => "No link: fewer than two winds left enough ice. Try longer winds, or build more in the middle."
+    :morning(_) =>
       "No link: fewer than two winds left enough ice in the middle. Build more there."
   }
 }
@@ -98,9 +98,9 @@ view WindLabel(place: Int) {
   wind = session.settings.forecast.winds.get(place) else return
 
   <span>"{place + 1}. {compass.describe(wind.from)}, {wind.seconds} s"</span>
-  if session.outcome is :morning(is_asked, _, _) and is_asked.get(place) is some(asked) {
+  if session.outcome is :morning(found) and found.is_asked.get(place) is some(asked) {
     if asked {
-      <small class="mark layer-{is_asked[..place].count(earlier => earlier) + 1}">
+      <small class="mark layer-{found.is_asked[..place].count(earlier => earlier) + 1}">
         "asked about"
       </small>
     } else {
