@@ -45,9 +45,14 @@ h1 {
 }
 
 /* In a wide window the ring reaches the top, so the hint keeps to the left of it and its arrows.
-   They reach 158 cells to either side, at the scale that camera.stet chooses. */
+   Each length is ring.stet's largest_radius plus its arrow_room, as a share of one side of
+   camera.stet's smallest or largest view. ring.tests checks them. */
 @media (min-aspect-ratio: 11 / 10) {
-  .hint { max-width: calc(50vw - min(42.7vh, max(30.4vh, 24vw)) - 0.6rem); }
+  .hint {
+    --ring-in-smallest-height: 42.7vh; --ring-in-largest-height: 30.4vh; --ring-in-largest-width: 24vw;
+    --ring-reach: min(var(--ring-in-smallest-height), max(var(--ring-in-largest-height), var(--ring-in-largest-width)));
+    max-width: calc(50vw - var(--ring-reach) - 0.6rem);
+  }
 }
 
 .tools { display: flex; justify-content: space-between; }

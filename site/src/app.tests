@@ -2,9 +2,7 @@
 import test_tabs { BoundingBox, BrowserTab, becomes_true, css, open_tab, role, wait }
 import ./camera
 import ./compass
-import ./page/helpers {
-  guess, is_chosen, link_in, open_window, pixel_of, press, stroke, try_it, wait_for_morning,
-}
+import ./page/helpers { guess, is_chosen, link_in, open_window, pixel_of, press, ring_radius, stroke, try_it, wait_for_morning }
 
 with test_tabs
 
@@ -77,9 +75,9 @@ test "a usual night waits under its cloud while it's left" {
   wait_for_morning(tab)
 }
 
-// The box that an arrow on the ring lies in. The ring's radius is at most 138 cells.
+// The box that an arrow on the ring lies in.
 fn arrow_box(tilt: Int, width: Int, height: Int) -> BoundingBox {
-  radius = min(camera.view_for(F32(width) / F32(height)).size.x / 2 - 15, 138)
+  radius = ring_radius(width, height)
   middle = camera.pivot + compass.upwind(compass.from_tilt(tilt)) * radius
   (from, to) = (pixel_of(middle - 15, width, height), pixel_of(middle + 15, width, height))
   BoundingBox { x: from.0, y: from.1, width: to.0 - from.0, height: to.1 - from.1 }

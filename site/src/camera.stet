@@ -8,12 +8,11 @@ pub const pivot = vec2(360, 270)
 
 pub fn bearing_at(place: Vec2) -> Bearing { compass.bearing_of(place - pivot) }
 
-// The ring's radius is from 110 to 138 cells, by the window's shape.
-pub fn is_near_ring(place: Vec2) -> Bool { 95 < (place - pivot).length() < 155 }
-
 const center = vec2(360, 290)
-const smallest_view = vec2(250, 370)
-const largest_view = vec2(660, 520)
+
+// The ring's size follows from these, in ring.stet and style.css.
+pub const smallest_view = vec2(250, 370)
+pub const largest_view = vec2(660, 520)
 
 // `aspect` is the window's width over its height. A window of any shape shows all of the smallest
 // view, and if it can do that inside the largest view, it shows as much of that as fits.

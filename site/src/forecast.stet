@@ -5,11 +5,9 @@ import ./compass { degrees_between }
 import ./grid { Bearing }
 import ./limits { fewest_winds, horizon_tilt, most_winds }
 import ./puzzle { Seconds, Wind, Winds }
+import ./ring
 
 const usual_seconds = 8
-
-// A press this many degrees from an arrow, or fewer, is on it.
-const arrow_reach = 7
 
 // A drag or a slider changes the wind that's `chosen`.
 pub data Forecast {
@@ -44,9 +42,7 @@ pub fn Forecast.arrow_at(self, at: Vec2) -> Size? {
     }
   }
 
-  is_on_arrow =
-    camera.is_near_ring(at) and degrees_between(@winds[nearest].from, bearing) <= arrow_reach
-  if is_on_arrow { nearest } else { none }
+  if ring.is_on_arrow(at, @winds[nearest].from) { nearest } else { none }
 }
 
 pub fn Forecast.can_add(self) -> Bool { @winds.size < most_winds }

@@ -5,6 +5,7 @@ import shading { Quad, Rgb, Vec2, abs, exp, fract, rgb, saturate, vec2 }
 import ../camera { pivot }
 import ../compass
 import ../grid { Bearing }
+import ../ring { arrow_room, radius_in }
 import ./light { Light }
 
 pub data Arrow { upwind: Vec2, color: Rgb }
@@ -19,25 +20,27 @@ pub const amber = rgb(2.2, 0.85, 0.12)
 // The color of a wind that's been set, while another is chosen.
 pub const pale = rgb(0.7, 0.8, 1)
 
+// A dark border keeps an arrow clear against white ice.
+const border_width: F32 = 1.1
+
 pub fn draw(edit pass: RenderPass, arrows: [Arrow], light: Light) {
-  radius = min(light.seen.size.x / 2 - 15, 138)
+  radius = radius_in(light.seen.size)
   pass.draw_quads(
     gpu.Buffer.of(arrows),
     :premultiplied,
-    _ => Quad.square(pivot, radius + 20),
+    _ => Quad.square(pivot, radius + arrow_room),
     (pixel, arrow) => {
       offset = pixel.position_2d() - pivot
       beyond = offset.length() - radius
-      if abs(beyond) > 20 { return none }
+      if abs(beyond) > arrow_room { return none }
 
       // The ring fades away on each side of its arrow.
       nearness = exp((offset.normalize_or_zero().dot(arrow.upwind) - 1) * 3.5)
-      ring = light.coverage(outside_ring(offset, beyond)) * nearness * 0.4
+      circle = light.coverage(outside_ring(offset, beyond)) * nearness * 0.4
       local = vec2(offset.dot(arrow.upwind) - radius, abs(offset.cross(arrow.upwind)))
-      paint = saturate(light.coverage(outside_dart(local)) + ring)
+      paint = saturate(light.coverage(outside_dart(local)) + circle)
 
-      // A dark border keeps the arrow clear against white ice.
-      border = light.coverage(outside_dart(local) - 1.1) * 0.95
+      border = light.coverage(outside_dart(local) - border_width) * 0.95
       (arrow.color * paint).with_alpha(max(paint, border))
     },
   )

@@ -43,6 +43,11 @@ pub fn pixel_of(place: Vec2, width: Int, height: Int) -> (F64, F64) {
   (F64(pixel.x.round()), F64(pixel.y.round()))
 }
 
+// The tests' own model of the ring's radius, in cells.
+pub fn ring_radius(width: Int, height: Int) -> F32 {
+  min(camera.view_for(F32(width) / F32(height)).size.x / 2 - 15, 138)
+}
+
 pub type Hand = mouse | finger
 
 // Presses at the path's first pixel, which may be on anything, moves through the rest and lets go.

@@ -3,10 +3,7 @@ import shading { Vec2, vec2 }
 import test_tabs { BrowserTab, becomes_true, css, open_tab, role, wait }
 import ../camera
 import ../compass
-import ./helpers {
-  Hand, choose_wind, guess, link_in, marks, news_in, open_window, pixel_of, point, press, set_winds,
-  stroke, try_it, wait_for_morning, winds,
-}
+import ./helpers { Hand, choose_wind, guess, link_in, marks, news_in, open_window, pixel_of, point, press, ring_radius, set_winds, stroke, try_it, wait_for_morning, winds }
 
 with test_tabs
 
@@ -101,7 +98,7 @@ test "a wind that isn't asked about is chosen by a press where its arrow was" {
 // A pixel of a wind's arrow. `along` goes from 0 at its point to 1 at its tail, and `across` from
 // -1 to 1 between its edges.
 fn on_arrow(tilt: Int, along: F64, across: F64, width: Int, height: Int) -> (F64, F64) {
-  radius = min(camera.view_for(F32(width) / F32(height)).size.x / 2 - 15, 138)
+  radius = ring_radius(width, height)
   upwind = compass.upwind(compass.from_tilt(tilt))
   (out, aside) = (radius - 9 + F32(along) * 19, F32(along * across) * 7.5)
   pixel_of(camera.pivot + upwind * out + upwind.perpendicular() * aside, width, height)
