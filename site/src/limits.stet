@@ -1,5 +1,6 @@
 // The limits on a night's winds, whether the game made it up or a person set it. Links that have
-// been sent were made within these, so narrowing one would call some of them damaged.
+// been sent were made within these, so narrowing one would call some of them damaged. Claims spell
+// these numbers out, as does the `where` on a Wind, so that a slip here is caught.
 
 pub const fewest_winds = 2
 

@@ -32,7 +32,10 @@ fn fragment_for(puzzle: Puzzle) -> Text {
 pub fn open(page: Str, fragment: [u8]) -> Contents {
   // No link gets past a limit. The rest of them are in Puzzle's types.
   claim if result is :night(puzzle) {
-    page.size + 1 + fragment.size <= 4000 and puzzle.close_winds() is none
+    page.size + 1 + fragment.size <= 4000
+      and puzzle.close_winds() is none
+      and 2 <= puzzle.winds.size <= 4
+      and every wind in puzzle.winds { 1 <= wind.seconds <= 10 }
   }
 
   // Whatever begins with "night", in small letters or capitals, is played or called damaged.

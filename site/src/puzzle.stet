@@ -2,9 +2,7 @@
 import bytes { Bytes }
 import ./compass { degrees_between }
 import ./grid { Bearing }
-import ./limits {
-  closest_winds, fewest_winds, horizon_tilt, longest_wind, most_winds, shortest_wind,
-}
+import ./limits { closest_winds, fewest_winds, longest_wind, most_winds, shortest_wind }
 import ./night { Night, Spell }
 import ./scene { Scene, ticks_per_second }
 import ./sketch { Sketch }
@@ -12,8 +10,7 @@ import ./sketch { Sketch }
 pub type Seconds = Int where shortest_wind <= it <= longest_wind
 
 // It comes from the horizon or above, where a guess can reach it.
-pub data Wind { from: Bearing, seconds: Seconds }
-  where from <= horizon_tilt or from >= 360 - horizon_tilt
+pub data Wind { from: Bearing, seconds: Seconds } where from <= 90 or from >= 270
 
 // They're in the order that they blow.
 pub type Winds = List<Wind> where fewest_winds <= it.size <= most_winds

@@ -87,8 +87,7 @@ fn news(outcome: Outcome) -> Text {
     :morning(found) if found.link is not none =>
       "Your friend will be asked for {found.is_asked.count(asked => asked)} winds."
     :morning(found) if found.might_need_longer => "No link: fewer than two winds left enough ice. Try longer winds, or build more in the middle."
-    :morning(_) =>
-      "No link: fewer than two winds left enough ice in the middle. Build more there."
+    :morning(_) => "No link: fewer than two winds left enough ice in the middle. Build more there."
   }
 }
 

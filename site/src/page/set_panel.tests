@@ -3,7 +3,10 @@ import shading { Vec2, vec2 }
 import test_tabs { BrowserTab, becomes_true, css, open_tab, role, wait }
 import ../camera
 import ../compass
-import ./helpers { Hand, choose_wind, guess, link_in, marks, news_in, open_window, pixel_of, point, press, ring_radius, set_winds, stroke, try_it, wait_for_morning, winds }
+import ./helpers {
+  Hand, choose_wind, guess, link_in, marks, news_in, open_window, pixel_of, point, press,
+  ring_radius, set_winds, stroke, try_it, wait_for_morning, winds,
+}
 
 with test_tabs
 
