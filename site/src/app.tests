@@ -2,12 +2,37 @@
 import test_tabs { BoundingBox, BrowserTab, becomes_true, css, open_tab, role, wait }
 import ./camera
 import ./compass
-import ./page/helpers { guess, is_chosen, link_in, open_window, pixel_of, press, ring_radius, stroke, try_it, wait_for_morning }
+import ./page/helpers {
+  guess, is_chosen, link_in, news_in, open_window, pixel_of, press, ring_radius, stroke, try_it,
+  wait_for_morning, winds,
+}
 
 with test_tabs
 
 test "a browser with no GPU is told so" {
   expect open_tab("/").is_visible("This page needs WebGPU.")
+}
+
+test "README.md's example works as it's shown" {
+  set_time_limit(3m)
+  tab = open_tab("/")
+  press(tab, "Set a night")
+  expect winds(tab) == ["1. west, 30° up, 8 s", "2. east, 45° up, 8 s"]
+  try_it(tab)
+  expect news_in(tab) == "Your friend will be asked for 2 winds."
+  press(tab, "Copy link")
+  expect tab.copied() == tab.value("Link")
+
+  friend = open_tab(link_in(tab))
+  tab.close()
+  wait_for_morning(friend)
+  for (tilt, words) in [(-60, "west, 30° up"), (45, "east, 45° up")] {
+    friend.type("Your guess", "{tilt}")
+    expect friend.is_visible(words)
+    press(friend, "It blew from here")
+  }
+
+  expect friend.is_visible("200 of 200 points")
 }
 
 test "Start over resets the controls, but keeps the game, and the link unless a piece goes" {
